@@ -1,0 +1,19 @@
+// The places in the world, which is a slice through the chimney seen from the side. A place is one
+// character on the screen, so it's twice as tall as it's wide. Row 0 is at the bottom.
+
+pub const width = 72
+pub const height = 36
+
+pub type Column = Int where 0 <= it < width
+pub type Row = Int where 0 <= it < height
+
+pub data Spot { x: Column, y: Row }
+
+// Returns none if that's outside the world.
+pub fn spot_at(x: Int, y: Int) -> Spot? { Spot { x: try Column.of(x), y: try Row.of(y) } }
+
+pub fn Spot.moved(self, right: Int, up: Int) -> Spot? { spot_at(@x + right, @y + up) }
+
+expect Spot { x: 3, y: 4 }.moved(-1, 2) == Spot { x: 2, y: 6 }
+expect Spot { x: 0, y: 4 }.moved(-1, 0) is none
+expect Spot { x: 3, y: height - 1 }.moved(0, 1) is none

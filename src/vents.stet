@@ -1,0 +1,101 @@
+// The open vents, and how they share the hot water that enters from below.
+import ./grid { Spot }
+
+// Whole units of flow.
+pub type Supply = Int where 1 <= it <= 99
+
+pub const full_bore = 1000
+
+// How wide a vent is. One that has no width left isn't open.
+pub type Bore = Int where 1 <= it <= full_bore
+
+// `pipe` runs through the rock from the source, and `mouth` is the water just past its end.
+pub data Vent { id: Size, pipe: List<Spot>, mouth: Spot, bore: Bore = full_bore, flow: Size = 0 }
+
+pub type Vents { pub readonly supply: Supply, pub readonly open: List<Vent>, next_id: Size }
+  // The flow leaving the open vents adds up to the supply, so there's always one open.
+  claim @open.sum(vent => vent.flow) == @supply
+  claim @open.size > 0
+  claim is_fair(@open)
+
+// A wider vent never carries less than a narrower one.
+spec fn is_fair(vents: [Vent]) -> Bool {
+  every i in 0..vents.size {
+    every j in 0..vents.size {
+      if vents[i].bore > vents[j].bore { vents[i].flow >= vents[j].flow }
+    }
+  }
+}
+
+pub fn Vents.new(supply: Supply, take pipe: List<Spot>, mouth: Spot) -> Vents {
+  Vents { supply, open: [Vent { id: 0, pipe, mouth, flow: supply }], next_id: 1 }
+}
+
+pub fn Vents.set_supply(edit self, supply: Supply) {
+  claim @supply == supply
+
+  @supply = supply
+  share(supply, edit @open)
+}
+
+// Opens a new vent, which goes last.
+pub fn Vents.add(edit self, take pipe: List<Spot>, mouth: Spot) {
+  @open.push(Vent { id: @next_id, pipe, mouth })
+  @next_id += 1
+  share(@supply, edit @open)
+}
+
+// Closes a vent and returns it. The last one can't be closed, since the supply has to go somewhere.
+pub fn Vents.close(edit self, index: Size) -> Vent? {
+  require index < @open.size
+
+  claim (result is none) == (old @open.size == 1)
+
+  if @open.size == 1 { return none }
+  closed = @open.remove(index)
+  share(@supply, edit @open)
+  closed
+}
+
+pub fn Vents.set_bore(edit self, index: Size, bore: Bore) {
+  require index < @open.size
+
+  @open[index].bore = bore
+  share(@supply, edit @open)
+}
+
+// Hands out the supply a unit at a time, as seats are in a Sainte-Laguë election. Unlike rounding
+// each share, this never takes flow from a vent when another one narrows or closes.
+fn share(supply: Supply, edit vents: List<Vent>) {
+  require vents.size > 0
+
+  claim vents.size == old vents.size
+  claim vents.sum(vent => vent.flow) == supply
+  claim is_fair(vents)
+
+  for edit vent in vents { vent.flow = 0 }
+  for given in 0..supply {
+    invariant vents.sum(vent => vent.flow) == given and is_fair(vents)
+
+    vents[least_served(vents)].flow += 1
+  }
+}
+
+// Returns the position of the first vent that has the most width for its flow.
+fn least_served(vents: [Vent]) -> Size {
+  require vents.size > 0
+
+  claim result < vents.size
+  claim every vent in vents { not is_served_less(vent, vents[result]) }
+
+  var best: Size = 0
+  for index, vent in vents {
+    if is_served_less(vent, vents[best]) { best = index }
+  }
+
+  best
+}
+
+fn is_served_less(vent: Vent, other: Vent) -> Bool {
+  vent.bore * (2 * other.flow + 1) > other.bore * (2 * vent.flow + 1)
+}
