@@ -1,8 +1,9 @@
 // The places in the world, which is a slice through the chimney seen from the side. A place is one
 // character on the screen, so it's twice as tall as it's wide. Row 0 is at the bottom.
 
-pub const width = 72
-pub const height = 36
+pub const width = 56
+pub const height = 32
+pub const area = width * height
 
 pub type Column = Int where 0 <= it < width
 pub type Row = Int where 0 <= it < height
@@ -13,6 +14,20 @@ pub data Spot { x: Column, y: Row }
 pub fn spot_at(x: Int, y: Int) -> Spot? { Spot { x: try Column.of(x), y: try Row.of(y) } }
 
 pub fn Spot.moved(self, right: Int, up: Int) -> Spot? { spot_at(@x + right, @y + up) }
+
+// The position in a list that has an item for each place.
+pub fn Spot.index(self) -> Size {
+  claim result < area
+
+  @y * width + @x
+}
+
+pub const every_spot: List<Spot> = List.filled_by(area, i => Spot { x: i % width, y: i / width })
+
+// The places below, beside and above this one.
+pub fn Spot.neighbors(self) -> List<Spot> {
+  [(0, -1), (-1, 0), (1, 0), (0, 1)].filter_map(((right, up)) => @moved(right, up))
+}
 
 expect Spot { x: 3, y: 4 }.moved(-1, 2) == Spot { x: 2, y: 6 }
 expect Spot { x: 0, y: 4 }.moved(-1, 0) is none

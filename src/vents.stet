@@ -12,6 +12,9 @@ pub type Bore = Int where 1 <= it <= full_bore
 // `pipe` runs through the rock from the source, and `mouth` is the water just past its end.
 pub data Vent { id: Size, pipe: List<Spot>, mouth: Spot, bore: Bore = full_bore, flow: Size = 0 }
 
+// The letter that the player knows it by.
+pub fn Vent.name(self) -> Char { Char(u8(Int('A') + @id % 26)) }
+
 pub type Vents { pub readonly supply: Supply, pub readonly open: List<Vent>, next_id: Size }
   // The flow leaving the open vents adds up to the supply, so there's always one open.
   claim @open.sum(vent => vent.flow) == @supply

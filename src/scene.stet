@@ -1,0 +1,103 @@
+// Paints the world, as one character for each place.
+import extra/tui { Frame, Style }
+import ./grid { Spot, area, every_spot, height, spot_at, width }
+import ./palette { Rgb }
+import ./terrain { Rock, Terrain }
+import ./world { World }
+
+// Every glyph makes sense by its shape, so that the game can be played without color.
+data Cell { glyph: Char, ink: Rgb, paper: Rgb }
+
+type Picture { cells: List<Cell> } where cells.size == area
+
+// Draws a glyph, and keeps the color that's behind it.
+fn Picture.mark(edit self, spot: Spot, glyph: Char, ink: Rgb) {
+  @cells[spot.index()] = Cell { glyph, ink, paper: @cells[spot.index()].paper }
+}
+
+// How many rows of water are kept in sight above the cursor.
+const headroom = 6
+
+// If the frame is too small for the world, it shows the part around the cursor.
+pub fn draw(edit frame: Frame, world: World, cursor: Spot) {
+  picture = paint(world)
+  left = (cursor.x - frame.columns / 2).clamp(0, max(width - frame.columns, 0))
+  above = min(headroom, frame.rows / 2)
+  bottom = (cursor.y + above + 1 - frame.rows).clamp(0, max(height - frame.rows, 0))
+  for row in 0..frame.rows {
+    for column in 0..frame.columns {
+      spot = spot_at(left + column, bottom + frame.rows - 1 - row) else continue
+      cell = picture.cells[spot.index()]
+      if spot == cursor {
+        frame.put(column, row, cell.under_cursor(), cursor_style)
+      } else {
+        style = Style { color: cell.ink.color(), background: cell.paper.color() }
+        frame.put(column, row, "{cell.glyph}", style)
+      }
+    }
+  }
+}
+
+const cursor_style = Style {
+  color: palette.white.color(),
+  background: palette.abyss.color(),
+  bold: true,
+  reverse: true,
+}
+
+// A vent's letter shows through the cursor.
+fn Cell.under_cursor(self) -> Text {
+  if @glyph is 'A'..='Z' { "{@glyph}" } else { "+" }
+}
+
+fn paint(world: World) -> Picture {
+  var picture = Picture { cells: every_spot.map(spot => water_cell(spot)) }
+  for spot in every_spot {
+    rock = world.terrain.at(spot) else continue
+    picture.mark(spot, outline(world.terrain, spot), rock_color(rock, spot))
+  }
+
+  for vent in world.vents.open {
+    picture.cells[vent.mouth.index()] = Cell {
+      glyph: vent.name(),
+      ink: palette.abyss,
+      paper: palette.hot,
+    }
+  }
+
+  picture
+}
+
+fn water_cell(spot: Spot) -> Cell {
+  paper = palette.sea.toward(palette.abyss, F64(spot.y) / F64(height))
+  Cell { glyph: ' ', ink: paper, paper }
+}
+
+fn rock_color(rock: Rock, spot: Spot) -> Rgb {
+  color = if rock.form is :basalt { palette.basalt } else { palette.mineral_of(rock.layer).color }
+  color.toward(palette.abyss, 0.2 * grain(spot.x, spot.y))
+}
+
+// Rounds off the corners that stick out.
+fn outline(terrain: Terrain, spot: Spot) -> Char {
+  corner_glyph(
+    terrain.has_rock(spot, 0, 1),
+    spot.y == 0 or terrain.has_rock(spot, 0, -1),
+    spot.x == 0 or terrain.has_rock(spot, -1, 0),
+    spot.x == width - 1 or terrain.has_rock(spot, 1, 0),
+  )
+}
+
+table corner_glyph(above: Bool, below: Bool, left: Bool, right: Bool) -> Char {
+  false | true  | false | true  => '▟'
+  false | true  | true  | false => '▙'
+  true  | false | false | true  => '▜'
+  true  | false | true  | false => '▛'
+  _     | _     | _     | _     => '█'
+}
+
+// A number from 0 to 1 that looks random, and is always the same for the same place.
+fn grain(x: Int, y: Int) -> F64 {
+  hash = (u32.wrap(x) *% 0x9e3779b1) ^ (u32.wrap(y) *% 0x85ebca6b)
+  F64(((hash ^ (hash >> 15)) *% 0x2c1b3c6d) >> 16) / 65536.0
+}

@@ -1,0 +1,73 @@
+// The seafloor and the chimney: which places are rock, and how each was made.
+import random { Rng }
+import ./grid { Spot, area, every_spot, width }
+
+pub type Form =
+  | basalt  // the seafloor itself
+  | crust   // left by the vents
+
+// `layer` counts up from 0 as the chimney grows.
+pub data Rock { form: Form, layer: Size = 0 }
+
+pub type Terrain { cells: List<Rock?> } where cells.size == area
+
+// Where the hot water enters from below.
+pub const source = Spot { x: width / 2, y: 0 }
+
+// The chimney that's there at the start, from the top down. Each digit is a layer.
+const first_chimney = [
+  "        21012        ",
+  "        21012        ",
+  "       2210122       ",
+  "       21000122      ",
+  "     221100011222    ",
+  "   2221100000111222  ",
+  "222211100000000111222",
+]
+
+const floor_rows = 2
+
+pub const first_summit = Spot { x: source.x, y: floor_rows + first_chimney.size - 1 }
+
+// Only water, with no floor.
+pub fn Terrain.empty() -> Terrain { Terrain { cells: List.filled(area, none) } }
+
+pub fn Terrain.new(edit rng: Rng) -> Terrain {
+  var terrain = Terrain.empty()
+  hills = rng.float() * 100.0
+  for spot in every_spot {
+    is_hill = (spot.x - source.x).abs() > 12 and (F64(spot.x) / 2.5 + hills).sin() > 0.3
+    if spot.y < floor_rows or (spot.y == floor_rows and is_hill) {
+      terrain.put(spot, Rock { form: :basalt })
+    }
+  }
+
+  for depth, line in first_chimney {
+    for column, byte in line.bytes {
+      layer = byte.to_digit(10) else continue
+      spot = first_summit.moved(column - line.size / 2, -depth) else panic("the chimney fits")
+      terrain.put(spot, Rock { form: :crust, layer })
+    }
+  }
+
+  terrain
+}
+
+pub fn Terrain.at(self, spot: Spot) -> Rock? { @cells[spot.index()] }
+
+pub fn Terrain.is_rock(self, spot: Spot) -> Bool { @at(spot) is not none }
+
+// Whether there's rock at this offset from `spot`. There's none outside the world.
+pub fn Terrain.has_rock(self, spot: Spot, right: Int, up: Int) -> Bool {
+  spot.moved(right, up) is some(other) and @is_rock(other)
+}
+
+pub fn Terrain.put(edit self, spot: Spot, rock: Rock) { @cells[spot.index()] = rock }
+
+test "the first chimney stands on the floor, over the source" (seed: u8) {
+  var rng = random.new(seed)
+  terrain = Terrain.new(edit rng)
+  for y in 0..=first_summit.y { expect terrain.has_rock(source, 0, y) }
+  expect not terrain.has_rock(first_summit, 0, 1)
+  expect every_spot.all(spot => spot.y > 0 or terrain.at(spot)?.form == :basalt)
+}
