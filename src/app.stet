@@ -3,7 +3,7 @@ import ./grid { Spot, height, width }
 import ./terrain { first_summit }
 import ./world { World }
 
-pub data App { world: World, cursor: Spot }
+pub data App { world: World, cursor: Spot, is_paused: Bool = false }
 
 pub fn App.new(seed: u32) -> App {
   App { world: World.new(seed), cursor: Spot { x: first_summit.x - 5, y: first_summit.y - 3 } }

@@ -1,5 +1,6 @@
 // The game's colors. Red is kept for the worms, so no mineral has it.
 import extra/tui
+import ./habitat { Verdict }
 
 pub data Rgb { red: u8, green: u8, blue: u8 }
 
@@ -27,7 +28,16 @@ pub const abyss = rgb(0x04070f)
 pub const sea = rgb(0x08142a)
 pub const basalt = rgb(0x2b2e38)
 pub const hot = rgb(0xff9a2e)
+pub const smoke = rgb(0x6a6470)
+pub const band = rgb(0x3fd0b0)
 pub const white = rgb(0xf4f1e8)
+
+pub table of_verdict(verdict: Verdict) -> Rgb {
+  :tolerable => band
+  :scalding  => hot
+  :airless   => rgb(0xb0a0c8)
+  :barren    => rgb(0x6f93c9)
+}
 
 // Each layer is the next of these, and no two in a row look alike.
 pub table Mineral | title: Str     | color: Rgb {

@@ -1,6 +1,7 @@
 // Paints the world, as one character for each place.
 import extra/tui { Frame, Style }
 import ./grid { Spot, area, every_spot, height, spot_at, width }
+import ./habitat { Reading }
 import ./palette { Rgb }
 import ./terrain { Rock, Terrain }
 import ./world { World }
@@ -51,7 +52,7 @@ fn Cell.under_cursor(self) -> Text {
 }
 
 fn paint(world: World) -> Picture {
-  var picture = Picture { cells: every_spot.map(spot => water_cell(spot)) }
+  var picture = Picture { cells: every_spot.map(spot => water_cell(world, spot)) }
   for spot in every_spot {
     rock = world.terrain.at(spot) else continue
     picture.mark(spot, outline(world.terrain, spot), rock_color(rock, spot))
@@ -68,9 +69,38 @@ fn paint(world: World) -> Picture {
   picture
 }
 
-fn water_cell(spot: Spot) -> Cell {
-  paper = palette.sea.toward(palette.abyss, F64(spot.y) / F64(height))
-  Cell { glyph: ' ', ink: paper, paper }
+fn water_cell(world: World, spot: Spot) -> Cell {
+  sea = palette.sea.toward(palette.abyss, F64(spot.y) / F64(height))
+  if world.terrain.is_rock(spot) { return Cell { glyph: ' ', ink: sea, paper: sea } }
+  reading = world.water.reading(spot)
+
+  // The specks in a plume rise, since each row takes its pattern from the one below.
+  speck = grain(spot.x, spot.y - world.tick / 2)
+  paper = water_color(sea, reading, speck)
+  match reading.verdict() {
+    :tolerable => Cell { glyph: '·', ink: paper.toward(palette.band, 0.25 + 0.4 * speck), paper }
+    :scalding => Cell {
+      glyph: if speck > 0.4 { '░' } else { '▒' },
+      ink: paper.toward(palette.abyss, 0.4),
+      paper,
+    }
+    :airless => Cell { glyph: '░', ink: paper.toward(palette.abyss, 0.3 + 0.4 * speck), paper }
+    :barren => {
+      is_snow = grain(spot.x, spot.y + world.tick / 12) > 0.988
+      Cell { glyph: if is_snow { '.' } else { ' ' }, ink: paper.toward(palette.white, 0.25), paper }
+    }
+  }
+}
+
+fn water_color(sea: Rgb, reading: Reading, speck: F64) -> Rgb {
+  match reading.verdict() {
+    :barren => sea.toward(palette.band, F64(reading.sulfide) / 350.0)
+    :tolerable => sea.toward(palette.band, 0.18)
+    :scalding | :airless => {
+      smoke = sea.toward(palette.smoke, 0.55 + 0.25 * speck)
+      smoke.toward(palette.hot, (F64(reading.heat) - 25.0) / 150.0)
+    }
+  }
 }
 
 fn rock_color(rock: Rock, spot: Spot) -> Rgb {

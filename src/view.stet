@@ -3,6 +3,7 @@ import extra/term_ui as ui
 import extra/tui { Key, Style }
 import ./app { App }
 import ./grid
+import ./panel
 import ./scene
 
 // Each way to move has an arrow and a letter, and the capital letter goes further.
@@ -14,17 +15,44 @@ table Move | arrow: Key | letter: Char | capital: Char | across: Int | rise: Int
 }
 
 const long_move = 5
+const tick_time = 125ms
 
 // This runs again after every key or timer, so the state changes only inside a handler.
 pub fn show(edit app: App) {
-  ui.label("Chimney of Red Worms", style: Style { bold: true })
-  ui.canvas(width: :at_most(grid.width), height: :at_most(grid.height), (edit frame) => {
-    scene.draw(edit frame, app.world, app.cursor)
+  centered(() => {
+    title_bar(app)
+    ui.row(height: :fill, gap: 1, () => {
+      ui.canvas((edit frame) => scene.draw(edit frame, app.world, app.cursor))
+      panel.show(app)
+    })
+
+    ui.label("arrows move  space pause  q quit", style: Style { dim: true })
   })
 
-  ui.label("arrows move  q quit")
+  if not app.is_paused and ui.every("tick", tick_time) { app.world.step() }
   move_keys(edit app)
+  if ui.is_pressed(:char(' ')) { app.is_paused = not app.is_paused }
   if ui.is_pressed(:char('q')) { ui.quit() }
+}
+
+// The rows above and below the scene.
+const bar_rows = 2
+
+// Puts the game in the middle of a screen that's larger than it needs.
+fn centered(children: fn()) {
+  ui.with_size((columns, rows) => {
+    spare_columns = max(columns - (grid.width + 1 + panel.width), 0)
+    spare_rows = max(rows - (grid.height + bar_rows), 0)
+    ui.column(height: :fill, padding: (spare_columns / 2, spare_rows / 2), children: children)
+  })
+}
+
+fn title_bar(app: App) {
+  ui.row(gap: 2, () => {
+    ui.label("Chimney of Red Worms", style: Style { bold: true })
+    ui.spacer()
+    if app.is_paused { ui.label(" PAUSED ", style: Style { reverse: true }) }
+  })
 }
 
 fn move_keys(edit app: App) {

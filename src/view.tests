@@ -13,10 +13,17 @@ fn Player.press(edit self, keys: Str) -> Text {
   @session.render((edit provider) => with ui.View = edit provider { show(edit @app) }).text()
 }
 
+fn Player.wait(edit self, ticks: Int) {
+  for _ in 0..ticks {
+    @session.advance(tick_time)
+    _ = @press("")
+  }
+}
+
 test "the screen shows the chimney and its vent" {
   var player = Player.new()
   screen = player.press("")
-  expect screen.contains("▟███▙") and screen.contains(" A")
+  expect screen.contains("▟███▙") and screen.contains(" A     24  ■■■■■■■■■■")
 }
 
 test "arrows and letters move the cursor, and capitals move it further" {
@@ -32,4 +39,21 @@ test "the cursor stays in sight at every edge of the world" {
   var player = Player.new(each((80, 24), (40, 12), (200, 60)))
   for key in ["H", "K", "L", "J"] { expect player.press(key.repeat(15)).contains("+") }
   expect player.app.cursor == Spot { x: grid.width - 1, y: 0 }
+}
+
+test "the probe reads whatever is under the cursor" {
+  var player = Player.new()
+  player.app.cursor = player.app.world.vents.open[0].mouth
+  expect player.press("").contains("Water: too hot")
+  expect player.press("j").contains("Rock: pyrrhotite")
+  expect player.press("HHHH").contains("Water: no food")
+}
+
+test "time passes until space is pressed" {
+  var player = Player.new()
+  _ = player.press("")
+  player.wait(3)
+  expect player.press(" ").contains("PAUSED")
+  player.wait(3)
+  expect player.app.world.tick == 3
 }

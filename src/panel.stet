@@ -1,0 +1,78 @@
+// The instruments beside the scene.
+import extra/term_ui as ui
+import extra/tui { Run, Style }
+import ./app { App }
+import ./habitat { Reading, max_heat, min_oxygen, min_sulfide }
+import ./palette { Rgb }
+import ./terrain { Rock }
+import ./vents { Vent, Vents, full_bore }
+
+pub const width = 23
+
+const bore_bar_width = 10
+
+pub fn show(app: App) {
+  ui.column(width: :fixed(width), gap: 1, () => {
+    ui.column(() => probe(app))
+    ui.column(() => vent_list(app.world.vents))
+  })
+}
+
+fn heading(title: Str) { ui.label(title, style: Style { bold: true }) }
+
+fn line(take runs: List<Run>) { ui.styled_text(runs, wraps: false) }
+
+fn inked(color: Rgb) -> Style { Style { color: color.color() } }
+
+// Always four rows, so that what's below doesn't jump as the cursor moves.
+fn probe(app: App) {
+  if app.world.terrain.at(app.cursor) is some(rock) { return rock_probe(rock) }
+  reading = app.world.water.reading(app.cursor)
+  verdict = reading.verdict()
+  ui.label("Water: {verdict.title}", style: Style {
+    ..inked(palette.of_verdict(verdict)),
+    bold: true,
+  })
+
+  gauges(reading)
+}
+
+fn gauges(reading: Reading) {
+  gauge("heat", "{reading.heat}°C", "max {max_heat}", reading.heat <= max_heat)
+  gauge("sulfide", "{reading.sulfide}µM", "min {min_sulfide}", reading.sulfide >= min_sulfide)
+  gauge("oxygen", "{reading.oxygen}µM", "min {min_oxygen}", reading.oxygen >= min_oxygen)
+}
+
+fn gauge(title: Str, amount: Str, limit: Str, is_met: Bool) {
+  line([
+    Run { text: "{title.pad_end(7)}{amount.pad_start(7)} " },
+    Run { text: "{limit} ", style: Style { dim: true } },
+    Run {
+      text: if is_met { "✓" } else { "✗" },
+      style: inked(if is_met { palette.band } else { palette.hot }),
+    },
+  ])
+}
+
+fn rock_probe(rock: Rock) {
+  ui.column(height: :fixed(4), () => {
+    if rock.form is :basalt { return heading("Rock: basalt") }
+    heading("Rock: {palette.mineral_of(rock.layer).title}")
+  })
+}
+
+fn vent_list(vents: Vents) {
+  heading("Supply {vents.supply}")
+  ui.label("vent flow  opening", style: Style { dim: true })
+  for vent in vents.open { vent_row(vent) }
+}
+
+fn vent_row(vent: Vent) {
+  filled = (vent.bore * bore_bar_width).ceil_div(full_bore)
+  line([
+    Run { text: " {vent.name()}", style: Style { ..inked(palette.hot), bold: true } },
+    Run { text: "{vent.flow}".pad_start(7) + "  " },
+    Run { text: "■".repeat(filled), style: inked(palette.hot) },
+    Run { text: "·".repeat(bore_bar_width - filled), style: Style { dim: true } },
+  ])
+}
