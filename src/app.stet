@@ -1,9 +1,10 @@
 // The state of the interface, and what the player can do to it.
 import ./grid { Spot, height, width }
+import ./palette { mineral_of }
 import ./terrain { first_summit }
 import ./world { World }
 
-pub data App { world: World, cursor: Spot, is_paused: Bool = false }
+pub data App { world: World, cursor: Spot, is_paused: Bool = false, notice: Text = "" }
 
 pub fn App.new(seed: u32) -> App {
   App { world: World.new(seed), cursor: Spot { x: first_summit.x - 5, y: first_summit.y - 3 } }
@@ -15,4 +16,35 @@ pub fn App.move_cursor(edit self, right: Int, up: Int) {
     x: (@cursor.x + right).clamp(0, width - 1),
     y: (@cursor.y + up).clamp(0, height - 1),
   }
+}
+
+// Jumps to the next open vent, or to the previous one if `step` is -1.
+pub fn App.jump_to_vent(edit self, step: Int) {
+  vents = @world.chimney.vents.open
+  next = if @world.chimney.vent_near(@cursor) is some(index) { index + step } else { 0 }
+  @cursor = vents[next.floor_mod(vents.size)].mouth
+}
+
+pub fn App.drill(edit self) {
+  @cursor = @world.drill(@cursor) catch refusal {
+    @notice = refusal.message
+    return
+  }
+
+  @announce_layer()
+}
+
+pub fn App.plug(edit self) {
+  @world.plug(@cursor) catch refusal {
+    @notice = refusal.message
+    return
+  }
+
+  @announce_layer()
+}
+
+fn App.announce_layer(edit self) {
+  layers = @world.chimney.layers
+  newest = layers.size - 1
+  @notice = "You {layers[newest].cause.title()}. New rock is now {mineral_of(newest).title}."
 }

@@ -24,6 +24,15 @@ pub fn Spot.index(self) -> Size {
 
 pub const every_spot: List<Spot> = List.filled_by(area, i => Spot { x: i % width, y: i / width })
 
+// In columns, of which a row counts as two.
+pub fn Spot.squared_distance(self, other: Spot) -> Int {
+  (@x - other.x).pow(2) + (2 * (@y - other.y)).pow(2)
+}
+
+pub fn Spot.is_within(self, columns: Column, other: Spot) -> Bool {
+  @squared_distance(other) <= columns * columns
+}
+
 // The places below, beside and above this one.
 pub fn Spot.neighbors(self) -> List<Spot> {
   [(0, -1), (-1, 0), (1, 0), (0, 1)].filter_map(((right, up)) => @moved(right, up))

@@ -2,10 +2,12 @@
 import extra/term_ui as ui
 import extra/tui { Run, Style }
 import ./app { App }
+import ./grid { Spot }
 import ./habitat { Reading, max_heat, min_oxygen, min_sulfide }
 import ./palette { Rgb }
 import ./terrain { Rock }
-import ./vents { Vent, Vents, full_bore }
+import ./vents { Vent, full_bore }
+import ./world { World, max_bits }
 
 pub const width = 23
 
@@ -14,7 +16,7 @@ const bore_bar_width = 10
 pub fn show(app: App) {
   ui.column(width: :fixed(width), gap: 1, () => {
     ui.column(() => probe(app))
-    ui.column(() => vent_list(app.world.vents))
+    ui.column(() => vent_list(app.world, app.cursor))
   })
 }
 
@@ -26,7 +28,7 @@ fn inked(color: Rgb) -> Style { Style { color: color.color() } }
 
 // Always four rows, so that what's below doesn't jump as the cursor moves.
 fn probe(app: App) {
-  if app.world.terrain.at(app.cursor) is some(rock) { return rock_probe(rock) }
+  if app.world.chimney.terrain.at(app.cursor) is some(rock) { return rock_probe(app.world, rock) }
   reading = app.world.water.reading(app.cursor)
   verdict = reading.verdict()
   ui.label("Water: {verdict.title}", style: Style {
@@ -54,23 +56,31 @@ fn gauge(title: Str, amount: Str, limit: Str, is_met: Bool) {
   ])
 }
 
-fn rock_probe(rock: Rock) {
+fn rock_probe(world: World, rock: Rock) {
   ui.column(height: :fixed(4), () => {
     if rock.form is :basalt { return heading("Rock: basalt") }
     heading("Rock: {palette.mineral_of(rock.layer).title}")
+    ui.label("layer {rock.layer + 1}")
+    ui.label(world.chimney.layers[rock.layer].cause.title())
   })
 }
 
-fn vent_list(vents: Vents) {
+fn vent_list(world: World, cursor: Spot) {
+  vents = world.chimney.vents
+  bits = "●".repeat(world.bits()) + "○".repeat(max_bits - world.bits())
+  ui.label("Drill bits {bits}")
   heading("Supply {vents.supply}")
   ui.label("vent flow  opening", style: Style { dim: true })
-  for vent in vents.open { vent_row(vent) }
+  for index, vent in vents.open { vent_row(vent, world.chimney.vent_near(cursor) == index) }
 }
 
-fn vent_row(vent: Vent) {
+fn vent_row(vent: Vent, is_aimed_at: Bool) {
   filled = (vent.bore * bore_bar_width).ceil_div(full_bore)
   line([
-    Run { text: " {vent.name()}", style: Style { ..inked(palette.hot), bold: true } },
+    Run {
+      text: "{if is_aimed_at { "›" } else { " " }}{vent.name()}",
+      style: Style { ..inked(palette.hot), bold: true },
+    },
     Run { text: "{vent.flow}".pad_start(7) + "  " },
     Run { text: "■".repeat(filled), style: inked(palette.hot) },
     Run { text: "·".repeat(bore_bar_width - filled), style: Style { dim: true } },

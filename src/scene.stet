@@ -1,15 +1,18 @@
 // Paints the world, as one character for each place.
 import extra/tui { Frame, Style }
+import ./chimney { Chimney }
 import ./grid { Spot, area, every_spot, height, spot_at, width }
 import ./habitat { Reading }
 import ./palette { Rgb }
-import ./terrain { Rock, Terrain }
+import ./terrain { Form, Rock, Terrain, source }
 import ./world { World }
 
 // Every glyph makes sense by its shape, so that the game can be played without color.
 data Cell { glyph: Char, ink: Rgb, paper: Rgb }
 
 type Picture { cells: List<Cell> } where cells.size == area
+
+fn Picture.set(edit self, spot: Spot, cell: Cell) { @cells[spot.index()] = cell }
 
 // Draws a glyph, and keeps the color that's behind it.
 fn Picture.mark(edit self, spot: Spot, glyph: Char, ink: Rgb) {
@@ -54,24 +57,75 @@ fn Cell.under_cursor(self) -> Text {
 fn paint(world: World) -> Picture {
   var picture = Picture { cells: every_spot.map(spot => water_cell(world, spot)) }
   for spot in every_spot {
-    rock = world.terrain.at(spot) else continue
-    picture.mark(spot, outline(world.terrain, spot), rock_color(rock, spot))
-  }
-
-  for vent in world.vents.open {
-    picture.cells[vent.mouth.index()] = Cell {
-      glyph: vent.name(),
-      ink: palette.abyss,
-      paper: palette.hot,
+    rock = world.chimney.terrain.at(spot) else continue
+    color = rock_color(rock, spot)
+    if inlay(rock.form) is some(glyph) {
+      picture.set(spot, Cell { glyph, ink: color.toward(palette.abyss, 0.55), paper: color })
+    } else {
+      picture.mark(spot, outline(world.chimney.terrain, spot), color)
     }
   }
 
+  paint_plumbing(edit picture, world.chimney)
   picture
+}
+
+table inlay(form: Form) -> Char? {
+  :basalt or :crust => none
+  :vein             => '∙'
+  :plug             => '×'
+}
+
+// The sides of a place that a pipe leaves by.
+data Joint { up: Bool = false, down: Bool = false, left: Bool = false, right: Bool = false }
+
+fn Joint.connect(edit self, from: Spot, to: Spot) {
+  @up = @up or to.y > from.y
+  @down = @down or to.y < from.y
+  @left = @left or to.x < from.x
+  @right = @right or to.x > from.x
+}
+
+table pipe_glyph(up: Bool, down: Bool, left: Bool, right: Bool) -> Char {
+  _     | _     | false | false => '│'
+  false | false | _     | _     => '─'
+  true  | true  | true  | true  => '┼'
+  true  | true  | true  | false => '┤'
+  true  | true  | false | true  => '├'
+  true  | false | true  | true  => '┴'
+  false | true  | true  | true  => '┬'
+  true  | false | true  | false => '╯'
+  true  | false | false | true  => '╰'
+  false | true  | true  | false => '╮'
+  false | true  | false | true  => '╭'
+}
+
+fn paint_plumbing(edit picture: Picture, chimney: Chimney) {
+  var joints = Map<Spot, Joint>()
+  joints[source] = Joint { down: true }
+  for vent in chimney.vents.open {
+    path = vent.pipe + [vent.mouth]
+    for i in 1..path.size {
+      joints.get_or_insert(path[i - 1], Joint {}).connect(path[i - 1], path[i])
+      joints.get_or_insert(path[i], Joint {}).connect(path[i], path[i - 1])
+    }
+  }
+
+  for spot, joint in joints {
+    rock = chimney.terrain.at(spot) else continue
+    glyph = pipe_glyph(joint.up, joint.down, joint.left, joint.right)
+    paper = rock_color(rock, spot).toward(palette.abyss, 0.5)
+    picture.set(spot, Cell { glyph, ink: palette.hot, paper })
+  }
+
+  for vent in chimney.vents.open {
+    picture.set(vent.mouth, Cell { glyph: vent.name(), ink: palette.abyss, paper: palette.hot })
+  }
 }
 
 fn water_cell(world: World, spot: Spot) -> Cell {
   sea = palette.sea.toward(palette.abyss, F64(spot.y) / F64(height))
-  if world.terrain.is_rock(spot) { return Cell { glyph: ' ', ink: sea, paper: sea } }
+  if world.chimney.terrain.is_rock(spot) { return Cell { glyph: ' ', ink: sea, paper: sea } }
   reading = world.water.reading(spot)
 
   // The specks in a plume rise, since each row takes its pattern from the one below.

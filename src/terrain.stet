@@ -5,6 +5,8 @@ import ./grid { Spot, area, every_spot, width }
 pub type Form =
   | basalt  // the seafloor itself
   | crust   // left by the vents
+  | vein    // where a pipe was drilled
+  | plug    // where a vent was plugged
 
 // `layer` counts up from 0 as the chimney grows.
 pub data Rock { form: Form, layer: Size = 0 }
@@ -24,6 +26,8 @@ const first_chimney = [
   "   2221100000111222  ",
   "222211100000000111222",
 ]
+
+pub const first_layers = 3
 
 const floor_rows = 2
 

@@ -15,6 +15,9 @@ pub data Vent { id: Size, pipe: List<Spot>, mouth: Spot, bore: Bore = full_bore,
 // The letter that the player knows it by.
 pub fn Vent.name(self) -> Char { Char(u8(Int('A') + @id % 26)) }
 
+// The last of the rock that the water passes through.
+pub fn Vent.lip(self) -> Spot { @pipe.last() else panic("every pipe begins at the source") }
+
 pub type Vents { pub readonly supply: Supply, pub readonly open: List<Vent>, next_id: Size }
   // The flow leaving the open vents adds up to the supply, so there's always one open.
   claim @open.sum(vent => vent.flow) == @supply
@@ -41,11 +44,16 @@ pub fn Vents.set_supply(edit self, supply: Supply) {
   share(supply, edit @open)
 }
 
-// Opens a new vent, which goes last.
-pub fn Vents.add(edit self, take pipe: List<Spot>, mouth: Spot) {
-  @open.push(Vent { id: @next_id, pipe, mouth })
+pub fn Vents.has_mouth(self, spot: Spot) -> Bool { @open.any(vent => vent.mouth == spot) }
+
+// Opens a new vent, which goes last, and returns its name.
+pub fn Vents.add(edit self, take pipe: List<Spot>, mouth: Spot) -> Char {
+  vent = Vent { id: @next_id, pipe, mouth }
+  name = vent.name()
+  @open.push(vent)
   @next_id += 1
   share(@supply, edit @open)
+  name
 }
 
 // Closes a vent and returns it. The last one can't be closed, since the supply has to go somewhere.

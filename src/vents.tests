@@ -4,7 +4,7 @@ fn with_bores(supply: Supply, first: Bore, others: [Bore]) -> Vents {
   var vents = Vents.new(supply, [], anywhere)
   vents.set_bore(0, first)
   for index, bore in others {
-    vents.add([], anywhere)
+    _ = vents.add([], anywhere)
     vents.set_bore(index + 1, bore)
   }
 

@@ -16,6 +16,7 @@ table Move | arrow: Key | letter: Char | capital: Char | across: Int | rise: Int
 
 const long_move = 5
 const tick_time = 125ms
+const notice_time = 6s
 
 // This runs again after every key or timer, so the state changes only inside a handler.
 pub fn show(edit app: App) {
@@ -26,17 +27,27 @@ pub fn show(edit app: App) {
       panel.show(app)
     })
 
-    ui.label("arrows move  space pause  q quit", style: Style { dim: true })
+    ui.label(app.notice)
+    ui.label("arrows move  tab next vent  d drill  p plug  space pause  q quit", style: Style {
+      dim: true,
+    })
   })
 
   if not app.is_paused and ui.every("tick", tick_time) { app.world.step() }
+
+  // The timer is named after the notice, so a new notice gets its full time.
+  if not app.notice.is_empty() and ui.after(app.notice, notice_time) { app.notice.clear() }
   move_keys(edit app)
+  if ui.is_pressed(:tab) { app.jump_to_vent(1) }
+  if ui.is_pressed(:tab, mods: :shift) { app.jump_to_vent(-1) }
+  if ui.is_pressed(:char('d')) { app.drill() }
+  if ui.is_pressed(:char('p')) { app.plug() }
   if ui.is_pressed(:char(' ')) { app.is_paused = not app.is_paused }
   if ui.is_pressed(:char('q')) { ui.quit() }
 }
 
 // The rows above and below the scene.
-const bar_rows = 2
+const bar_rows = 3
 
 // Puts the game in the middle of a screen that's larger than it needs.
 fn centered(children: fn()) {

@@ -23,7 +23,7 @@ fn Player.wait(edit self, ticks: Int) {
 test "the screen shows the chimney and its vent" {
   var player = Player.new()
   screen = player.press("")
-  expect screen.contains("▟███▙") and screen.contains(" A     24  ■■■■■■■■■■")
+  expect screen.contains("▟█│█▙") and screen.contains(" A     24  ■■■■■■■■■■")
 }
 
 test "arrows and letters move the cursor, and capitals move it further" {
@@ -43,7 +43,7 @@ test "the cursor stays in sight at every edge of the world" {
 
 test "the probe reads whatever is under the cursor" {
   var player = Player.new()
-  player.app.cursor = player.app.world.vents.open[0].mouth
+  player.app.cursor = player.app.world.chimney.vents.open[0].mouth
   expect player.press("").contains("Water: too hot")
   expect player.press("j").contains("Rock: pyrrhotite")
   expect player.press("HHHH").contains("Water: no food")
@@ -56,4 +56,22 @@ test "time passes until space is pressed" {
   expect player.press(" ").contains("PAUSED")
   player.wait(3)
   expect player.app.world.tick == 3
+}
+
+test "d drills at the cursor, tab goes round the vents and p plugs one" {
+  var player = Player.new()
+  screen = player.press("d")
+  expect screen.contains("You drilled B. New rock is now chalcopyrite.")
+  expect screen.contains("›B     12") and screen.contains("●●○")
+  expect player.press("\t").contains("›A")
+  expect player.press("\x1b[Z").contains("›B")
+  expect player.press("\tp").contains(" B     24")
+  expect player.press("j").contains("layer 5")
+}
+
+test "a refusal says why, for a while" {
+  var player = Player.new()
+  expect player.press(" \tp").contains("That's the last vent")
+  player.session.advance(notice_time)
+  expect not player.press("").contains("That's the last vent")
 }

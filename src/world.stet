@@ -2,32 +2,51 @@
 // seed and the same moves always give the same game.
 import math { tau }
 import random
+import ./chimney { Chimney, Refusal }
 import ./grid { Spot }
-import ./terrain { Terrain, first_summit, source }
-import ./vents { Vents }
 import ./water { Water }
 
 const first_supply = 24
 const ticks_per_tide = 170
+
+pub const max_bits = 3
+const ticks_per_bit = 120
 
 // How long the plumes flow before the game starts.
 const warm_up_ticks = 40
 
 pub type World {
   pub readonly tick: Size = 0,
-  pub readonly terrain: Terrain,
-  pub readonly vents: Vents,
+  pub readonly chimney: Chimney,
   pub readonly water: Water,
+  // Each drill bit takes `ticks_per_bit` of this.
+  drill_charge: Size = max_bits * ticks_per_bit,
 }
 
 pub fn World.new(seed: u32) -> World {
   var rng = random.new(seed)
-  terrain = Terrain.new(edit rng)
-  pipe = List.filled_by(first_summit.y + 1, y => Spot { x: source.x, y })
-  vents = Vents.new(first_supply, pipe, Spot { x: source.x, y: first_summit.y + 1 })
+  chimney = Chimney.new(first_supply, edit rng)
   var water = Water.new()
-  for _ in 0..warm_up_ticks { water.step(terrain, vents.open, 0.0) }
-  World { terrain, vents, water }
+  for _ in 0..warm_up_ticks { water.step(chimney.terrain, chimney.vents.open, 0.0) }
+  World { chimney, water }
+}
+
+pub fn World.bits(self) -> Size { @drill_charge / ticks_per_bit }
+
+// Returns the new vent's mouth.
+pub fn World.drill(edit self, aim: Spot) -> Spot {
+  claim if fails { identical(self, old self) }
+
+  if @bits() == 0 { fail Refusal.no_bit }
+  mouth = @chimney.drill(aim, @tick)
+  @drill_charge -= ticks_per_bit
+  mouth
+}
+
+pub fn World.plug(edit self, aim: Spot) {
+  claim if fails { identical(self, old self) }
+
+  @chimney.plug(aim, @tick)
 }
 
 // From -1, for a full current to the left, to 1.
@@ -35,5 +54,6 @@ pub fn World.tide(self) -> F64 { (tau * F64(@tick) / F64(ticks_per_tide)).sin() 
 
 pub fn World.step(edit self) {
   @tick += 1
-  @water.step(@terrain, @vents.open, @tide())
+  @drill_charge = min(@drill_charge + 1, max_bits * ticks_per_bit)
+  @water.step(@chimney.terrain, @chimney.vents.open, @tide())
 }

@@ -1,0 +1,125 @@
+// The chimney's rock, its plumbing and its history, which change together.
+import random { Rng }
+import ./grid { Spot, every_spot }
+import ./terrain { Rock, Terrain, first_layers, first_summit, source }
+import ./vents { Supply, Vents }
+
+// What began a layer. A vent is given by its letter.
+pub type Cause = nature | drilling(Char) | plugging(Char)
+
+pub fn Cause.title(self) -> Text {
+  match self {
+    :nature => "before you came"
+    :drilling(name) => "drilled {name}"
+    :plugging(name) => "plugged {name}"
+  }
+}
+
+pub data Layer { cause: Cause, tick: Size }
+
+// New rock always belongs to the last layer.
+pub type Chimney {
+  pub readonly terrain: Terrain,
+  pub readonly vents: Vents,
+  pub readonly layers: List<Layer>,
+}
+  claim @layers.size > 0
+
+pub table Refusal | message: Str {
+  no_bit          | "You have no drill bit left. Another is on its way."
+  no_wall         | "There's nothing to drill here. Move to the chimney's wall."
+  no_vent         | "There's no vent here. Tab jumps to one."
+  last_vent       | "That's the last vent, and the water has to get out. Drill another first."
+}
+
+// How many columns away from the cursor a tool can work.
+const reach = 3
+
+pub fn Chimney.new(supply: Supply, edit rng: Rng) -> Chimney {
+  pipe = List.filled_by(first_summit.y + 1, y => Spot { x: source.x, y })
+  Chimney {
+    terrain: Terrain.new(edit rng),
+    vents: Vents.new(supply, pipe, Spot { x: source.x, y: first_summit.y + 1 }),
+    layers: List.filled(first_layers, Layer { cause: :nature, tick: 0 }),
+  }
+}
+
+// Drills at the wall that's nearest to `aim`, and returns the new vent's mouth.
+pub fn Chimney.drill(edit self, aim: Spot, tick: Size) -> Spot {
+  claim if fails { identical(self, old self) }
+  claim if succeeds {
+    @vents.open.size == old @vents.open.size + 1 and @layers.size == old @layers.size + 1
+  }
+
+  mouth = @drill_site(aim) else fail Refusal.no_wall
+  (junction, branch) = @route_to(mouth)
+  for spot in branch {
+    @terrain.put(spot, Rock { form: :vein, layer: @layers.size })
+  }
+
+  name = @vents.add(junction + branch, mouth)
+  @layers.push(Layer { cause: :drilling(name), tick })
+  mouth
+}
+
+// The seafloor is too hard to open a vent in, so a site has to touch the chimney's own rock.
+fn Chimney.drill_site(self, aim: Spot) -> Spot? {
+  every_spot
+    .filter(
+      spot => spot.is_within(reach, aim)
+        and not @terrain.is_rock(spot)
+        and not @vents.has_mouth(spot)
+    )
+    .filter(
+      spot => spot.neighbors()
+        .any(wall => @terrain.at(wall) is some(rock) and rock.form is not :basalt)
+    )
+    .min_by(spot => spot.squared_distance(aim))
+}
+
+// Finds the shortest way through the rock from an open pipe. Returns that pipe as far as the
+// junction, and the new branch.
+fn Chimney.route_to(self, mouth: Spot) -> (List<Spot>, List<Spot>) {
+  var toward_mouth = Map<Spot, Spot>(), frontier = Deque<Spot>()
+  frontier.push_back(mouth)
+  while frontier.pop_front() is some(spot) {
+    for vent in @vents.open {
+      junction = vent.pipe.find(spot) else continue
+      var branch = List<Spot>(), last = spot
+      while toward_mouth.get(last) is some(next) and next != mouth {
+        branch.push(next)
+        last = next
+      }
+
+      return (copy vent.pipe[..junction + 1], branch)
+    }
+
+    for neighbor in spot.neighbors() {
+      if @terrain.is_rock(neighbor) and not toward_mouth.has(neighbor) {
+        toward_mouth[neighbor] = spot
+        frontier.push_back(neighbor)
+      }
+    }
+  }
+
+  panic("all rock is joined to the source, where every pipe begins")
+}
+
+// Plugs the vent that's nearest to `aim`.
+pub fn Chimney.plug(edit self, aim: Spot, tick: Size) {
+  claim if fails { identical(self, old self) }
+  claim if succeeds {
+    @vents.open.size == old @vents.open.size - 1 and @layers.size == old @layers.size + 1
+  }
+
+  index = @vent_near(aim) else fail Refusal.no_vent
+  vent = @vents.close(index) else fail Refusal.last_vent
+  @terrain.put(vent.lip(), Rock { form: :plug, layer: @layers.size })
+  @layers.push(Layer { cause: :plugging(vent.name()), tick })
+}
+
+// Returns the position among the open vents of the one that a plug would go in.
+pub fn Chimney.vent_near(self, aim: Spot) -> Size? {
+  index = try @vents.open.find_min_by(vent => vent.mouth.squared_distance(aim))
+  if @vents.open[index].mouth.is_within(reach, aim) { index } else { none }
+}
