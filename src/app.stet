@@ -10,6 +10,10 @@ pub fn App.new(seed: u32) -> App {
   App { world: World.new(seed), cursor: Spot { x: first_summit.x - 5, y: first_summit.y - 3 } }
 }
 
+pub fn App.step(edit self) {
+  if @world.step().last() is some(news) { @notice = news.message() }
+}
+
 // The cursor stops at the world's edge.
 pub fn App.move_cursor(edit self, right: Int, up: Int) {
   @cursor = Spot {

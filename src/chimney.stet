@@ -1,8 +1,11 @@
 // The chimney's rock, its plumbing and its history, which change together.
 import random { Rng }
+import ./deposits
 import ./grid { Spot, every_spot }
+import ./news { News }
 import ./terrain { Rock, Terrain, first_layers, first_summit, source }
-import ./vents { Supply, Vents }
+import ./vents { Bore, Supply, Vents, full_bore }
+import ./water { Water }
 
 // What began a layer. A vent is given by its letter.
 pub type Cause = nature | drilling(Char) | plugging(Char)
@@ -122,4 +125,36 @@ pub fn Chimney.plug(edit self, aim: Spot, tick: Size) {
 pub fn Chimney.vent_near(self, aim: Spot) -> Size? {
   index = try @vents.open.find_min_by(vent => vent.mouth.squared_distance(aim))
   if @vents.open[index].mouth.is_within(reach, aim) { index } else { none }
+}
+
+// Lays down a tick's worth of rock around the vents.
+pub fn Chimney.grow(edit self, water: Water, edit rng: Rng) {
+  layer = @layers.size - 1
+  for index in 0..@vents.open.size {
+    vent = @vents.open[index]
+    growth = deposits.growth(vent, @terrain, @vents, water, edit rng) else continue
+    match growth {
+      :crust(spot) => @terrain.put(spot, Rock { form: :crust, layer })
+      :longer_pipe(mouth) => {
+        @terrain.put(vent.mouth, Rock { form: :crust, layer })
+        @vents.reroute(index, vent.pipe + [vent.mouth], mouth)
+      }
+    }
+  }
+}
+
+// Narrows every vent by a tick's worth of deposits.
+pub fn Chimney.choke(edit self, edit rng: Rng, edit news: List<News>) {
+  for index in reverse 0..@vents.open.size {
+    vent = @vents.open[index]
+    name = vent.name()
+    if Bore.of(vent.bore - deposits.narrowing(vent, edit rng)) is some(bore) {
+      @vents.set_bore(index, bore)
+    } else if @vents.close(index) is none {
+      @vents.set_bore(index, full_bore)
+      news.push(:blew_open(name))
+    } else {
+      news.push(:choked(name))
+    }
+  }
 }

@@ -51,3 +51,31 @@ test "drilling again and again in one place leaves the chimney sound" (aim: Spot
 
   expect_sound(chimney)
 }
+
+test "deposits choke a vent, and its flow goes to the other" {
+  var chimney = first_chimney(), rng = random.new(1), news = List<News>()
+  for _ in 0..300 { chimney.choke(edit rng, edit news) }
+  _ = chimney.drill(left_wall, 0)
+  expect chimney.vents.open[0].flow < chimney.vents.open[1].flow
+  while news.is_empty() { chimney.choke(edit rng, edit news) }
+  expect news == [:choked('A')]
+  expect chimney.vents.open.map(vent => (vent.name(), vent.flow)) == [('B', 24)]
+}
+
+test "the last vent is blown open again" {
+  var chimney = first_chimney(), rng = random.new(1), news = List<News>()
+  while news.is_empty() { chimney.choke(edit rng, edit news) }
+  expect news == [:blew_open('A')] and chimney.vents.open[0].bore == full_bore
+}
+
+test "new rock takes the newest layer, and lifts the vent" {
+  var chimney = first_chimney(), rng = random.new(1)
+  _ = chimney.drill(left_wall, 0)
+  before = chimney.terrain
+  for _ in 0..600 { chimney.grow(Water.new(), edit rng) }
+  grown = every_spot.filter(spot => chimney.terrain.at(spot) != before.at(spot))
+  expect grown.size > 30
+  expect grown.all(spot => not before.is_rock(spot) and chimney.terrain.at(spot)?.layer == 3)
+  expect chimney.vents.open[0].mouth.y > first_summit.y + 2
+  expect_sound(chimney)
+}

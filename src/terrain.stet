@@ -1,11 +1,11 @@
 // The seafloor and the chimney: which places are rock, and how each was made.
 import random { Rng }
-import ./grid { Spot, area, every_spot, width }
+import ./grid { Spot, area, every_spot, height, width }
 
 pub type Form =
   | basalt  // the seafloor itself
   | crust   // left by the vents
-  | vein    // where a pipe was drilled
+  | vein    // where a pipe runs, or once ran
   | plug    // where a vent was plugged
 
 // `layer` counts up from 0 as the chimney grows.
@@ -67,6 +67,45 @@ pub fn Terrain.has_rock(self, spot: Spot, right: Int, up: Int) -> Bool {
 }
 
 pub fn Terrain.put(edit self, spot: Spot, rock: Rock) { @cells[spot.index()] = rock }
+
+// The eight places around one, in order. Those at even positions share a side with it.
+const ring = [(0, 1), (1, 1), (1, 0), (1, -1), (0, -1), (-1, -1), (-1, 0), (-1, 1)]
+
+pub fn Terrain.rock_around(self, spot: Spot) -> Size {
+  ring.count(((right, up)) => @has_rock(spot, right, up))
+}
+
+// Rock stays below this row, so that there's always sea above it.
+const ceiling = height - 3
+
+// New rock has to touch old rock, and mustn't shut any water off from the sea. That's what keeps
+// every vent's way out clear.
+pub fn Terrain.can_grow(self, spot: Spot) -> Bool {
+  spot.y < ceiling
+    and not @is_rock(spot)
+    and spot.neighbors().any(other => @is_rock(other))
+    and @waters_beside(spot) == 1
+}
+
+// Counts the bodies of water that would be left beside this place if it were rock, going only by
+// the ring around it. Each is counted at its last side, going clockwise.
+fn Terrain.waters_beside(self, spot: Spot) -> Size {
+  is_water = ring.map(((right, up)) => spot.moved(right, up) is some(other) and not @is_rock(other))
+  [0, 2, 4, 6].count(
+    side => is_water[side] and not (is_water[side + 1] and is_water[(side + 2) % 8])
+  )
+}
+
+test "rock can't close the neck of a cave, but can fill it from the back" {
+  var terrain = Terrain.empty()
+  for (x, y) in [(5, 0), (4, 1), (6, 1), (4, 2), (6, 2)] {
+    terrain.put(Spot { x, y }, Rock { form: :crust })
+  }
+
+  expect not terrain.can_grow(Spot { x: 5, y: 2 })
+  expect terrain.can_grow(Spot { x: 5, y: 1 })
+  expect not terrain.can_grow(Spot { x: 20, y: 2 })
+}
 
 test "the first chimney stands on the floor, over the source" (seed: u8) {
   var rng = random.new(seed)

@@ -75,6 +75,13 @@ pub fn Vents.set_bore(edit self, index: Size, bore: Bore) {
   share(@supply, edit @open)
 }
 
+pub fn Vents.reroute(edit self, index: Size, take pipe: List<Spot>, mouth: Spot) {
+  require index < @open.size
+
+  @open[index].pipe = pipe
+  @open[index].mouth = mouth
+}
+
 // Hands out the supply a unit at a time, as seats are in a Sainte-Laguë election. Unlike rounding
 // each share, this never takes flow from a vent when another one narrows or closes.
 fn share(supply: Supply, edit vents: List<Vent>) {

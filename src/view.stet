@@ -33,7 +33,7 @@ pub fn show(edit app: App) {
     })
   })
 
-  if not app.is_paused and ui.every("tick", tick_time) { app.world.step() }
+  if not app.is_paused and ui.every("tick", tick_time) { app.step() }
 
   // The timer is named after the notice, so a new notice gets its full time.
   if not app.notice.is_empty() and ui.after(app.notice, notice_time) { app.notice.clear() }

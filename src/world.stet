@@ -1,9 +1,10 @@
 // The whole vent field, and the order in which things happen to it. It uses no ports, so the same
 // seed and the same moves always give the same game.
 import math { tau }
-import random
+import random { Rng }
 import ./chimney { Chimney, Refusal }
 import ./grid { Spot }
+import ./news { News }
 import ./water { Water }
 
 const first_supply = 24
@@ -19,6 +20,7 @@ pub type World {
   pub readonly tick: Size = 0,
   pub readonly chimney: Chimney,
   pub readonly water: Water,
+  rng: Rng,
   // Each drill bit takes `ticks_per_bit` of this.
   drill_charge: Size = max_bits * ticks_per_bit,
 }
@@ -28,7 +30,7 @@ pub fn World.new(seed: u32) -> World {
   chimney = Chimney.new(first_supply, edit rng)
   var water = Water.new()
   for _ in 0..warm_up_ticks { water.step(chimney.terrain, chimney.vents.open, 0.0) }
-  World { chimney, water }
+  World { chimney, water, rng }
 }
 
 pub fn World.bits(self) -> Size { @drill_charge / ticks_per_bit }
@@ -52,8 +54,12 @@ pub fn World.plug(edit self, aim: Spot) {
 // From -1, for a full current to the left, to 1.
 pub fn World.tide(self) -> F64 { (tau * F64(@tick) / F64(ticks_per_tide)).sin() }
 
-pub fn World.step(edit self) {
+pub fn World.step(edit self) -> List<News> {
+  var news = List<News>()
   @tick += 1
   @drill_charge = min(@drill_charge + 1, max_bits * ticks_per_bit)
   @water.step(@chimney.terrain, @chimney.vents.open, @tide())
+  @chimney.grow(@water, edit @rng)
+  @chimney.choke(edit @rng, edit news)
+  news
 }
