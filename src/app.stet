@@ -1,6 +1,6 @@
 // The state of the interface, and what the player can do to it.
 import ./grid { Spot, height, width }
-import ./palette { mineral_of }
+import ./palette { layer_name }
 import ./terrain { first_summit }
 import ./world { World }
 
@@ -50,5 +50,5 @@ pub fn App.plug(edit self) {
 fn App.announce_layer(edit self) {
   layers = @world.chimney.layers
   newest = layers.size - 1
-  @notice = "You {layers[newest].cause.title()}. New rock is now {mineral_of(newest).title}."
+  @notice = "You {layers[newest].cause.title()}. New rock is now {layer_name(newest)}."
 }

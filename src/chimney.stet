@@ -55,12 +55,9 @@ pub fn Chimney.drill(edit self, aim: Spot, tick: Size) -> Spot {
   }
 
   mouth = @drill_site(aim) else fail Refusal.no_wall
-  (junction, branch) = @route_to(mouth)
-  for spot in branch {
-    @terrain.put(spot, Rock { form: :vein, layer: @layers.size })
-  }
-
-  name = @vents.add(junction + branch, mouth)
+  pipe = @pipe_to(mouth)
+  @terrain.put(pipe[pipe.size - 1], Rock { form: :borehole, layer: @layers.size })
+  name = @vents.add(pipe, mouth)
   @layers.push(Layer { cause: :drilling(name), tick })
   mouth
 }
@@ -80,21 +77,21 @@ fn Chimney.drill_site(self, aim: Spot) -> Spot? {
     .min_by(spot => spot.squared_distance(aim))
 }
 
-// Finds the shortest way through the rock from an open pipe. Returns that pipe as far as the
-// junction, and the new branch.
-fn Chimney.route_to(self, mouth: Spot) -> (List<Spot>, List<Spot>) {
+// Returns a pipe from the source, which follows an open one and then takes the shortest way through
+// the rock.
+fn Chimney.pipe_to(self, mouth: Spot) -> List<Spot> {
   var toward_mouth = Map<Spot, Spot>(), frontier = Deque<Spot>()
   frontier.push_back(mouth)
   while frontier.pop_front() is some(spot) {
     for vent in @vents.open {
       junction = vent.pipe.find(spot) else continue
-      var branch = List<Spot>(), last = spot
+      var pipe = copy vent.pipe[..junction + 1], last = spot
       while toward_mouth.get(last) is some(next) and next != mouth {
-        branch.push(next)
+        pipe.push(next)
         last = next
       }
 
-      return (copy vent.pipe[..junction + 1], branch)
+      return pipe
     }
 
     for neighbor in spot.neighbors() {

@@ -13,7 +13,7 @@ test "a new vent is piped to the trunk, takes its share and begins a layer" {
   expect chimney.vents.open.map(vent => vent.flow) == [12, 12]
   expect chimney.vents.open[1].pipe.has(Spot { x: 28, y: 4 })
   expect chimney.layers.last() == Layer { cause: :drilling('B'), tick: 7 }
-  expect chimney.terrain.at(chimney.vents.open[1].lip()) == Rock { form: :vein, layer: 3 }
+  expect chimney.terrain.at(chimney.vents.open[1].lip()) == Rock { form: :borehole, layer: 3 }
   expect_sound(chimney)
 }
 

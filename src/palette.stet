@@ -39,22 +39,37 @@ pub table of_verdict(verdict: Verdict) -> Rgb {
   :barren    => rgb(0x6f93c9)
 }
 
-// Each layer is the next of these, and no two in a row look alike.
-pub table Mineral | title: Str     | color: Rgb {
-  pyrrhotite      | "pyrrhotite"   | rgb(0x6b5a4a)
-  sphalerite      | "sphalerite"   | rgb(0x565a70)
-  silica          | "silica"       | rgb(0x8a8d94)
-  chalcopyrite    | "chalcopyrite" | rgb(0xd9ae3a)
-  bornite         | "bornite"      | rgb(0x8a5fc0)
-  atacamite       | "atacamite"    | rgb(0x45a878)
-  goethite        | "goethite"     | rgb(0xb8702f)
-  covellite       | "covellite"    | rgb(0x4673cc)
-  sulfur          | "sulfur"       | rgb(0xc9d05a)
-  opal            | "opal"         | rgb(0x58b5c4)
-  anhydrite       | "anhydrite"    | rgb(0xd8d2c0)
+// These go gradually round the color wheel, so that layers from the same years look related.
+table Mineral  | color: Rgb {
+  sphalerite   | rgb(0x6c6a78)
+  pyrrhotite   | rgb(0x8a6f55)
+  goethite     | rgb(0xcf8236)
+  chalcopyrite | rgb(0xe3b83e)
+  sulfur       | rgb(0xc3cf5c)
+  atacamite    | rgb(0x56b56e)
+  opal         | rgb(0x4fb8c4)
+  covellite    | rgb(0x5585dd)
+  bornite      | rgb(0x9370d4)
+  barite       | rgb(0xb9a3c4)
+  anhydrite    | rgb(0xd8d2c0)
 }
 
-pub fn mineral_of(layer: Size) -> Mineral { Mineral.all[layer % Mineral.all.size] }
+// Each mineral makes two layers: a dark one, and then a bright one.
+fn mineral_of(layer: Size) -> Mineral { Mineral.all[layer / 2 % Mineral.all.size] }
+
+fn is_dark(layer: Size) -> Bool { layer % 2 == 0 }
+
+pub fn of_layer(layer: Size) -> Rgb {
+  mineral_of(layer).color.toward(abyss, if is_dark(layer) { 0.3 } else { 0.0 })
+}
+
+pub fn layer_name(layer: Size) -> Text {
+  "{if is_dark(layer) { "dark" } else { "bright" }} {mineral_of(layer).name}"
+}
+
+test "each layer has another color than the twenty before it" (layer: u16) {
+  for later in 1..=20 { expect of_layer(Int(layer) + later) != of_layer(layer) }
+}
 
 expect abyss.toward(white, 0.0) == abyss and abyss.toward(white, 7.0) == white
 expect rgb(0x000000).toward(rgb(0x204060), 0.5) == rgb(0x102030)

@@ -59,8 +59,8 @@ fn gauge(title: Str, amount: Str, limit: Str, is_met: Bool) {
 fn rock_probe(world: World, rock: Rock) {
   ui.column(height: :fixed(4), () => {
     if rock.form is :basalt { return heading("Rock: basalt") }
-    heading("Rock: {palette.mineral_of(rock.layer).title}")
-    ui.label("layer {rock.layer + 1}")
+    heading("Rock: layer {rock.layer + 1}")
+    ui.label(palette.layer_name(rock.layer))
     ui.label(world.chimney.layers[rock.layer].cause.title())
   })
 }

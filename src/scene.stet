@@ -72,7 +72,7 @@ fn paint(world: World) -> Picture {
 
 table inlay(form: Form) -> Char? {
   :basalt or :crust => none
-  :vein             => '∙'
+  :borehole         => '∘'
   :plug             => '×'
 }
 
@@ -158,8 +158,8 @@ fn water_color(sea: Rgb, reading: Reading, speck: F64) -> Rgb {
 }
 
 fn rock_color(rock: Rock, spot: Spot) -> Rgb {
-  color = if rock.form is :basalt { palette.basalt } else { palette.mineral_of(rock.layer).color }
-  color.toward(palette.abyss, 0.2 * grain(spot.x, spot.y))
+  color = if rock.form is :basalt { palette.basalt } else { palette.of_layer(rock.layer) }
+  color.toward(palette.sea, 0.25 + 0.12 * grain(spot.x, spot.y))
 }
 
 // Rounds off the corners that stick out.

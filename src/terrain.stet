@@ -3,10 +3,10 @@ import random { Rng }
 import ./grid { Spot, area, every_spot, height, width }
 
 pub type Form =
-  | basalt  // the seafloor itself
-  | crust   // left by the vents
-  | vein    // where a pipe runs, or once ran
-  | plug    // where a vent was plugged
+  | basalt    // the seafloor itself
+  | crust     // left by the vents
+  | borehole  // where a vent was drilled
+  | plug      // where a vent was plugged
 
 // `layer` counts up from 0 as the chimney grows.
 pub data Rock { form: Form, layer: Size = 0 }

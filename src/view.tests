@@ -45,7 +45,7 @@ test "the probe reads whatever is under the cursor" {
   var player = Player.new()
   player.app.cursor = player.app.world.chimney.vents.open[0].mouth
   expect player.press("").contains("Water: too hot")
-  expect player.press("j").contains("Rock: pyrrhotite")
+  expect player.press("j").contains("dark sphalerite")
   expect player.press("HHHH").contains("Water: no food")
 }
 
@@ -61,7 +61,7 @@ test "time passes until space is pressed" {
 test "d drills at the cursor, tab goes round the vents and p plugs one" {
   var player = Player.new()
   screen = player.press("d")
-  expect screen.contains("You drilled B. New rock is now chalcopyrite.")
+  expect screen.contains("You drilled B. New rock is now bright pyrrhotite.")
   expect screen.contains("›B     12") and screen.contains("●●○")
   expect player.press("\t").contains("›A")
   expect player.press("\x1b[Z").contains("›B")
