@@ -30,6 +30,8 @@ pub const basalt = rgb(0x2b2e38)
 pub const hot = rgb(0xff9a2e)
 pub const smoke = rgb(0x6a6470)
 pub const band = rgb(0x3fd0b0)
+pub const worm = rgb(0xff2b3d)
+pub const larva = rgb(0xffb3c4)
 pub const white = rgb(0xf4f1e8)
 
 pub table of_verdict(verdict: Verdict) -> Rgb {

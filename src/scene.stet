@@ -1,6 +1,7 @@
 // Paints the world, as one character for each place.
 import extra/tui { Frame, Style }
 import ./chimney { Chimney }
+import ./colony { Worm }
 import ./grid { Spot, area, every_spot, height, spot_at, width }
 import ./habitat { Reading }
 import ./palette { Rgb }
@@ -66,8 +67,26 @@ fn paint(world: World) -> Picture {
     }
   }
 
+  for larva in world.larvae { picture.mark(larva.spot, '•', palette.larva) }
+  for spot, worm in world.colony.worms { paint_worm(edit picture, world, spot, worm) }
   paint_plumbing(edit picture, world.chimney)
   picture
+}
+
+// An adult stands on its white tube, if there's room above for its red plume. A sick worm fades.
+fn paint_worm(edit picture: Picture, world: World, spot: Spot, worm: Worm) {
+  red = palette.smoke.toward(palette.worm, F64(worm.health) / 120.0)
+  if not worm.is_adult() { return picture.mark(spot, '╻', red) }
+  var head = spot
+  if spot.moved(0, 1) is some(above)
+      and not world.chimney.terrain.is_rock(above)
+      and not world.colony.worms.has(above) {
+    picture.mark(spot, '┃', palette.white)
+    head = above
+  }
+
+  paper = palette.sea.toward(red, 0.22)
+  picture.set(head, Cell { glyph: if worm.is_well() { '♦' } else { '◊' }, ink: red, paper })
 }
 
 table inlay(form: Form) -> Char? {

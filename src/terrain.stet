@@ -66,6 +66,11 @@ pub fn Terrain.has_rock(self, spot: Spot, right: Int, up: Int) -> Bool {
   spot.moved(right, up) is some(other) and @is_rock(other)
 }
 
+// Whether this is water with rock below or beside it. Nothing lives upside down.
+pub fn Terrain.is_foothold(self, spot: Spot) -> Bool {
+  not @is_rock(spot) and (@has_rock(spot, 0, -1) or @has_rock(spot, -1, 0) or @has_rock(spot, 1, 0))
+}
+
 pub fn Terrain.put(edit self, spot: Spot, rock: Rock) { @cells[spot.index()] = rock }
 
 // The eight places around one, in order. Those at even positions share a side with it.

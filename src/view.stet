@@ -3,6 +3,7 @@ import extra/term_ui as ui
 import extra/tui { Key, Style }
 import ./app { App }
 import ./grid
+import ./palette
 import ./panel
 import ./scene
 
@@ -61,6 +62,11 @@ fn centered(children: fn()) {
 fn title_bar(app: App) {
   ui.row(gap: 2, () => {
     ui.label("Chimney of Red Worms", style: Style { bold: true })
+    ui.label("Worms {app.world.colony.worms.size}", style: Style {
+      color: palette.worm.color(),
+      bold: true,
+    })
+
     ui.spacer()
     if app.is_paused { ui.label(" PAUSED ", style: Style { reverse: true }) }
   })

@@ -12,7 +12,7 @@ pub type Water { parcels: List<Parcel> } where parcels.size == area
 
 // These are the shares of a parcel that move or remain in one stir.
 const sideways_spread = 0.2
-const vertical_spread = 0.045
+const vertical_spread = 0.06
 const full_lift = 0.38
 const full_drift = 0.035
 const warmth_kept = 0.93
@@ -45,7 +45,7 @@ fn stirred(parcels: [Parcel], terrain: Terrain, tide: F64) -> List<Parcel> {
   for spot in every_spot {
     if terrain.is_rock(spot) { continue }
     parcel = parcels[spot.index()]
-    lift = full_lift * parcel.warmth / (parcel.warmth + 1.0)
+    lift = full_lift * parcel.warmth / (parcel.warmth + 3.0)
     moves = [
       (-1, 0, sideways_spread - full_drift * tide),
       (1, 0, sideways_spread + full_drift * tide),

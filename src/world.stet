@@ -3,7 +3,9 @@
 import math { tau }
 import random { Rng }
 import ./chimney { Chimney, Refusal }
+import ./colony { Colony }
 import ./grid { Spot }
+import ./larvae { Larva }
 import ./news { News }
 import ./water { Water }
 
@@ -20,6 +22,8 @@ pub type World {
   pub readonly tick: Size = 0,
   pub readonly chimney: Chimney,
   pub readonly water: Water,
+  pub readonly colony: Colony = Colony.new(),
+  pub readonly larvae: List<Larva> = [],
   rng: Rng,
   // Each drill bit takes `ticks_per_bit` of this.
   drill_charge: Size = max_bits * ticks_per_bit,
@@ -41,6 +45,7 @@ pub fn World.drill(edit self, aim: Spot) -> Spot {
 
   if @bits() == 0 { fail Refusal.no_bit }
   mouth = @chimney.drill(aim, @tick)
+  @colony.lose_uprooted(@chimney)
   @drill_charge -= ticks_per_bit
   mouth
 }
@@ -61,5 +66,16 @@ pub fn World.step(edit self) -> List<News> {
   @water.step(@chimney.terrain, @chimney.vents.open, @tide())
   @chimney.grow(@water, edit @rng)
   @chimney.choke(edit @rng, edit news)
+  @colony.lose_uprooted(@chimney)
+  @colony.live(@water)
+  larvae.release(edit @larvae, @colony, edit @rng)
+  larvae.swim(edit @larvae, @chimney.terrain, @water, edit @rng)
+  @settle_larvae()
   news
+}
+
+fn World.settle_larvae(edit self) {
+  for index in reverse 0..@larvae.size {
+    if @colony.settle(@larvae[index].spot, @chimney, @water) { _ = @larvae.swap_remove(index) }
+  }
 }

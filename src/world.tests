@@ -18,3 +18,10 @@ test "a refused drill costs no bit, and bits aren't saved up past the limit" {
   for _ in 0..ticks_per_bit { _ = world.step() }
   expect world.bits() == max_bits
 }
+
+test "larvae find a side vent, and make a colony there" {
+  var world = World.new(each(1, 2, 3))
+  _ = world.drill(Spot { x: 20, y: 3 })
+  for _ in 0..240 { _ = world.step() }
+  expect world.colony.worms.size >= 2
+}

@@ -1,0 +1,105 @@
+// The settled worms. Each is kept under its place, so there's no position that could be changed.
+import ./chimney { Chimney }
+import ./grid { Spot }
+import ./habitat { Verdict }
+import ./water { Water }
+
+pub const full_health = 200
+const first_health = 90
+
+// How many ticks of good water it takes to grow up.
+const adult_growth = 100
+
+pub type Health = Int where 1 <= it <= full_health
+
+// Worms are numbered in the order that they settled.
+pub data Worm { id: Size, health: Health = first_health, growth: Size = 0 }
+
+pub fn Worm.is_adult(self) -> Bool { @growth >= adult_growth }
+
+pub fn Worm.is_well(self) -> Bool { @health >= first_health }
+
+pub type Colony { pub readonly worms: Map<Spot, Worm> = Map(), pub readonly settled: Size = 0 }
+  claim every _, worm in @worms { worm.id < @settled }
+  claim every method { stays_put(old self, self) }
+
+  // Settling is the only way to become a worm.
+  claim every method except [settle] { @settled == old @settled }
+
+// Each worm has either settled since `before`, or is where it was then.
+pub spec fn stays_put(before: Colony, after: Colony) -> Bool {
+  after.settled >= before.settled and every spot, worm in after.worms {
+    worm.id >= before.settled or (before.worms.get(spot) is some(was) and was.id == worm.id)
+  }
+}
+
+// The rule for settling, in its own words and with its own numbers.
+pub spec fn suits_a_larva(spot: Spot, chimney: Chimney, water: Water) -> Bool {
+  terrain = chimney.terrain
+  reading = water.reading(spot)
+  terrain.at(spot) is none
+    and (terrain.has_rock(spot, 0, -1)
+      or terrain.has_rock(spot, -1, 0)
+      or terrain.has_rock(spot, 1, 0))
+    and (every vent in chimney.vents.open { vent.mouth != spot })
+    and reading.heat <= 40
+    and reading.sulfide >= 30
+    and reading.oxygen >= 50
+}
+
+pub fn Colony.new() -> Colony { Colony {} }
+
+// Returns whether a larva that's in this place settled there.
+pub fn Colony.settle(edit self, spot: Spot, chimney: Chimney, water: Water) -> Bool {
+  claim result == (not (old @worms).has(spot) and suits_a_larva(spot, chimney, water))
+  claim @settled == old @settled + if result { 1 } else { 0 }
+  claim if result { @worms.get(spot) == Worm { id: old @settled } }
+  claim every other: Spot {
+    (result and other == spot) or @worms.get(other) == (old @worms).get(other)
+  }
+
+  is_bare = has_foothold(spot, chimney) and not @worms.has(spot)
+  if not is_bare or water.reading(spot).verdict() is not :tolerable { return false }
+  @worms[spot] = Worm { id: @settled }
+  @settled += 1
+  true
+}
+
+fn has_foothold(spot: Spot, chimney: Chimney) -> Bool {
+  chimney.terrain.is_foothold(spot) and not chimney.vents.has_mouth(spot)
+}
+
+// What a tick in each kind of water does to a worm. It can go hungry for much longer than it can
+// stand heat.
+table health_change(verdict: Verdict) -> Int {
+  :tolerable => 2
+  :barren    => -1
+  :airless   => -2
+  :scalding  => -5
+}
+
+// Lets each worm thrive or suffer for a tick in the water that's around it.
+pub fn Colony.live(edit self, water: Water) {
+  for spot in @worms.keys() {
+    verdict = water.reading(spot).verdict()
+    if verdict is :tolerable and edit @worms.get(spot) is some(worm) { worm.growth += 1 }
+    @change_health(spot, health_change(verdict))
+  }
+}
+
+// A worm dies when it has no health left.
+fn Colony.change_health(edit self, spot: Spot, change: Int) {
+  edit worm = @worms.get(spot) else return
+  if Health.of(min(worm.health + change, full_health)) is some(health) {
+    worm.health = health
+  } else {
+    _ = @worms.swap_remove(spot)
+  }
+}
+
+// A worm can't get out of the way, so it dies if rock or a vent takes its place, or its rock falls.
+pub fn Colony.lose_uprooted(edit self, chimney: Chimney) {
+  claim every spot, _ in @worms { has_foothold(spot, chimney) }
+
+  @worms.retain((spot, _) => has_foothold(spot, chimney))
+}

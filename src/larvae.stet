@@ -1,0 +1,87 @@
+// Larvae, which drift in from other vents or are released by the colony, and look for a home.
+import random { Rng }
+import ./colony { Colony }
+import ./grid { Spot, height, width }
+import ./habitat { Verdict }
+import ./terrain { Terrain }
+import ./water { Water }
+
+// `heading` is the way that it swims until it smells a plume: -1 for left, or 1.
+pub data Larva { spot: Spot, heading: Int, age: Size = 0 }
+
+const lifetime = 200
+const ticks_per_stranger = 9
+const ticks_per_brood = 260
+const faintest_scent = 12
+
+// Adds this tick's new larvae.
+pub fn release(edit larvae: List<Larva>, colony: Colony, edit rng: Rng) {
+  if rng.below(ticks_per_stranger) == 0 {
+    heading = any_heading(edit rng)
+    spot = Spot { x: if heading > 0 { 0 } else { width - 1 }, y: rng.between(4, height - 6) }
+    larvae.push(Larva { spot, heading })
+  }
+
+  for spot, worm in colony.worms {
+    if worm.is_adult() and worm.is_well() and rng.below(ticks_per_brood) == 0 {
+      larvae.push(Larva { spot, heading: any_heading(edit rng) })
+    }
+  }
+}
+
+fn any_heading(edit rng: Rng) -> Int {
+  if rng.chance(0.5) { 1 } else { -1 }
+}
+
+// Moves each larva for a tick, and drops those that are too old, cooked or buried.
+pub fn swim(edit larvae: List<Larva>, terrain: Terrain, water: Water, edit rng: Rng) {
+  for edit larva in larvae {
+    larva.age += 1
+    if rng.chance(0.6) { larva.spot = next_spot(larva, terrain, water, edit rng) }
+  }
+
+  larvae.retain(larva => {
+    larva.age < lifetime
+      and not terrain.is_rock(larva.spot)
+      and water.reading(larva.spot).verdict() is not :scalding
+  })
+}
+
+table appeal(verdict: Verdict) -> F64 {
+  :tolerable => 5.0
+  :barren    => 1.0
+  :airless   => 0.3
+  :scalding  => 0.02
+}
+
+// Once a larva smells a plume, it sinks along the edge toward the rock.
+fn next_spot(larva: Larva, terrain: Terrain, water: Water, edit rng: Rng) -> Spot {
+  has_scent = water.reading(larva.spot).sulfide >= faintest_scent
+  choices = larva.spot.neighbors().filter(spot => not terrain.is_rock(spot))
+  weights = choices.map(spot => {
+    is_ahead = if has_scent {
+      spot.y < larva.spot.y
+    } else {
+      spot.x == larva.spot.x + larva.heading
+    }
+
+    pull = if not is_ahead { 1.0 } else if has_scent { 2.5 } else { 9.0 }
+    pull * appeal(water.reading(spot).verdict())
+  })
+
+  if rng.weighted(weights) is some(index) { choices[index] } else { larva.spot }
+}
+
+test "a larva swims on through the open sea until it's too old" {
+  var rng = random.new(1), larvae: List<Larva> = [Larva { spot: Spot { x: 0, y: 15 }, heading: 1 }]
+  for _ in 1..lifetime { swim(edit larvae, Terrain.empty(), Water.new(), edit rng) }
+  expect larvae[0].spot.x > 40
+  swim(edit larvae, Terrain.empty(), Water.new(), edit rng)
+  expect larvae.is_empty()
+}
+
+test "larvae keep coming when there's no colony" {
+  var rng = random.new(1), larvae = List<Larva>()
+  for _ in 0..100 { release(edit larvae, Colony.new(), edit rng) }
+  expect larvae.size > 3
+}
