@@ -6,6 +6,7 @@ import ./water { Water }
 
 pub const full_health = 200
 const first_health = 90
+const bite = 7
 
 // How many ticks of good water it takes to grow up.
 const adult_growth = 100
@@ -86,6 +87,9 @@ pub fn Colony.live(edit self, water: Water) {
     @change_health(spot, health_change(verdict))
   }
 }
+
+// A crab takes a bite of the worm that's here.
+pub fn Colony.graze(edit self, spot: Spot) { @change_health(spot, -bite) }
 
 // A worm dies when it has no health left.
 fn Colony.change_health(edit self, spot: Spot, change: Int) {

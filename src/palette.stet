@@ -32,6 +32,7 @@ pub const smoke = rgb(0x6a6470)
 pub const band = rgb(0x3fd0b0)
 pub const worm = rgb(0xff2b3d)
 pub const larva = rgb(0xffb3c4)
+pub const crab = rgb(0xfff3a8)
 pub const white = rgb(0xf4f1e8)
 
 pub table of_verdict(verdict: Verdict) -> Rgb {

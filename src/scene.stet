@@ -69,6 +69,7 @@ fn paint(world: World) -> Picture {
 
   for larva in world.larvae { picture.mark(larva.spot, '•', palette.larva) }
   for spot, worm in world.colony.worms { paint_worm(edit picture, world, spot, worm) }
+  for crab in world.crabs { picture.mark(crab.spot, 'ж', palette.crab) }
   paint_plumbing(edit picture, world.chimney)
   picture
 }

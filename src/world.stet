@@ -4,6 +4,7 @@ import math { tau }
 import random { Rng }
 import ./chimney { Chimney, Refusal }
 import ./colony { Colony }
+import ./crabs { Crab }
 import ./grid { Spot }
 import ./larvae { Larva }
 import ./news { News }
@@ -24,6 +25,7 @@ pub type World {
   pub readonly water: Water,
   pub readonly colony: Colony = Colony.new(),
   pub readonly larvae: List<Larva> = [],
+  pub readonly crabs: List<Crab> = [],
   rng: Rng,
   // Each drill bit takes `ticks_per_bit` of this.
   drill_charge: Size = max_bits * ticks_per_bit,
@@ -68,6 +70,8 @@ pub fn World.step(edit self) -> List<News> {
   @chimney.choke(edit @rng, edit news)
   @colony.lose_uprooted(@chimney)
   @colony.live(@water)
+  crabs.arrive(edit @crabs, @chimney.terrain, @colony, edit @rng, edit news)
+  crabs.step(edit @crabs, @chimney.terrain, @water, edit @colony, @tick)
   larvae.release(edit @larvae, @colony, edit @rng)
   larvae.swim(edit @larvae, @chimney.terrain, @water, edit @rng)
   @settle_larvae()
@@ -76,6 +80,8 @@ pub fn World.step(edit self) -> List<News> {
 
 fn World.settle_larvae(edit self) {
   for index in reverse 0..@larvae.size {
-    if @colony.settle(@larvae[index].spot, @chimney, @water) { _ = @larvae.swap_remove(index) }
+    spot = @larvae[index].spot
+    if @crabs.any(crab => crab.spot == spot) { continue }
+    if @colony.settle(spot, @chimney, @water) { _ = @larvae.swap_remove(index) }
   }
 }
