@@ -29,6 +29,10 @@ pub fn App.jump_to_vent(edit self, step: Int) {
   @cursor = vents[next.floor_mod(vents.size)].mouth
 }
 
+pub fn App.jump_to_crack(edit self) {
+  if @world.chimney.crack is some(crack) { @cursor = crack.neck[0] }
+}
+
 pub fn App.drill(edit self) {
   @cursor = @world.drill(@cursor) catch refusal {
     @notice = refusal.message

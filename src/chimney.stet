@@ -3,6 +3,7 @@ import random { Rng }
 import ./deposits
 import ./grid { Spot, every_spot }
 import ./news { News }
+import ./spires { Debris, Spire, weak_spire_at, weakest }
 import ./terrain { Rock, Terrain, first_layers, first_summit, source }
 import ./vents { Bore, Supply, Vents, full_bore }
 import ./water { Water }
@@ -20,11 +21,16 @@ pub fn Cause.title(self) -> Text {
 
 pub data Layer { cause: Cause, tick: Size }
 
+// A warning that the spire above these places is about to fall.
+pub data Crack { neck: List<Spot>, breaks_at: Size }
+
 // New rock always belongs to the last layer.
 pub type Chimney {
   pub readonly terrain: Terrain,
   pub readonly vents: Vents,
   pub readonly layers: List<Layer>,
+  pub readonly crack: Crack? = none,
+  pub readonly debris: List<Debris> = [],
 }
   claim @layers.size > 0
 
@@ -56,7 +62,7 @@ pub fn Chimney.drill(edit self, aim: Spot, tick: Size) -> Spot {
 
   mouth = @drill_site(aim) else fail Refusal.no_wall
   pipe = @pipe_to(mouth)
-  @terrain.put(pipe[pipe.size - 1], Rock { form: :borehole, layer: @layers.size })
+  @terrain.put(pipe[pipe.size - 1], Rock { form: :borehole, layer: @layers.size, laid_at: tick })
   name = @vents.add(pipe, mouth)
   @layers.push(Layer { cause: :drilling(name), tick })
   mouth
@@ -114,7 +120,7 @@ pub fn Chimney.plug(edit self, aim: Spot, tick: Size) {
 
   index = @vent_near(aim) else fail Refusal.no_vent
   vent = @vents.close(index) else fail Refusal.last_vent
-  @terrain.put(vent.lip(), Rock { form: :plug, layer: @layers.size })
+  @terrain.put(vent.lip(), Rock { form: :plug, layer: @layers.size, laid_at: tick })
   @layers.push(Layer { cause: :plugging(vent.name()), tick })
 }
 
@@ -125,15 +131,15 @@ pub fn Chimney.vent_near(self, aim: Spot) -> Size? {
 }
 
 // Lays down a tick's worth of rock around the vents.
-pub fn Chimney.grow(edit self, water: Water, edit rng: Rng) {
-  layer = @layers.size - 1
+pub fn Chimney.grow(edit self, water: Water, tick: Size, edit rng: Rng) {
+  fresh = Rock { form: :crust, layer: @layers.size - 1, laid_at: tick }
   for index in 0..@vents.open.size {
     vent = @vents.open[index]
     growth = deposits.growth(vent, @terrain, @vents, water, edit rng) else continue
     match growth {
-      :crust(spot) => @terrain.put(spot, Rock { form: :crust, layer })
+      :crust(spot) => @terrain.put(spot, fresh)
       :longer_pipe(mouth) => {
-        @terrain.put(vent.mouth, Rock { form: :crust, layer })
+        @terrain.put(vent.mouth, fresh)
         @vents.reroute(index, vent.pipe + [vent.mouth], mouth)
       }
     }
@@ -152,6 +158,55 @@ pub fn Chimney.choke(edit self, edit rng: Rng, edit news: List<News>) {
       news.push(:blew_open(name))
     } else {
       news.push(:choked(name))
+    }
+  }
+}
+
+const ticks_between_cracks = 60
+const ticks_of_warning = 80
+
+// Cracks an old spire, and topples it a little later unless fresh rock has mended it by then.
+pub fn Chimney.weather(edit self, tick: Size, edit rng: Rng, edit news: List<News>) {
+  if @crack is some(crack) {
+    if weak_spire_at(crack.neck[0], @terrain, tick) is some(spire) {
+      if tick < crack.breaks_at { return }
+      @topple(spire, edit rng)
+      news.push(:toppled)
+    } else {
+      news.push(:mended)
+    }
+
+    @crack = none
+  } else if tick % ticks_between_cracks == 0 and weakest(@terrain, tick) is some(spire) {
+    @crack = Crack { neck: spire.neck, breaks_at: tick + ticks_of_warning }
+    news.push(:cracked)
+  }
+}
+
+// A pipe that ran through the spire now opens at the stump. Those that break at one place become
+// one vent.
+fn Chimney.topple(edit self, spire: Spire, edit rng: Rng) {
+  @debris.append(spire.shatter(@terrain, edit rng))
+  for spot in spire.body { @terrain.clear(spot) }
+  for index in reverse 0..@vents.open.size {
+    pipe = @vents.open[index].pipe
+    cut = pipe.find_where(spot => spire.body.has(spot)) else continue
+    if @vents.has_mouth(pipe[cut]) {
+      _ = @vents.close(index)
+    } else {
+      @vents.reroute(index, copy pipe[..cut], pipe[cut])
+      @vents.set_bore(index, full_bore)
+    }
+  }
+}
+
+// Half of a fallen spire crumbles to nothing, and so does any piece that would block a vent.
+pub fn Chimney.drop_debris(edit self, edit rng: Rng) {
+  for index in reverse 0..@debris.size {
+    if @debris[index].fall(@terrain) { continue }
+    piece = @debris.swap_remove(index)
+    if rng.chance(0.5) and @terrain.can_grow(piece.spot) and not @vents.has_mouth(piece.spot) {
+      @terrain.put(piece.spot, Rock { ..piece.rock, form: :rubble })
     }
   }
 }

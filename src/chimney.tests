@@ -13,7 +13,8 @@ test "a new vent is piped to the trunk, takes its share and begins a layer" {
   expect chimney.vents.open.map(vent => vent.flow) == [12, 12]
   expect chimney.vents.open[1].pipe.has(Spot { x: 28, y: 4 })
   expect chimney.layers.last() == Layer { cause: :drilling('B'), tick: 7 }
-  expect chimney.terrain.at(chimney.vents.open[1].lip()) == Rock { form: :borehole, layer: 3 }
+  expect chimney.terrain.at(chimney.vents.open[1].lip())
+    == Rock { form: :borehole, layer: 3, laid_at: 7 }
   expect_sound(chimney)
 }
 
@@ -34,7 +35,7 @@ test "a plug sends its vent's flow to the others, and begins a layer" {
   chimney.plug(top, 9)
   expect chimney.vents.open.map(vent => (vent.name(), vent.flow)) == [('B', 24)]
   expect chimney.layers.last() == Layer { cause: :plugging('A'), tick: 9 }
-  expect chimney.terrain.at(first_summit) == Rock { form: :plug, layer: 4 }
+  expect chimney.terrain.at(first_summit) == Rock { form: :plug, layer: 4, laid_at: 9 }
 }
 
 test "a plug needs a vent, and not the last one" {
@@ -72,10 +73,43 @@ test "new rock takes the newest layer, and lifts the vent" {
   var chimney = first_chimney(), rng = random.new(1)
   _ = chimney.drill(left_wall, 0)
   before = chimney.terrain
-  for _ in 0..600 { chimney.grow(Water.new(), edit rng) }
+  for _ in 0..600 { chimney.grow(Water.new(), 0, edit rng) }
   grown = every_spot.filter(spot => chimney.terrain.at(spot) != before.at(spot))
   expect grown.size > 30
   expect grown.all(spot => not before.is_rock(spot) and chimney.terrain.at(spot)?.layer == 3)
   expect chimney.vents.open[0].mouth.y > first_summit.y + 2
   expect_sound(chimney)
+}
+
+// A tall chimney with two vents near its top, and the tick at which it cracked.
+fn cracked_chimney(edit rng: Rng, edit news: List<News>) -> (Chimney, Size) {
+  var chimney = first_chimney()
+  while chimney.vents.open[0].mouth.y < 22 { chimney.grow(Water.new(), 0, edit rng) }
+  _ = chimney.drill(chimney.vents.open[0].lip(), 0) catch _ { panic("there's a wall") }
+  tick = 10 * ticks_between_cracks
+  chimney.weather(tick, edit rng, edit news)
+  (chimney, tick)
+}
+
+test "a spire cracks and then topples, and the water leaves by its stump" {
+  var rng = random.new(each(1, 2, 3)), news = List<News>()
+  var (chimney, tick) = cracked_chimney(edit rng, edit news)
+  neck = chimney.crack?.neck else panic("it cracked")
+  chimney.weather(tick + ticks_of_warning - 1, edit rng, edit news)
+  expect news == [:cracked]
+  chimney.weather(tick + ticks_of_warning, edit rng, edit news)
+  expect news == [:cracked, :toppled]
+  expect chimney.vents.open.size == 1 and neck.has(chimney.vents.open[0].mouth)
+  while not chimney.debris.is_empty() { chimney.drop_debris(edit rng) }
+  expect every_spot.any(spot => chimney.terrain.at(spot)?.form == :rubble)
+  expect_sound(chimney)
+}
+
+test "drilling at a crack mends it" {
+  var rng = random.new(each(1, 2, 3)), news = List<News>()
+  var (chimney, tick) = cracked_chimney(edit rng, edit news)
+  neck = chimney.crack?.neck else panic("it cracked")
+  _ = chimney.drill(neck[0], tick)
+  chimney.weather(tick + ticks_of_warning, edit rng, edit news)
+  expect news == [:cracked, :mended] and chimney.debris.is_empty()
 }

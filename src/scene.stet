@@ -70,8 +70,28 @@ fn paint(world: World) -> Picture {
   for larva in world.larvae { picture.mark(larva.spot, '•', palette.larva) }
   for spot, worm in world.colony.worms { paint_worm(edit picture, world, spot, worm) }
   for crab in world.crabs { picture.mark(crab.spot, 'ж', palette.crab) }
+  paint_collapse(edit picture, world.chimney, world.tick)
   paint_plumbing(edit picture, world.chimney)
   picture
+}
+
+// A crack flashes until its spire falls.
+fn paint_collapse(edit picture: Picture, chimney: Chimney, tick: Size) {
+  if chimney.crack is some(crack) {
+    ink = if tick / 4 % 2 == 0 { palette.white } else { palette.hot }
+    for spot in crack.neck {
+      picture.set(spot, Cell {
+        glyph: if spot.x % 2 == 0 { '/' } else { '\\' },
+        ink,
+        paper: palette.basalt,
+      })
+    }
+  }
+
+  for piece in chimney.debris {
+    glyph = if (piece.spot.x + piece.spot.y) % 2 == 0 { '▚' } else { '▞' }
+    picture.mark(piece.spot, glyph, palette.of_layer(piece.rock.layer))
+  }
 }
 
 // An adult stands on its white tube, if there's room above for its red plume. A sick worm fades.
@@ -93,6 +113,7 @@ fn paint_worm(edit picture: Picture, world: World, spot: Spot, worm: Worm) {
 table inlay(form: Form) -> Char? {
   :basalt or :crust => none
   :borehole         => '∘'
+  :rubble           => '▖'
   :plug             => '×'
 }
 

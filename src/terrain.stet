@@ -7,9 +7,10 @@ pub type Form =
   | crust     // left by the vents
   | borehole  // where a vent was drilled
   | plug      // where a vent was plugged
+  | rubble    // from a fallen spire
 
-// `layer` counts up from 0 as the chimney grows.
-pub data Rock { form: Form, layer: Size = 0 }
+// `layer` counts up from 0 as the chimney grows, and `laid_at` is a tick.
+pub data Rock { form: Form, layer: Size = 0, laid_at: Size = 0 }
 
 pub type Terrain { cells: List<Rock?> } where cells.size == area
 
@@ -72,6 +73,8 @@ pub fn Terrain.is_foothold(self, spot: Spot) -> Bool {
 }
 
 pub fn Terrain.put(edit self, spot: Spot, rock: Rock) { @cells[spot.index()] = rock }
+
+pub fn Terrain.clear(edit self, spot: Spot) { @cells[spot.index()] = none }
 
 // The eight places around one, in order. Those at even positions share a side with it.
 const ring = [(0, 1), (1, 1), (1, 0), (1, -1), (0, -1), (-1, -1), (-1, 0), (-1, 1)]

@@ -41,6 +41,7 @@ pub fn show(edit app: App) {
   move_keys(edit app)
   if ui.is_pressed(:tab) { app.jump_to_vent(1) }
   if ui.is_pressed(:tab, mods: :shift) { app.jump_to_vent(-1) }
+  if ui.is_pressed(:char('c')) { app.jump_to_crack() }
   if ui.is_pressed(:char('d')) { app.drill() }
   if ui.is_pressed(:char('p')) { app.plug() }
   if ui.is_pressed(:char(' ')) { app.is_paused = not app.is_paused }

@@ -75,3 +75,13 @@ test "a refusal says why, for a while" {
   player.session.advance(notice_time)
   expect not player.press("").contains("That's the last vent")
 }
+
+test "c goes to a crack, where d mends it" {
+  var player = Player.new()
+  while player.app.world.chimney.crack is none { player.app.step() }
+  expect player.press("").contains("An old spire is cracking!")
+  expect player.press("c").contains("\\")
+  _ = player.press("d")
+  player.wait(1)
+  expect player.press("").contains("cemented the crack")
+}

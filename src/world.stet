@@ -66,8 +66,10 @@ pub fn World.step(edit self) -> List<News> {
   @tick += 1
   @drill_charge = min(@drill_charge + 1, max_bits * ticks_per_bit)
   @water.step(@chimney.terrain, @chimney.vents.open, @tide())
-  @chimney.grow(@water, edit @rng)
+  @chimney.grow(@water, @tick, edit @rng)
   @chimney.choke(edit @rng, edit news)
+  @chimney.weather(@tick, edit @rng, edit news)
+  @chimney.drop_debris(edit @rng)
   @colony.lose_uprooted(@chimney)
   @colony.live(@water)
   crabs.arrive(edit @crabs, @chimney.terrain, @colony, edit @rng, edit news)

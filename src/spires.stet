@@ -1,0 +1,94 @@
+// Which rock is too old and too slender to stand, and how its pieces fall.
+import random { Rng }
+import ./grid { Spot, every_spot, width }
+import ./terrain { Rock, Terrain, source }
+
+// Rock weakens once it's been this many ticks without any fresh mineral near it.
+pub const old_age = 420
+
+// `neck` is the stretch of one row where it would break, and `body` has the neck and all that it
+// holds up.
+pub data Spire { neck: List<Spot>, body: List<Spot> }
+
+// Returns the smallest spire that's ready to fall, so that a tower comes down from the top.
+pub fn weakest(terrain: Terrain, tick: Size) -> Spire? {
+  every_spot
+    .filter(spot => terrain.is_rock(spot) and not terrain.has_rock(spot, -1, 0))
+    .filter_map(spot => weak_spire_at(spot, terrain, tick))
+    .min_by(spire => spire.body.size)
+}
+
+// Returns the spire whose neck has this place in it, if that's too weak for its load.
+pub fn weak_spire_at(spot: Spot, terrain: Terrain, tick: Size) -> Spire? {
+  neck = try stretch_at(spot, terrain)
+  if not neck.all(part => is_old(part, terrain, tick)) { return none }
+  body = held_up_by(neck, terrain)
+  rows = (try body.max_by(part => part.y)).y - spot.y
+  if rows >= 3 + neck.size and body.size >= 7 * neck.size { Spire { neck, body } } else { none }
+}
+
+// Returns the unbroken rock to each side of a place, if there's water at both its ends.
+fn stretch_at(spot: Spot, terrain: Terrain) -> List<Spot>? {
+  if not terrain.is_rock(spot) { return none }
+  var first = spot, last = spot
+  while terrain.has_rock(first, -1, 0) { first.x -= 1 }
+  while terrain.has_rock(last, 1, 0) { last.x += 1 }
+  if first.x == 0 or last.x == width - 1 { return none }
+  List.filled_by(last.x - first.x + 1, i => Spot { x: first.x + i, y: spot.y })
+}
+
+// The seafloor never breaks, and fresh rock cements what's next to it.
+fn is_old(spot: Spot, terrain: Terrain, tick: Size) -> Bool {
+  terrain.at(spot)?.form != :basalt
+    and (spot.neighbors() + [spot]).all(
+      near => tick - (terrain.at(near)?.laid_at else 0) >= old_age
+    )
+}
+
+// Returns the neck, and the rock that's joined to the floor only through it.
+fn held_up_by(neck: [Spot], terrain: Terrain) -> List<Spot> {
+  var standing = Set<Spot>(), waiting: List<Spot> = [source]
+  while waiting.pop() is some(spot) {
+    if not terrain.is_rock(spot) or neck.has(spot) or standing.has(spot) { continue }
+    standing.add(spot)
+    waiting.append(spot.neighbors())
+  }
+
+  every_spot.filter(spot => terrain.is_rock(spot) and not standing.has(spot))
+}
+
+// A piece of a spire on its way down. `throw` is how many columns it has yet to fly to the right.
+pub data Debris { spot: Spot, rock: Rock, throw: Int }
+
+// A spire falls to one side, so its top flies furthest.
+pub fn Spire.shatter(self, terrain: Terrain, edit rng: Rng) -> List<Debris> {
+  side = if rng.chance(0.5) { 1 } else { -1 }
+  @body.map(spot => {
+    rock = terrain.at(spot) else panic("a spire is made of rock")
+    Debris { spot, rock, throw: side * (2 * (spot.y - @neck[0].y) + rng.below(4)) }
+  })
+}
+
+// Moves a piece for a tick, and returns false if it has come to rest.
+pub fn Debris.fall(edit self, terrain: Terrain) -> Bool {
+  if @throw != 0 and @slip(terrain, @throw.sign(), 0) {
+    @throw -= @throw.sign()
+    if @throw % 3 == 0 { _ = @slip(terrain, 0, -1) }
+    return true
+  }
+
+  @throw = 0
+  downhill = if @spot.x < source.x { -1 } else { 1 }
+  @slip(terrain, 0, -1) or @roll(terrain, downhill) or @roll(terrain, -downhill)
+}
+
+fn Debris.roll(edit self, terrain: Terrain, right: Int) -> Bool {
+  not terrain.has_rock(@spot, right, 0) and @slip(terrain, right, -1)
+}
+
+fn Debris.slip(edit self, terrain: Terrain, right: Int, up: Int) -> Bool {
+  next = @spot.moved(right, up) else return false
+  if terrain.is_rock(next) { return false }
+  @spot = next
+  true
+}

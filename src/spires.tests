@@ -1,0 +1,36 @@
+// A floor of one row, with a column on it that's three wide and this tall.
+fn column(rows: Int) -> Terrain {
+  var terrain = Terrain.empty()
+  for spot in every_spot {
+    if spot.y == 0 {
+      terrain.put(spot, Rock { form: :basalt })
+    } else if spot.y <= rows and 10 <= spot.x <= 12 {
+      terrain.put(spot, Rock { form: :crust })
+    }
+  }
+
+  terrain
+}
+
+test "a spire falls only when it's both old and slender" {
+  expect weakest(column(12), old_age - 1) is none
+  expect weakest(column(6), old_age) is none
+  spire = weakest(column(12), old_age) else panic("it's weak")
+  expect spire.neck == [10, 11, 12].map(x => Spot { x, y: 6 })
+  expect spire.body.size == 21 and spire.body.all(spot => spot.y >= 6)
+}
+
+test "fresh rock at a neck holds it" {
+  var terrain = column(7)
+  expect weakest(terrain, old_age) is not none
+  terrain.put(Spot { x: 10, y: 2 }, Rock { form: :borehole, laid_at: 5 })
+  expect weakest(terrain, old_age) is none
+}
+
+test "a piece comes to rest on rock" (spot: Spot, throw: i8) {
+  terrain = column(12)
+  if terrain.is_rock(spot) { return }
+  var piece = Debris { spot, rock: Rock { form: :crust }, throw }
+  while piece.fall(terrain) {}
+  expect not terrain.is_rock(piece.spot) and terrain.has_rock(piece.spot, 0, -1)
+}
