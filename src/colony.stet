@@ -66,7 +66,7 @@ pub fn Colony.settle(edit self, spot: Spot, chimney: Chimney, water: Water) -> B
   true
 }
 
-fn has_foothold(spot: Spot, chimney: Chimney) -> Bool {
+pub fn has_foothold(spot: Spot, chimney: Chimney) -> Bool {
   chimney.terrain.is_foothold(spot) and not chimney.vents.has_mouth(spot)
 }
 

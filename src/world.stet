@@ -3,7 +3,7 @@
 import math { tau }
 import random { Rng }
 import ./chimney { Chimney, Refusal }
-import ./colony { Colony }
+import ./colony { Colony, has_foothold, stays_put, suits_a_larva }
 import ./crabs { Crab }
 import ./grid { Spot }
 import ./larvae { Larva }
@@ -30,6 +30,12 @@ pub type World {
   // Each drill bit takes `ticks_per_bit` of this.
   drill_charge: Size = max_bits * ticks_per_bit,
 }
+  // No worm is inside rock, on a vent or hanging in the water.
+  claim every spot, _ in @colony.worms { has_foothold(spot, @chimney) }
+
+  // Nothing that the player or the sea does moves a worm, and only time brings new ones.
+  claim every method { stays_put(old @colony, @colony) }
+  claim every method except [step, settle_larvae] { @colony.settled == old @colony.settled }
 
 pub fn World.new(seed: u32) -> World {
   var rng = random.new(seed)
@@ -56,12 +62,16 @@ pub fn World.plug(edit self, aim: Spot) {
   claim if fails { identical(self, old self) }
 
   @chimney.plug(aim, @tick)
+  @colony.lose_uprooted(@chimney)
 }
 
 // From -1, for a full current to the left, to 1.
 pub fn World.tide(self) -> F64 { (tau * F64(@tick) / F64(ticks_per_tide)).sin() }
 
 pub fn World.step(edit self) -> List<News> {
+  // Larvae settle last, so this holds of the world that the player then sees.
+  claim @newcomers_belong(old @colony.settled)
+
   var news = List<News>()
   @tick += 1
   @drill_charge = min(@drill_charge + 1, max_bits * ticks_per_bit)
@@ -80,10 +90,24 @@ pub fn World.step(edit self) -> List<News> {
   news
 }
 
+fn has_crab(crabs: [Crab], spot: Spot) -> Bool { crabs.any(crab => crab.spot == spot) }
+
 fn World.settle_larvae(edit self) {
+  claim identical(self, World { ..old self, colony: @colony, larvae: @larvae })
+  claim @newcomers_belong(old @colony.settled)
+
   for index in reverse 0..@larvae.size {
+    invariant @newcomers_belong(old @colony.settled)
+
     spot = @larvae[index].spot
-    if @crabs.any(crab => crab.spot == spot) { continue }
+    if has_crab(@crabs, spot) { continue }
     if @colony.settle(spot, @chimney, @water) { _ = @larvae.swap_remove(index) }
+  }
+}
+
+// Each worm from this id on is on bare rock in tolerable water.
+spec fn World.newcomers_belong(self, first_id: Int) -> Bool {
+  every spot, worm in @colony.worms {
+    worm.id < first_id or (suits_a_larva(spot, @chimney, @water) and not has_crab(@crabs, spot))
   }
 }
