@@ -53,6 +53,8 @@ pub fn Chimney.new(supply: Supply, edit rng: Rng) -> Chimney {
   }
 }
 
+pub fn Chimney.set_supply(edit self, supply: Supply) { @vents.set_supply(supply) }
+
 // Drills at the wall that's nearest to `aim`, and returns the new vent's mouth.
 pub fn Chimney.drill(edit self, aim: Spot, tick: Size) -> Spot {
   claim if fails { identical(self, old self) }

@@ -69,7 +69,12 @@ fn vent_list(world: World, cursor: Spot) {
   vents = world.chimney.vents
   bits = "●".repeat(world.bits()) + "○".repeat(max_bits - world.bits())
   ui.label("Drill bits {bits}")
-  heading("Supply {vents.supply}")
+  line([
+    Run { text: "Supply {vents.supply}", style: Style { bold: true } },
+    Run {
+      text: if world.supply_in(world.year() + 1) is some(next) { ", next year {next}" } else { "" },
+    },
+  ])
   ui.label("vent flow  opening", style: Style { dim: true })
   for index, vent in vents.open { vent_row(vent, world.chimney.vent_near(cursor) == index) }
 }

@@ -2,6 +2,7 @@
 import extra/term_ui as ui
 import extra/tui { Key, Style }
 import ./app { App }
+import ./calendar
 import ./grid
 import ./palette
 import ./panel
@@ -68,6 +69,8 @@ fn title_bar(app: App) {
       bold: true,
     })
 
+    ui.label("Year {app.world.year()}/{calendar.years}")
+    ui.label("Worm-years {app.world.worm_years()}")
     ui.spacer()
     if app.is_paused { ui.label(" PAUSED ", style: Style { reverse: true }) }
   })

@@ -2,15 +2,16 @@
 // seed and the same moves always give the same game.
 import math { tau }
 import random { Rng }
+import ./calendar { last_tick, ticks_per_year, year_of }
 import ./chimney { Chimney, Refusal }
 import ./colony { Colony, has_foothold, stays_put, suits_a_larva }
 import ./crabs { Crab }
 import ./grid { Spot }
 import ./larvae { Larva }
 import ./news { News }
+import ./vents { Supply }
 import ./water { Water }
 
-const first_supply = 24
 const ticks_per_tide = 170
 
 pub const max_bits = 3
@@ -26,6 +27,10 @@ pub type World {
   pub readonly colony: Colony = Colony.new(),
   pub readonly larvae: List<Larva> = [],
   pub readonly crabs: List<Crab> = [],
+  pub readonly most_worms: Size = 0,
+  // The worms that were alive at each tick, added up.
+  worm_ticks: Size = 0,
+  supplies: List<Supply>,
   rng: Rng,
   // Each drill bit takes `ticks_per_bit` of this.
   drill_charge: Size = max_bits * ticks_per_bit,
@@ -39,11 +44,22 @@ pub type World {
 
 pub fn World.new(seed: u32) -> World {
   var rng = random.new(seed)
-  chimney = Chimney.new(first_supply, edit rng)
+  supplies = calendar.supplies(edit rng)
+  chimney = Chimney.new(supplies[0], edit rng)
   var water = Water.new()
   for _ in 0..warm_up_ticks { water.step(chimney.terrain, chimney.vents.open, 0.0) }
-  World { chimney, water, rng }
+  World { chimney, water, supplies, rng }
 }
+
+pub fn World.year(self) -> Size { year_of(@tick) }
+
+pub fn World.is_over(self) -> Bool { @tick >= last_tick }
+
+// Returns none for a year that isn't part of the game.
+pub fn World.supply_in(self, year: Int) -> Supply? { @supplies.get(year - 1) }
+
+// The score. A worm that lives for a year earns one.
+pub fn World.worm_years(self) -> Size { @worm_ticks / ticks_per_year }
 
 pub fn World.bits(self) -> Size { @drill_charge / ticks_per_bit }
 
@@ -73,7 +89,14 @@ pub fn World.step(edit self) -> List<News> {
   claim @newcomers_belong(old @colony.settled)
 
   var news = List<News>()
+  if @is_over() { return news }
   @tick += 1
+  supply = @supplies[@year() - 1]
+  if supply != @chimney.vents.supply {
+    news.push(:supply_changed(@chimney.vents.supply, supply))
+    @chimney.set_supply(supply)
+  }
+
   @drill_charge = min(@drill_charge + 1, max_bits * ticks_per_bit)
   @water.step(@chimney.terrain, @chimney.vents.open, @tide())
   @chimney.grow(@water, @tick, edit @rng)
@@ -87,6 +110,8 @@ pub fn World.step(edit self) -> List<News> {
   larvae.release(edit @larvae, @colony, edit @rng)
   larvae.swim(edit @larvae, @chimney.terrain, @water, edit @rng)
   @settle_larvae()
+  @worm_ticks += @colony.worms.size
+  @most_worms = max(@most_worms, @colony.worms.size)
   news
 }
 

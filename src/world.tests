@@ -25,3 +25,28 @@ test "larvae find a side vent, and make a colony there" {
   for _ in 0..240 { _ = world.step() }
   expect world.colony.worms.size >= 2
 }
+
+test "a new year brings the supply that was forecast" {
+  var world = World.new(1)
+  forecast = world.supply_in(2) else panic("there's a second year")
+  for _ in 1..ticks_per_year { _ = world.step() }
+  expect world.chimney.vents.supply == 24
+  expect world.step().has(:supply_changed(24, forecast))
+  expect world.year() == 2 and world.chimney.vents.open[0].flow == forecast
+}
+
+test "the score adds up the living worms" {
+  var world = World.new(1), total = 0
+  _ = world.drill(Spot { x: 20, y: 3 })
+  for _ in 0..ticks_per_year {
+    _ = world.step()
+    total += world.colony.worms.size
+  }
+
+  expect world.worm_years() == total / 240 and world.worm_years() > 0
+}
+
+test "nothing happens after the last year" {
+  var world = World { ..World.new(1), tick: last_tick }
+  expect world.step().is_empty() and world.tick == last_tick
+}

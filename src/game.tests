@@ -1,0 +1,76 @@
+// Plays whole games, and checks the rules of NOTES.md from outside as they go.
+import random { Rng }
+import ./grid { Spot, every_spot }
+import ./news { News }
+import ./soundness { expect_sound }
+import ./world { World }
+
+// `worms` has the place of every worm that has been seen, by its id.
+type Watcher { worms: Map<Int, Spot> = Map() }
+
+fn Watcher.look(edit self, world: World) {
+  chimney = world.chimney
+  expect chimney.vents.open.sum(vent => vent.flow) == world.supply_in(world.year())
+  for spot, worm in world.colony.worms {
+    expect not chimney.terrain.is_rock(spot)
+    expect spot.neighbors().any(near => near.y <= spot.y and chimney.terrain.is_rock(near))
+    if not @worms.has(worm.id) {
+      reading = world.water.reading(spot)
+      expect reading.heat <= 40 and reading.sulfide >= 30 and reading.oxygen >= 50
+      @worms[worm.id] = spot
+    }
+
+    expect @worms[worm.id] == spot
+  }
+}
+
+// Plugs a vent or drills somewhere, and checks that it began a layer or else changed nothing.
+fn meddle(edit world: World, edit rng: Rng) {
+  before = world
+  rocks = every_spot.filter(spot => spot.y > 1 and world.chimney.terrain.is_rock(spot))
+  {
+    if rng.chance(0.25) {
+      world.plug((rng.choice(world.chimney.vents.open) else panic("one is open")).mouth)
+    } else {
+      _ = world.drill(rng.choice(rocks) else panic("there's a chimney"))
+    }
+  } catch _ {
+    expect world.chimney == before.chimney and world.bits() == before.bits()
+    return
+  }
+
+  newest = before.chimney.layers.size
+  expect world.chimney.layers[..newest] == before.chimney.layers[..]
+  expect every_spot.any(spot => world.chimney.terrain.at(spot)?.layer == newest)
+}
+
+// Returns all the game's news.
+fn play_checked(seed: u32, ticks_per_move: Int) -> List<News> {
+  var world = World.new(seed), rng = random.new(seed), watcher = Watcher {}, heard = List<News>()
+  watcher.look(world)
+  while not world.is_over() {
+    news = world.step()
+    watcher.look(world)
+    if world.tick % 60 == 0 or news.has(:toppled) { expect_sound(world.chimney) }
+    if not world.is_over() and rng.below(ticks_per_move) == 0 {
+      meddle(edit world, edit rng)
+      watcher.look(world)
+    }
+
+    heard.append(news)
+  }
+
+  heard
+}
+
+test "the rules hold through a game that's left alone" {
+  set_time_limit(120s)
+  news = play_checked(1, 1_000_000)
+  expect news.has(:toppled) and news.has(:blew_open('A'))
+}
+
+test "the rules hold through a game of random moves" {
+  set_time_limit(120s)
+  news = play_checked(each(2, 3), each(15, 200))
+  expect news.has(:crabs_came)
+}
