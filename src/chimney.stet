@@ -73,15 +73,9 @@ pub fn Chimney.drill(edit self, aim: Spot, tick: Size) -> Spot {
 // The seafloor is too hard to open a vent in, so a site has to touch the chimney's own rock.
 fn Chimney.drill_site(self, aim: Spot) -> Spot? {
   every_spot
-    .filter(
-      spot => spot.is_within(reach, aim)
-        and not @terrain.is_rock(spot)
-        and not @vents.has_mouth(spot)
-    )
-    .filter(
-      spot => spot.neighbors()
-        .any(wall => @terrain.at(wall) is some(rock) and rock.form is not :basalt)
-    )
+    .filter(spot => spot.is_within(reach, aim) and not @terrain.is_rock(spot))
+    .filter(spot => not @vents.has_mouth(spot))
+    .filter(spot => spot.neighbors().any(wall => @terrain.is_chimney(wall)))
     .min_by(spot => spot.squared_distance(aim))
 }
 
@@ -103,7 +97,13 @@ fn Chimney.pipe_to(self, mouth: Spot) -> List<Spot> {
     }
 
     for neighbor in spot.neighbors() {
-      if @terrain.is_rock(neighbor) and not toward_mouth.has(neighbor) {
+      is_drillable = if spot == mouth {
+        @terrain.is_chimney(neighbor)
+      } else {
+        @terrain.is_rock(neighbor)
+      }
+
+      if is_drillable and not toward_mouth.has(neighbor) {
         toward_mouth[neighbor] = spot
         frontier.push_back(neighbor)
       }
@@ -197,7 +197,6 @@ fn Chimney.topple(edit self, spire: Spire, edit rng: Rng) {
       _ = @vents.close(index)
     } else {
       @vents.reroute(index, copy pipe[..cut], pipe[cut])
-      @vents.set_bore(index, full_bore)
     }
   }
 }

@@ -28,6 +28,12 @@ test "open water and the seafloor can't be drilled" {
   expect chimney.drill(each(Spot { x: 10, y: 20 }, Spot { x: 3, y: 2 }), 0) fails :no_wall
 }
 
+test "a vent at the chimney's foot opens from the wall, and not from the floor" {
+  var chimney = first_chimney()
+  _ = chimney.drill(Spot { x: 17, y: 2 }, 0)
+  expect chimney.vents.open[1].lip() == Spot { x: 18, y: 2 }
+}
+
 test "a plug sends its vent's flow to the others, and begins a layer" {
   var chimney = first_chimney()
   top = chimney.vents.open[0].mouth

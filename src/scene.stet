@@ -113,7 +113,7 @@ fn paint_worm(edit picture: Picture, world: World, spot: Spot, worm: Worm) {
 table inlay(form: Form) -> Char? {
   :basalt or :crust => none
   :borehole         => '∘'
-  :rubble           => '▖'
+  :rubble           => '░'
   :plug             => '×'
 }
 

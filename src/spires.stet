@@ -4,7 +4,10 @@ import ./grid { Spot, every_spot, width }
 import ./terrain { Rock, Terrain, source }
 
 // Rock weakens once it's been this many ticks without any fresh mineral near it.
-pub const old_age = 420
+pub const old_age = 280
+
+// Anything wider is the tower itself, which stands.
+const widest_neck = 7
 
 // `neck` is the stretch of one row where it would break, and `body` has the neck and all that it
 // holds up.
@@ -21,10 +24,14 @@ pub fn weakest(terrain: Terrain, tick: Size) -> Spire? {
 // Returns the spire whose neck has this place in it, if that's too weak for its load.
 pub fn weak_spire_at(spot: Spot, terrain: Terrain, tick: Size) -> Spire? {
   neck = try stretch_at(spot, terrain)
-  if not neck.all(part => is_old(part, terrain, tick)) { return none }
+  if neck.size > widest_neck or not neck.all(part => is_old(part, terrain, tick)) { return none }
   body = held_up_by(neck, terrain)
   rows = (try body.max_by(part => part.y)).y - spot.y
-  if rows >= 3 + neck.size and body.size >= 7 * neck.size { Spire { neck, body } } else { none }
+  if rows >= 2 + neck.size / 2 and body.size >= 6 + 3 * neck.size {
+    Spire { neck, body }
+  } else {
+    none
+  }
 }
 
 // Returns the unbroken rock to each side of a place, if there's water at both its ends.
@@ -65,7 +72,7 @@ pub fn Spire.shatter(self, terrain: Terrain, edit rng: Rng) -> List<Debris> {
   side = if rng.chance(0.5) { 1 } else { -1 }
   @body.map(spot => {
     rock = terrain.at(spot) else panic("a spire is made of rock")
-    Debris { spot, rock, throw: side * (2 * (spot.y - @neck[0].y) + rng.below(4)) }
+    Debris { spot, rock, throw: side * (spot.y - @neck[0].y + 1 + rng.below(5)) }
   })
 }
 

@@ -14,14 +14,14 @@ fn column(rows: Int) -> Terrain {
 
 test "a spire falls only when it's both old and slender" {
   expect weakest(column(12), old_age - 1) is none
-  expect weakest(column(6), old_age) is none
+  expect weakest(column(4), old_age) is none
   spire = weakest(column(12), old_age) else panic("it's weak")
-  expect spire.neck == [10, 11, 12].map(x => Spot { x, y: 6 })
-  expect spire.body.size == 21 and spire.body.all(spot => spot.y >= 6)
+  expect spire.neck == [10, 11, 12].map(x => Spot { x, y: 8 })
+  expect spire.body.size == 15 and spire.body.all(spot => spot.y >= 8)
 }
 
 test "fresh rock at a neck holds it" {
-  var terrain = column(7)
+  var terrain = column(5)
   expect weakest(terrain, old_age) is not none
   terrain.put(Spot { x: 10, y: 2 }, Rock { form: :borehole, laid_at: 5 })
   expect weakest(terrain, old_age) is none

@@ -62,6 +62,10 @@ pub fn Terrain.at(self, spot: Spot) -> Rock? { @cells[spot.index()] }
 
 pub fn Terrain.is_rock(self, spot: Spot) -> Bool { @at(spot) is not none }
 
+pub fn Terrain.is_chimney(self, spot: Spot) -> Bool {
+  @at(spot) is some(rock) and rock.form is not :basalt
+}
+
 // Whether there's rock at this offset from `spot`. There's none outside the world.
 pub fn Terrain.has_rock(self, spot: Spot, right: Int, up: Int) -> Bool {
   spot.moved(right, up) is some(other) and @is_rock(other)
