@@ -4,7 +4,15 @@ import ./palette { layer_name }
 import ./terrain { first_summit }
 import ./world { World }
 
-pub data App { world: World, cursor: Spot, is_paused: Bool = false, notice: Text = "" }
+pub type Screen = sea | layers(selected: Size)
+
+pub data App {
+  world: World,
+  cursor: Spot,
+  screen: Screen = :sea,
+  is_paused: Bool = false,
+  notice: Text = "",
+}
 
 pub fn App.new(seed: u32) -> App {
   App { world: World.new(seed), cursor: Spot { x: first_summit.x - 5, y: first_summit.y - 3 } }
@@ -12,6 +20,18 @@ pub fn App.new(seed: u32) -> App {
 
 pub fn App.step(edit self) {
   if @world.step().last() is some(news) { @notice = news.message() }
+}
+
+// Time passes only while the player is watching the sea.
+pub fn App.is_running(self) -> Bool { @screen is :sea and not @is_paused and not @world.is_over() }
+
+pub fn App.show_layers(edit self) { @screen = :layers(@world.chimney.layers.size - 1) }
+
+// The selection stops at the oldest and newest layers.
+pub fn App.move_selection(edit self, step: Int) {
+  if @screen is :layers(selected) {
+    @screen = :layers((selected + step).clamp(0, @world.chimney.layers.size - 1))
+  }
 }
 
 // The cursor stops at the world's edge.

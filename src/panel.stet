@@ -22,7 +22,7 @@ pub fn show(app: App) {
 
 fn heading(title: Str) { ui.label(title, style: Style { bold: true }) }
 
-fn line(take runs: List<Run>) { ui.styled_text(runs, wraps: false) }
+pub fn line(take runs: List<Run>) { ui.styled_text(runs, wraps: false) }
 
 fn inked(color: Rgb) -> Style { Style { color: color.color() } }
 

@@ -23,17 +23,27 @@ fn Picture.mark(edit self, spot: Spot, glyph: Char, ink: Rgb) {
 // How many rows of water are kept in sight above the cursor.
 const headroom = 6
 
-// If the frame is too small for the world, it shows the part around the cursor.
+// The living scene, with the cursor.
 pub fn draw(edit frame: Frame, world: World, cursor: Spot) {
-  picture = paint(world)
-  left = (cursor.x - frame.columns / 2).clamp(0, max(width - frame.columns, 0))
-  above = min(headroom, frame.rows / 2)
-  bottom = (cursor.y + above + 1 - frame.rows).clamp(0, max(height - frame.rows, 0))
+  paint(world).show(edit frame, cursor, headroom, has_cursor: true)
+}
+
+// The bare tower, in which the rock that's newer than this layer is only a ghost.
+pub fn draw_layers(edit frame: Frame, world: World, newest: Size, focus: Spot) {
+  paint_layers(world, newest).show(edit frame, focus, 1, has_cursor: false)
+}
+
+// If the frame is too small for the world, this shows the part around `focus`, and as much of the
+// floor as it can.
+fn Picture.show(self, edit frame: Frame, focus: Spot, rows_above: Size, has_cursor: Bool) {
+  left = (focus.x - frame.columns / 2).clamp(0, max(width - frame.columns, 0))
+  above = min(rows_above, frame.rows / 2)
+  bottom = (focus.y + above + 1 - frame.rows).clamp(0, max(height - frame.rows, 0))
   for row in 0..frame.rows {
     for column in 0..frame.columns {
       spot = spot_at(left + column, bottom + frame.rows - 1 - row) else continue
-      cell = picture.cells[spot.index()]
-      if spot == cursor {
+      cell = @cells[spot.index()]
+      if has_cursor and spot == focus {
         frame.put(column, row, cell.under_cursor(), cursor_style)
       } else {
         style = Style { color: cell.ink.color(), background: cell.paper.color() }
@@ -59,12 +69,7 @@ fn paint(world: World) -> Picture {
   var picture = Picture { cells: every_spot.map(spot => water_cell(world, spot)) }
   for spot in every_spot {
     rock = world.chimney.terrain.at(spot) else continue
-    color = rock_color(rock, spot)
-    if inlay(rock.form) is some(glyph) {
-      picture.set(spot, Cell { glyph, ink: color.toward(palette.abyss, 0.55), paper: color })
-    } else {
-      picture.mark(spot, outline(world.chimney.terrain, spot), color)
-    }
+    paint_rock(edit picture, world.chimney.terrain, spot, rock.form, rock_color(rock, spot))
   }
 
   for larva in world.larvae { picture.mark(larva.spot, '•', palette.larva) }
@@ -73,6 +78,33 @@ fn paint(world: World) -> Picture {
   paint_collapse(edit picture, world.chimney, world.tick)
   paint_plumbing(edit picture, world.chimney)
   picture
+}
+
+fn paint_layers(world: World, newest: Size) -> Picture {
+  terrain = world.chimney.terrain
+  var picture = Picture { cells: every_spot.map(spot => open_sea(spot)) }
+  for spot in every_spot {
+    rock = terrain.at(spot) else continue
+    if rock.layer > newest {
+      picture.mark(spot, '·', palette.smoke)
+    } else {
+      paint_rock(edit picture, terrain, spot, rock.form, true_color(rock))
+    }
+  }
+
+  if newest == world.chimney.layers.size - 1 {
+    for spot, worm in world.colony.worms { paint_worm(edit picture, world, spot, worm) }
+  }
+
+  picture
+}
+
+fn paint_rock(edit picture: Picture, terrain: Terrain, spot: Spot, form: Form, color: Rgb) {
+  if inlay(form) is some(glyph) {
+    picture.set(spot, Cell { glyph, ink: color.toward(palette.abyss, 0.55), paper: color })
+  } else {
+    picture.mark(spot, outline(terrain, spot), color)
+  }
 }
 
 // A crack flashes until its spire falls.
@@ -164,14 +196,18 @@ fn paint_plumbing(edit picture: Picture, chimney: Chimney) {
   }
 }
 
-fn water_cell(world: World, spot: Spot) -> Cell {
+fn open_sea(spot: Spot) -> Cell {
   sea = palette.sea.toward(palette.abyss, F64(spot.y) / F64(height))
-  if world.chimney.terrain.is_rock(spot) { return Cell { glyph: ' ', ink: sea, paper: sea } }
+  Cell { glyph: ' ', ink: sea, paper: sea }
+}
+
+fn water_cell(world: World, spot: Spot) -> Cell {
+  if world.chimney.terrain.is_rock(spot) { return open_sea(spot) }
   reading = world.water.reading(spot)
 
   // The specks in a plume rise, since each row takes its pattern from the one below.
   speck = grain(spot.x, spot.y - world.tick / 2)
-  paper = water_color(sea, reading, speck)
+  paper = water_color(open_sea(spot).paper, reading, speck)
   match reading.verdict() {
     :tolerable => Cell { glyph: '·', ink: paper.toward(palette.band, 0.25 + 0.4 * speck), paper }
     :scalding => Cell {
@@ -198,9 +234,13 @@ fn water_color(sea: Rgb, reading: Reading, speck: F64) -> Rgb {
   }
 }
 
+fn true_color(rock: Rock) -> Rgb {
+  if rock.form is :basalt { palette.basalt } else { palette.of_layer(rock.layer) }
+}
+
+// Under water the rock is dimmer, so that the worms stand out.
 fn rock_color(rock: Rock, spot: Spot) -> Rgb {
-  color = if rock.form is :basalt { palette.basalt } else { palette.of_layer(rock.layer) }
-  color.toward(palette.sea, 0.25 + 0.12 * grain(spot.x, spot.y))
+  true_color(rock).toward(palette.sea, 0.25 + 0.12 * grain(spot.x, spot.y))
 }
 
 // Rounds off the corners that stick out.

@@ -1,12 +1,13 @@
 // What the screen shows, and what each key does.
 import extra/term_ui as ui
-import extra/tui { Key, Style }
+import extra/tui { Key, Run, Style }
 import ./app { App }
 import ./calendar
 import ./grid
 import ./palette
 import ./panel
 import ./scene
+import ./strata
 
 // Each way to move has an arrow and a letter, and the capital letter goes further.
 table Move | arrow: Key | letter: Char | capital: Char | across: Int | rise: Int {
@@ -24,21 +25,36 @@ const notice_time = 6s
 pub fn show(edit app: App) {
   centered(() => {
     title_bar(app)
-    ui.row(height: :fill, gap: 1, () => {
-      ui.canvas((edit frame) => scene.draw(edit frame, app.world, app.cursor))
-      panel.show(app)
-    })
-
-    ui.label(app.notice)
-    ui.label("arrows move  tab next vent  d drill  p plug  space pause  q quit", style: Style {
-      dim: true,
-    })
+    match copy app.screen {
+      :sea => sea_screen(edit app)
+      :layers(selected) => layers_screen(edit app, selected)
+    }
   })
 
-  if not app.is_paused and ui.every("tick", tick_time) { app.step() }
+  if app.is_running() and ui.every("tick", tick_time) { app.step() }
 
   // The timer is named after the notice, so a new notice gets its full time.
   if not app.notice.is_empty() and ui.after(app.notice, notice_time) { app.notice.clear() }
+  if ui.is_pressed(:char('q')) { ui.quit() }
+}
+
+fn sea_screen(edit app: App) {
+  ui.row(height: :fill, gap: 1, () => {
+    ui.canvas((edit frame) => scene.draw(edit frame, app.world, app.cursor))
+    panel.show(app)
+  })
+
+  ui.label(app.notice)
+  key_hints([
+    ("arrows", "move"),
+    ("tab", "vent"),
+    ("d", "drill"),
+    ("p", "plug"),
+    ("space", "pause"),
+    ("v", "layers"),
+    ("q", "quit"),
+  ])
+
   move_keys(edit app)
   if ui.is_pressed(:tab) { app.jump_to_vent(1) }
   if ui.is_pressed(:tab, mods: :shift) { app.jump_to_vent(-1) }
@@ -46,7 +62,39 @@ pub fn show(edit app: App) {
   if ui.is_pressed(:char('d')) { app.drill() }
   if ui.is_pressed(:char('p')) { app.plug() }
   if ui.is_pressed(:char(' ')) { app.is_paused = not app.is_paused }
-  if ui.is_pressed(:char('q')) { ui.quit() }
+  if ui.is_pressed(:char('v')) { app.show_layers() }
+}
+
+fn layers_screen(edit app: App, selected: Size) {
+  focus = strata.summit(app.world.chimney, selected)
+  ui.row(height: :fill, gap: 1, () => {
+    ui.canvas((edit frame) => scene.draw_layers(edit frame, app.world, selected, focus))
+    strata.list(app.world.chimney, selected)
+  })
+
+  ui.label("Layer {selected + 1} is {palette.layer_name(selected)}.")
+  key_hints([("arrows", "peel and replace layers"), ("v", "sea"), ("q", "quit")])
+
+  for move in Move.all {
+    if ui.is_pressed(move.arrow) { app.move_selection(move.across + move.rise) }
+    if ui.is_pressed(:char(move.letter)) { app.move_selection(move.across + move.rise) }
+  }
+
+  if ui.is_pressed(:char('v')) or ui.is_pressed(:escape) { app.screen = :sea }
+}
+
+fn key_hints(hints: [(Str, Str)]) {
+  var runs = List<Run>()
+  for (key, action) in hints {
+    runs.push(Run {
+      text: if runs.is_empty() { "{key}" } else { "  {key}" },
+      style: Style { bold: true },
+    })
+
+    runs.push(Run { text: " {action}", style: Style { dim: true } })
+  }
+
+  panel.line(runs)
 }
 
 // The rows above and below the scene.

@@ -85,3 +85,20 @@ test "c goes to a crack, where d mends it" {
   player.wait(1)
   expect player.press("").contains("cemented the crack")
 }
+
+test "v lists every move as a layer, and stops time" {
+  var player = Player.new()
+  screen = player.press("d\tpv")
+  expect screen.contains("›██ year 1  plugged A") and screen.contains(" ██ year 1  drilled B")
+  player.wait(3)
+  expect player.app.world.tick == 0
+  expect player.press("v").contains("Supply 24")
+}
+
+test "the arrows peel the layers off, and put them back" {
+  var player = Player.new()
+  whole = player.press("v")
+  peeled = player.press("\x1b[Bjjj")
+  expect peeled.contains("Layer 1 is dark sphalerite.") and peeled.contains("··█··")
+  expect player.press("kkkk") == whole
+}

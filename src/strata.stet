@@ -1,0 +1,36 @@
+// The layers screen: the tower without its water, and the list of what made each layer.
+import extra/term_ui as ui
+import extra/tui { Run, Style }
+import ./calendar { year_of }
+import ./chimney { Chimney, Layer }
+import ./grid { Spot, every_spot }
+import ./palette
+import ./panel
+import ./terrain { first_summit }
+
+// The place to keep in sight, which is the top of the tower as it was in that layer's time.
+pub fn summit(chimney: Chimney, newest: Size) -> Spot {
+  every_spot.last_where(spot => chimney.terrain.at(spot) is some(rock) and rock.layer <= newest)
+    else first_summit
+}
+
+// The newest layer is at the top, as it is in the rock.
+pub fn list(chimney: Chimney, selected: Size) {
+  ui.with_size(width: :fixed(panel.width), children: (_, rows) => {
+    ui.label("Layers", style: Style { bold: true })
+    shown = min(max(rows - 1, 0), chimney.layers.size)
+    first = (selected - shown / 2).clamp(0, chimney.layers.size - shown)
+    for index in reverse first..first + shown {
+      row(index, chimney.layers[index], index == selected)
+    }
+  })
+}
+
+fn row(index: Size, layer: Layer, is_selected: Bool) {
+  year = if layer.cause is :nature { "" } else { "year {year_of(layer.tick)}".pad_end(8) }
+  panel.line([
+    Run { text: if is_selected { "›" } else { " " } },
+    Run { text: "██ ", style: Style { color: palette.of_layer(index).color() } },
+    Run { text: "{year}{layer.cause.title()}", style: Style { bold: is_selected } },
+  ])
+}
