@@ -7,6 +7,7 @@ import ./world { World }
 pub type Screen = sea | layers(selected: Size)
 
 pub data App {
+  seed: u32,
   world: World,
   cursor: Spot,
   screen: Screen = :sea,
@@ -15,11 +16,21 @@ pub data App {
 }
 
 pub fn App.new(seed: u32) -> App {
-  App { world: World.new(seed), cursor: Spot { x: first_summit.x - 5, y: first_summit.y - 3 } }
+  App {
+    seed,
+    world: World.new(seed),
+    cursor: Spot { x: first_summit.x - 5, y: first_summit.y - 3 },
+  }
 }
 
 pub fn App.step(edit self) {
   if @world.step().last() is some(news) { @notice = news.message() }
+  if @world.is_over() { @show_layers() }
+}
+
+// A game that's still going can't be thrown away by a stray key.
+pub fn App.start_next_game(edit self) {
+  if @world.is_over() { self = App.new(@seed +% 1) }
 }
 
 // Time passes only while the player is watching the sea.

@@ -35,6 +35,7 @@ pub type Chimney {
   claim @layers.size > 0
 
 pub table Refusal | message: Str {
+  too_late        | "The years are over."
   no_bit          | "You have no drill bit left. Another is on its way."
   no_wall         | "There's nothing to drill here. Move to the chimney's wall."
   no_vent         | "There's no vent here. Tab jumps to one."

@@ -7,6 +7,7 @@ import screen_io { ScreenIo }
 import terminal
 import extra/term_ui as ui
 import ./app { App }
+import ./ending { portrait }
 import ./view
 
 // Open and plug the vents of a seafloor chimney, to keep a colony of tube worms alive.
@@ -24,7 +25,7 @@ const time_to_stop = 5s
 
 // Takes over the terminal, runs the view until it ends, and then puts the terminal back.
 fn run_on_screen(edit app: App) -> ui.Ending {
-  (ending, received) = terminal.full_screen(time_to_stop, screen => with ScreenIo = screen.io() {
+  (outcome, received) = terminal.full_screen(time_to_stop, screen => with ScreenIo = screen.io() {
     ui.run(
       edit app,
       ui.Options { uses_mouse: false, uses_alt: false },
@@ -34,18 +35,21 @@ fn run_on_screen(edit app: App) -> ui.Ending {
 
   // If a signal stopped the program, it exits by that signal once main has returned.
   if received is some(signal) { Signals.exit_with_signal(signal) }
-  ending
+  outcome
 }
 
 fn main() -> u8 {
   options = cli.read<Options>("chimney") catch e { return cli.report(e) }
   var app = App.new(options.seed else u32(Random.below(fresh_seeds)))
-  ending = run_on_screen(edit app) catch e {
+  outcome = run_on_screen(edit app) catch e {
     return io.report(1, "chimney: can't use the terminal: {e}")
   }
 
-  match ending {
-    :quit => 0
+  match outcome {
+    :quit => {
+      for line in portrait(app.world, app.seed, terminal.palette(:output)) { Console.print(line) }
+      0
+    }
     :interrupted => 130  // as a shell reports Ctrl-C
   }
 }

@@ -36,3 +36,15 @@ test "it says so if there's no terminal" {
   Terminal.attached = false
   expect main() == 1 and Log.lines.any(line => line.contains("can't use the terminal"))
 }
+
+test "quitting leaves the tower and its seed in the terminal" {
+  run_as_written()
+  Env.arguments = ["--seed", "42"]
+  Stdin.after(1s, "q")
+  expect main() == 0 and Stdout.out.contains("Left in year 1") and Stdout.out.contains("--seed 42.")
+}
+
+test "a seed that's out of range is refused" {
+  Env.arguments = ["--seed", each("-1", "4294967296", "worm")]
+  expect main() == 2 and Terminal.mode is :normal
+}

@@ -3,11 +3,13 @@ import extra/term_ui as ui
 import extra/tui { Key, Run, Style }
 import ./app { App }
 import ./calendar
+import ./ending
 import ./grid
 import ./palette
 import ./panel
 import ./scene
 import ./strata
+import ./world { World }
 
 // Each way to move has an arrow and a letter, and the capital letter goes further.
 table Move | arrow: Key | letter: Char | capital: Char | across: Int | rise: Int {
@@ -35,6 +37,7 @@ pub fn show(edit app: App) {
 
   // The timer is named after the notice, so a new notice gets its full time.
   if not app.notice.is_empty() and ui.after(app.notice, notice_time) { app.notice.clear() }
+  if ui.is_pressed(:char('n')) { app.start_next_game() }
   if ui.is_pressed(:char('q')) { ui.quit() }
 }
 
@@ -44,7 +47,7 @@ fn sea_screen(edit app: App) {
     panel.show(app)
   })
 
-  ui.label(app.notice)
+  status_line(app.world, app.notice)
   key_hints([
     ("arrows", "move"),
     ("tab", "vent"),
@@ -72,7 +75,7 @@ fn layers_screen(edit app: App, selected: Size) {
     strata.list(app.world.chimney, selected)
   })
 
-  ui.label("Layer {selected + 1} is {palette.layer_name(selected)}.")
+  status_line(app.world, "Layer {selected + 1} is {palette.layer_name(selected)}.")
   key_hints([("arrows", "peel and replace layers"), ("v", "sea"), ("q", "quit")])
 
   for move in Move.all {
@@ -81,6 +84,11 @@ fn layers_screen(edit app: App, selected: Size) {
   }
 
   if ui.is_pressed(:char('v')) or ui.is_pressed(:escape) { app.screen = :sea }
+}
+
+fn status_line(world: World, message: Str) {
+  if not world.is_over() { return ui.label(message) }
+  ui.label("{ending.summary(world)} n: new game", style: Style { bold: true })
 }
 
 fn key_hints(hints: [(Str, Str)]) {

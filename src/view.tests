@@ -102,3 +102,14 @@ test "the arrows peel the layers off, and put them back" {
   expect peeled.contains("Layer 1 is dark sphalerite.") and peeled.contains("··█··")
   expect player.press("kkkk") == whole
 }
+
+test "the last year ends on the layers and the score, and only then does n start again" {
+  set_time_limit(120s)
+  var player = Player.new()
+  expect player.press("dn").contains("›B")
+  while player.app.is_running() { player.app.step() }
+  screen = player.press("")
+  expect screen.contains("Year 15/15") and screen.contains("drilled B")
+  expect screen.contains("at the peak. n: new game")
+  expect player.press("n").contains("Year 1/15") and player.app.seed == 2
+}

@@ -67,6 +67,7 @@ pub fn World.bits(self) -> Size { @drill_charge / ticks_per_bit }
 pub fn World.drill(edit self, aim: Spot) -> Spot {
   claim if fails { identical(self, old self) }
 
+  if @is_over() { fail Refusal.too_late }
   if @bits() == 0 { fail Refusal.no_bit }
   mouth = @chimney.drill(aim, @tick)
   @colony.lose_uprooted(@chimney)
@@ -77,6 +78,7 @@ pub fn World.drill(edit self, aim: Spot) -> Spot {
 pub fn World.plug(edit self, aim: Spot) {
   claim if fails { identical(self, old self) }
 
+  if @is_over() { fail Refusal.too_late }
   @chimney.plug(aim, @tick)
   @colony.lose_uprooted(@chimney)
 }

@@ -49,4 +49,6 @@ test "the score adds up the living worms" {
 test "nothing happens after the last year" {
   var world = World { ..World.new(1), tick: last_tick }
   expect world.step().is_empty() and world.tick == last_tick
+  expect world.drill(left_wall) fails Refusal.too_late
+  expect world.plug(left_wall) fails Refusal.too_late
 }

@@ -1,0 +1,45 @@
+// The player's result, and the picture that's left in the terminal when they quit.
+import colors { ColorSupport }
+import extra/tui { Frame }
+import ./grid { width }
+import ./scene
+import ./strata
+import ./world { World }
+
+// Leaving the chimney alone earns about 70, and drilling at random about 170.
+table rank(worm_years: Size) -> Str {
+  0..=99    => "A lonely smoker"
+  100..=199 => "A few brave tufts"
+  200..=279 => "A hardy thicket"
+  280..=359 => "A rose garden"
+  else      => "A red forest"
+}
+
+pub fn summary(world: World) -> Text {
+  title = if world.is_over() { "{rank(world.worm_years())}" } else { "Left in year {world.year()}" }
+  score = world.worm_years().with_noun("worm-year", "worm-years")
+  "{title}: {score}, and {world.most_worms.with_noun("worm", "worms")} at the peak."
+}
+
+// Returns the lines to print.
+pub fn portrait(world: World, seed: u32, support: ColorSupport) -> List<Text> {
+  newest = world.chimney.layers.size - 1
+  summit = strata.summit(world.chimney, newest)
+
+  // The tallest worm stands two rows above the summit.
+  var frame = Frame.new((width, summit.y + 3))
+  scene.draw_layers(edit frame, world, newest, summit)
+  var lines = frame.runs().map(row => tui.format_runs(row, support))
+  lines.push(summary(world))
+  lines.push("To play this vent field again, add --seed {seed}.")
+  lines
+}
+
+expect rank(99) == "A lonely smoker" and rank(360) == "A red forest"
+
+test "the portrait has the whole tower, the score and the seed" {
+  lines = portrait(World.new(7), 7, :plain)
+  expect lines.size == 13 and lines[2].contains("▟███▙")
+  expect lines[11].starts_with("Left in year 1: 0 worm-years")
+  expect lines[12] == "To play this vent field again, add --seed 7."
+}
