@@ -4,14 +4,15 @@ import ./palette { layer_name }
 import ./terrain { first_summit }
 import ./world { World }
 
-pub type Screen = sea | layers(selected: Size)
+pub type Screen = help | sea | layers(selected: Size)
 
 pub data App {
   seed: u32,
   world: World,
   cursor: Spot,
-  screen: Screen = :sea,
+  screen: Screen = :help,
   is_paused: Bool = false,
+  is_fast: Bool = false,
   notice: Text = "",
 }
 
@@ -30,7 +31,7 @@ pub fn App.step(edit self) {
 
 // A game that's still going can't be thrown away by a stray key.
 pub fn App.start_next_game(edit self) {
-  if @world.is_over() { self = App.new(@seed +% 1) }
+  if @world.is_over() { self = App { ..App.new(@seed +% 1), screen: :sea } }
 }
 
 // Time passes only while the player is watching the sea.

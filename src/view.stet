@@ -5,6 +5,7 @@ import ./app { App }
 import ./calendar
 import ./ending
 import ./grid
+import ./help
 import ./palette
 import ./panel
 import ./scene
@@ -21,6 +22,7 @@ table Move | arrow: Key | letter: Char | capital: Char | across: Int | rise: Int
 
 const long_move = 5
 const tick_time = 125ms
+const fast_tick_time = 40ms
 const notice_time = 6s
 
 // This runs again after every key or timer, so the state changes only inside a handler.
@@ -28,17 +30,28 @@ pub fn show(edit app: App) {
   centered(() => {
     title_bar(app)
     match copy app.screen {
+      :help => help_screen(edit app)
       :sea => sea_screen(edit app)
       :layers(selected) => layers_screen(edit app, selected)
     }
   })
 
-  if app.is_running() and ui.every("tick", tick_time) { app.step() }
+  if app.is_running() and ui.every("tick", if app.is_fast { fast_tick_time } else { tick_time }) {
+    app.step()
+  }
 
   // The timer is named after the notice, so a new notice gets its full time.
   if not app.notice.is_empty() and ui.after(app.notice, notice_time) { app.notice.clear() }
   if ui.is_pressed(:char('n')) { app.start_next_game() }
   if ui.is_pressed(:char('q')) { ui.quit() }
+}
+
+fn help_screen(edit app: App) {
+  help.show()
+  key_hints([("space", "dive"), ("q", "quit")])
+  for key in [Key.char(' '), :char('?'), :enter, :escape] {
+    if ui.is_pressed(key) { app.screen = :sea }
+  }
 }
 
 fn sea_screen(edit app: App) {
@@ -55,6 +68,7 @@ fn sea_screen(edit app: App) {
     ("p", "plug"),
     ("space", "pause"),
     ("v", "layers"),
+    ("?", "help"),
     ("q", "quit"),
   ])
 
@@ -65,6 +79,8 @@ fn sea_screen(edit app: App) {
   if ui.is_pressed(:char('d')) { app.drill() }
   if ui.is_pressed(:char('p')) { app.plug() }
   if ui.is_pressed(:char(' ')) { app.is_paused = not app.is_paused }
+  if ui.is_pressed(:char('f')) { app.is_fast = not app.is_fast }
+  if ui.is_pressed(:char('?')) { app.screen = :help }
   if ui.is_pressed(:char('v')) { app.show_layers() }
 }
 
@@ -128,7 +144,11 @@ fn title_bar(app: App) {
     ui.label("Year {app.world.year()}/{calendar.years}")
     ui.label("Worm-years {app.world.worm_years()}")
     ui.spacer()
-    if app.is_paused { ui.label(" PAUSED ", style: Style { reverse: true }) }
+    if app.is_paused {
+      ui.label(" PAUSED ", style: Style { reverse: true })
+    } else if app.is_fast {
+      ui.label("FAST")
+    }
   })
 }
 

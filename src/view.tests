@@ -1,10 +1,11 @@
 // A Session runs the view with no terminal.
 import ./grid { Spot }
+import ./soundness { expect_sound }
 
 type Player { app: App, session: ui.Session }
 
 fn Player.new(size: (Int, Int) = (80, 24)) -> Player {
-  Player { app: App.new(1), session: ui.Session.new(size) }
+  Player { app: App { ..App.new(1), screen: :sea }, session: ui.Session.new(size) }
 }
 
 // Types these keys, and returns the text on the screen.
@@ -112,4 +113,37 @@ test "the last year ends on the layers and the score, and only then does n start
   expect screen.contains("Year 15/15") and screen.contains("drilled B")
   expect screen.contains("at the peak. n: new game")
   expect player.press("n").contains("Year 1/15") and player.app.seed == 2
+}
+
+test "the game begins with help that fits the screen, and ? brings it back" {
+  var player = Player { ..Player.new(), app: App.new(1) }
+  page = player.press("")
+  expect page.contains("one for each thing that you tried") and not page.contains("…")
+  player.wait(3)
+  expect player.press(" ").contains("? help  q quit") and player.app.world.tick == 0
+  expect player.press("?") == page
+}
+
+test "f makes time go faster" {
+  var player = Player.new()
+  expect player.press("f").contains("FAST")
+  for _ in 0..5 {
+    player.session.advance(fast_tick_time)
+    _ = player.press("")
+  }
+
+  expect player.app.world.tick == 5
+}
+
+test "any keys work on a screen of any size" (choices: List<u8>, columns: u8, rows: u8) {
+  set_time_limit(120s)
+  var player = Player.new((columns, rows))
+  _ = player.press("")
+  for choice in choices.first_items(12) {
+    events = player.session.active_events()
+    player.session.send_event(events[choice % events.size])
+    player.wait(1)
+  }
+
+  expect_sound(player.app.world.chimney)
 }

@@ -1,6 +1,4 @@
 // Types into the built program, PROGRAM, on a terminal of its own, and checks what it draws.
-//
-// Keep this to starting, a key or two and quitting. Test whole screens with a ui.Session.
 import exec
 import net
 import settings
@@ -25,11 +23,18 @@ fn main() {
     input_permit: exec.any_input(),
   }
 
-  // To pass arguments, write "{program} ARG" in place of `program`.
   :started(child) = exec.start(program, options) else panic("it didn't start")
   terminal = Exec.stream(child, :input) else panic("it has no terminal")
   var screen = tui.Pane.new(80, 24, 0)
-  wait_for(terminal, edit screen, "Chimney of Red Worms")
+  wait_for(terminal, edit screen, "Tube worms need")
+  terminal.add(" d".bytes)
+  wait_for(terminal, edit screen, "You drilled B")
+
+  // Time passes by itself, and quickly after f.
+  terminal.add("f".bytes)
+  wait_for(terminal, edit screen, "Year 2/15")
+  terminal.add("v".bytes)
+  wait_for(terminal, edit screen, "year 1  drilled B")
   terminal.add("q".bytes)
 
   // Read to the end, since it can't end while the terminal's buffer is full.
