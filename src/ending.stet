@@ -6,12 +6,12 @@ import ./scene
 import ./strata
 import ./world { World }
 
-// Leaving the chimney alone earns about 70, and drilling at random about 170.
+// Leaving the chimney alone earns about 100, drilling at random 250, and looking ahead over 400.
 table rank(worm_years: Size) -> Str {
-  0..=99    => "A lonely smoker"
-  100..=199 => "A few brave tufts"
-  200..=279 => "A hardy thicket"
-  280..=359 => "A rose garden"
+  0..=129   => "A lonely smoker"
+  130..=249 => "A few brave tufts"
+  250..=339 => "A hardy thicket"
+  340..=419 => "A rose garden"
   else      => "A red forest"
 }
 
@@ -35,7 +35,7 @@ pub fn portrait(world: World, seed: u32, support: ColorSupport) -> List<Text> {
   lines
 }
 
-expect rank(99) == "A lonely smoker" and rank(360) == "A red forest"
+expect rank(129) == "A lonely smoker" and rank(420) == "A red forest"
 
 test "the portrait has the whole tower, the score and the seed" {
   lines = portrait(World.new(7), 7, :plain)

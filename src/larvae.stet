@@ -10,9 +10,17 @@ import ./water { Water }
 pub data Larva { spot: Spot, heading: Int, age: Size = 0 }
 
 const lifetime = 200
-const ticks_per_stranger = 9
+const ticks_per_stranger = 7
 const ticks_per_brood = 260
-const faintest_scent = 12
+const faintest_scent = 5
+
+// The larvae that are already adrift when the game begins.
+pub fn first_swarm(edit rng: Rng) -> List<Larva> {
+  List.filled_by(16, _ => Larva {
+    spot: Spot { x: rng.below(width), y: rng.between(10, 20) },
+    heading: any_heading(edit rng),
+  })
+}
 
 // Adds this tick's new larvae.
 pub fn release(edit larvae: List<Larva>, colony: Colony, edit rng: Rng) {
@@ -54,19 +62,22 @@ table appeal(verdict: Verdict) -> F64 {
   :scalding  => 0.02
 }
 
-// Once a larva smells a plume, it sinks along the edge toward the rock.
+// A larva swims on until it smells a plume, follows the scent into the band, and sinks there.
 fn next_spot(larva: Larva, terrain: Terrain, water: Water, edit rng: Rng) -> Spot {
-  has_scent = water.reading(larva.spot).sulfide >= faintest_scent
+  here = water.reading(larva.spot)
   choices = larva.spot.neighbors().filter(spot => not terrain.is_rock(spot))
   weights = choices.map(spot => {
-    is_ahead = if has_scent {
-      spot.y < larva.spot.y
+    there = water.reading(spot)
+    is_ahead = spot.x == larva.spot.x + larva.heading
+    pull = if here.sulfide < faintest_scent {
+      if is_ahead { 9.0 } else { 1.0 }
+    } else if here.verdict() is :barren {
+      if there.sulfide > here.sulfide { 4.0 } else { 1.0 }
     } else {
-      spot.x == larva.spot.x + larva.heading
+      if is_ahead or spot.y < larva.spot.y { 3.0 } else { 1.0 }
     }
 
-    pull = if not is_ahead { 1.0 } else if has_scent { 2.5 } else { 9.0 }
-    pull * appeal(water.reading(spot).verdict())
+    pull * appeal(there.verdict())
   })
 
   if rng.weighted(weights) is some(index) { choices[index] } else { larva.spot }

@@ -67,8 +67,8 @@ fn rock_probe(world: World, rock: Rock) {
 
 fn vent_list(world: World, cursor: Spot) {
   vents = world.chimney.vents
-  bits = "●".repeat(world.bits()) + "○".repeat(max_bits - world.bits())
-  ui.label("Drill bits {bits}")
+  bits = " ●".repeat(world.bits()) + " ○".repeat(max_bits - world.bits())
+  ui.label("Drill bits{bits}")
   line([
     Run { text: "Supply {vents.supply}", style: Style { bold: true } },
     Run {

@@ -63,7 +63,7 @@ test "d drills at the cursor, tab goes round the vents and p plugs one" {
   var player = Player.new()
   screen = player.press("d")
   expect screen.contains("You drilled B. New rock is now bright pyrrhotite.")
-  expect screen.contains("›B     12") and screen.contains("●●○")
+  expect screen.contains("›B     12") and screen.contains("● ● ○")
   expect player.press("\t").contains("›A")
   expect player.press("\x1b[Z").contains("›B")
   expect player.press("\tp").contains(" B     24")

@@ -25,7 +25,7 @@ pub type World {
   pub readonly chimney: Chimney,
   pub readonly water: Water,
   pub readonly colony: Colony = Colony.new(),
-  pub readonly larvae: List<Larva> = [],
+  pub readonly larvae: List<Larva>,
   pub readonly crabs: List<Crab> = [],
   pub readonly most_worms: Size = 0,
   // The worms that were alive at each tick, added up.
@@ -48,7 +48,8 @@ pub fn World.new(seed: u32) -> World {
   chimney = Chimney.new(supplies[0], edit rng)
   var water = Water.new()
   for _ in 0..warm_up_ticks { water.step(chimney.terrain, chimney.vents.open, 0.0) }
-  World { chimney, water, supplies, rng }
+  swarm = larvae.first_swarm(edit rng)
+  World { chimney, water, larvae: swarm, supplies, rng }
 }
 
 pub fn World.year(self) -> Size { year_of(@tick) }

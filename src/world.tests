@@ -22,8 +22,8 @@ test "a refused drill costs no bit, and bits aren't saved up past the limit" {
 test "larvae find a side vent, and make a colony there" {
   var world = World.new(each(1, 2, 3))
   _ = world.drill(Spot { x: 20, y: 3 })
-  for _ in 0..240 { _ = world.step() }
-  expect world.colony.worms.size >= 2
+  for _ in 0..120 { _ = world.step() }
+  expect world.colony.worms.size >= 4
 }
 
 test "a new year brings the supply that was forecast" {
