@@ -42,8 +42,9 @@ pub table Refusal | message: Str {
   last_vent       | "That's the last vent, and the water has to get out. Drill another first."
 }
 
-// How many columns away from the cursor a tool can work.
-const reach = 3
+// How many columns of water a tool can reach across.
+const drill_reach = 6
+const plug_reach = 3
 
 pub fn Chimney.new(supply: Supply, edit rng: Rng) -> Chimney {
   pipe = List.filled_by(first_summit.y + 1, y => Spot { x: source.x, y })
@@ -74,8 +75,8 @@ pub fn Chimney.drill(edit self, aim: Spot, tick: Size) -> Spot {
 // The seafloor is too hard to open a vent in, so a site has to touch the chimney's own rock.
 fn Chimney.drill_site(self, aim: Spot) -> Spot? {
   every_spot
-    .filter(spot => spot.is_within(reach, aim) and not @terrain.is_rock(spot))
-    .filter(spot => not @vents.has_mouth(spot))
+    .filter(spot => @terrain.is_chimney(aim) or spot.is_within(drill_reach, aim))
+    .filter(spot => not @terrain.is_rock(spot) and not @vents.has_mouth(spot))
     .filter(spot => spot.neighbors().any(wall => @terrain.is_chimney(wall)))
     .min_by(spot => spot.squared_distance(aim))
 }
@@ -130,7 +131,7 @@ pub fn Chimney.plug(edit self, aim: Spot, tick: Size) {
 // Returns the position among the open vents of the one that a plug would go in.
 pub fn Chimney.vent_near(self, aim: Spot) -> Size? {
   index = try @vents.open.find_min_by(vent => vent.mouth.squared_distance(aim))
-  if @vents.open[index].mouth.is_within(reach, aim) { index } else { none }
+  if @vents.open[index].mouth.is_within(plug_reach, aim) { index } else { none }
 }
 
 // Lays down a tick's worth of rock around the vents.

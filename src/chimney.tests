@@ -23,6 +23,14 @@ test "the drill finds the nearest wall, from the water or from inside the rock" 
   expect chimney.drill(Spot { x: each(24, 27), y: 7 }, 0) == Spot { x: 25, y: 7 }
 }
 
+test "the drill works from anywhere inside the chimney" {
+  first_terrain = first_chimney().terrain
+  for aim in every_spot.filter(spot => first_terrain.is_chimney(spot)) {
+    var chimney = first_chimney()
+    _ = chimney.drill(aim, 0)
+  }
+}
+
 test "open water and the seafloor can't be drilled" {
   var chimney = first_chimney()
   expect chimney.drill(each(Spot { x: 10, y: 20 }, Spot { x: 3, y: 2 }), 0) fails :no_wall

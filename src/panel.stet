@@ -14,8 +14,10 @@ pub const width = 23
 const bore_bar_width = 10
 
 pub fn show(app: App) {
-  ui.column(width: :fixed(width), gap: 1, () => {
+  ui.column(width: :fixed(width), children: () => {
     ui.column(() => probe(app))
+    warning = if app.world.chimney.crack is none { "" } else { "Cracking! Press c" }
+    ui.label(warning, style: Style { ..inked(palette.hot), bold: true })
     ui.column(() => vent_list(app.world, app.cursor))
   })
 }

@@ -81,6 +81,7 @@ test "c goes to a crack, where d mends it" {
   var player = Player.new()
   while player.app.world.chimney.crack is none { player.app.step() }
   expect player.press("").contains("An old spire is cracking!")
+  expect player.press("").contains("Cracking! Press c")
   expect player.press("c").contains("\\")
   _ = player.press("d")
   player.wait(1)
