@@ -27,7 +27,8 @@ test "the drill works from anywhere inside the chimney" {
   first_terrain = first_chimney().terrain
   for aim in every_spot.filter(spot => first_terrain.is_chimney(spot)) {
     var chimney = first_chimney()
-    _ = chimney.drill(aim, 0)
+    mouth = chimney.drill(aim, 0)
+    expect chimney.vents.has_mouth(mouth) and not first_terrain.is_rock(mouth)
   }
 }
 

@@ -12,6 +12,9 @@ pub type Growth =
 // How many units of flow it takes, on average, to make one place of rock.
 const flow_per_rock = 280
 
+// How many columns from its vent a mineral can settle.
+const mineral_reach = 14
+
 // How much narrower a vent gets in a tick. A trickle can't keep itself clear.
 pub fn narrowing(vent: Vent, edit rng: Rng) -> Size {
   claim result >= 1
@@ -62,7 +65,11 @@ fn next_mouth(vent: Vent, terrain: Terrain, vents: Vents, edit rng: Rng) -> Spot
 // Minerals come out of the water where it's hot, mostly just below the mouth. They fill hollows and
 // ledges before they build on bumps and overhangs.
 fn crust_site(vent: Vent, terrain: Terrain, vents: Vents, water: Water, edit rng: Rng) -> Spot? {
-  choices = every_spot.filter(spot => takes_rock(spot, terrain) and not vents.has_mouth(spot))
+  choices = every_spot.filter(
+    spot => spot.is_within(mineral_reach, vent.mouth)
+      and takes_rock(spot, terrain)
+      and not vents.has_mouth(spot)
+  )
   weights = choices.map(spot => {
     shelter = F64(terrain.rock_around(spot))
     footing = if terrain.has_rock(spot, 0, -1) { 1.0 } else { 0.3 }

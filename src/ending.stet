@@ -6,7 +6,7 @@ import ./scene
 import ./strata
 import ./world { World }
 
-// Leaving the chimney alone earns about 100, drilling at random 250, and looking ahead over 400.
+// Leaving the chimney alone earns about 100, drilling at random 280, and looking ahead over 400.
 table rank(worm_years: Size) -> Str {
   0..=129   => "A lonely smoker"
   130..=249 => "A few brave tufts"

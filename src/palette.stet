@@ -30,7 +30,7 @@ pub const basalt = rgb(0x2b2e38)
 pub const hot = rgb(0xff9a2e)
 pub const smoke = rgb(0x6a6470)
 pub const band = rgb(0x3fd0b0)
-pub const worm = rgb(0xff2b3d)
+pub const worm = rgb(0xff2028)
 pub const larva = rgb(0xffb3c4)
 pub const crab = rgb(0xfff3a8)
 pub const white = rgb(0xf4f1e8)

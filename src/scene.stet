@@ -1,5 +1,6 @@
 // Paints the world, as one character for each place.
 import extra/tui { Frame, Style }
+import ./calendar { year_of }
 import ./chimney { Chimney }
 import ./colony { Worm }
 import ./grid { Spot, area, every_spot, height, spot_at, width }
@@ -103,7 +104,7 @@ fn paint_rock(edit picture: Picture, terrain: Terrain, spot: Spot, form: Form, c
   if inlay(form) is some(glyph) {
     picture.set(spot, Cell { glyph, ink: color.toward(palette.abyss, 0.55), paper: color })
   } else {
-    picture.mark(spot, outline(terrain, spot), color)
+    picture.mark(spot, if form is :rubble { '▓' } else { outline(terrain, spot) }, color)
   }
 }
 
@@ -143,10 +144,9 @@ fn paint_worm(edit picture: Picture, world: World, spot: Spot, worm: Worm) {
 }
 
 table inlay(form: Form) -> Char? {
-  :basalt or :crust => none
-  :borehole         => '∘'
-  :rubble           => '░'
-  :plug             => '×'
+  :basalt or :crust or :rubble => none
+  :borehole                    => '∘'
+  :plug                        => '×'
 }
 
 // The sides of a place that a pipe leaves by.
@@ -234,8 +234,11 @@ fn water_color(sea: Rgb, reading: Reading, speck: F64) -> Rgb {
   }
 }
 
+// Every other year's rock is a little darker, so that a long layer has growth rings.
 fn true_color(rock: Rock) -> Rgb {
-  if rock.form is :basalt { palette.basalt } else { palette.of_layer(rock.layer) }
+  if rock.form is :basalt { return palette.basalt }
+  ring = if year_of(rock.laid_at) % 2 == 0 { 0.13 } else { 0.0 }
+  palette.of_layer(rock.layer).toward(palette.abyss, ring)
 }
 
 // Under water the rock is dimmer, so that the worms stand out.
