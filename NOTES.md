@@ -16,3 +16,24 @@
 5. Everything that I drill or plug gets a layer of its own, and a move that's refused changes
    nothing.
 6. No key and no size of window crashes the game, and my terminal is put back when it ends.
+
+## Other rules that a player would notice
+- A year is 240 ticks, at eight a second. Time stops on the help and layers screens.
+- The supply starts at 24, stays from 12 to 40, and changes by 3 to 12 at each new year. It's shared
+  in proportion to the vents' widths, and a narrow vent may get none.
+- You hold up to three drill bits, and get one back each half year. Plugs are free.
+- The seafloor can't be drilled, but rubble can.
+- A vent chokes in under three years, and sooner if its flow is 1 or 0.
+- Rock grows in proportion to flow, only near its vent and within about 14 columns of the trunk,
+  which narrows with height. It never shuts water in.
+- A worm in bad water loses health: slowly from hunger, faster without oxygen, and fastest from
+  heat. It recovers in good water, and doesn't die of age. Healthy adults release larvae.
+- A worm dies at once if it's buried or drilled, or if its rock falls.
+- More worms draw more crabs. A crab won't walk into water above 22 °C, dies above 40 °C, and leaves
+  when it's full.
+- A slender spire cracks once its neck has had no fresh rock for a little over a year, and falls ten
+  seconds later unless it gets some. Its vents reopen at the stump, and merge if they share a pipe.
+  About half of it lands as rubble in its old colors, so a layer's rock can be lost, though its line
+  in the list stays.
+- Vents' letters repeat after Z, and layers' colors after 22 layers.
+- Nothing is saved. Ctrl-C exits with 130 and prints no tower.
