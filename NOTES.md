@@ -23,7 +23,7 @@
   in proportion to the vents' widths, and a narrow vent may get none.
 - You hold up to three drill bits, and get one back each half year. Plugs are free.
 - The seafloor can't be drilled, but rubble can.
-- A vent chokes in under three years, and sooner if its flow is 1 or 0.
+- A vent chokes in about three years, and sooner if its flow is 1 or 0.
 - Rock grows in proportion to flow, only near its vent and within about 14 columns of the trunk,
   which narrows with height. It never shuts water in.
 - A worm in bad water loses health: slowly from hunger, faster without oxygen, and fastest from

@@ -43,8 +43,6 @@ pub fn step(
   claim colony.settled == old colony.settled and stays_put(old colony, colony)
 
   for edit crab in crabs {
-    invariant colony.settled == old colony.settled and stays_put(old colony, colony)
-
     crab.appetite -= 1
     crab.spot = footing(crab.spot, terrain)
     if crab.appetite > 0
