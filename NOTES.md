@@ -35,5 +35,7 @@
   seconds later unless it gets some. Its vents reopen at the stump, and merge if they share a pipe.
   About half of it lands as rubble in its old colors, so a layer's rock can be lost, though its line
   in the list stays.
+- A drill that's aimed in a crack, or at a place that shares a side with it, cements the crack by
+  the next tick, wherever the vent opens. The cemented rock stays in its layer.
 - Vents' letters repeat after Z, and layers' colors after 22 layers.
 - Nothing is saved. Ctrl-C exits with 130 and prints no tower.

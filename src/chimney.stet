@@ -66,10 +66,19 @@ pub fn Chimney.drill(edit self, aim: Spot, tick: Size) -> Spot {
 
   mouth = @drill_site(aim) else fail Refusal.no_wall
   pipe = @pipe_to(mouth)
+
+  // The borehole goes in the wall that's nearest to a pipe, which may not touch the crack.
+  if @crack_near(aim) is some(spot) { @terrain.cement(spot, tick) }
   @terrain.put(pipe[pipe.size - 1], Rock { form: :borehole, layer: @layers.size, laid_at: tick })
   name = @vents.add(pipe, mouth)
   @layers.push(Layer { cause: :drilling(name), tick })
   mouth
+}
+
+// Returns a place in the crack that's at `aim`, or else shares a side with it.
+fn Chimney.crack_near(self, aim: Spot) -> Spot? {
+  crack = try @crack
+  if crack.neck.has(aim) { aim } else { crack.neck.first_where(spot => spot.touches(aim)) }
 }
 
 // The seafloor is too hard to open a vent in, so a site has to touch the chimney's own rock.

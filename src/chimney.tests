@@ -128,3 +128,39 @@ test "drilling at a crack mends it" {
   chimney.weather(tick + ticks_of_warning, edit rng, edit news)
   expect news == [:cracked, :mended] and chimney.debris.is_empty()
 }
+
+// A column that's five wide, and has cracked just above a shelf on its left. From the water on that
+// shelf, the way down is the shortest to a pipe, so a borehole there doesn't touch the crack.
+fn cracked_above_a_shelf() -> Chimney {
+  var chimney = first_chimney()
+  for spot in every_spot {
+    is_shelf = spot.y == 9 and 29 <= spot.x <= 40
+    is_column = 10 <= spot.y <= 15 and 36 <= spot.x <= 40
+    if is_shelf or is_column { chimney.terrain.put(spot, Rock { form: :crust }) }
+  }
+
+  neck = List.filled_by(5, i => Spot { x: 36 + i, y: 10 })
+  chimney.crack = Crack { neck, breaks_at: 601 }
+  chimney
+}
+
+test "drilling in or next to a crack mends it, even if the borehole misses it" {
+  var chimney = cracked_above_a_shelf(), rng = random.new(1), news = List<News>()
+  _ = chimney.drill(Spot { x: each(35..42), y: 10 }, 600)
+  chimney.weather(601, edit rng, edit news)
+  expect news == [:mended] and chimney.crack is none and chimney.debris.is_empty()
+}
+
+test "cementing a crack keeps its rock's layer" {
+  var chimney = cracked_above_a_shelf()
+  _ = chimney.drill(Spot { x: 36, y: 10 }, 600)
+  expect chimney.vents.open[1].lip() == Spot { x: 35, y: 9 }
+  expect chimney.terrain.at(Spot { x: 36, y: 10 }) == Rock { form: :crust, layer: 0, laid_at: 600 }
+}
+
+test "drilling somewhere else doesn't save a cracked spire" {
+  var chimney = cracked_above_a_shelf(), rng = random.new(1), news = List<News>()
+  _ = chimney.drill(each(left_wall, Spot { x: 34, y: 10 }, Spot { x: 36, y: 12 }), 600)
+  chimney.weather(601, edit rng, edit news)
+  expect news == [:toppled]
+}

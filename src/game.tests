@@ -44,6 +44,16 @@ fn meddle(edit world: World, edit rng: Rng) {
   expect every_spot.any(spot => world.chimney.terrain.at(spot)?.layer == newest)
 }
 
+// Tries a drill in each part of a crack, on a copy of the world.
+fn expect_mendable(world: World) {
+  crack = world.chimney.crack else panic("it has just cracked")
+  for aim in crack.neck {
+    var trial = copy world
+    _ = trial.drill(aim) catch :no_bit | :too_late { return }
+    expect trial.step().has(:mended) and trial.chimney.crack is none
+  }
+}
+
 // Returns all the game's news.
 fn play_checked(seed: u32, ticks_per_move: Int) -> List<News> {
   var world = World.new(seed), rng = random.new(seed), watcher = Watcher {}, heard = List<News>()
@@ -52,6 +62,7 @@ fn play_checked(seed: u32, ticks_per_move: Int) -> List<News> {
     news = world.step()
     watcher.look(world)
     if world.tick % 60 == 0 or news.has(:toppled) { expect_sound(world.chimney) }
+    if news.has(:cracked) { expect_mendable(world) }
     if not world.is_over() and rng.below(ticks_per_move) == 0 {
       meddle(edit world, edit rng)
       watcher.look(world)

@@ -33,6 +33,9 @@ pub fn Spot.is_within(self, columns: Column, other: Spot) -> Bool {
   @squared_distance(other) <= columns * columns
 }
 
+// Whether the two places share a side.
+pub fn Spot.touches(self, other: Spot) -> Bool { (@x - other.x).abs() + (@y - other.y).abs() == 1 }
+
 // The places below, beside and above this one.
 pub fn Spot.neighbors(self) -> List<Spot> {
   [(0, -1), (-1, 0), (1, 0), (0, 1)].filter_map(((right, up)) => @moved(right, up))

@@ -80,6 +80,11 @@ pub fn Terrain.put(edit self, spot: Spot, rock: Rock) { @cells[spot.index()] = r
 
 pub fn Terrain.clear(edit self, spot: Spot) { @cells[spot.index()] = none }
 
+// Makes the rock in this place as strong as new. It stays in its layer.
+pub fn Terrain.cement(edit self, spot: Spot, tick: Size) {
+  if edit @cells[spot.index()] is some(rock) { rock.laid_at = tick }
+}
+
 // The eight places around one, in order. Those at even positions share a side with it.
 const ring = [(0, 1), (1, 1), (1, 0), (1, -1), (0, -1), (-1, -1), (-1, 0), (-1, 1)]
 
