@@ -1,7 +1,7 @@
 // The settled worms. Each is kept under its place, so there's no position that could be changed.
 import ./chimney { Chimney }
 import ./grid { Spot }
-import ./habitat { Verdict }
+import ./habitat { Reading, Verdict }
 import ./water { Water }
 
 pub const full_health = 200
@@ -37,15 +37,12 @@ pub spec fn stays_put(before: Colony, after: Colony) -> Bool {
 // The rule for settling, in its own words and with its own numbers.
 pub spec fn suits_a_larva(spot: Spot, chimney: Chimney, water: Water) -> Bool {
   terrain = chimney.terrain
-  reading = water.reading(spot)
   terrain.at(spot) is none
     and (terrain.has_rock(spot, 0, -1)
       or terrain.has_rock(spot, -1, 0)
       or terrain.has_rock(spot, 1, 0))
     and (every vent in chimney.vents.open { vent.mouth != spot })
-    and reading.heat <= 40
-    and reading.sulfide >= 30
-    and reading.oxygen >= 50
+    and water.reading(spot).is_livable()
 }
 
 pub fn Colony.new() -> Colony { Colony {} }
@@ -79,9 +76,51 @@ table health_change(verdict: Verdict) -> Int {
   :scalding  => -5
 }
 
+// Whether `now` is what a tick in this water leaves of a worm. It's none if the worm has died.
+spec fn has_lived(was: Worm, now: Worm?, reading: Reading) -> Bool {
+  if reading.is_livable() {
+    return now is some(worm)
+      and worm.id == was.id
+      and worm.health == min(was.health + 2, 200)
+      and worm.growth == was.growth + 1
+  }
+
+  loss = if reading.heat > 40 { 5 } else if reading.oxygen < 50 { 2 } else { 1 }
+  worm = now else return was.health <= loss
+  worm.id == was.id and worm.health == was.health - loss and worm.growth == was.growth
+}
+
+// Each worm that was there before and is now outside the band is weaker, and hasn't grown.
+pub spec fn bad_water_hurts(before: Colony, after: Colony, water: Water) -> Bool {
+  every spot, worm in after.worms {
+    worm.id >= before.settled
+      or water.reading(spot).is_livable()
+      or (before.worms.get(spot) is some(was)
+        and worm.health < was.health
+        and worm.growth == was.growth)
+  }
+}
+
+// Every worm was there before, is no stronger and hasn't grown.
+pub spec fn none_gains(before: Colony, after: Colony) -> Bool {
+  every spot, worm in after.worms {
+    before.worms.get(spot) is some(was) and worm.health <= was.health and worm.growth == was.growth
+  }
+}
+
 // Lets each worm thrive or suffer for a tick in the water that's around it.
 pub fn Colony.live(edit self, water: Water) {
-  for spot in @worms.keys() {
+  claim every spot, was in old @worms { has_lived(was, @worms.get(spot), water.reading(spot)) }
+  claim bad_water_hurts(old self, self, water)
+
+  spots = @worms.keys()
+  for done, spot in spots {
+    invariant every i in done..spots.size { @worms.get(spots[i]) == (old @worms).get(spots[i]) }
+    invariant every i in 0..done {
+      (old @worms).get(spots[i]) is some(was)
+        and has_lived(was, @worms.get(spots[i]), water.reading(spots[i]))
+    }
+
     verdict = water.reading(spot).verdict()
     if verdict is :tolerable and edit @worms.get(spot) is some(worm) { worm.growth += 1 }
     @change_health(spot, health_change(verdict))
@@ -104,6 +143,9 @@ fn Colony.change_health(edit self, spot: Spot, change: Int) {
 // A worm can't get out of the way, so it dies if rock or a vent takes its place, or its rock falls.
 pub fn Colony.lose_uprooted(edit self, chimney: Chimney) {
   claim every spot, _ in @worms { has_foothold(spot, chimney) }
+  claim every spot: Spot {
+    @worms.get(spot) == if has_foothold(spot, chimney) { (old @worms).get(spot) } else { none }
+  }
 
   @worms.retain((spot, _) => has_foothold(spot, chimney))
 }

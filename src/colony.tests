@@ -1,5 +1,7 @@
 import ./gardens { garden, settled_everywhere }
 import ./grid { every_spot }
+import ./terrain { Terrain }
+import ./vents { Vent }
 
 test "a larva settles once in a place, and not in open water or in the cold" {
   (chimney, water) = garden()
@@ -27,6 +29,40 @@ test "worms that the plume has left stop growing, and slowly starve" {
   expect colony.worms.size == colony.settled and colony.worms.all((_, worm) => worm.growth == 0)
   colony.live(Water.new())
   expect colony.worms.is_empty()
+}
+
+// One worm in a strong plume, in a place where the water is like this.
+fn worm_in(verdict: Verdict, health: Health) -> (Colony, Water) {
+  vent = Vent { id: 0, pipe: [], mouth: Spot { x: 28, y: 5 }, flow: 30 }
+  var water = Water.new()
+  for _ in 0..40 { water.step(Terrain.empty(), [vent], 0.0) }
+  spot = every_spot.first_where(spot => water.reading(spot).verdict() == verdict)
+    else panic("a strong plume has every kind of water")
+  (Colony { worms: Map.of_pairs([(spot, Worm { id: 0, health })]), settled: 1 }, water)
+}
+
+// Returns none if the worm is still alive after a thousand ticks.
+fn ticks_to_die(verdict: Verdict) -> Int? {
+  var (colony, water) = worm_in(verdict, full_health)
+  for tick in 1..=1000 {
+    colony.live(water)
+    if colony.worms.is_empty() { return tick }
+  }
+
+  none
+}
+
+test ticks_to_die {
+  :tolerable => none
+  :barren    => 200
+  :airless   => 100
+  :scalding  => 40
+}
+
+test "a sick worm recovers in the band" {
+  var (colony, water) = worm_in(:tolerable, 1)
+  for _ in 0..45 { colony.live(water) }
+  expect colony.worms.values() == [Worm { id: 0, health: 91, growth: 45 }]
 }
 
 test "drilling under a worm kills that worm" {

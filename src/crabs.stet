@@ -1,6 +1,6 @@
 // Crabs, which walk in along the floor, graze on the worms and go home when they're full.
 import random { Rng }
-import ./colony { Colony, stays_put }
+import ./colony { Colony, none_gains, stays_put }
 import ./grid { Spot, width }
 import ./news { News }
 import ./terrain { Terrain }
@@ -41,6 +41,7 @@ pub fn step(
   tick: Size,
 ) {
   claim colony.settled == old colony.settled and stays_put(old colony, colony)
+  claim none_gains(old colony, colony)
 
   for edit crab in crabs {
     crab.appetite -= 1

@@ -15,9 +15,14 @@ pub table Verdict | title: Str {
   barren          | "no food"
 }
 
+// The band, for claims to use. It has its own numbers, so that a slip in those above shows.
+pub spec fn Reading.is_livable(self) -> Bool { @heat <= 40 and @sulfide >= 30 and @oxygen >= 50 }
+
 // If several things are wrong, this gives the one that kills first.
 pub fn Reading.verdict(self) -> Verdict {
-  claim (result is :tolerable) == (@heat <= 40 and @sulfide >= 30 and @oxygen >= 50)
+  claim (result is :tolerable) == @is_livable()
+  claim (result is :scalding) == (@heat > 40)
+  claim (result is :airless) == (@heat <= 40 and @oxygen < 50)
 
   if @heat > max_heat {
     :scalding

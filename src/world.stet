@@ -4,7 +4,7 @@ import math { tau }
 import random { Rng }
 import ./calendar { last_tick, ticks_per_year, year_of }
 import ./chimney { Chimney, Refusal }
-import ./colony { Colony, has_foothold, stays_put, suits_a_larva }
+import ./colony { Colony, bad_water_hurts, has_foothold, stays_put, suits_a_larva }
 import ./crabs { Crab }
 import ./grid { Spot }
 import ./larvae { Larva }
@@ -40,7 +40,9 @@ pub type World {
 
   // Nothing that the player or the sea does moves a worm, and only time brings new ones.
   claim every method { stays_put(old @colony, @colony) }
-  claim every method except [step, settle_larvae] { @colony.settled == old @colony.settled }
+  claim every method except [step, step_animals, settle_larvae] {
+    @colony.settled == old @colony.settled
+  }
 
 pub fn World.new(seed: u32) -> World {
   var rng = random.new(seed)
@@ -90,6 +92,7 @@ pub fn World.tide(self) -> F64 { (tau * F64(@tick) / F64(ticks_per_tide)).sin() 
 pub fn World.step(edit self) -> List<News> {
   // Larvae settle last, so this holds of the world that the player then sees.
   claim @newcomers_belong(old @colony.settled)
+  claim (old self).is_over() or bad_water_hurts(old @colony, @colony, @water)
 
   var news = List<News>()
   if @is_over() { return news }
@@ -107,15 +110,31 @@ pub fn World.step(edit self) -> List<News> {
   @chimney.weather(@tick, edit @rng, edit news)
   @chimney.drop_debris(edit @rng)
   @colony.lose_uprooted(@chimney)
+  @step_animals(edit news)
+  @worm_ticks += @colony.worms.size
+  @most_worms = max(@most_worms, @colony.worms.size)
+  news
+}
+
+fn World.step_animals(edit self, edit news: List<News>) {
+  claim identical(self, World {
+    ..old self,
+    colony: @colony,
+    larvae: @larvae,
+    crabs: @crabs,
+    rng: @rng,
+  })
+
+  claim @newcomers_belong(old @colony.settled)
+  claim bad_water_hurts(old @colony, @colony, @water)
+
   @colony.live(@water)
   crabs.arrive(edit @crabs, @chimney.terrain, @colony, edit @rng, edit news)
   crabs.step(edit @crabs, @chimney.terrain, @water, edit @colony, @tick)
   larvae.release(edit @larvae, @colony, edit @rng)
   larvae.swim(edit @larvae, @chimney.terrain, @water, edit @rng)
+  prove bad_water_hurts(old @colony, @colony, @water)
   @settle_larvae()
-  @worm_ticks += @colony.worms.size
-  @most_worms = max(@most_worms, @colony.worms.size)
-  news
 }
 
 fn has_crab(crabs: [Crab], spot: Spot) -> Bool { crabs.any(crab => crab.spot == spot) }
@@ -123,6 +142,10 @@ fn has_crab(crabs: [Crab], spot: Spot) -> Bool { crabs.any(crab => crab.spot == 
 fn World.settle_larvae(edit self) {
   claim identical(self, World { ..old self, colony: @colony, larvae: @larvae })
   claim @newcomers_belong(old @colony.settled)
+  claim every spot, worm in old @colony.worms { @colony.worms.get(spot) == worm }
+  claim every spot, worm in @colony.worms {
+    worm.id >= old @colony.settled or (old @colony.worms).get(spot) == worm
+  }
 
   for index in reverse 0..@larvae.size {
     invariant @newcomers_belong(old @colony.settled)
