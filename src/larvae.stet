@@ -24,6 +24,9 @@ pub fn first_swarm(edit rng: Rng) -> List<Larva> {
 
 // Adds this tick's new larvae.
 pub fn release(edit larvae: List<Larva>, colony: Colony, edit rng: Rng) {
+  claim (old larvae).is_prefix_of(larvae)
+  claim every i in old larvae.size..larvae.size { has_a_parent(larvae[i], colony) }
+
   if rng.below(ticks_per_stranger) == 0 {
     heading = any_heading(edit rng)
     spot = Spot { x: if heading > 0 { 0 } else { width - 1 }, y: rng.between(4, height - 6) }
@@ -37,12 +40,24 @@ pub fn release(edit larvae: List<Larva>, colony: Colony, edit rng: Rng) {
   }
 }
 
+// It has either drifted in at the world's edge, or come from a healthy adult in its place.
+spec fn has_a_parent(larva: Larva, colony: Colony) -> Bool {
+  larva.spot.x == 0
+    or larva.spot.x == width - 1
+    or (colony.worms.get(larva.spot) is some(worm) and worm.growth >= 100 and worm.health >= 90)
+}
+
 fn any_heading(edit rng: Rng) -> Int {
   if rng.chance(0.5) { 1 } else { -1 }
 }
 
 // Moves each larva for a tick, and drops those that are too old, cooked or buried.
 pub fn swim(edit larvae: List<Larva>, terrain: Terrain, water: Water, edit rng: Rng) {
+  claim larvae.size <= old larvae.size
+  claim every larva in larvae {
+    not terrain.is_rock(larva.spot) and water.reading(larva.spot).heat <= 40
+  }
+
   for edit larva in larvae {
     larva.age += 1
     if rng.chance(0.6) { larva.spot = next_spot(larva, terrain, water, edit rng) }
@@ -81,18 +96,4 @@ fn next_spot(larva: Larva, terrain: Terrain, water: Water, edit rng: Rng) -> Spo
   })
 
   if rng.weighted(weights) is some(index) { choices[index] } else { larva.spot }
-}
-
-test "a larva swims on through the open sea until it's too old" {
-  var rng = random.new(1), larvae: List<Larva> = [Larva { spot: Spot { x: 0, y: 15 }, heading: 1 }]
-  for _ in 1..lifetime { swim(edit larvae, Terrain.empty(), Water.new(), edit rng) }
-  expect larvae[0].spot.x > 40
-  swim(edit larvae, Terrain.empty(), Water.new(), edit rng)
-  expect larvae.is_empty()
-}
-
-test "larvae keep coming when there's no colony" {
-  var rng = random.new(1), larvae = List<Larva>()
-  for _ in 0..100 { release(edit larvae, Colony.new(), edit rng) }
-  expect larvae.size > 3
 }

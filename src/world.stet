@@ -147,6 +147,20 @@ fn World.settle_larvae(edit self) {
     worm.id >= old @colony.settled or (old @colony.worms).get(spot) == worm
   }
 
+  // Each new worm uses up one larva, which was in that place.
+  claim @larvae.size + @colony.settled == old @larvae.size + old @colony.settled
+  claim every spot: Spot {
+    larvae_at(@larvae, spot) + worms_at(@colony, spot)
+      == larvae_at(old @larvae, spot) + worms_at(old @colony, spot)
+  }
+
+  // No larva passes up a home.
+  claim every larva in @larvae {
+    @colony.worms.has(larva.spot)
+      or has_crab(@crabs, larva.spot)
+      or not suits_a_larva(larva.spot, @chimney, @water)
+  }
+
   for index in reverse 0..@larvae.size {
     invariant @newcomers_belong(old @colony.settled)
 
@@ -154,6 +168,12 @@ fn World.settle_larvae(edit self) {
     if has_crab(@crabs, spot) { continue }
     if @colony.settle(spot, @chimney, @water) { _ = @larvae.swap_remove(index) }
   }
+}
+
+spec fn larvae_at(swarm: [Larva], spot: Spot) -> Int { swarm.count(larva => larva.spot == spot) }
+
+spec fn worms_at(colony: Colony, spot: Spot) -> Int {
+  if colony.worms.has(spot) { 1 } else { 0 }
 }
 
 // Each worm from this id on is on bare rock in tolerable water.

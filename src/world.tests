@@ -1,4 +1,5 @@
 import ./chimney { Refusal }
+import ./gardens { garden, settled_everywhere }
 
 const left_wall = Spot { x: 24, y: 5 }
 
@@ -24,6 +25,49 @@ test "larvae find a side vent, and make a colony there" {
   _ = world.drill(Spot { x: 20, y: 3 })
   for _ in 0..120 { _ = world.step() }
   expect world.colony.worms.size >= 4
+}
+
+// A colony's chimney and water, with no larvae adrift.
+fn empty_garden() -> World {
+  (chimney, water) = garden()
+  World { ..World.new(1), chimney, water, larvae: [] }
+}
+
+fn World.first_home(self) -> Spot {
+  settled_everywhere(@chimney, @water).worms.keys().first() else panic("some place suits a larva")
+}
+
+test "of two larvae in one place, one becomes a worm and the other swims on" {
+  var world = empty_garden()
+  home = world.first_home()
+  adrift = Larva { spot: Spot { x: 3, y: 20 }, heading: 1 }
+  world.larvae = [Larva { spot: home, heading: 1 }, adrift, Larva { spot: home, heading: 1 }]
+  world.settle_larvae()
+  expect world.colony.worms.keys() == [home]
+  expect world.larvae.map(larva => larva.spot) == [home, adrift.spot]
+}
+
+test "a larva doesn't settle under a crab" {
+  var world = empty_garden()
+  home = world.first_home()
+  world.larvae = [Larva { spot: home, heading: 1 }]
+  world.crabs = [Crab { spot: home }]
+  world.settle_larvae()
+  expect world.colony.worms.is_empty() and world.larvae.size == 1
+}
+
+test "in a running game, the colony's adults release larvae" {
+  var world = empty_garden(), broods = 0
+  world.colony = settled_everywhere(world.chimney, world.water)
+  for _ in 0..100 { world.colony.live(world.water) }
+  for _ in 0..100 {
+    _ = world.step()
+
+    // A stranger of this age would still be at the world's edge.
+    broods += world.larvae.count(larva => larva.age == 1 and 10 < larva.spot.x < 46)
+  }
+
+  expect broods > 0
 }
 
 test "a new year brings the supply that was forecast" {
