@@ -19,6 +19,9 @@ pub fn Spot.moved(self, right: Int, up: Int) -> Spot? { spot_at(@x + right, @y +
 pub fn Spot.index(self) -> Size {
   claim result < area
 
+  // No two places share a position.
+  claim result % width == @x and result / width == @y
+
   @y * width + @x
 }
 

@@ -33,6 +33,12 @@ spec fn is_fair(vents: [Vent]) -> Bool {
   }
 }
 
+pub spec fn has_separate_mouths(vents: [Vent]) -> Bool {
+  every j in 0..vents.size {
+    every i in 0..j { vents[i].mouth != vents[j].mouth }
+  }
+}
+
 pub fn Vents.new(supply: Supply, take pipe: List<Spot>, mouth: Spot) -> Vents {
   Vents { supply, open: [Vent { id: 0, pipe, mouth, flow: supply }], next_id: 1 }
 }

@@ -2,7 +2,7 @@
 import ./grid { Spot, area, every_spot }
 import ./habitat { Reading }
 import ./terrain { Terrain }
-import ./vents { Vent }
+import ./vents { Vent, has_separate_mouths }
 
 // What the vents have added to the sea water in one place. Warmth is lost sooner than the
 // chemicals are, which is what leaves a livable band around each plume.
@@ -29,14 +29,45 @@ pub fn Water.new() -> Water { Water { parcels: List.filled(area, Parcel {}) } }
 // `tide` is from -1, for a full current to the left, to 1.
 pub fn Water.step(edit self, terrain: Terrain, vents: [Vent], tide: F64) {
   for _ in 0..stirs_per_tick {
-    for vent in vents {
-      edit parcel = @parcels[vent.mouth.index()]
-      parcel.warmth += F64(vent.flow)
-      parcel.chemicals += F64(vent.flow)
-    }
-
+    @take_in(vents)
     @parcels = stirred(@parcels, terrain, tide)
   }
+}
+
+// This is the only way that anything gets into the sea.
+fn Water.take_in(edit self, vents: [Vent]) {
+  // Each mouth gets exactly its vent's flow, and no other place gets anything.
+  claim if has_separate_mouths(vents) {
+    every vent in vents {
+      identical(@at(vent.mouth), (old self).at(vent.mouth).plus(vent.flow))
+    }
+  }
+
+  claim every spot: Spot {
+    (any vent in vents { vent.mouth == spot }) or identical(@at(spot), (old self).at(spot))
+  }
+
+  for done, vent in vents {
+    invariant if has_separate_mouths(vents) {
+      every each_vent in vents[..done] {
+        identical(@at(each_vent.mouth), (old self).at(each_vent.mouth).plus(each_vent.flow))
+      }
+    }
+
+    invariant every spot: Spot {
+      (any i in 0..done { vents[i].mouth == spot }) or identical(@at(spot), (old self).at(spot))
+    }
+
+    edit parcel = @parcels[vent.mouth.index()]
+    parcel.warmth += F64(vent.flow)
+    parcel.chemicals += F64(vent.flow)
+  }
+}
+
+spec fn Water.at(self, spot: Spot) -> Parcel { @parcels[spot.index()] }
+
+spec fn Parcel.plus(self, units: Size) -> Parcel {
+  Parcel { warmth: @warmth + F64(units), chemicals: @chemicals + F64(units) }
 }
 
 // What rock blocks stays where it is, and what crosses the world's edge is gone.

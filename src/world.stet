@@ -94,6 +94,12 @@ pub fn World.step(edit self) -> List<News> {
   claim @newcomers_belong(old @colony.settled)
   claim (old self).is_over() or bad_water_hurts(old @colony, @colony, @water)
 
+  // The sea is fed once, by flows that add up to the year's supply.
+  claim (old self).is_over() or Water.step.calls.size == 1
+  claim before Water.step(vents: feeding) {
+    feeding.sum(vent => vent.flow) == (old @supplies)[year_of(old @tick + 1) - 1]
+  }
+
   var news = List<News>()
   if @is_over() { return news }
   @tick += 1

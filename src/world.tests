@@ -79,6 +79,18 @@ test "a new year brings the supply that was forecast" {
   expect world.year() == 2 and world.chimney.vents.open[0].flow == forecast
 }
 
+test "each tick's plumes come from the listed vents, in the rock and the tide of that time" {
+  var world = World.new(1)
+  _ = world.drill(left_wall)
+  for _ in 0..50 {
+    before = world
+    _ = world.step()
+    var water = copy before.water
+    water.step(before.chimney.terrain, before.chimney.vents.open, world.tide())
+    expect world.water == water
+  }
+}
+
 test "the score adds up the living worms" {
   var world = World.new(1), total = 0
   _ = world.drill(Spot { x: 20, y: 3 })
