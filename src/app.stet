@@ -1,4 +1,5 @@
 // The state of the interface, and what the player can do to it.
+import ./chimney { has_drilled, has_plugged }
 import ./grid { Spot, height, width }
 import ./palette { layer_name }
 import ./terrain { first_summit }
@@ -66,6 +67,9 @@ pub fn App.jump_to_crack(edit self) {
 }
 
 pub fn App.drill(edit self) {
+  claim identical(@world, old @world)
+    or has_drilled(old @world.chimney, @world.chimney, @cursor, @world.tick)
+
   @cursor = @world.drill(@cursor) catch refusal {
     @notice = refusal.message
     return
@@ -75,6 +79,9 @@ pub fn App.drill(edit self) {
 }
 
 pub fn App.plug(edit self) {
+  claim identical(@world, old @world)
+    or has_plugged(old @world.chimney, @world.chimney, @cursor, @world.tick)
+
   @world.plug(@cursor) catch refusal {
     @notice = refusal.message
     return

@@ -4,8 +4,8 @@ import ./deposits
 import ./grid { Spot, every_spot }
 import ./news { News }
 import ./spires { Debris, Spire, weak_spire_at, weakest }
-import ./terrain { Rock, Terrain, first_layers, first_summit, source }
-import ./vents { Bore, Supply, Vents, full_bore }
+import ./terrain { Form, Rock, Terrain, first_layers, first_summit, source }
+import ./vents { Bore, Supply, Vent, Vents, full_bore, keeps_all, keeps_all_but }
 import ./water { Water }
 
 // What began a layer. A vent is given by its letter.
@@ -33,6 +33,37 @@ pub type Chimney {
   pub readonly debris: List<Debris> = [],
 }
   claim @layers.size > 0
+  claim every method except [drill, plug] { @layers == old @layers }
+
+// What a drill that works does: one new vent, and one new layer, which has its borehole.
+pub spec fn has_drilled(before: Chimney, after: Chimney, mouth: Spot, tick: Size) -> Bool {
+  after.vents.open.size == before.vents.open.size + 1
+    and keeps_all(before.vents.open, after.vents.open)
+    and after.vents.open.last() is some(vent)
+    and vent.mouth == mouth
+    and after.layers == before.layers + [Layer { cause: :drilling(vent.name()), tick }]
+    and marks_only(vent, :borehole, before, after)
+}
+
+// What a plug that works does: one vent fewer, and one new layer, which has the plug.
+pub spec fn has_plugged(before: Chimney, after: Chimney, aim: Spot, tick: Size) -> Bool {
+  before.vent_near(aim) is some(index)
+    and before.vents.open.get(index) is some(vent)
+    and keeps_all_but(index, before.vents.open, after.vents.open)
+    and after.layers == before.layers + [Layer { cause: :plugging(vent.name()), tick }]
+    and marks_only(vent, :plug, before, after)
+}
+
+// The end of this vent's pipe is in the new layer, and all other rock is in the layer that it was.
+spec fn marks_only(vent: Vent, form: Form, before: Chimney, after: Chimney) -> Bool {
+  vent.pipe.last() is some(lip)
+    and after.terrain.at(lip) is some(mark)
+    and mark.form == form
+    and mark.layer == before.layers.size
+    and every spot: Spot {
+      spot == lip or after.terrain.at(spot)?.layer == before.terrain.at(spot)?.layer
+    }
+}
 
 pub table Refusal | message: Str {
   too_late        | "The years are over."
@@ -57,12 +88,21 @@ pub fn Chimney.new(supply: Supply, edit rng: Rng) -> Chimney {
 
 pub fn Chimney.set_supply(edit self, supply: Supply) { @vents.set_supply(supply) }
 
+// Whether there's water within six columns that touches the chimney, and has no vent yet.
+pub spec fn Chimney.has_wall_near(self, aim: Spot) -> Bool {
+  any spot in every_spot {
+    spot.is_within(6, aim)
+      and not @terrain.is_rock(spot)
+      and not @vents.has_mouth(spot)
+      and any wall in spot.neighbors() { @terrain.is_chimney(wall) }
+  }
+}
+
 // Drills at the wall that's nearest to `aim`, and returns the new vent's mouth.
 pub fn Chimney.drill(edit self, aim: Spot, tick: Size) -> Spot {
   claim if fails { identical(self, old self) }
-  claim if succeeds {
-    @vents.open.size == old @vents.open.size + 1 and @layers.size == old @layers.size + 1
-  }
+  claim if succeeds { has_drilled(old self, self, result, tick) }
+  claim if (old self).has_wall_near(aim) { succeeds }
 
   mouth = @drill_site(aim) else fail Refusal.no_wall
   pipe = @pipe_to(mouth)
@@ -124,12 +164,16 @@ fn Chimney.pipe_to(self, mouth: Spot) -> List<Spot> {
   panic("all rock is joined to the source, where every pipe begins")
 }
 
+// Whether there's a vent within three columns, and it isn't the only one that's open.
+pub spec fn Chimney.has_spare_vent_near(self, aim: Spot) -> Bool {
+  @vents.open.size > 1 and any vent in @vents.open { vent.mouth.is_within(3, aim) }
+}
+
 // Plugs the vent that's nearest to `aim`.
 pub fn Chimney.plug(edit self, aim: Spot, tick: Size) {
   claim if fails { identical(self, old self) }
-  claim if succeeds {
-    @vents.open.size == old @vents.open.size - 1 and @layers.size == old @layers.size + 1
-  }
+  claim if succeeds { has_plugged(old self, self, aim, tick) }
+  claim succeeds == (old self).has_spare_vent_near(aim)
 
   index = @vent_near(aim) else fail Refusal.no_vent
   vent = @vents.close(index) else fail Refusal.last_vent
@@ -139,6 +183,13 @@ pub fn Chimney.plug(edit self, aim: Spot, tick: Size) {
 
 // Returns the position among the open vents of the one that a plug would go in.
 pub fn Chimney.vent_near(self, aim: Spot) -> Size? {
+  claim (result is none) == every vent in @vents.open { not vent.mouth.is_within(3, aim) }
+  claim if result is some(nearest) {
+    nearest < @vents.open.size and every vent in @vents.open {
+      @vents.open[nearest].mouth.squared_distance(aim) <= vent.mouth.squared_distance(aim)
+    }
+  }
+
   index = try @vents.open.find_min_by(vent => vent.mouth.squared_distance(aim))
   if @vents.open[index].mouth.is_within(plug_reach, aim) { index } else { none }
 }

@@ -76,12 +76,27 @@ pub fn Terrain.is_foothold(self, spot: Spot) -> Bool {
   not @is_rock(spot) and (@has_rock(spot, 0, -1) or @has_rock(spot, -1, 0) or @has_rock(spot, 1, 0))
 }
 
-pub fn Terrain.put(edit self, spot: Spot, rock: Rock) { @cells[spot.index()] = rock }
+pub fn Terrain.put(edit self, spot: Spot, rock: Rock) {
+  claim every other: Spot {
+    @at(other) == if other == spot { rock } else { (old self).at(other) }
+  }
 
-pub fn Terrain.clear(edit self, spot: Spot) { @cells[spot.index()] = none }
+  @cells[spot.index()] = rock
+}
+
+pub fn Terrain.clear(edit self, spot: Spot) {
+  claim every other: Spot {
+    @at(other) == if other == spot { none } else { (old self).at(other) }
+  }
+
+  @cells[spot.index()] = none
+}
 
 // Makes the rock in this place as strong as new. It stays in its layer.
 pub fn Terrain.cement(edit self, spot: Spot, tick: Size) {
+  claim every other: Spot { other == spot or @at(other) == (old self).at(other) }
+  claim @at(spot) == (old self).at(spot).map(rock => Rock { ..rock, laid_at: tick })
+
   if edit @cells[spot.index()] is some(rock) { rock.laid_at = tick }
 }
 

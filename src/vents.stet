@@ -18,11 +18,28 @@ pub fn Vent.name(self) -> Char { Char(u8(Int('A') + @id % 26)) }
 // The last of the rock that the water passes through.
 pub fn Vent.lip(self) -> Spot { @pipe.last() else panic("every pipe begins at the source") }
 
+// Whether it's the same vent in the same place, whatever its width and its flow are now.
+pub spec fn Vent.is_still(self, was: Vent) -> Bool {
+  @id == was.id and @pipe == was.pipe and @mouth == was.mouth
+}
+
+// Whether `now` begins with the vents of `was`, in order.
+pub spec fn keeps_all(was: [Vent], now: [Vent]) -> Bool {
+  was.size <= now.size and every i in 0..was.size { now[i].is_still(was[i]) }
+}
+
+pub spec fn keeps_all_but(closed: Int, was: [Vent], now: [Vent]) -> Bool {
+  now.size == was.size - 1 and every i in 0..now.size {
+    now[i].is_still(was[if i < closed { i } else { i + 1 }])
+  }
+}
+
 pub type Vents { pub readonly supply: Supply, pub readonly open: List<Vent>, next_id: Size }
   // The flow leaving the open vents adds up to the supply, so there's always one open.
   claim @open.sum(vent => vent.flow) == @supply
   claim @open.size > 0
   claim is_fair(@open)
+  claim every method except [set_supply] { @supply == old @supply }
 
 // A wider vent never carries less than a narrower one.
 spec fn is_fair(vents: [Vent]) -> Bool {
@@ -45,6 +62,7 @@ pub fn Vents.new(supply: Supply, take pipe: List<Spot>, mouth: Spot) -> Vents {
 
 pub fn Vents.set_supply(edit self, supply: Supply) {
   claim @supply == supply
+  claim @open.size == old @open.size and keeps_all(old @open, @open)
 
   @supply = supply
   share(supply, edit @open)
@@ -54,6 +72,12 @@ pub fn Vents.has_mouth(self, spot: Spot) -> Bool { @open.any(vent => vent.mouth 
 
 // Opens a new vent, which goes last, and returns its name.
 pub fn Vents.add(edit self, take pipe: List<Spot>, mouth: Spot) -> Char {
+  claim @open.size == old @open.size + 1 and keeps_all(old @open, @open)
+  claim @open.last() is some(new)
+    and new.pipe == old pipe
+    and new.mouth == mouth
+    and new.name() == result
+
   vent = Vent { id: @next_id, pipe, mouth }
   name = vent.name()
   @open.push(vent)
@@ -67,6 +91,10 @@ pub fn Vents.close(edit self, index: Size) -> Vent? {
   require index < @open.size
 
   claim (result is none) == (old @open.size == 1)
+  claim if result is none { identical(self, old self) }
+  claim if result is some(vent) {
+    vent == (old @open)[index] and keeps_all_but(index, old @open, @open)
+  }
 
   if @open.size == 1 { return none }
   closed = @open.remove(index)
@@ -76,6 +104,8 @@ pub fn Vents.close(edit self, index: Size) -> Vent? {
 
 pub fn Vents.set_bore(edit self, index: Size, bore: Bore) {
   require index < @open.size
+
+  claim @open.size == old @open.size and keeps_all(old @open, @open)
 
   @open[index].bore = bore
   share(@supply, edit @open)
@@ -93,7 +123,7 @@ pub fn Vents.reroute(edit self, index: Size, take pipe: List<Spot>, mouth: Spot)
 fn share(supply: Supply, edit vents: List<Vent>) {
   require vents.size > 0
 
-  claim vents.size == old vents.size
+  claim vents.size == old vents.size and keeps_all(old vents, vents)
   claim vents.sum(vent => vent.flow) == supply
   claim is_fair(vents)
 

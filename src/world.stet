@@ -3,7 +3,7 @@
 import math { tau }
 import random { Rng }
 import ./calendar { last_tick, ticks_per_year, year_of }
-import ./chimney { Chimney, Refusal }
+import ./chimney { Chimney, Refusal, has_drilled, has_plugged }
 import ./colony { Colony, bad_water_hurts, has_foothold, stays_put, suits_a_larva }
 import ./crabs { Crab }
 import ./grid { Spot }
@@ -44,6 +44,9 @@ pub type World {
     @colony.settled == old @colony.settled
   }
 
+  // Only a move changes the list of layers.
+  claim every method except [drill, plug] { @chimney.layers == old @chimney.layers }
+
 pub fn World.new(seed: u32) -> World {
   var rng = random.new(seed)
   supplies = calendar.supplies(edit rng)
@@ -69,6 +72,13 @@ pub fn World.bits(self) -> Size { @drill_charge / ticks_per_bit }
 // Returns the new vent's mouth.
 pub fn World.drill(edit self, aim: Spot) -> Spot {
   claim if fails { identical(self, old self) }
+  claim if succeeds { has_drilled(old @chimney, @chimney, result, @tick) }
+  claim if succeeds { @bits() == (old self).bits() - 1 }
+  claim if not (old self).is_over()
+      and (old self).bits() > 0
+      and (old @chimney).has_wall_near(aim) {
+    succeeds
+  }
 
   if @is_over() { fail Refusal.too_late }
   if @bits() == 0 { fail Refusal.no_bit }
@@ -80,6 +90,9 @@ pub fn World.drill(edit self, aim: Spot) -> Spot {
 
 pub fn World.plug(edit self, aim: Spot) {
   claim if fails { identical(self, old self) }
+  claim if succeeds { has_plugged(old @chimney, @chimney, aim, @tick) }
+  claim @bits() == (old self).bits()
+  claim succeeds == (not (old self).is_over() and (old @chimney).has_spare_vent_near(aim))
 
   if @is_over() { fail Refusal.too_late }
   @chimney.plug(aim, @tick)
