@@ -34,15 +34,19 @@ pub spec fn stays_put(before: Colony, after: Colony) -> Bool {
   }
 }
 
-// The rule for settling, in its own words and with its own numbers.
-pub spec fn suits_a_larva(spot: Spot, chimney: Chimney, water: Water) -> Bool {
+// Water with rock below or beside it, and no vent. This shares no lookup with `has_foothold`.
+pub spec fn is_on_rock(spot: Spot, chimney: Chimney) -> Bool {
   terrain = chimney.terrain
-  terrain.at(spot) is none
-    and (terrain.has_rock(spot, 0, -1)
-      or terrain.has_rock(spot, -1, 0)
-      or terrain.has_rock(spot, 1, 0))
-    and (every vent in chimney.vents.open { vent.mouth != spot })
-    and water.reading(spot).is_livable()
+  not terrain.is_solid(spot.x, spot.y)
+    and (terrain.is_solid(spot.x, spot.y - 1)
+      or terrain.is_solid(spot.x - 1, spot.y)
+      or terrain.is_solid(spot.x + 1, spot.y))
+    and every vent in chimney.vents.open { vent.mouth != spot }
+}
+
+// The rule for settling.
+pub spec fn suits_a_larva(spot: Spot, chimney: Chimney, water: Water) -> Bool {
+  is_on_rock(spot, chimney) and water.reading(spot).is_livable()
 }
 
 pub fn Colony.new() -> Colony { Colony {} }
@@ -63,7 +67,9 @@ pub fn Colony.settle(edit self, spot: Spot, chimney: Chimney, water: Water) -> B
   true
 }
 
-pub fn has_foothold(spot: Spot, chimney: Chimney) -> Bool {
+fn has_foothold(spot: Spot, chimney: Chimney) -> Bool {
+  claim result == is_on_rock(spot, chimney)
+
   chimney.terrain.is_foothold(spot) and not chimney.vents.has_mouth(spot)
 }
 
@@ -142,9 +148,9 @@ fn Colony.change_health(edit self, spot: Spot, change: Int) {
 
 // A worm can't get out of the way, so it dies if rock or a vent takes its place, or its rock falls.
 pub fn Colony.lose_uprooted(edit self, chimney: Chimney) {
-  claim every spot, _ in @worms { has_foothold(spot, chimney) }
+  claim every spot, _ in @worms { is_on_rock(spot, chimney) }
   claim every spot: Spot {
-    @worms.get(spot) == if has_foothold(spot, chimney) { (old @worms).get(spot) } else { none }
+    @worms.get(spot) == if is_on_rock(spot, chimney) { (old @worms).get(spot) } else { none }
   }
 
   @worms.retain((spot, _) => has_foothold(spot, chimney))

@@ -11,7 +11,14 @@ pub type Row = Int where 0 <= it < height
 pub data Spot { x: Column, y: Row }
 
 // Returns none if that's outside the world.
-pub fn spot_at(x: Int, y: Int) -> Spot? { Spot { x: try Column.of(x), y: try Row.of(y) } }
+pub fn spot_at(x: Int, y: Int) -> Spot? {
+  claim (result is not none) == is_in_world(x, y)
+  claim if result is some(spot) { spot.x == x and spot.y == y }
+
+  Spot { x: try Column.of(x), y: try Row.of(y) }
+}
+
+pub spec fn is_in_world(x: Int, y: Int) -> Bool { 0 <= x < width and 0 <= y < height }
 
 pub fn Spot.moved(self, right: Int, up: Int) -> Spot? { spot_at(@x + right, @y + up) }
 
@@ -27,6 +34,10 @@ pub fn Spot.index(self) -> Size {
 
 pub const every_spot: List<Spot> = List.filled_by(area, i => Spot { x: i % width, y: i / width })
 
+pub proof fn lists_every_spot() {
+  claim every spot: Spot { every_spot[spot.index()] == spot }
+}
+
 // In columns, of which a row counts as two.
 pub fn Spot.squared_distance(self, other: Spot) -> Int {
   (@x - other.x).pow(2) + (2 * (@y - other.y)).pow(2)
@@ -41,6 +52,8 @@ pub fn Spot.touches(self, other: Spot) -> Bool { (@x - other.x).abs() + (@y - ot
 
 // The places below, beside and above this one.
 pub fn Spot.neighbors(self) -> List<Spot> {
+  claim every other: Spot { result.has(other) == @touches(other) }
+
   [(0, -1), (-1, 0), (1, 0), (0, 1)].filter_map(((right, up)) => @moved(right, up))
 }
 

@@ -1,6 +1,6 @@
 // The seafloor and the chimney: which places are rock, and how each was made.
 import random { Rng }
-import ./grid { Spot, area, every_spot, height, width }
+import ./grid { Spot, area, every_spot, height, is_in_world, width }
 
 pub type Form =
   | basalt    // the seafloor itself
@@ -60,7 +60,16 @@ pub fn Terrain.new(edit rng: Rng) -> Terrain {
 
 pub fn Terrain.at(self, spot: Spot) -> Rock? { @cells[spot.index()] }
 
-pub fn Terrain.is_rock(self, spot: Spot) -> Bool { @at(spot) is not none }
+// Claims read the rock by this, and not by the game's own lookups, which are proved to agree.
+pub spec fn Terrain.is_solid(self, x: Int, y: Int) -> Bool {
+  is_in_world(x, y) and @cells[y * width + x] is not none
+}
+
+pub fn Terrain.is_rock(self, spot: Spot) -> Bool {
+  claim result == @is_solid(spot.x, spot.y)
+
+  @at(spot) is not none
+}
 
 pub fn Terrain.is_chimney(self, spot: Spot) -> Bool {
   @at(spot) is some(rock) and rock.form is not :basalt
@@ -68,6 +77,8 @@ pub fn Terrain.is_chimney(self, spot: Spot) -> Bool {
 
 // Whether there's rock at this offset from `spot`. There's none outside the world.
 pub fn Terrain.has_rock(self, spot: Spot, right: Int, up: Int) -> Bool {
+  claim result == @is_solid(spot.x + right, spot.y + up)
+
   spot.moved(right, up) is some(other) and @is_rock(other)
 }
 

@@ -4,7 +4,7 @@ import math { tau }
 import random { Rng }
 import ./calendar { last_tick, ticks_per_year, year_of }
 import ./chimney { Chimney, Refusal, has_drilled, has_plugged }
-import ./colony { Colony, bad_water_hurts, has_foothold, stays_put, suits_a_larva }
+import ./colony { Colony, bad_water_hurts, is_on_rock, stays_put, suits_a_larva }
 import ./crabs { Crab }
 import ./grid { Spot }
 import ./larvae { Larva }
@@ -36,7 +36,7 @@ pub type World {
   drill_charge: Size = max_bits * ticks_per_bit,
 }
   // No worm is inside rock, on a vent or hanging in the water.
-  claim every spot, _ in @colony.worms { has_foothold(spot, @chimney) }
+  claim every spot, _ in @colony.worms { is_on_rock(spot, @chimney) }
 
   // Nothing that the player or the sea does moves a worm, and only time brings new ones.
   claim every method { stays_put(old @colony, @colony) }
@@ -156,7 +156,11 @@ fn World.step_animals(edit self, edit news: List<News>) {
   @settle_larvae()
 }
 
-fn has_crab(crabs: [Crab], spot: Spot) -> Bool { crabs.any(crab => crab.spot == spot) }
+fn has_crab(crabs: [Crab], spot: Spot) -> Bool {
+  claim result == any crab in crabs { crab.spot.x == spot.x and crab.spot.y == spot.y }
+
+  crabs.any(crab => crab.spot == spot)
+}
 
 fn World.settle_larvae(edit self) {
   claim identical(self, World { ..old self, colony: @colony, larvae: @larvae })
