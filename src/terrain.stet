@@ -65,6 +65,10 @@ pub spec fn Terrain.is_solid(self, x: Int, y: Int) -> Bool {
   is_in_world(x, y) and @cells[y * width + x] is not none
 }
 
+pub spec fn Terrain.is_sea(self, x: Int, y: Int) -> Bool {
+  is_in_world(x, y) and not @is_solid(x, y)
+}
+
 pub fn Terrain.is_rock(self, spot: Spot) -> Bool {
   claim result == @is_solid(spot.x, spot.y)
 
@@ -133,10 +137,23 @@ pub fn Terrain.can_grow(self, spot: Spot) -> Bool {
 // Counts the bodies of water that would be left beside this place if it were rock, going only by
 // the ring around it. Each is counted at its last side, going clockwise.
 fn Terrain.waters_beside(self, spot: Spot) -> Size {
+  claim result
+    == @water_ends_at(spot, 0, 1)
+      + @water_ends_at(spot, 1, 0)
+      + @water_ends_at(spot, 0, -1)
+      + @water_ends_at(spot, -1, 0)
+
   is_water = ring.map(((right, up)) => spot.moved(right, up) is some(other) and not @is_rock(other))
   [0, 2, 4, 6].count(
     side => is_water[side] and not (is_water[side + 1] and is_water[(side + 2) % 8])
   )
+}
+
+// 1 if there's water on this side that doesn't go on round the corner to the next side, or else 0.
+spec fn Terrain.water_ends_at(self, spot: Spot, right: Int, up: Int) -> Int {
+  goes_on =
+    @is_sea(spot.x + right + up, spot.y + up - right) and @is_sea(spot.x + up, spot.y - right)
+  if @is_sea(spot.x + right, spot.y + up) and not goes_on { 1 } else { 0 }
 }
 
 test "rock can't close the neck of a cave, but can fill it from the back" {

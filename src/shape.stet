@@ -1,0 +1,197 @@
+// What it means for the rock to be in one piece and the water in another, and why growth keeps it
+// so. Nothing here runs.
+//
+// To say that all the water is joined to the open sea, imagine a dye that spreads from any water to
+// all the water that it touches. If it never gets to the top row, then there was no dyed water to
+// begin with. The same goes for the rock and the source.
+import ./grid { Spot, height, is_in_world, width }
+import ./terrain { Terrain, source }
+
+pub spec data Dye { spots: List<Spot> }
+
+pub spec fn is_water(terrain: Terrain, spot: Spot) -> Bool { not terrain.is_solid(spot.x, spot.y) }
+
+pub spec fn is_stone(terrain: Terrain, spot: Spot) -> Bool { terrain.is_solid(spot.x, spot.y) }
+
+// The dye has spread as far as it can through the water, and hasn't reached the top row.
+pub spec fn is_shut_in(dye: Dye, terrain: Terrain) -> Bool {
+  every spot in dye.spots {
+    if is_water(terrain, spot) {
+      spot.y < height - 1 and every near: Spot {
+        if spot.touches(near) and is_water(terrain, near) { dye.spots.has(near) }
+      }
+    }
+  }
+}
+
+// The dye has spread as far as it can through the rock, and hasn't reached the source.
+pub spec fn is_adrift(dye: Dye, terrain: Terrain) -> Bool {
+  every spot in dye.spots {
+    if is_stone(terrain, spot) {
+      spot != source and every near: Spot {
+        if spot.touches(near) and is_stone(terrain, near) { dye.spots.has(near) }
+      }
+    }
+  }
+}
+
+// No water is shut off from the sea.
+pub spec fn is_open(terrain: Terrain) -> Bool {
+  opaque
+
+  every dye: Dye {
+    if is_shut_in(dye, terrain) {
+      every spot in dye.spots { is_stone(terrain, spot) }
+    }
+  }
+}
+
+// No rock hangs in the water.
+pub spec fn is_grounded(terrain: Terrain) -> Bool {
+  opaque
+
+  every dye: Dye {
+    if is_adrift(dye, terrain) {
+      every spot in dye.spots { is_water(terrain, spot) }
+    }
+  }
+}
+
+pub spec fn has_floor(terrain: Terrain) -> Bool {
+  every x in 0..width { terrain.is_solid(x, 0) }
+}
+
+pub spec fn is_whole(terrain: Terrain) -> Bool {
+  has_floor(terrain) and is_grounded(terrain) and is_open(terrain)
+}
+
+// Whether `after` has rock in the same places as `before`, and in this one.
+pub spec fn adds_rock(before: Terrain, after: Terrain, added: Spot) -> Bool {
+  every spot: Spot {
+    is_stone(after, spot) == (is_stone(before, spot) or spot == added)
+  }
+}
+
+pub proof fn joining_keeps_it_grounded(before: Terrain, after: Terrain, added: Spot) {
+  require is_grounded(before), adds_rock(before, after, added)
+  require added == source
+    or is_stone(before, added)
+    or any near: Spot { added.touches(near) and is_stone(before, near) }
+
+  claim is_grounded(after)
+
+  prove every dye: Dye {
+    if is_adrift(dye, after) {
+      every spot in dye.spots { is_water(after, spot) }
+    }
+  } by {
+    prove is_adrift(dye, before)
+    prove every spot in dye.spots { is_water(before, spot) }
+  }
+}
+
+pub proof fn recoloring_keeps_it_whole(before: Terrain, after: Terrain) {
+  require is_whole(before), every spot: Spot { is_stone(after, spot) == is_stone(before, spot) }
+
+  claim is_whole(after)
+
+  joining_keeps_it_grounded(before, after, source)
+  prove every x in 0..width { is_stone(after, Spot { x, y: 0 }) }
+  prove every dye: Dye {
+    if is_shut_in(dye, after) {
+      every spot in dye.spots { is_stone(after, spot) }
+    }
+  } by {
+    prove is_shut_in(dye, before)
+  }
+}
+
+pub proof fn growing_keeps_it_whole(before: Terrain, after: Terrain, added: Spot) {
+  require is_whole(before), before.can_grow(added), adds_rock(before, after, added)
+
+  claim is_whole(after)
+
+  joining_keeps_it_grounded(before, after, added)
+  prove every x in 0..width { is_stone(after, Spot { x, y: 0 }) }
+  prove every dye: Dye {
+    if is_shut_in(dye, after) {
+      every spot in dye.spots { is_stone(after, spot) }
+    }
+  } by {
+    shuts_nothing_in(before, after, added, dye)
+  }
+}
+
+// Dye that's shut in after the rock has grown would have been shut in before, since it gets round
+// the new rock to all of the water that's beside it.
+proof fn shuts_nothing_in(before: Terrain, after: Terrain, added: Spot, dye: Dye) {
+  require is_open(before), before.can_grow(added), adds_rock(before, after, added)
+  require is_shut_in(dye, after)
+
+  claim every spot in dye.spots { is_stone(after, spot) }
+
+  if dye.spots.first_where(spot => added.touches(spot) and is_water(after, spot)) is some(dyed) {
+    prove every near: Spot {
+      if added.touches(near) and is_water(after, near) { dye.spots.has(near) }
+    } by {
+      gets_round(before, after, added, dye, dyed, near)
+    }
+
+    wider = Dye { spots: dye.spots + [added] }
+    prove is_shut_in(wider, before)
+    prove every spot in wider.spots { is_stone(before, spot) }
+    prove wider.spots.has(added)
+  } else {
+    narrower = Dye { spots: dye.spots.filter(spot => spot != added) }
+    prove is_shut_in(narrower, before)
+    prove every spot in narrower.spots { is_stone(before, spot) }
+  }
+}
+
+spec fn is_dyed(dye: Dye, x: Int, y: Int) -> Bool {
+  is_in_world(x, y) and dye.spots.has(Spot { x, y })
+}
+
+proof fn gets_round(before: Terrain, after: Terrain, added: Spot, dye: Dye, from: Spot, to: Spot) {
+  require before.can_grow(added), adds_rock(before, after, added), is_shut_in(dye, after)
+  require added.touches(from), is_water(after, from), dye.spots.has(from)
+  require added.touches(to), is_water(after, to)
+
+  claim dye.spots.has(to)
+
+  x = added.x
+  y = added.y
+  spreads(before, after, added, dye, x, y + 1, x + 1, y + 1)
+  spreads(before, after, added, dye, x + 1, y + 1, x + 1, y)
+  spreads(before, after, added, dye, x + 1, y, x + 1, y - 1)
+  spreads(before, after, added, dye, x + 1, y - 1, x, y - 1)
+  spreads(before, after, added, dye, x, y - 1, x - 1, y - 1)
+  spreads(before, after, added, dye, x - 1, y - 1, x - 1, y)
+  spreads(before, after, added, dye, x - 1, y, x - 1, y + 1)
+  spreads(before, after, added, dye, x - 1, y + 1, x, y + 1)
+  prove is_dyed(dye, from.x, from.y)
+  prove is_dyed(dye, to.x, to.y)
+}
+
+proof fn spreads(
+  before: Terrain,
+  after: Terrain,
+  added: Spot,
+  dye: Dye,
+  x: Int,
+  y: Int,
+  next_x: Int,
+  next_y: Int,
+) {
+  require adds_rock(before, after, added), is_shut_in(dye, after)
+  require (x - next_x).abs() + (y - next_y).abs() == 1
+  require x != added.x or y != added.y, next_x != added.x or next_y != added.y
+
+  claim if before.is_sea(x, y) and before.is_sea(next_x, next_y) {
+    is_dyed(dye, x, y) == is_dyed(dye, next_x, next_y)
+  }
+
+  if before.is_sea(x, y) and before.is_sea(next_x, next_y) {
+    prove is_water(after, Spot { x, y }) and is_water(after, Spot { x: next_x, y: next_y })
+  }
+}
