@@ -3,7 +3,6 @@ import random { Rng }
 import ./deposits
 import ./grid { Spot, every_spot }
 import ./news { News }
-import ./shape
 import ./spires { Debris, Spire, weak_spire_at, weakest }
 import ./terrain { Form, Rock, Terrain, first_layers, first_summit, source }
 import ./vents { Bore, Supply, Vent, Vents, full_bore, keeps_all, keeps_all_but }

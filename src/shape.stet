@@ -65,6 +65,69 @@ pub spec fn is_whole(terrain: Terrain) -> Bool {
   has_floor(terrain) and is_grounded(terrain) and is_open(terrain)
 }
 
+// A floor, on which all other rock stands with no overhangs.
+pub spec fn is_heap(terrain: Terrain) -> Bool {
+  every spot: Spot {
+    if spot.y == 0 {
+      is_stone(terrain, spot)
+    } else {
+      is_water(terrain, spot) or terrain.is_solid(spot.x, spot.y - 1)
+    }
+  }
+}
+
+pub proof fn a_heap_is_whole(terrain: Terrain) {
+  require is_heap(terrain)
+
+  claim is_whole(terrain)
+
+  prove every x in 0..width { is_stone(terrain, Spot { x, y: 0 }) }
+  prove every dye: Dye {
+    if is_shut_in(dye, terrain) {
+      every spot in dye.spots { is_stone(terrain, spot) }
+    }
+  } by {
+    prove every spot in dye.spots { is_stone(terrain, spot) } by { rises_out(terrain, dye, spot) }
+  }
+
+  prove every dye: Dye {
+    if is_adrift(dye, terrain) {
+      every spot in dye.spots { is_water(terrain, spot) }
+    }
+  } by {
+    prove every spot in dye.spots { is_water(terrain, spot) } by {
+      sinks_to_source(terrain, dye, spot)
+    }
+  }
+}
+
+// In a heap, dye goes straight up through the water.
+proof fn rises_out(terrain: Terrain, dye: Dye, spot: Spot) {
+  require is_heap(terrain), is_shut_in(dye, terrain)
+  decreases height - spot.y
+
+  claim is_stone(terrain, spot) or not dye.spots.has(spot)
+
+  if spot.y < height - 1 { rises_out(terrain, dye, Spot { x: spot.x, y: spot.y + 1 }) }
+}
+
+// In a heap, dye goes straight down through the rock, and then along the floor.
+proof fn sinks_to_source(terrain: Terrain, dye: Dye, spot: Spot) {
+  require is_heap(terrain), is_adrift(dye, terrain)
+  decreases spot.y + (spot.x - source.x).abs()
+
+  claim is_water(terrain, spot) or not dye.spots.has(spot)
+
+  if spot.y > 0 {
+    sinks_to_source(terrain, dye, Spot { x: spot.x, y: spot.y - 1 })
+  } else if spot.x != source.x {
+    sinks_to_source(terrain, dye, Spot {
+      x: if spot.x < source.x { spot.x + 1 } else { spot.x - 1 },
+      y: 0,
+    })
+  }
+}
+
 // Whether `after` has rock in the same places as `before`, and in this one.
 pub spec fn adds_rock(before: Terrain, after: Terrain, added: Spot) -> Bool {
   every spot: Spot {

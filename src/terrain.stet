@@ -1,6 +1,7 @@
 // The seafloor and the chimney: which places are rock, and how each was made.
 import random { Rng }
-import ./grid { Spot, area, every_spot, height, is_in_world, width }
+import ./grid { Spot, area, every_spot, height, is_in_world, lists_every_spot, width }
+import ./shape { a_heap_is_whole, is_heap, is_whole }
 
 pub type Form =
   | basalt    // the seafloor itself
@@ -35,16 +36,43 @@ const floor_rows = 2
 pub const first_summit = Spot { x: source.x, y: floor_rows + first_chimney.size - 1 }
 
 // Only water, with no floor.
-pub fn Terrain.empty() -> Terrain { Terrain { cells: List.filled(area, none) } }
+pub fn Terrain.empty() -> Terrain {
+  claim every spot: Spot { not result.is_solid(spot.x, spot.y) }
+
+  Terrain { cells: List.filled(area, none) }
+}
 
 pub fn Terrain.new(edit rng: Rng) -> Terrain {
-  var terrain = Terrain.empty()
+  claim is_whole(result)
+  claim every y in 0..=first_summit.y { result.is_solid(source.x, y) }
+  claim not result.is_solid(source.x, first_summit.y + 1)
+
+  proof level_field_is_a_heap()
+  var terrain = level_field
   hills = rng.float() * 100.0
-  for spot in every_spot {
-    is_hill = (spot.x - source.x).abs() > 12 and (F64(spot.x) / 2.5 + hills).sin() > 0.3
-    if spot.y < floor_rows or (spot.y == floor_rows and is_hill) {
-      terrain.put(spot, Rock { form: :basalt })
+  for x in 0..width {
+    invariant is_heap(terrain)
+    invariant every spot: Spot {
+      spot.y == floor_rows
+        or terrain.is_solid(spot.x, spot.y) == level_field.is_solid(spot.x, spot.y)
     }
+
+    if (x - source.x).abs() > 12 and (F64(x) / 2.5 + hills).sin() > 0.3 {
+      terrain.put(Spot { x, y: floor_rows }, Rock { form: :basalt })
+    }
+  }
+
+  proof a_heap_is_whole(terrain)
+  terrain
+}
+
+// The floor and the first chimney, which are the same in every game.
+const level_field: Terrain = build_level_field()
+
+fn build_level_field() -> Terrain {
+  var terrain = Terrain.empty()
+  for spot in every_spot {
+    if spot.y < floor_rows { terrain.put(spot, Rock { form: :basalt }) }
   }
 
   for depth, line in first_chimney {
@@ -56,6 +84,22 @@ pub fn Terrain.new(edit rng: Rng) -> Terrain {
   }
 
   terrain
+}
+
+// The build works this out, since a proof can't follow those loops.
+const is_level_field_a_heap: Bool = every_spot.all(spot => level_field.fits_a_heap(spot))
+
+fn Terrain.fits_a_heap(self, spot: Spot) -> Bool {
+  if spot.y < floor_rows { return @is_rock(spot) }
+  if spot.x == source.x { return @is_rock(spot) == (spot.y <= first_summit.y) }
+  not @is_rock(spot) or @has_rock(spot, 0, -1)
+}
+
+proof fn level_field_is_a_heap() {
+  claim every spot: Spot { level_field.fits_a_heap(spot) }
+
+  lists_every_spot()
+  prove is_level_field_a_heap
 }
 
 pub fn Terrain.at(self, spot: Spot) -> Rock? { @cells[spot.index()] }
