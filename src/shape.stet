@@ -4,7 +4,7 @@
 // To say that all the water is joined to the open sea, imagine a dye that spreads from any water to
 // all the water that it touches. If it never gets to the top row, then there was no dyed water to
 // begin with. The same goes for the rock and the source.
-import ./grid { Spot, height, is_in_world, width }
+import ./grid { Column, Spot, height, is_in_world, width }
 import ./terrain { Terrain, source }
 
 pub spec data Dye { spots: List<Spot> }
@@ -12,6 +12,10 @@ pub spec data Dye { spots: List<Spot> }
 pub spec fn is_water(terrain: Terrain, spot: Spot) -> Bool { not terrain.is_solid(spot.x, spot.y) }
 
 pub spec fn is_stone(terrain: Terrain, spot: Spot) -> Bool { terrain.is_solid(spot.x, spot.y) }
+
+pub spec fn is_beside_rock(spot: Spot, terrain: Terrain) -> Bool {
+  any near: Spot { spot.touches(near) and is_stone(terrain, near) }
+}
 
 // The dye has spread as far as it can through the water, and hasn't reached the top row.
 pub spec fn is_shut_in(dye: Dye, terrain: Terrain) -> Bool {
@@ -137,9 +141,7 @@ pub spec fn adds_rock(before: Terrain, after: Terrain, added: Spot) -> Bool {
 
 pub proof fn joining_keeps_it_grounded(before: Terrain, after: Terrain, added: Spot) {
   require is_grounded(before), adds_rock(before, after, added)
-  require added == source
-    or is_stone(before, added)
-    or any near: Spot { added.touches(near) and is_stone(before, near) }
+  require added == source or is_beside_rock(added, before)
 
   claim is_grounded(after)
 
@@ -257,4 +259,114 @@ proof fn spreads(
   if before.is_sea(x, y) and before.is_sea(next_x, next_y) {
     prove is_water(after, Spot { x, y }) and is_water(after, Spot { x: next_x, y: next_y })
   }
+}
+
+// Unbroken rock in one row, from left to right, with water at both its ends.
+pub spec fn is_stretch(spots: [Spot], terrain: Terrain) -> Bool {
+  spots.size > 0
+    and terrain.is_sea(spots[0].x - 1, spots[0].y)
+    and terrain.is_sea(spots[0].x + spots.size, spots[0].y)
+    and every i, spot in spots {
+      spot.x == spots[0].x + i and spot.y == spots[0].y and is_stone(terrain, spot)
+    }
+}
+
+// The stump is in one piece, and has all the rock that it touches except for the neck.
+pub spec fn is_stump(stump: Terrain, neck: [Spot], terrain: Terrain) -> Bool {
+  is_grounded(stump) and every spot: Spot {
+    if is_stone(terrain, spot) and not neck.has(spot) {
+      if spot == source or is_beside_rock(spot, stump) { is_stone(stump, spot) }
+    } else {
+      is_water(stump, spot)
+    }
+  }
+}
+
+pub spec fn loses_rock(before: Terrain, after: Terrain, lost: [Spot]) -> Bool {
+  every spot: Spot {
+    is_stone(after, spot) == (is_stone(before, spot) and not lost.has(spot))
+  }
+}
+
+// These places are rock, and the terrain would still be whole without them.
+pub spec fn can_fall(body: [Spot], terrain: Terrain) -> Bool {
+  not body.has(source)
+    and (every spot in body { is_stone(terrain, spot) })
+    and every after: Terrain {
+      if loses_rock(terrain, after, body) { is_whole(after) }
+    }
+}
+
+pub proof fn cutting_keeps_it_whole(terrain: Terrain, neck: [Spot], stump: Terrain, body: [Spot]) {
+  require is_whole(terrain), is_stretch(neck, terrain), is_stump(stump, neck, terrain)
+  require every spot: Spot {
+    body.has(spot) == (is_stone(terrain, spot) and is_water(stump, spot))
+  }
+
+  claim can_fall(body, terrain)
+
+  prove every x in 0..width { stump.is_solid(x, 0) } by { floor_stands(terrain, neck, stump, x) }
+  prove every dye: Dye {
+    if is_shut_in(dye, stump) {
+      every spot in dye.spots { is_stone(stump, spot) }
+    }
+  } by {
+    leaves_no_pocket(terrain, neck, stump, dye)
+  }
+
+  prove is_whole(stump)
+  prove every after: Terrain {
+    if loses_rock(terrain, after, body) { is_whole(after) }
+  } by {
+    recoloring_keeps_it_whole(stump, after)
+  }
+}
+
+proof fn floor_stands(terrain: Terrain, neck: [Spot], stump: Terrain, x: Column) {
+  require has_floor(terrain), is_stretch(neck, terrain), is_stump(stump, neck, terrain)
+  decreases (x - source.x).abs()
+
+  claim stump.is_solid(x, 0)
+
+  spot = Spot { x, y: 0 }
+  prove is_stone(terrain, spot) and not neck.has(spot)
+  if x != source.x {
+    inner = Spot { x: if x < source.x { x + 1 } else { x - 1 }, y: 0 }
+    floor_stands(terrain, neck, stump, inner.x)
+    prove spot.touches(inner) and is_stone(stump, inner)
+  }
+}
+
+// Dye that's shut in can't be in the old water, and so it can't be in the neck, which that water
+// touches. Anywhere else in the spire, it would have marked rock that was adrift.
+proof fn leaves_no_pocket(terrain: Terrain, neck: [Spot], stump: Terrain, dye: Dye) {
+  require is_whole(terrain), is_stretch(neck, terrain), is_stump(stump, neck, terrain)
+  require is_stone(stump, source), is_shut_in(dye, stump)
+
+  claim every spot in dye.spots { is_stone(stump, spot) }
+
+  prove is_shut_in(dye, terrain)
+  prove every spot in dye.spots { is_stone(terrain, spot) }
+  prove every i in 0..neck.size { not dye.spots.has(neck[i]) } by {
+    drains_left(terrain, neck, stump, dye, i)
+  }
+
+  fallen = Dye { spots: dye.spots.filter(spot => is_water(stump, spot)) }
+  prove is_adrift(fallen, terrain)
+  prove every spot in fallen.spots { is_water(terrain, spot) }
+}
+
+proof fn drains_left(terrain: Terrain, neck: [Spot], stump: Terrain, dye: Dye, at: Size) {
+  require at < neck.size, is_stretch(neck, terrain), is_stump(stump, neck, terrain)
+  require is_shut_in(dye, stump), every spot in dye.spots { is_stone(terrain, spot) }
+
+  claim not dye.spots.has(neck[at])
+
+  left = Spot { x: neck[at].x - 1, y: neck[at].y }
+  if at > 0 {
+    drains_left(terrain, neck, stump, dye, at - 1)
+    prove left == neck[at - 1]
+  }
+
+  prove neck[at].touches(left) and is_water(stump, left) and not dye.spots.has(left)
 }

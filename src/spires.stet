@@ -1,6 +1,10 @@
 // Which rock is too old and too slender to stand, and how its pieces fall.
 import random { Rng }
-import ./grid { Spot, every_spot, width }
+import ./grid { Spot, every_spot, lists_every_spot, width }
+import ./shape {
+  can_fall, cutting_keeps_it_whole, is_beside_rock, is_grounded, is_stone, is_stretch, is_stump,
+  is_whole, joining_keeps_it_grounded,
+}
 import ./terrain { Rock, Terrain, source }
 
 // Rock weakens once it's been this many ticks without any fresh mineral near it.
@@ -15,6 +19,8 @@ pub data Spire { neck: List<Spot>, body: List<Spot> }
 
 // Returns the smallest spire that's ready to fall, so that a tower comes down from the top.
 pub fn weakest(terrain: Terrain, tick: Size) -> Spire? {
+  claim if result is some(spire) { is_stretch(spire.neck, terrain) }
+
   every_spot
     .filter(spot => terrain.is_rock(spot) and not terrain.has_rock(spot, -1, 0))
     .filter_map(spot => weak_spire_at(spot, terrain, tick))
@@ -23,6 +29,9 @@ pub fn weakest(terrain: Terrain, tick: Size) -> Spire? {
 
 // Returns the spire whose neck has this place in it, if that's too weak for its load.
 pub fn weak_spire_at(spot: Spot, terrain: Terrain, tick: Size) -> Spire? {
+  claim if result is some(spire) { is_stretch(spire.neck, terrain) and spire.neck.has(spot) }
+  claim if result is some(spire) and is_whole(terrain) { can_fall(spire.body, terrain) }
+
   neck = try stretch_at(spot, terrain)
   if neck.size > widest_neck or not neck.all(part => is_old(part, terrain, tick)) { return none }
   body = held_up_by(neck, terrain)
@@ -36,10 +45,24 @@ pub fn weak_spire_at(spot: Spot, terrain: Terrain, tick: Size) -> Spire? {
 
 // Returns the unbroken rock to each side of a place, if there's water at both its ends.
 fn stretch_at(spot: Spot, terrain: Terrain) -> List<Spot>? {
+  claim if result is some(stretch) { is_stretch(stretch, terrain) and stretch.has(spot) }
+
   if not terrain.is_rock(spot) { return none }
   var first = spot, last = spot
-  while terrain.has_rock(first, -1, 0) { first.x -= 1 }
-  while terrain.has_rock(last, 1, 0) { last.x += 1 }
+  while terrain.has_rock(first, -1, 0) {
+    invariant first.y == spot.y and first.x <= spot.x
+    invariant every x in first.x..=spot.x { terrain.is_solid(x, spot.y) }
+
+    first.x -= 1
+  }
+
+  while terrain.has_rock(last, 1, 0) {
+    invariant last.y == spot.y and last.x >= spot.x
+    invariant every x in spot.x..=last.x { terrain.is_solid(x, spot.y) }
+
+    last.x += 1
+  }
+
   if first.x == 0 or last.x == width - 1 { return none }
   List.filled_by(last.x - first.x + 1, i => Spot { x: first.x + i, y: spot.y })
 }
@@ -54,14 +77,50 @@ fn is_old(spot: Spot, terrain: Terrain, tick: Size) -> Bool {
 
 // Returns the neck, and the rock that's joined to the floor only through it.
 fn held_up_by(neck: [Spot], terrain: Terrain) -> List<Spot> {
-  var standing = Set<Spot>(), waiting: List<Spot> = [source]
+  claim if is_whole(terrain) and is_stretch(neck, terrain) { can_fall(result, terrain) }
+
+  standing = stump_below(neck, terrain)
+  body = every_spot.filter(spot => terrain.is_rock(spot) and not standing.is_rock(spot))
+  proof lists_every_spot()
+  prove every spot: Spot {
+    body.has(spot) == (is_stone(terrain, spot) and not is_stone(standing, spot))
+  }
+
+  prove if is_whole(terrain) and is_stretch(neck, terrain) { can_fall(body, terrain) } by {
+    cutting_keeps_it_whole(terrain, neck, standing, body)
+  }
+
+  body
+}
+
+// Returns the rock that can be reached from the source without crossing the neck.
+fn stump_below(neck: [Spot], terrain: Terrain) -> Terrain {
+  claim is_stump(result, neck, terrain)
+
+  var standing = Terrain.empty(), waiting: List<Spot> = [source]
+  prove is_grounded(standing)
   while waiting.pop() is some(spot) {
-    if not terrain.is_rock(spot) or neck.has(spot) or standing.has(spot) { continue }
-    standing.add(spot)
+    invariant is_grounded(standing)
+    invariant every part: Spot {
+      if is_stone(standing, part) { is_stone(terrain, part) and not neck.has(part) }
+    }
+
+    invariant every next in waiting { next == source or is_beside_rock(next, standing) }
+    invariant every next: Spot {
+      if (next == source or is_beside_rock(next, standing)) and is_stone(terrain, next) {
+        neck.has(next) or is_stone(standing, next) or waiting.has(next)
+      }
+    }
+
+    rock = terrain.at(spot) else continue
+    if neck.has(spot) or standing.is_rock(spot) { continue }
+    spec before = standing
+    standing.put(spot, rock)
+    proof joining_keeps_it_grounded(before, standing, spot)
     waiting.append(spot.neighbors())
   }
 
-  every_spot.filter(spot => terrain.is_rock(spot) and not standing.has(spot))
+  standing
 }
 
 // A piece of a spire on its way down. `throw` is how many columns it has yet to fly to the right.
