@@ -3,9 +3,12 @@ import random { Rng }
 import ./deposits
 import ./grid { Spot, every_spot }
 import ./news { News }
+import ./shape { can_fall, is_stone, is_water, is_whole, recoloring_keeps_it_whole }
 import ./spires { Debris, Spire, weak_spire_at, weakest }
 import ./terrain { Form, Rock, Terrain, first_layers, first_summit, source }
-import ./vents { Bore, Supply, Vent, Vents, full_bore, keeps_all, keeps_all_but }
+import ./vents {
+  Bore, Supply, Vent, Vents, full_bore, has_separate_mouths, keeps_all, keeps_all_but,
+}
 import ./water { Water }
 
 // What began a layer. A vent is given by its letter.
@@ -34,6 +37,27 @@ pub type Chimney {
 }
   claim @layers.size > 0
   claim every method except [drill, plug] { @layers == old @layers }
+  claim is_sound(@terrain, @vents.open)
+
+// No rock hangs in the water, and all of the water is joined to the open sea. So every vent leads
+// out to the sea, since it has a mouth of its own in the water.
+spec fn is_sound(terrain: Terrain, vents: [Vent]) -> Bool {
+  is_whole(terrain)
+    and has_separate_mouths(vents)
+    and every vent in vents { leads_out(vent.pipe, vent.mouth, terrain) }
+}
+
+// The pipe runs unbroken through rock from the source, and ends at water.
+spec fn leads_out(pipe: [Spot], mouth: Spot, terrain: Terrain) -> Bool {
+  is_pipe(pipe, terrain) and pipe[pipe.size - 1].touches(mouth) and is_water(terrain, mouth)
+}
+
+spec fn is_pipe(pipe: [Spot], terrain: Terrain) -> Bool {
+  pipe.size > 0
+    and pipe[0] == source
+    and (every spot in pipe { is_stone(terrain, spot) })
+    and every i in 1..pipe.size { pipe[i - 1].touches(pipe[i]) }
+}
 
 // What a drill that works does: one new vent, and one new layer, which has its borehole.
 pub spec fn has_drilled(before: Chimney, after: Chimney, mouth: Spot, tick: Size) -> Bool {
@@ -110,6 +134,7 @@ pub fn Chimney.drill(edit self, aim: Spot, tick: Size) -> Spot {
   // The borehole goes in the wall that's nearest to a pipe, which may not touch the crack.
   if @crack_near(aim) is some(spot) { @terrain.cement(spot, tick) }
   @terrain.put(pipe[pipe.size - 1], Rock { form: :borehole, layer: @layers.size, laid_at: tick })
+  proof recoloring_keeps_it_whole(old @terrain, @terrain)
   name = @vents.add(pipe, mouth)
   @layers.push(Layer { cause: :drilling(name), tick })
   mouth
@@ -123,6 +148,9 @@ fn Chimney.crack_near(self, aim: Spot) -> Spot? {
 
 // The seafloor is too hard to open a vent in, so a site has to touch the chimney's own rock.
 fn Chimney.drill_site(self, aim: Spot) -> Spot? {
+  claim if result is some(spot) { is_water(@terrain, spot) and not @vents.has_mouth(spot) }
+  claim if @has_wall_near(aim) { result is not none }
+
   every_spot
     .filter(spot => @terrain.is_chimney(aim) or spot.is_within(drill_reach, aim))
     .filter(spot => not @terrain.is_rock(spot) and not @vents.has_mouth(spot))
@@ -133,13 +161,22 @@ fn Chimney.drill_site(self, aim: Spot) -> Spot? {
 // Returns a pipe from the source, which follows an open one and then takes the shortest way through
 // the rock.
 fn Chimney.pipe_to(self, mouth: Spot) -> List<Spot> {
+  proved require is_water(@terrain, mouth)
+
+  claim leads_out(result, mouth, @terrain)
+
   var toward_mouth = Map<Spot, Spot>(), frontier = Deque<Spot>()
   frontier.push_back(mouth)
   while frontier.pop_front() is some(spot) {
+    invariant points_to(mouth, toward_mouth, @terrain)
+    invariant every waiting in frontier { waiting == mouth or toward_mouth.has(waiting) }
+
     for vent in @vents.open {
       junction = vent.pipe.find(spot) else continue
       var pipe = copy vent.pipe[..junction + 1], last = spot
       while toward_mouth.get(last) is some(next) and next != mouth {
+        invariant is_pipe(pipe, @terrain) and pipe[pipe.size - 1] == last and toward_mouth.has(last)
+
         pipe.push(next)
         last = next
       }
@@ -148,6 +185,10 @@ fn Chimney.pipe_to(self, mouth: Spot) -> List<Spot> {
     }
 
     for neighbor in spot.neighbors() {
+      invariant points_to(mouth, toward_mouth, @terrain)
+      invariant spot == mouth or toward_mouth.has(spot)
+      invariant every waiting in frontier { waiting == mouth or toward_mouth.has(waiting) }
+
       is_drillable = if spot == mouth {
         @terrain.is_chimney(neighbor)
       } else {
@@ -164,6 +205,13 @@ fn Chimney.pipe_to(self, mouth: Spot) -> List<Spot> {
   panic("all rock is joined to the source, where every pipe begins")
 }
 
+// Each of these places is rock, and gives a next step that's another of them or the mouth.
+spec fn points_to(mouth: Spot, steps: Map<Spot, Spot>, terrain: Terrain) -> Bool {
+  every spot, next in steps {
+    is_stone(terrain, spot) and spot.touches(next) and (next == mouth or steps.has(next))
+  }
+}
+
 // Whether there's a vent within three columns, and it isn't the only one that's open.
 pub spec fn Chimney.has_spare_vent_near(self, aim: Spot) -> Bool {
   @vents.open.size > 1 and any vent in @vents.open { vent.mouth.is_within(3, aim) }
@@ -178,6 +226,7 @@ pub fn Chimney.plug(edit self, aim: Spot, tick: Size) {
   index = @vent_near(aim) else fail Refusal.no_vent
   vent = @vents.close(index) else fail Refusal.last_vent
   @terrain.put(vent.lip(), Rock { form: :plug, layer: @layers.size, laid_at: tick })
+  proof recoloring_keeps_it_whole(old @terrain, @terrain)
   @layers.push(Layer { cause: :plugging(vent.name()), tick })
 }
 
@@ -198,12 +247,14 @@ pub fn Chimney.vent_near(self, aim: Spot) -> Size? {
 pub fn Chimney.grow(edit self, water: Water, tick: Size, edit rng: Rng) {
   fresh = Rock { form: :crust, layer: @layers.size - 1, laid_at: tick }
   for index in 0..@vents.open.size {
+    invariant @vents.open.size == old @vents.open.size and is_sound(@terrain, @vents.open)
+
     vent = @vents.open[index]
     growth = deposits.growth(vent, @terrain, @vents, water, edit rng) else continue
     match growth {
-      :crust(spot) => @terrain.put(spot, fresh)
+      :crust(spot) => @terrain.grow(spot, fresh)
       :longer_pipe(mouth) => {
-        @terrain.put(vent.mouth, fresh)
+        @terrain.grow(vent.mouth, fresh)
         @vents.reroute(index, vent.pipe + [vent.mouth], mouth)
       }
     }
@@ -213,6 +264,8 @@ pub fn Chimney.grow(edit self, water: Water, tick: Size, edit rng: Rng) {
 // Narrows every vent by a tick's worth of deposits.
 pub fn Chimney.choke(edit self, edit rng: Rng, edit news: List<News>) {
   for index in reverse 0..@vents.open.size {
+    invariant index <= @vents.open.size and is_sound(@terrain, @vents.open)
+
     vent = @vents.open[index]
     name = vent.name()
     if Bore.of(vent.bore - deposits.narrowing(vent, edit rng)) is some(bore) {
@@ -250,9 +303,20 @@ pub fn Chimney.weather(edit self, tick: Size, edit rng: Rng, edit news: List<New
 // A pipe that ran through the spire now opens at the stump. Those that break at one place become
 // one vent.
 fn Chimney.topple(edit self, spire: Spire, edit rng: Rng) {
+  proved require can_fall(spire.body, @terrain)
+
   @debris.append(spire.shatter(@terrain, edit rng))
-  for spot in spire.body { @terrain.clear(spot) }
+  @terrain.clear_all(spire.body)
   for index in reverse 0..@vents.open.size {
+    invariant index <= @vents.open.size and has_separate_mouths(@vents.open)
+    invariant every i, vent in @vents.open {
+      if i < index {
+        leads_out(vent.pipe, vent.mouth, old @terrain)
+      } else {
+        leads_out(vent.pipe, vent.mouth, @terrain)
+      }
+    }
+
     pipe = @vents.open[index].pipe
     cut = pipe.find_where(spot => spire.body.has(spot)) else continue
     if @vents.has_mouth(pipe[cut]) {
@@ -266,10 +330,12 @@ fn Chimney.topple(edit self, spire: Spire, edit rng: Rng) {
 // Half of a fallen spire crumbles to nothing, and so does any piece that would block a vent.
 pub fn Chimney.drop_debris(edit self, edit rng: Rng) {
   for index in reverse 0..@debris.size {
+    invariant is_sound(@terrain, @vents.open)
+
     if @debris[index].fall(@terrain) { continue }
     piece = @debris.swap_remove(index)
     if rng.chance(0.5) and @terrain.can_grow(piece.spot) and not @vents.has_mouth(piece.spot) {
-      @terrain.put(piece.spot, Rock { ..piece.rock, form: :rubble })
+      @terrain.grow(piece.spot, Rock { ..piece.rock, form: :rubble })
     }
   }
 }

@@ -24,6 +24,15 @@ pub fn narrowing(vent: Vent, edit rng: Rng) -> Size {
 
 // Returns what the vent builds in this tick, which is usually nothing.
 pub fn growth(vent: Vent, terrain: Terrain, vents: Vents, water: Water, edit rng: Rng) -> Growth? {
+  claim if vent.flow == 0 { result is none }
+  claim if result is some(:crust(spot)) { terrain.can_grow(spot) and not vents.has_mouth(spot) }
+  claim if result is some(:longer_pipe(mouth)) {
+    terrain.can_grow(vent.mouth)
+      and vent.mouth.touches(mouth)
+      and not terrain.is_rock(mouth)
+      and not vents.has_mouth(mouth)
+  }
+
   if rng.below(flow_per_rock) >= vent.flow { return none }
   if has_collar(vent, terrain) and takes_rock(vent.mouth, terrain) and rng.chance(0.6) {
     if next_mouth(vent, terrain, vents, edit rng) is some(mouth) { return :longer_pipe(mouth) }

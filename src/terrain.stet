@@ -1,7 +1,7 @@
 // The seafloor and the chimney: which places are rock, and how each was made.
 import random { Rng }
 import ./grid { Spot, area, every_spot, height, is_in_world, lists_every_spot, width }
-import ./shape { a_heap_is_whole, is_heap, is_whole }
+import ./shape { a_heap_is_whole, adds_rock, growing_keeps_it_whole, is_heap, is_whole, loses_rock }
 
 pub type Form =
   | basalt    // the seafloor itself
@@ -143,12 +143,34 @@ pub fn Terrain.put(edit self, spot: Spot, rock: Rock) {
   @cells[spot.index()] = rock
 }
 
-pub fn Terrain.clear(edit self, spot: Spot) {
+// Turns water to rock, in a place where that's allowed.
+pub fn Terrain.grow(edit self, spot: Spot, rock: Rock) {
+  proved require @can_grow(spot)
+
   claim every other: Spot {
-    @at(other) == if other == spot { none } else { (old self).at(other) }
+    @at(other) == if other == spot { rock } else { (old self).at(other) }
   }
 
-  @cells[spot.index()] = none
+  claim adds_rock(old self, self, spot)
+  claim if is_whole(old self) { is_whole(self) } by { growing_keeps_it_whole(old self, self, spot) }
+
+  @put(spot, rock)
+}
+
+pub fn Terrain.clear_all(edit self, spots: [Spot]) {
+  claim every other: Spot {
+    @at(other) == if spots.has(other) { none } else { (old self).at(other) }
+  }
+
+  claim loses_rock(old self, self, spots)
+
+  for done, spot in spots {
+    invariant every other: Spot {
+      @at(other) == if spots[..done].has(other) { none } else { (old self).at(other) }
+    }
+
+    @cells[spot.index()] = none
+  }
 }
 
 // Makes the rock in this place as strong as new. It stays in its layer.

@@ -114,6 +114,9 @@ pub fn Vents.set_bore(edit self, index: Size, bore: Bore) {
 pub fn Vents.reroute(edit self, index: Size, take pipe: List<Spot>, mouth: Spot) {
   require index < @open.size
 
+  claim @open
+    == (old @open).with_item_at(index, Vent { ..(old @open)[index], pipe: old pipe, mouth })
+
   @open[index].pipe = pipe
   @open[index].mouth = mouth
 }
