@@ -63,6 +63,8 @@ pub fn App.jump_to_vent(edit self, step: Int) {
 }
 
 pub fn App.jump_to_crack(edit self) {
+  claim @world.chimney.crack is none or @world.chimney.is_cracked_at(@cursor)
+
   if @world.chimney.crack is some(crack) { @cursor = crack.neck[0] }
 }
 

@@ -3,7 +3,9 @@ import random { Rng }
 import ./deposits
 import ./grid { Spot, every_spot }
 import ./news { News }
-import ./shape { can_fall, is_stone, is_water, is_whole, recoloring_keeps_it_whole }
+import ./shape {
+  can_fall, is_row, is_stone, is_water, is_whole, recoloring_keeps_it_whole, stretch_has_row,
+}
 import ./spires { Debris, Spire, weak_spire_at, weakest }
 import ./terrain { Form, Rock, Terrain, first_layers, first_summit, source }
 import ./vents {
@@ -38,6 +40,7 @@ pub type Chimney {
   claim @layers.size > 0
   claim every method except [drill, plug] { @layers == old @layers }
   claim is_sound(@terrain, @vents.open)
+  claim if @crack is some(crack) { is_row(crack.neck, @terrain) }
 
 // No rock hangs in the water, and all of the water is joined to the open sea. So every vent leads
 // out to the sea, since it has a mouth of its own in the water.
@@ -57,6 +60,26 @@ spec fn is_pipe(pipe: [Spot], terrain: Terrain) -> Bool {
     and pipe[0] == source
     and (every spot in pipe { is_stone(terrain, spot) })
     and every i in 1..pipe.size { pipe[i - 1].touches(pipe[i]) }
+}
+
+// Every place that was rock is just as it was.
+pub spec fn keeps_rock(before: Terrain, after: Terrain) -> Bool {
+  every spot: Spot { before.at(spot) is none or after.at(spot) == before.at(spot) }
+}
+
+// Whether there's a crack whose warning has run out.
+pub spec fn Chimney.is_due_to_fall(self, tick: Int) -> Bool {
+  @crack is some(crack) and crack.breaks_at <= tick
+}
+
+pub spec fn Chimney.is_cracked_at(self, aim: Spot) -> Bool {
+  @crack is some(crack) and any spot in crack.neck { spot == aim or spot.touches(aim) }
+}
+
+// Whether there's a crack with rock in it that's no older than this tick.
+pub spec fn Chimney.is_cemented_since(self, tick: Int) -> Bool {
+  @crack is some(crack)
+    and any spot in crack.neck { @terrain.at(spot) is some(rock) and rock.laid_at >= tick }
 }
 
 // What a drill that works does: one new vent, and one new layer, which has its borehole.
@@ -127,6 +150,7 @@ pub fn Chimney.drill(edit self, aim: Spot, tick: Size) -> Spot {
   claim if fails { identical(self, old self) }
   claim if succeeds { has_drilled(old self, self, result, tick) }
   claim if (old self).has_wall_near(aim) { succeeds }
+  claim if succeeds and (old self).is_cracked_at(aim) { @is_cemented_since(tick) }
 
   mouth = @drill_site(aim) else fail Refusal.no_wall
   pipe = @pipe_to(mouth)
@@ -245,6 +269,12 @@ pub fn Chimney.vent_near(self, aim: Spot) -> Size? {
 
 // Lays down a tick's worth of rock around the vents.
 pub fn Chimney.grow(edit self, water: Water, tick: Size, edit rng: Rng) {
+  claim keeps_rock(old @terrain, @terrain)
+  claim every spot: Spot {
+    (old @terrain).is_rock(spot)
+      or (@terrain.at(spot)?.layer else @layers.size - 1) == @layers.size - 1
+  }
+
   fresh = Rock { form: :crust, layer: @layers.size - 1, laid_at: tick }
   for index in 0..@vents.open.size {
     invariant @vents.open.size == old @vents.open.size and is_sound(@terrain, @vents.open)
@@ -284,16 +314,26 @@ const ticks_of_warning = 80
 
 // Cracks an old spire, and topples it a little later unless fresh rock has mended it by then.
 pub fn Chimney.weather(edit self, tick: Size, edit rng: Rng, edit news: List<News>) {
+  claim (old self).is_due_to_fall(tick) or @terrain == old @terrain
+  claim if (old self).is_cemented_since(tick - 1) { @crack is none and @terrain == old @terrain }
+  claim if old @crack is none and @crack is some(crack) { crack.breaks_at == tick + 80 }
+
   if @crack is some(crack) {
-    if weak_spire_at(crack.neck[0], @terrain, tick) is some(spire) {
-      if tick < crack.breaks_at { return }
+    weak = weak_spire_at(crack.neck[0], @terrain, tick)
+    prove if weak is some(spire) {
+      every spot in crack.neck { spire.neck.has(spot) }
+    } by {
+      if weak is some(spire) { stretch_has_row(spire.neck, crack.neck, @terrain) }
+    }
+
+    if weak is not none and tick < crack.breaks_at { return }
+    @crack = none
+    if weak is some(spire) {
       @topple(spire, edit rng)
       news.push(:toppled)
     } else {
       news.push(:mended)
     }
-
-    @crack = none
   } else if tick % ticks_between_cracks == 0 and weakest(@terrain, tick) is some(spire) {
     @crack = Crack { neck: spire.neck, breaks_at: tick + ticks_of_warning }
     news.push(:cracked)
@@ -303,7 +343,7 @@ pub fn Chimney.weather(edit self, tick: Size, edit rng: Rng, edit news: List<New
 // A pipe that ran through the spire now opens at the stump. Those that break at one place become
 // one vent.
 fn Chimney.topple(edit self, spire: Spire, edit rng: Rng) {
-  proved require can_fall(spire.body, @terrain)
+  proved require can_fall(spire.body, @terrain) and @crack is none
 
   @debris.append(spire.shatter(@terrain, edit rng))
   @terrain.clear_all(spire.body)
@@ -329,6 +369,8 @@ fn Chimney.topple(edit self, spire: Spire, edit rng: Rng) {
 
 // Half of a fallen spire crumbles to nothing, and so does any piece that would block a vent.
 pub fn Chimney.drop_debris(edit self, edit rng: Rng) {
+  claim keeps_rock(old @terrain, @terrain)
+
   for index in reverse 0..@debris.size {
     invariant is_sound(@terrain, @vents.open)
 

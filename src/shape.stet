@@ -261,14 +261,29 @@ proof fn spreads(
   }
 }
 
-// Unbroken rock in one row, from left to right, with water at both its ends.
+// Unbroken rock in one row, from left to right.
+pub spec fn is_row(spots: [Spot], terrain: Terrain) -> Bool {
+  spots.size > 0 and every i, spot in spots {
+    spot.x == spots[0].x + i and spot.y == spots[0].y and is_stone(terrain, spot)
+  }
+}
+
+// A row with water at both its ends.
 pub spec fn is_stretch(spots: [Spot], terrain: Terrain) -> Bool {
-  spots.size > 0
+  is_row(spots, terrain)
     and terrain.is_sea(spots[0].x - 1, spots[0].y)
     and terrain.is_sea(spots[0].x + spots.size, spots[0].y)
-    and every i, spot in spots {
-      spot.x == spots[0].x + i and spot.y == spots[0].y and is_stone(terrain, spot)
-    }
+}
+
+pub proof fn stretch_has_row(stretch: [Spot], row: [Spot], terrain: Terrain) {
+  require is_stretch(stretch, terrain), is_row(row, terrain), stretch.has(row[0])
+
+  claim every spot in row { stretch.has(spot) }
+
+  offset = row[0].x - stretch[0].x
+  prove 0 <= offset < stretch.size
+  prove if stretch.size - offset < row.size { is_stone(terrain, row[stretch.size - offset]) }
+  prove every i in 0..row.size { row[i] == stretch[offset + i] }
 }
 
 // The stump is in one piece, and has all the rock that it touches except for the neck.

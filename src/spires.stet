@@ -31,6 +31,11 @@ pub fn weakest(terrain: Terrain, tick: Size) -> Spire? {
 pub fn weak_spire_at(spot: Spot, terrain: Terrain, tick: Size) -> Spire? {
   claim if result is some(spire) { is_stretch(spire.neck, terrain) and spire.neck.has(spot) }
   claim if result is some(spire) and is_whole(terrain) { can_fall(spire.body, terrain) }
+  claim if result is some(spire) {
+    every part in spire.neck {
+      terrain.at(part) is some(rock) and tick - rock.laid_at >= old_age
+    }
+  }
 
   neck = try stretch_at(spot, terrain)
   if neck.size > widest_neck or not neck.all(part => is_old(part, terrain, tick)) { return none }

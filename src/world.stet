@@ -3,7 +3,7 @@
 import math { tau }
 import random { Rng }
 import ./calendar { last_tick, ticks_per_year, year_of }
-import ./chimney { Chimney, Refusal, has_drilled, has_plugged }
+import ./chimney { Chimney, Refusal, has_drilled, has_plugged, keeps_rock }
 import ./colony { Colony, bad_water_hurts, is_on_rock, stays_put, suits_a_larva }
 import ./crabs { Crab }
 import ./grid { Spot }
@@ -73,6 +73,7 @@ pub fn World.bits(self) -> Size { @drill_charge / ticks_per_bit }
 pub fn World.drill(edit self, aim: Spot) -> Spot {
   claim if fails { identical(self, old self) }
   claim if succeeds { has_drilled(old @chimney, @chimney, result, @tick) }
+  claim if succeeds and (old @chimney).is_cracked_at(aim) { @chimney.is_cemented_since(@tick) }
   claim if succeeds { @bits() == (old self).bits() - 1 }
   claim if not (old self).is_over()
       and (old self).bits() > 0
@@ -106,6 +107,12 @@ pub fn World.step(edit self) -> List<News> {
   // Larvae settle last, so this holds of the world that the player then sees.
   claim @newcomers_belong(old @colony.settled)
   claim (old self).is_over() or bad_water_hurts(old @colony, @colony, @water)
+
+  // No rock is lost or changed without a warning, and a crack that was just drilled is mended.
+  claim (old @chimney).is_due_to_fall(@tick) or keeps_rock(old @chimney.terrain, @chimney.terrain)
+  claim if not (old self).is_over() and (old @chimney).is_cemented_since(old @tick) {
+    @chimney.crack is none and keeps_rock(old @chimney.terrain, @chimney.terrain)
+  }
 
   // The sea is fed once, by flows that add up to the year's supply.
   claim (old self).is_over() or Water.step.calls.size == 1
