@@ -1,0 +1,181 @@
+// These draw the whole world, and compare each character with what's in that place.
+import ./frames { Mark, marks_of }
+
+// The cursor is kept out of the way, in the seafloor.
+const corner = Spot { x: 0, y: 0 }
+
+type Drawing { rows: List<List<Mark>> }
+
+fn Drawing.at(self, spot: Spot) -> Mark { @rows[height - 1 - spot.y][spot.x] }
+
+fn sea_of(world: World) -> Drawing {
+  var frame = Frame.new((width, height))
+  draw(edit frame, world, corner)
+  Drawing { rows: marks_of(frame) }
+}
+
+fn layers_of(world: World, newest: Size) -> Drawing {
+  var frame = Frame.new((width, height))
+  draw_layers(edit frame, world, newest, corner)
+  Drawing { rows: marks_of(frame) }
+}
+
+// Drills low on each side in turn for five years, and then leaves the spires to age.
+fn play(ticks: Int, look: fn(World)) -> World {
+  var world = World.new(3)
+  for tick in 0..ticks {
+    if tick < 1200 and tick % 150 == 0 {
+      aim = Spot { x: if tick % 300 == 0 { 22 } else { 34 }, y: 3 + tick / 300 }
+      _ = world.drill(aim) catch _ { panic("there's a bit, and a wall") }
+    }
+
+    if tick == 160 {
+      world.plug(world.chimney.vents.open[0].mouth) catch _ { panic("there are three vents") }
+    }
+
+    _ = world.step()
+    look(world)
+  }
+
+  world
+}
+
+// What's seen of a worm in this place, which may be the plume of the one below.
+fn worm_glyph(world: World, spot: Spot) -> Str? {
+  worms = world.colony.worms
+  if worms.get(spot) is some(worm) {
+    if worm.growth < 100 { return "╻" }
+    above = Spot { x: spot.x, y: spot.y + 1 }
+    if not worms.has(above) and not world.chimney.terrain.is_rock(above) { return "┃" }
+    return if worm.health >= 90 { "♦" } else { "◊" }
+  }
+
+  below = try worms.get(try spot.moved(0, -1))
+  if below.growth < 100 or world.chimney.terrain.is_rock(spot) { return none }
+  if below.health >= 90 { "♦" } else { "◊" }
+}
+
+table rock_glyphs(form: Form) -> Str {
+  :basalt or :crust => "█▟▙▜▛"
+  :borehole         => "∘"
+  :plug             => "×"
+  :rubble           => "▓"
+}
+
+// The glyphs that may stand for a place, from what's in front to what's behind.
+fn sea_glyphs(world: World, spot: Spot) -> Text {
+  chimney = world.chimney
+  if spot == corner { return "+" }
+  if chimney.vents.open.first_where(vent => vent.mouth == spot) is some(vent) {
+    return "{vent.name()}"
+  }
+
+  if chimney.vents.open.any(vent => vent.pipe.has(spot)) { return "│─┼┤├┴┬╯╰╮╭" }
+  if chimney.debris.any(piece => piece.spot == spot) { return "▚▞" }
+  if chimney.crack is some(crack) and crack.neck.has(spot) { return "/\\" }
+  if world.crabs.any(crab => crab.spot == spot) { return "ж" }
+  if worm_glyph(world, spot) is some(glyph) { return glyph }
+  if world.larvae.any(larva => larva.spot == spot) { return "•" }
+  if chimney.terrain.at(spot) is some(rock) { return rock_glyphs(rock.form) }
+  reading = world.water.reading(spot)
+  if reading.heat > 40 or reading.oxygen < 50 {
+    "░▒"
+  } else if reading.sulfide < 30 {
+    " ."
+  } else {
+    "·"
+  }
+}
+
+test "the sea shows everything in its place, and nothing that isn't there" {
+  set_time_limit(120s)
+  var seen = Set<Char>()
+  _ = play(2400, world => {
+    if world.tick % 60 != 0 and (world.chimney.debris.is_empty() or world.tick % 10 != 0) { return }
+    drawing = sea_of(world)
+    for spot in every_spot {
+      mark = drawing.at(spot)
+      expect sea_glyphs(world, spot).contains("{mark.glyph}")
+      expect mark.glyph == ' ' or mark.style.color != mark.style.background
+      seen.add(mark.glyph)
+    }
+  })
+
+  for glyph in "╻┃♦◊ж•▚/∘×▓·░B".chars { expect seen.has(glyph) }
+}
+
+test "a healthy worm is red, in the sea and on the finished tower" {
+  world = play(300, _ => {})
+  drawing = if each(true, false) {
+    sea_of(world)
+  } else {
+    layers_of(world, world.chimney.layers.size - 1)
+  }
+
+  plumes = every_spot.map(spot => drawing.at(spot)).filter(mark => mark.glyph == '♦')
+  expect plumes.size >= 3
+  for plume in plumes {
+    expect plume.style.color is :rgb(red, green, blue) and red > 200 and green < 60 and blue < 60
+  }
+}
+
+// A borehole or a plug is a mark on its rock's color, and other rock is a block of that color.
+fn Mark.rock_color(self) -> Rgb {
+  color = if @glyph is '∘' | '×' { @style.background } else { @style.color }
+  :rgb(red, green, blue) = color else panic("the scene is drawn in 24-bit color")
+  Rgb { red, green, blue }
+}
+
+// The color of a rock's layer, which is a little darker if it's from an even year.
+fn mineral_color(rock: Rock) -> Rgb {
+  if rock.form is :basalt { return palette.basalt }
+  palette.of_layer(rock.layer)
+    .toward(palette.abyss, if rock.laid_at / 240 % 2 == 1 { 0.13 } else { 0.0 })
+}
+
+test "the layers screen gives each layer its own color, and leaves a ghost of the newer ones" {
+  world = play(700, _ => {})
+  for newest in 0..world.chimney.layers.size {
+    drawing = layers_of(world, newest)
+    var layer_by_color = Map<Rgb, Int>()
+    for spot in every_spot {
+      rock = world.chimney.terrain.at(spot) else continue
+      mark = drawing.at(spot)
+      if rock.layer > newest {
+        expect mark.glyph == '·'
+      } else {
+        expect rock_glyphs(rock.form).contains("{mark.glyph}")
+        expect mark.rock_color() == mineral_color(rock)
+        expect layer_by_color.get_or_insert(mark.rock_color(), rock.layer) == rock.layer
+      }
+    }
+
+    expect Set.of(layer_by_color.values()).size == newest + 1
+  }
+}
+
+fn is_between(color: Rgb, bright: Rgb, dim: Rgb) -> Bool {
+  dim.red <= color.red <= bright.red
+    and dim.green <= color.green <= bright.green
+    and dim.blue <= color.blue <= bright.blue
+}
+
+test "under water, rock is a dimmer shade of its layer's color" {
+  world = play(700, _ => {})
+  drawing = sea_of(world)
+  var layers = Set<Int>()
+  for spot in every_spot {
+    rock = world.chimney.terrain.at(spot) else continue
+    mark = drawing.at(spot)
+    if not rock_glyphs(rock.form).contains("{mark.glyph}") { continue }
+    color = mineral_color(rock)
+    expect is_between(
+      mark.rock_color(),
+      color.toward(palette.sea, 0.25),
+      color.toward(palette.sea, 0.37),
+    )
+    layers.add(rock.layer)
+  }
+
+  expect layers.size == world.chimney.layers.size
+}
