@@ -2,6 +2,7 @@
 import colors { ColorSupport }
 import extra/tui { Frame }
 import ./grid { width }
+import ./palette
 import ./scene
 import ./strata
 import ./world { World }
@@ -36,6 +37,13 @@ pub fn portrait(world: World, seed: u32, support: ColorSupport) -> List<Text> {
 }
 
 expect rank(129) == "A lonely smoker" and rank(420) == "A red forest"
+
+test "the portrait has each layer's color" {
+  picture = portrait(World.new(7), 7, :true_color).join("\n")
+  for color in [0, 1, 2].map(layer => palette.of_layer(layer)) {
+    expect picture.contains("38;2;{color.red};{color.green};{color.blue}")
+  }
+}
 
 test "the portrait has the whole tower, the score and the seed" {
   lines = portrait(World.new(7), 7, :plain)

@@ -19,10 +19,11 @@ test "q quits, and the terminal is put back" {
   expect Stdout.out.contains("Chimney of Red Worms")
 }
 
-test "Ctrl-C isn't a success" {
+test "Ctrl-C isn't a success, puts the terminal back and leaves no tower" {
   run_as_written()
   Stdin.after(1s, "\x03")
   expect main() == 130
+  expect Terminal.mode is :normal and not Stdout.out.contains("--seed")
 }
 
 test "the terminal is put back after SIGTERM" {

@@ -1,4 +1,7 @@
 // A Session runs the view with no terminal.
+import extra/tui { Frame }
+import ./app { Screen }
+import ./frames { marks_of }
 import ./grid { Spot }
 import ./soundness { expect_sound }
 
@@ -11,7 +14,11 @@ fn Player.new(size: (Int, Int) = (80, 24)) -> Player {
 // Types these keys, and returns the text on the screen.
 fn Player.press(edit self, keys: Str) -> Text {
   @session.send_keys(keys, uses_alt: false)
-  @session.render((edit provider) => with ui.View = edit provider { show(edit @app) }).text()
+  @frame().text()
+}
+
+fn Player.frame(edit self) -> Frame {
+  @session.render((edit provider) => with ui.View = edit provider { show(edit @app) })
 }
 
 fn Player.wait(edit self, ticks: Int) {
@@ -25,6 +32,35 @@ test "the screen shows the chimney and its vent" {
   var player = Player.new()
   screen = player.press("")
   expect screen.contains("▟█│█▙") and screen.contains(" A     24  ■■■■■■■■■■")
+}
+
+test "the sea and the layers are drawn whole, below the count of worms" {
+  var player = Player.new((80, 35)), scene_only = Frame.new((grid.width, grid.height))
+  _ = player.press("d")
+  for _ in 0..300 { player.app.step() }
+  world = player.app.world
+  if each(true, false) {
+    scene.draw(edit scene_only, world, player.app.cursor)
+  } else {
+    _ = player.press("v")
+    scene.draw_layers(edit scene_only, world, 3, player.app.cursor)
+  }
+
+  screen = marks_of(player.frame())
+  for index, row in marks_of(scene_only) { expect screen[index + 1][..grid.width] == row[..] }
+  expect world.colony.worms.size > 0 and world.worm_years() > 0
+  expect player.press("")
+    .contains("Worms {world.colony.worms.size}  Year 2/15  Worm-years {world.worm_years()}")
+}
+
+test "the list of layers has the colors that the tower has" {
+  var player = Player.new((80, 35))
+  _ = player.press("d\tpv")
+  screen = marks_of(player.frame())
+  for layer in 0..5 {
+    swatch = screen[6 - layer][grid.width + 2]
+    expect swatch.glyph == '█' and swatch.style.color == palette.of_layer(layer).color()
+  }
 }
 
 test "arrows and letters move the cursor, and capitals move it further" {
@@ -147,4 +183,34 @@ test "any keys work on a screen of any size" (choices: List<u8>, columns: u8, ro
   }
 
   expect_sound(player.app.world.chimney)
+}
+
+// Random keys seldom get past the first year, so this tries a crowded world and a finished one.
+test "every key works on every screen late in a game, as the window changes size" {
+  set_time_limit(120s)
+  var player = Player.new()
+  is_over = each(false, true)
+  while player.app.is_running() {
+    player.app.step()
+    if player.app.world.tick % 120 == 0 { player.app.drill() }
+    if not is_over and player.app.world.chimney.layers.size > 26 { break }
+  }
+
+  late = copy player.app
+  for size in [(0, 0), (1, 1), (24, 4), (25, 5), (80, 2), (2, 40), (300, 100)] {
+    player.session.resize(size)
+    for screen in [Screen.help, :sea, :layers(0)] {
+      player.app = App { ..late, screen }
+      _ = player.press("")
+      for event in player.session.active_events() {
+        player.session.send_event(event)
+        frame = player.frame()
+        expect (frame.columns, frame.rows) == size
+
+        // Each key starts from the same place.
+        if player.session.has_quit() { player.session = ui.Session.new(size) }
+        player.app = App { ..late, screen }
+      }
+    }
+  }
 }

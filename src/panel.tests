@@ -1,0 +1,68 @@
+import ./grid { every_spot }
+import ./habitat { Verdict }
+
+fn gauge_lines(reading: Reading) -> List<Text> {
+  var session = ui.Session.new((width, 3))
+  frame = session.render((edit provider) => with ui.View = edit provider { gauges(reading) })
+  frame.text().lines().map(row => "{row}")
+}
+
+fn panel_lines(app: App) -> List<Text> {
+  var session = ui.Session.new((width, 21))
+  frame = session.render((edit provider) => with ui.View = edit provider { show(app) })
+  frame.text().lines().map(row => "{row}")
+}
+
+test "a gauge has its amount and its limit" {
+  expect gauge_lines(Reading { heat: 350, sulfide: 1234, oxygen: 0 })
+    == ["heat     350°C max 40 ✗", "sulfide 1234µM min 30 ✓", "oxygen     0µM min 50 ✗"]
+}
+
+fn ticks(heat: Size, sulfide: Size, oxygen: Size) -> Text {
+  gauge_lines(Reading { heat, sulfide, oxygen }).map(row => "{row.last_bytes(3)}").join("")
+}
+
+test ticks {
+  40, 30, 50 => "✓✓✓"
+  41, 30, 50 => "✗✓✓"
+  40, 29, 50 => "✓✗✓"
+  40, 30, 49 => "✓✓✗"
+  2, 99, 120 => "✓✓✓"
+}
+
+test "the probe shows the water at the cursor, with three ticks only where a worm can live" {
+  var app = App.new(1)
+  (verdict, title) = each(
+    (Verdict.tolerable, "just right"),
+    (Verdict.scalding, "too hot"),
+    (Verdict.airless, "no oxygen"),
+    (Verdict.barren, "no food"),
+  )
+  app.cursor = every_spot.last_where(spot => app.world.water.reading(spot).verdict() == verdict)
+    else panic("the first plume has every kind of water")
+  lines = panel_lines(app)
+  expect lines[0] == "Water: {title}"
+  expect lines[1..4] == gauge_lines(app.world.water.reading(app.cursor))[..]
+  expect (lines.count(row => row.ends_with("✓")) == 3) == (verdict is :tolerable)
+}
+
+test "the panel lists every vent's flow, and they add up to the supply that it shows" {
+  var app = App.new(1), most_vents = 0
+  for _ in 0..7 {
+    // Drilling whenever there's a bit keeps as many vents open as there can be.
+    while app.world.bits() > 0 { _ = app.world.drill(Spot { x: 28, y: 3 }) }
+
+    vents = app.world.chimney.vents.open
+    lines = panel_lines(app)
+    rows = lines
+      .filter(row => row.contains("■"))
+      .map(row => row.trim_prefix("›").words().list().first_items(2).join(" "))
+    expect rows == vents.map(vent => "{vent.name()} {vent.flow}")
+    next = app.world.supply_in(app.world.year() + 1) else panic("it isn't the last year")
+    expect lines.has("Supply {vents.sum(vent => vent.flow)}, next year {next}")
+    most_vents = max(most_vents, vents.size)
+    for _ in 0..120 { app.step() }
+  }
+
+  expect most_vents >= 8
+}
