@@ -1,16 +1,30 @@
 // Plays whole games, and checks the rules of NOTES.md from outside as they go.
 import random { Rng }
+import ./colony { Colony, Worm }
 import ./grid { Spot, every_spot }
 import ./news { News }
 import ./soundness { expect_sound }
+import ./terrain { Terrain }
 import ./world { World }
 
-// `worms` has the place of every worm that has been seen, by its id.
-type Watcher { worms: Map<Int, Spot> = Map() }
+// `worms` has the place of every worm that has been seen, by its id. The other fields are the rock
+// and the pipes as they were when they were last found sound.
+type Watcher {
+  worms: Map<Int, Spot> = Map(),
+  terrain: Terrain = Terrain.empty(),
+  pipes: List<List<Spot>> = [],
+}
 
 fn Watcher.look(edit self, world: World) {
   chimney = world.chimney
   expect chimney.vents.open.sum(vent => vent.flow) == world.supply_in(world.year())
+  pipes = chimney.vents.open.map(vent => vent.pipe + [vent.mouth])
+  if chimney.terrain != @terrain or pipes != @pipes {
+    expect_sound(chimney)
+    @terrain = chimney.terrain
+    @pipes = pipes
+  }
+
   for spot, worm in world.colony.worms {
     expect not chimney.terrain.is_rock(spot)
     expect spot.neighbors().any(near => near.y <= spot.y and chimney.terrain.is_rock(near))
@@ -21,6 +35,21 @@ fn Watcher.look(edit self, world: World) {
     }
 
     expect @worms[worm.id] == spot
+  }
+}
+
+// A worm that keeps its rock in good water, with no crab near, lives on and grows.
+fn expect_fair_fates(before: Colony, world: World) {
+  chimney = world.chimney
+  for spot, was in before.worms {
+    is_safe = chimney.terrain.is_foothold(spot)
+      and not chimney.vents.has_mouth(spot)
+      and world.water.reading(spot).verdict() is :tolerable
+      and not world.crabs.any(crab => crab.spot.is_within(2, spot))
+    if is_safe {
+      expect world.colony.worms.get(spot)
+        == Worm { id: was.id, health: min(was.health + 2, 200), growth: was.growth + 1 }
+    }
   }
 }
 
@@ -59,9 +88,10 @@ fn play_checked(seed: u32, ticks_per_move: Int) -> List<News> {
   var world = World.new(seed), rng = random.new(seed), watcher = Watcher {}, heard = List<News>()
   watcher.look(world)
   while not world.is_over() {
+    colony = world.colony
     news = world.step()
     watcher.look(world)
-    if world.tick % 60 == 0 or news.has(:toppled) { expect_sound(world.chimney) }
+    expect_fair_fates(colony, world)
     if news.has(:cracked) { expect_mendable(world) }
     if not world.is_over() and rng.below(ticks_per_move) == 0 {
       meddle(edit world, edit rng)
