@@ -19,7 +19,9 @@ pub fn year_of(tick: Size) -> Size {
 
 // Returns each year's supply. It always changes by enough to move the band.
 pub fn supplies(edit rng: Rng) -> List<Supply> {
-  claim result.size == years
+  claim result.size == years and result[0] == 24
+  claim every supply in result { 12 <= supply <= 40 }
+  claim every i in 1..result.size { 3 <= (result[i] - result[i - 1]).abs() <= 12 }
 
   var planned: List<Supply> = [first_supply]
   while planned.size < years {

@@ -37,6 +37,21 @@ test "open water and the seafloor can't be drilled" {
   expect chimney.drill(each(Spot { x: 10, y: 20 }, Spot { x: 3, y: 2 }), 0) fails :no_wall
 }
 
+test "the drill reaches across six columns of water, and no more" {
+  var chimney = first_chimney()
+  expect chimney.drill(Spot { x: 10, y: 2 }, 0) fails :no_wall
+  expect chimney.drill(Spot { x: 11, y: 2 }, 0) == Spot { x: 17, y: 2 }
+}
+
+test "rubble on the seafloor can be drilled" {
+  var chimney = first_chimney()
+  heap = Spot { x: 3, y: if chimney.terrain.is_rock(Spot { x: 3, y: 2 }) { 3 } else { 2 } }
+  chimney.terrain.put(heap, Rock { form: :rubble })
+  _ = chimney.drill(heap, 0)
+  expect chimney.vents.open[1].lip() == heap
+  expect_sound(chimney)
+}
+
 test "a vent at the chimney's foot opens from the wall, and not from the floor" {
   var chimney = first_chimney()
   _ = chimney.drill(Spot { x: 17, y: 2 }, 0)
@@ -118,6 +133,25 @@ test "a spire cracks and then topples, and the water leaves by its stump" {
   while not chimney.debris.is_empty() { chimney.drop_debris(edit rng) }
   expect every_spot.any(spot => chimney.terrain.at(spot)?.form == :rubble)
   expect_sound(chimney)
+}
+
+test "about half of the pieces that fall land as rubble, in their old layer" {
+  var rng = random.new(1), landed = 0
+  first = first_chimney()
+  rock = Rock { form: :crust, layer: 1, laid_at: 9 }
+  for _ in 0..200 {
+    var chimney = Chimney {
+      ..first,
+      debris: [Debris { spot: Spot { x: 16, y: 6 }, rock, throw: 0 }],
+    }
+
+    while not chimney.debris.is_empty() { chimney.drop_debris(edit rng) }
+    if chimney.terrain == first.terrain { continue }
+    expect chimney.terrain.at(Spot { x: 16, y: 2 }) == Rock { ..rock, form: :rubble }
+    landed += 1
+  }
+
+  expect 80 < landed < 120
 }
 
 test "drilling at a crack mends it" {

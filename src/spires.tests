@@ -20,6 +20,10 @@ test "a spire falls only when it's both old and slender" {
   expect spire.body.size == 15 and spire.body.all(spot => spot.y >= 8)
 }
 
+test "rock is old after a little over a year" {
+  expect weakest(column(12), 279) is none and weakest(column(12), 280) is not none
+}
+
 test "fresh rock at a neck holds it" {
   var terrain = column(5)
   expect weakest(terrain, old_age) is not none

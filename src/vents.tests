@@ -27,6 +27,12 @@ test "the last vent can't be closed, and carries everything however narrow it is
   expect vents.close(0) is none and vents.flows() == [24]
 }
 
+test "each new vent gets the next letter, and they repeat after Z" {
+  var vents = with_bores(24, 900, []), names = ""
+  for _ in 0..27 { names.push_char(vents.add([], anywhere)) }
+  expect names == "BCDEFGHIJKLMNOPQRSTUVWXYZAB"
+}
+
 test "a new supply is shared at once" {
   var vents = with_bores(24, 900, [300])
   vents.set_supply(40)

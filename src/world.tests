@@ -13,6 +13,10 @@ test "drill bits run out, and come back one at a time" {
   expect world.bits() == 1
 }
 
+test "you begin with three bits, and get one back each half year" {
+  expect World.new(1).bits() == 3 and 2 * ticks_per_bit == ticks_per_year
+}
+
 test "a refused drill costs no bit, and bits aren't saved up past the limit" {
   var world = World.new(1)
   expect world.drill(Spot { x: 0, y: 20 }) fails Refusal.no_wall
