@@ -1,4 +1,5 @@
 import ./gardens { garden, settled_everywhere }
+import ./grid { every_spot }
 
 test "a crab walks to the colony, grazes and goes home" {
   (chimney, water) = garden()
@@ -11,6 +12,32 @@ test "a crab walks to the colony, grazes and goes home" {
 
   expect crabs.is_empty()
   expect 0 < colony.worms.size < colony.settled
+}
+
+test "a crab walks into water of 22 °C, but no warmer, even for a worm" {
+  (chimney, water) = garden()
+  colony = settled_everywhere(chimney, water)
+  appetite = each(100, 0)
+  for spot in every_spot {
+    expect is_cool(spot, water) == (water.reading(spot).heat <= 22)
+    if not can_cling(spot, chimney.terrain) or not is_cool(spot, water) { continue }
+    next = next_pace(Crab { spot, appetite }, chimney.terrain, water, colony)
+    expect water.reading(next).heat <= 22 and (next == spot or next.touches(spot))
+  }
+}
+
+test "more worms draw more crabs" {
+  (chimney, water) = garden()
+  many = settled_everywhere(chimney, water)
+  var one = Colony.new()
+  _ = one.settle(many.worms.keys()[0], chimney, water)
+  colony = each(one, many)
+  var crabs = List<Crab>(), rng = random.new(1), news = List<News>()
+  for _ in 0..100 * 2600 {
+    arrive(edit crabs, chimney.terrain, colony, edit rng, edit news)
+  }
+
+  expect 70 * colony.worms.size < crabs.size < 130 * colony.worms.size
 }
 
 test "a crab at a vent is scalded" {

@@ -7,10 +7,11 @@ import ./soundness { expect_sound }
 import ./terrain { Terrain }
 import ./world { World }
 
-// `worms` has the place of every worm that has been seen, by its id. The other fields are the rock
-// and the pipes as they were when they were last found sound.
+// `worms` has the place of every worm that has been seen, by its id. `terrain` and `pipes` are as
+// they were when the chimney was last found sound.
 type Watcher {
   worms: Map<Int, Spot> = Map(),
+  most_worms: Size = 0,
   terrain: Terrain = Terrain.empty(),
   pipes: List<List<Spot>> = [],
 }
@@ -18,6 +19,12 @@ type Watcher {
 fn Watcher.look(edit self, world: World) {
   chimney = world.chimney
   expect chimney.vents.open.sum(vent => vent.flow) == world.supply_in(world.year())
+  @most_worms = max(@most_worms, world.colony.worms.size)
+  expect world.most_worms == @most_worms
+
+  // The pieces of a spire land long before another can crack and fall.
+  expect chimney.debris.is_empty() or chimney.crack?.breaks_at != world.tick + 1
+
   pipes = chimney.vents.open.map(vent => vent.pipe + [vent.mouth])
   if chimney.terrain != @terrain or pipes != @pipes {
     expect_sound(chimney)

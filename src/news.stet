@@ -22,3 +22,7 @@ pub fn News.message(self) -> Text {
     :toppled => "The spire has toppled."
   }
 }
+
+expect News.supply_changed(20, 30).message().starts_with("The supply surges from 20 to 30.")
+expect News.supply_changed(30, 20).message().starts_with("The supply ebbs from 30 to 20.")
+expect News.choked('B').message().starts_with("Vent B has choked shut")

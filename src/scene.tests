@@ -20,7 +20,8 @@ fn layers_of(world: World, newest: Size) -> Drawing {
   Drawing { rows: marks_of(frame) }
 }
 
-// Drills low on each side in turn for five years, and then leaves the spires to age.
+// Drills low on each side in turn for five years, and then leaves the spires to age. The tests
+// make sure that this game has all that they look for, so a change of balance may need a new seed.
 fn play(ticks: Int, look: fn(World)) -> World {
   var world = World.new(3)
   for tick in 0..ticks {

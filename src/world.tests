@@ -60,6 +60,18 @@ test "a larva doesn't settle under a crab" {
   expect world.colony.worms.is_empty() and world.larvae.size == 1
 }
 
+test "in a running game, a crab bites the worm that it has reached" {
+  var world = empty_garden()
+  world.colony = settled_everywhere(world.chimney, world.water)
+  prey = world.colony.worms.keys().min_by(spot => world.water.reading(spot).heat)
+    else panic("some settled")
+  var spared = copy world
+  world.crabs = [Crab { spot: prey }]
+  _ = world.step()
+  _ = spared.step()
+  expect world.colony.worms[prey].health == spared.colony.worms[prey].health - 7
+}
+
 test "in a running game, the colony's adults release larvae" {
   var world = empty_garden(), broods = 0
   world.colony = settled_everywhere(world.chimney, world.water)
