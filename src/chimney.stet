@@ -294,8 +294,6 @@ pub fn Chimney.grow(edit self, water: Water, tick: Size, edit rng: Rng) {
 // Narrows every vent by a tick's worth of deposits.
 pub fn Chimney.choke(edit self, edit rng: Rng, edit news: List<News>) {
   for index in reverse 0..@vents.open.size {
-    invariant index <= @vents.open.size and is_sound(@terrain, @vents.open)
-
     vent = @vents.open[index]
     name = vent.name()
     if Bore.of(vent.bore - deposits.narrowing(vent, edit rng)) is some(bore) {
@@ -372,8 +370,6 @@ pub fn Chimney.drop_debris(edit self, edit rng: Rng) {
   claim keeps_rock(old @terrain, @terrain)
 
   for index in reverse 0..@debris.size {
-    invariant is_sound(@terrain, @vents.open)
-
     if @debris[index].fall(@terrain) { continue }
     piece = @debris.swap_remove(index)
     if rng.chance(0.5) and @terrain.can_grow(piece.spot) and not @vents.has_mouth(piece.spot) {

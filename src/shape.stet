@@ -85,7 +85,6 @@ pub proof fn a_heap_is_whole(terrain: Terrain) {
 
   claim is_whole(terrain)
 
-  prove every x in 0..width { is_stone(terrain, Spot { x, y: 0 }) }
   prove every dye: Dye {
     if is_shut_in(dye, terrain) {
       every spot in dye.spots { is_stone(terrain, spot) }
@@ -144,31 +143,12 @@ pub proof fn joining_keeps_it_grounded(before: Terrain, after: Terrain, added: S
   require added == source or is_beside_rock(added, before)
 
   claim is_grounded(after)
-
-  prove every dye: Dye {
-    if is_adrift(dye, after) {
-      every spot in dye.spots { is_water(after, spot) }
-    }
-  } by {
-    prove is_adrift(dye, before)
-    prove every spot in dye.spots { is_water(before, spot) }
-  }
 }
 
 pub proof fn recoloring_keeps_it_whole(before: Terrain, after: Terrain) {
   require is_whole(before), every spot: Spot { is_stone(after, spot) == is_stone(before, spot) }
 
   claim is_whole(after)
-
-  joining_keeps_it_grounded(before, after, source)
-  prove every x in 0..width { is_stone(after, Spot { x, y: 0 }) }
-  prove every dye: Dye {
-    if is_shut_in(dye, after) {
-      every spot in dye.spots { is_stone(after, spot) }
-    }
-  } by {
-    prove is_shut_in(dye, before)
-  }
 }
 
 pub proof fn growing_keeps_it_whole(before: Terrain, after: Terrain, added: Spot) {
@@ -177,7 +157,6 @@ pub proof fn growing_keeps_it_whole(before: Terrain, after: Terrain, added: Spot
   claim is_whole(after)
 
   joining_keeps_it_grounded(before, after, added)
-  prove every x in 0..width { is_stone(after, Spot { x, y: 0 }) }
   prove every dye: Dye {
     if is_shut_in(dye, after) {
       every spot in dye.spots { is_stone(after, spot) }
@@ -204,12 +183,9 @@ proof fn shuts_nothing_in(before: Terrain, after: Terrain, added: Spot, dye: Dye
 
     wider = Dye { spots: dye.spots + [added] }
     prove is_shut_in(wider, before)
-    prove every spot in wider.spots { is_stone(before, spot) }
-    prove wider.spots.has(added)
   } else {
     narrower = Dye { spots: dye.spots.filter(spot => spot != added) }
     prove is_shut_in(narrower, before)
-    prove every spot in narrower.spots { is_stone(before, spot) }
   }
 }
 
@@ -226,16 +202,18 @@ proof fn gets_round(before: Terrain, after: Terrain, added: Spot, dye: Dye, from
 
   x = added.x
   y = added.y
-  spreads(before, after, added, dye, x, y + 1, x + 1, y + 1)
-  spreads(before, after, added, dye, x + 1, y + 1, x + 1, y)
-  spreads(before, after, added, dye, x + 1, y, x + 1, y - 1)
-  spreads(before, after, added, dye, x + 1, y - 1, x, y - 1)
-  spreads(before, after, added, dye, x, y - 1, x - 1, y - 1)
-  spreads(before, after, added, dye, x - 1, y - 1, x - 1, y)
-  spreads(before, after, added, dye, x - 1, y, x - 1, y + 1)
-  spreads(before, after, added, dye, x - 1, y + 1, x, y + 1)
-  prove is_dyed(dye, from.x, from.y)
-  prove is_dyed(dye, to.x, to.y)
+
+  // The dye spreads along each of the ring's eight steps, and the ring has only one body of water.
+  prove is_dyed(dye, to.x, to.y) by {
+    spreads(before, after, added, dye, x, y + 1, x + 1, y + 1)
+    spreads(before, after, added, dye, x + 1, y + 1, x + 1, y)
+    spreads(before, after, added, dye, x + 1, y, x + 1, y - 1)
+    spreads(before, after, added, dye, x + 1, y - 1, x, y - 1)
+    spreads(before, after, added, dye, x, y - 1, x - 1, y - 1)
+    spreads(before, after, added, dye, x - 1, y - 1, x - 1, y)
+    spreads(before, after, added, dye, x - 1, y, x - 1, y + 1)
+    spreads(before, after, added, dye, x - 1, y + 1, x, y + 1)
+  }
 }
 
 proof fn spreads(
@@ -254,10 +232,6 @@ proof fn spreads(
 
   claim if before.is_sea(x, y) and before.is_sea(next_x, next_y) {
     is_dyed(dye, x, y) == is_dyed(dye, next_x, next_y)
-  }
-
-  if before.is_sea(x, y) and before.is_sea(next_x, next_y) {
-    prove is_water(after, Spot { x, y }) and is_water(after, Spot { x: next_x, y: next_y })
   }
 }
 
@@ -281,7 +255,6 @@ pub proof fn stretch_has_row(stretch: [Spot], row: [Spot], terrain: Terrain) {
   claim every spot in row { stretch.has(spot) }
 
   offset = row[0].x - stretch[0].x
-  prove 0 <= offset < stretch.size
   prove if stretch.size - offset < row.size { is_stone(terrain, row[stretch.size - offset]) }
   prove every i in 0..row.size { row[i] == stretch[offset + i] }
 }
@@ -329,7 +302,6 @@ pub proof fn cutting_keeps_it_whole(terrain: Terrain, neck: [Spot], stump: Terra
     leaves_no_pocket(terrain, neck, stump, dye)
   }
 
-  prove is_whole(stump)
   prove every after: Terrain {
     if loses_rock(terrain, after, body) { is_whole(after) }
   } by {
@@ -343,12 +315,9 @@ proof fn floor_stands(terrain: Terrain, neck: [Spot], stump: Terrain, x: Column)
 
   claim stump.is_solid(x, 0)
 
-  spot = Spot { x, y: 0 }
-  prove is_stone(terrain, spot) and not neck.has(spot)
   if x != source.x {
     inner = Spot { x: if x < source.x { x + 1 } else { x - 1 }, y: 0 }
     floor_stands(terrain, neck, stump, inner.x)
-    prove spot.touches(inner) and is_stone(stump, inner)
   }
 }
 
@@ -377,11 +346,5 @@ proof fn drains_left(terrain: Terrain, neck: [Spot], stump: Terrain, dye: Dye, a
 
   claim not dye.spots.has(neck[at])
 
-  left = Spot { x: neck[at].x - 1, y: neck[at].y }
-  if at > 0 {
-    drains_left(terrain, neck, stump, dye, at - 1)
-    prove left == neck[at - 1]
-  }
-
-  prove neck[at].touches(left) and is_water(stump, left) and not dye.spots.has(left)
+  if at > 0 { drains_left(terrain, neck, stump, dye, at - 1) }
 }

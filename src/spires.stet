@@ -55,6 +55,7 @@ fn stretch_at(spot: Spot, terrain: Terrain) -> List<Spot>? {
   if not terrain.is_rock(spot) { return none }
   var first = spot, last = spot
   while terrain.has_rock(first, -1, 0) {
+    // It's rock all the way back to `spot`.
     invariant first.y == spot.y and first.x <= spot.x
     invariant every x in first.x..=spot.x { terrain.is_solid(x, spot.y) }
 
@@ -62,6 +63,7 @@ fn stretch_at(spot: Spot, terrain: Terrain) -> List<Spot>? {
   }
 
   while terrain.has_rock(last, 1, 0) {
+    // And likewise to the right.
     invariant last.y == spot.y and last.x >= spot.x
     invariant every x in spot.x..=last.x { terrain.is_solid(x, spot.y) }
 
@@ -87,10 +89,6 @@ fn held_up_by(neck: [Spot], terrain: Terrain) -> List<Spot> {
   standing = stump_below(neck, terrain)
   body = every_spot.filter(spot => terrain.is_rock(spot) and not standing.is_rock(spot))
   proof lists_every_spot()
-  prove every spot: Spot {
-    body.has(spot) == (is_stone(terrain, spot) and not is_stone(standing, spot))
-  }
-
   prove if is_whole(terrain) and is_stretch(neck, terrain) { can_fall(body, terrain) } by {
     cutting_keeps_it_whole(terrain, neck, standing, body)
   }
@@ -103,8 +101,8 @@ fn stump_below(neck: [Spot], terrain: Terrain) -> Terrain {
   claim is_stump(result, neck, terrain)
 
   var standing = Terrain.empty(), waiting: List<Spot> = [source]
-  prove is_grounded(standing)
   while waiting.pop() is some(spot) {
+    // Each place is added next to one that's already there, so they stay in one piece.
     invariant is_grounded(standing)
     invariant every part: Spot {
       if is_stone(standing, part) { is_stone(terrain, part) and not neck.has(part) }

@@ -51,7 +51,6 @@ pub fn Terrain.new(edit rng: Rng) -> Terrain {
   var terrain = level_field
   hills = rng.float() * 100.0
   for x in 0..width {
-    invariant is_heap(terrain)
     invariant every spot: Spot {
       spot.y == floor_rows
         or terrain.is_solid(spot.x, spot.y) == level_field.is_solid(spot.x, spot.y)
@@ -98,7 +97,6 @@ fn Terrain.fits_a_heap(self, spot: Spot) -> Bool {
 proof fn level_field_is_a_heap() {
   claim every spot: Spot { level_field.fits_a_heap(spot) }
 
-  lists_every_spot()
   prove is_level_field_a_heap
 }
 
@@ -164,13 +162,7 @@ pub fn Terrain.clear_all(edit self, spots: [Spot]) {
 
   claim loses_rock(old self, self, spots)
 
-  for done, spot in spots {
-    invariant every other: Spot {
-      @at(other) == if spots[..done].has(other) { none } else { (old self).at(other) }
-    }
-
-    @cells[spot.index()] = none
-  }
+  for spot in spots { @cells[spot.index()] = none }
 }
 
 // Makes the rock in this place as strong as new. It stays in its layer.

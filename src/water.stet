@@ -48,12 +48,6 @@ fn Water.take_in(edit self, vents: [Vent]) {
   }
 
   for done, vent in vents {
-    invariant if has_separate_mouths(vents) {
-      every each_vent in vents[..done] {
-        identical(@at(each_vent.mouth), (old self).at(each_vent.mouth).plus(each_vent.flow))
-      }
-    }
-
     invariant every spot: Spot {
       (any i in 0..done { vents[i].mouth == spot }) or identical(@at(spot), (old self).at(spot))
     }
