@@ -32,20 +32,57 @@ For a good start, drill low on each side and then plug the top, so that the old 
 between two plumes.
 
 ## What's proved
+These hold for every seed and every series of moves. Each is about a tick or a move that finishes,
+so none of them rules out a crash.
+
+**Flow**
 - The open vents' flows are whole units that add up to the supply, at least one vent is always open,
   and a wider vent never carries less than a narrower one.
-- A new worm appears only in water with rock below or beside it, where there's no vent, crab or
-  other worm, and where the probe reads at most 40 °C, at least 30 µM of sulfide and at least 50 µM
-  of oxygen. Looking up the rock around a place, and working out the probe's reading, are only
-  tested.
+- Each tick feeds the sea from flows that add up to that year's planned supply. Where the water
+  takes them in, each mouth gets exactly its vent's flow, and no other place gets any. The stirring
+  around that, and that it's given the very vents on the panel, are only tested.
+- The planned supply starts at 24, stays from 12 to 40, and changes by 3 to 12 each year.
+
+**Worms and larvae.** "Good water" is where the probe reads at most 40 °C, at least 30 µM of sulfide
+and at least 50 µM of oxygen. Working out the probe's reading is only tested.
+- A new worm appears only in good water with rock below or beside it, where there's no vent, crab or
+  other worm.
+- When larvae settle, each new worm uses up one larva from its place, and none passes up such a
+  home. A released larva comes from the world's edge or from a healthy adult. That adults do release
+  them, and where they swim, are only tested.
 - No tick and no move changes a living worm's place, or leaves one inside rock, on a vent or with no
   rock to hold.
-- A drill or a plug that's refused changes nothing in the world. One that works adds one layer, and
-  opens or closes one vent.
+- A worm that spends a tick in bad water ends it weaker or dead, and hasn't grown. Of its 200 points
+  of health, the water takes 5 for heat, or else 2 for lack of oxygen, or else 1 for hunger. Good
+  water gives back 2.
+
+**The chimney**
+- Every open vent has an unbroken pipe through rock from the source, and a mouth of its own in the
+  water. All water is joined to the top of the sea, and all rock to the floor.
+- No tick removes or changes any rock, unless a crack's warning has run out. Rock that a vent grows
+  is in the newest layer.
+- `c` goes to the crack. After a drill in a crack or next to it, a tick mends it and nothing falls.
+
+**Moves**
+- A drill or a plug that's refused changes nothing in the world.
+- One that works opens or closes one vent, and leaves the others where they are. It adds one layer,
+  named for that vent, and puts the end of the vent's pipe in it. The older layers stay in the list,
+  and all other rock stays in its layer. A tick never changes the list.
+- Until the game ends, a plug works if a vent is within three columns and isn't the last. A drill
+  works if you have a bit, and water with no vent touches the chimney within six columns. Measuring
+  those distances, and telling the chimney from the seafloor, are only tested.
 
 ## What's only tested
-Whole games, with random moves and with none, check that every vent has an unbroken pipe and a way
-out to the sea, that no rock floats, that the supply is the one that was forecast, and that each
-move marks the rock. Examples cover the plumes, growth, choking, larvae, crabs, toppling, the score
-and the screens. Random keys are tried on screens of random sizes, and a script plays the built
-program. Indexes and arithmetic that aren't proved are checked as the game runs.
+- **The screen and the keys.** Through ten years of one game, samples of the scene are compared with
+  the world, character by character. Examples cover the layers' colors, the probe's ticks at each
+  limit, the list of vents and what each key does.
+- **That nothing crashes, and the terminal is put back.** Random keys are tried on screens of random
+  sizes, and every key late in a game on very small and large ones. A script plays the built
+  program. Indexes and arithmetic that aren't proved are checked as the game runs.
+- **The plumes.** In a closed tank, the sea gains just what the flows add up to, less what decays.
+  Examples cover their shape and the probe's readings.
+- **The rest of the rules.** Examples cover the rates of growth, choking and breeding, crabs, which
+  spires crack, rubble, drill bits and the score.
+
+Five whole games, with random moves and with none, also check the chimney after every change, the
+worms and the supply at every tick, and that their cracks can be drilled.
