@@ -198,3 +198,30 @@ test "drilling somewhere else doesn't save a cracked spire" {
   chimney.weather(601, edit rng, edit news)
   expect news == [:toppled]
 }
+
+fn Chimney.rocks_in(self, layer: Size) -> List<Spot> {
+  every_spot.filter(spot => @terrain.at(spot)?.layer == layer)
+}
+
+test "plugging a new vent, and drilling there again, leaves a mark for each move" {
+  var chimney = first_chimney()
+  _ = chimney.drill(left_wall, 0)
+  chimney.plug(left_wall, 0)
+  _ = chimney.drill(left_wall, 0)
+  for (layer, form) in [(3, Form.borehole), (4, :plug), (5, :borehole)] {
+    marks = chimney.rocks_in(layer)
+    expect marks.size == 1 and chimney.terrain.at(marks[0])?.form == form
+    expect marks[0].is_within(3, left_wall)
+  }
+}
+
+test "a layer that's all in a spire is still there when the spire has fallen" {
+  var rng = random.new(each(1..9)), news = List<News>()
+  var (chimney, tick) = cracked_chimney(edit rng, edit news)
+  [borehole] = chimney.rocks_in(3) else panic("nothing has grown since the drill")
+  chimney.weather(tick + ticks_of_warning, edit rng, edit news)
+  expect not chimney.terrain.is_rock(borehole)
+  while not chimney.debris.is_empty() { chimney.drop_debris(edit rng) }
+  expect chimney.rocks_in(3).size == 1
+  expect_sound(chimney)
+}
