@@ -42,6 +42,15 @@ pub type Chimney {
   claim is_sound(@terrain, @vents.open)
   claim if @crack is some(crack) { is_row(crack.neck, @terrain) }
 
+  // No move is ever wiped from the tower.
+  claim every layer in first_layers..@layers.size { is_recorded(layer, @terrain, @debris) }
+
+// Some of this layer's rock is standing, or is on its way down.
+spec fn is_recorded(layer: Int, terrain: Terrain, debris: [Debris]) -> Bool {
+  (any spot: Spot { terrain.at(spot) is some(rock) and rock.layer == layer })
+    or any piece in debris { piece.rock.layer == layer }
+}
+
 // No rock hangs in the water, and all of the water is joined to the open sea. So every vent leads
 // out to the sea, since it has a mouth of its own in the water.
 spec fn is_sound(terrain: Terrain, vents: [Vent]) -> Bool {

@@ -26,7 +26,10 @@ pub fn expect_sound(chimney: Chimney) {
     }
   }
 
-  expect every_spot.all(spot => (terrain.at(spot)?.layer else 0) < chimney.layers.size)
+  // All rock is in a listed layer, and every listed layer has some rock.
+  var layers = Set.of(every_spot.filter_map(spot => terrain.at(spot)?.layer))
+  for piece in chimney.debris { layers.add(piece.rock.layer) }
+  expect layers == Set.of(List.filled_by(chimney.layers.size, layer => Size(layer)))
 }
 
 // Marks all the rock, or all the water, that's joined to `start`.
