@@ -13,8 +13,8 @@
 2. A larva settles only on bare rock where heat, sulfide and oxygen are all tolerable.
 3. A settled worm never moves.
 4. Every open vent leads out to the sea, and no rock or worm hangs in the water.
-5. Everything that I drill or plug gets a layer of its own, and a move that's refused changes
-   nothing.
+5. Everything that I drill or plug gets a layer of its own, which never vanishes from the tower. A
+   move that's refused changes nothing.
 6. No key and no size of window crashes the game, and my terminal is put back when it ends.
 
 ## Other rules that a player would notice
@@ -33,8 +33,10 @@
   when it's full.
 - A slender spire cracks once its neck has had no fresh rock for a little over a year, and falls ten
   seconds later unless it gets some. Its vents reopen at the stump, and merge if they share a pipe.
-  About half of it lands as rubble in its old colors, so a layer's rock can be lost, though its line
-  in the list stays.
+  About half of it lands as rubble in its old colors, and a piece whose layer has no rock standing
+  always does.
+- A move's mark, `∘` or `×`, goes at the end of the vent's pipe. If that's the seafloor or the last
+  rock of a layer, it goes in the nearest of the chimney's rock that isn't.
 - A drill that's aimed in a crack, or at a place that shares a side with it, cements the crack by
   the next tick, wherever the vent opens. The cemented rock stays in its layer.
 - Vents' letters repeat after Z, and layers' colors after 22 layers.

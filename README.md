@@ -66,8 +66,10 @@ and at least 50 µM of oxygen. Working out the probe's reading is only tested.
 **Moves**
 - A drill or a plug that's refused changes nothing in the world.
 - One that works opens or closes one vent, and leaves the others where they are. It adds one layer,
-  named for that vent, and puts the end of the vent's pipe in it. The older layers stay in the list,
-  and all other rock stays in its layer. A tick never changes the list.
+  named for that vent, and puts one place in it: the rock nearest to the end of the vent's pipe that
+  isn't seafloor or the last of a layer. The older layers stay in the list, and all other rock stays
+  in its layer. A tick never changes the list.
+- Every move's layer always has some rock, either standing or on its way down from a fallen spire.
 - Until the game ends, a plug works if a vent is within three columns and isn't the last. A drill
   works if you have a bit, and water with no vent touches the chimney within six columns. Measuring
   those distances, and telling the chimney from the seafloor, are only tested.

@@ -43,7 +43,11 @@ pub type Chimney {
   claim if @crack is some(crack) { is_row(crack.neck, @terrain) }
 
   // No move is ever wiped from the tower.
-  claim every layer in first_layers..@layers.size { is_recorded(layer, @terrain, @debris) }
+  claim records_every_move(@layers.size, @terrain, @debris)
+
+spec fn records_every_move(layers: Int, terrain: Terrain, debris: [Debris]) -> Bool {
+  every layer in first_layers..layers { is_recorded(layer, terrain, debris) }
+}
 
 // Some of this layer's rock is standing, or is on its way down.
 spec fn is_recorded(layer: Int, terrain: Terrain, debris: [Debris]) -> Bool {
@@ -110,15 +114,18 @@ pub spec fn has_plugged(before: Chimney, after: Chimney, aim: Spot, tick: Size) 
     and marks_only(vent, :plug, before, after)
 }
 
-// The end of this vent's pipe is in the new layer, and all other rock is in the layer that it was.
+// One place by the end of this vent's pipe is in the new layer, and all other rock is in the layer
+// that it was.
 spec fn marks_only(vent: Vent, form: Form, before: Chimney, after: Chimney) -> Bool {
-  vent.pipe.last() is some(lip)
-    and after.terrain.at(lip) is some(mark)
-    and mark.form == form
-    and mark.layer == before.layers.size
-    and every spot: Spot {
-      spot == lip or after.terrain.at(spot)?.layer == before.terrain.at(spot)?.layer
-    }
+  vent.pipe.last() is some(lip) and any site: Spot {
+    before.terrain.is_nearest_spare(site, lip)
+      and after.terrain.at(site) is some(mark)
+      and mark.form == form
+      and mark.layer == before.layers.size
+      and every spot: Spot {
+        spot == site or after.terrain.at(spot)?.layer == before.terrain.at(spot)?.layer
+      }
+  }
 }
 
 pub table Refusal | message: Str {
@@ -163,10 +170,11 @@ pub fn Chimney.drill(edit self, aim: Spot, tick: Size) -> Spot {
 
   mouth = @drill_site(aim) else fail Refusal.no_wall
   pipe = @pipe_to(mouth)
+  site = @terrain.spare_rock_near(pipe[pipe.size - 1])
 
   // The borehole goes in the wall that's nearest to a pipe, which may not touch the crack.
   if @crack_near(aim) is some(spot) { @terrain.cement(spot, tick) }
-  @terrain.put(pipe[pipe.size - 1], Rock { form: :borehole, layer: @layers.size, laid_at: tick })
+  @terrain.put(site, Rock { form: :borehole, layer: @layers.size, laid_at: tick })
   proof recoloring_keeps_it_whole(old @terrain, @terrain)
   name = @vents.add(pipe, mouth)
   @layers.push(Layer { cause: :drilling(name), tick })
@@ -258,7 +266,8 @@ pub fn Chimney.plug(edit self, aim: Spot, tick: Size) {
 
   index = @vent_near(aim) else fail Refusal.no_vent
   vent = @vents.close(index) else fail Refusal.last_vent
-  @terrain.put(vent.lip(), Rock { form: :plug, layer: @layers.size, laid_at: tick })
+  site = @terrain.spare_rock_near(vent.lip())
+  @terrain.put(site, Rock { form: :plug, layer: @layers.size, laid_at: tick })
   proof recoloring_keeps_it_whole(old @terrain, @terrain)
   @layers.push(Layer { cause: :plugging(vent.name()), tick })
 }
@@ -354,6 +363,10 @@ fn Chimney.topple(edit self, spire: Spire, edit rng: Rng) {
 
   @debris.append(spire.shatter(@terrain, edit rng))
   @terrain.clear_all(spire.body)
+  prove every layer in first_layers..@layers.size { is_recorded(layer, @terrain, @debris) } by {
+    falling_keeps_the_record(layer, old self, @terrain, @debris, spire.body)
+  }
+
   for index in reverse 0..@vents.open.size {
     invariant index <= @vents.open.size and has_separate_mouths(@vents.open)
     invariant every i, vent in @vents.open {
@@ -374,15 +387,57 @@ fn Chimney.topple(edit self, spire: Spire, edit rng: Rng) {
   }
 }
 
-// Half of a fallen spire crumbles to nothing, and so does any piece that would block a vent.
+proof fn falling_keeps_the_record(
+  layer: Int,
+  before: Chimney,
+  terrain: Terrain,
+  debris: [Debris],
+  body: [Spot],
+) {
+  require is_recorded(layer, before.terrain, before.debris)
+  require every spot: Spot {
+    body.has(spot) or terrain.at(spot) == before.terrain.at(spot)
+  }
+
+  require debris.size == before.debris.size + body.size
+  require every i, piece in before.debris { debris[i] == piece }
+  require every i, spot in body {
+    before.terrain.at(spot) == debris[before.debris.size + i].rock
+  }
+
+  claim is_recorded(layer, terrain, debris)
+}
+
+// Moves the pieces of a fallen spire for a tick, and turns those that land to rubble.
 pub fn Chimney.drop_debris(edit self, edit rng: Rng) {
   claim keeps_rock(old @terrain, @terrain)
 
   for index in reverse 0..@debris.size {
+    invariant keeps_rock(old @terrain, @terrain)
+    invariant records_every_move(@layers.size, @terrain, @debris)
+
     if @debris[index].fall(@terrain) { continue }
     piece = @debris.swap_remove(index)
-    if rng.chance(0.5) and @terrain.can_grow(piece.spot) and not @vents.has_mouth(piece.spot) {
-      @terrain.grow(piece.spot, Rock { ..piece.rock, form: :rubble })
+    if landing_site(piece, @terrain, @vents, edit rng) is some(site) {
+      @terrain.grow(site, Rock { ..piece.rock, form: :rubble })
     }
   }
+}
+
+// Half of the pieces crumble to nothing, and so does any that would block a vent. But one whose
+// layer has no rock standing always lands, as near as it can.
+fn landing_site(piece: Debris, terrain: Terrain, vents: Vents, edit rng: Rng) -> Spot? {
+  claim if result is some(site) { has_room(site, terrain, vents) }
+  claim result is not none or terrain.has_layer(piece.rock.layer)
+
+  if rng.chance(0.5) and has_room(piece.spot, terrain, vents) { return piece.spot }
+  if terrain.has_layer(piece.rock.layer) { return none }
+  every_spot
+      .filter(spot => has_room(spot, terrain, vents))
+      .min_by(spot => spot.squared_distance(piece.spot))
+    else panic("a game can't fill the sea")
+}
+
+fn has_room(spot: Spot, terrain: Terrain, vents: Vents) -> Bool {
+  terrain.can_grow(spot) and not vents.has_mouth(spot)
 }

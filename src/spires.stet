@@ -131,6 +131,11 @@ pub data Debris { spot: Spot, rock: Rock, throw: Int }
 
 // A spire falls to one side, so its top flies furthest.
 pub fn Spire.shatter(self, terrain: Terrain, edit rng: Rng) -> List<Debris> {
+  claim result.size == @body.size
+  claim every i, spot in @body {
+    result[i].spot == spot and terrain.at(spot) == result[i].rock
+  }
+
   side = if rng.chance(0.5) { 1 } else { -1 }
   @body.map(spot => {
     rock = terrain.at(spot) else panic("a spire is made of rock")

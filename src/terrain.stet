@@ -133,6 +133,30 @@ pub fn Terrain.is_foothold(self, spot: Spot) -> Bool {
   not @is_rock(spot) and (@has_rock(spot, 0, -1) or @has_rock(spot, -1, 0) or @has_rock(spot, 1, 0))
 }
 
+pub fn Terrain.has_layer(self, layer: Size) -> Bool {
+  every_spot.any(spot => @at(spot)?.layer == layer)
+}
+
+// Whether this is the chimney's rock, and not the last of its layer.
+fn Terrain.is_spare(self, spot: Spot) -> Bool {
+  @is_chimney(spot)
+    and every_spot.any(other => other != spot and @at(other)?.layer == @at(spot)?.layer)
+}
+
+pub spec fn Terrain.is_nearest_spare(self, site: Spot, aim: Spot) -> Bool {
+  @is_spare(site) and every spot in every_spot {
+    if @is_spare(spot) { site.squared_distance(aim) <= spot.squared_distance(aim) }
+  }
+}
+
+// Returns the nearest place that can take a move's mark without wiping out a layer.
+pub fn Terrain.spare_rock_near(self, aim: Spot) -> Spot {
+  claim @is_nearest_spare(result, aim)
+
+  every_spot.filter(spot => @is_spare(spot)).min_by(spot => spot.squared_distance(aim))
+    else panic("a chimney has far more rock than layers")
+}
+
 pub fn Terrain.put(edit self, spot: Spot, rock: Rock) {
   claim every other: Spot {
     @at(other) == if other == spot { rock } else { (old self).at(other) }
