@@ -1,5 +1,7 @@
 import ./gardens { garden, settled_everywhere }
 import ./grid { every_spot }
+import ./terrain { Rock }
+import ./vents { Vent }
 
 test "a crab walks to the colony, grazes and goes home" {
   (chimney, water) = garden()
@@ -66,4 +68,19 @@ test "crabs come only where there are worms, and the first is news" {
   }
 
   expect crabs.size > 1 and news == [:crabs_came]
+}
+
+test "a crab that's caught between two plumes waits where it's coolest" {
+  var terrain = Terrain.empty(), water = Water.new(), colony = Colony.new()
+  for x in 0..width { terrain.put(Spot { x, y: 0 }, Rock { form: :basalt }) }
+  vents = [25, 31].map(x => Vent { id: 0, pipe: [], mouth: Spot { x, y: 1 }, flow: 6 })
+  for _ in 0..40 { water.step(terrain, vents, 0.0) }
+  middle = Spot { x: 28, y: 1 }
+  expect 22 < water.reading(middle).heat <= 40
+
+  var crabs: List<Crab> = [Crab { spot: middle }]
+  for tick in 0..9 {
+    step(edit crabs, terrain, water, edit colony, tick)
+    expect crabs.map(crab => crab.spot) == [middle]
+  }
 }
