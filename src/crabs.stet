@@ -91,10 +91,19 @@ fn prey_at(spot: Spot, colony: Colony) -> Spot? {
 
 // Takes the shortest cool way to a worm, or home. If there's none, it backs away from any heat.
 fn next_pace(crab: Crab, terrain: Terrain, water: Water, colony: Colony) -> Spot {
+  // A crab steps into warm water only to get out of warmer.
+  claim result == crab.spot
+    or water.reading(result).heat <= 22
+    or water.reading(result).heat < water.reading(crab.spot).heat
+
   var first_paces = Map<Spot, Spot>(), frontier = Deque<Spot>()
   frontier.push_back(crab.spot)
   while frontier.pop_front() is some(spot) {
+    invariant every _, pace in first_paces { is_cool(pace, water) }
+
     for next in spot.neighbors() {
+      invariant every _, pace in first_paces { is_cool(pace, water) }
+
       if first_paces.has(next) or not can_cling(next, terrain) or not is_cool(next, water) {
         continue
       }
