@@ -29,8 +29,8 @@
 - A worm in bad water loses health: slowly from hunger, faster without oxygen, and fastest from
   heat. It recovers in good water, and doesn't die of age. Healthy adults release larvae.
 - A worm dies at once if it's buried or drilled, or if its rock falls.
-- More worms draw more crabs. A crab won't walk into water above 22 °C, dies above 40 °C, and leaves
-  when it's full.
+- More worms draw more crabs. A crab walks into water above 22 °C only to get out of warmer. It dies
+  above 40 °C, and leaves when it's full.
 - A slender spire cracks once its neck has had no fresh rock for a little over a year, and falls ten
   seconds later unless it gets some. Its vents reopen at the stump, and merge if they share a pipe.
   About half of it lands as rubble in its old colors, and a piece whose layer has no rock standing

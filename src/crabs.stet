@@ -117,8 +117,9 @@ fn next_pace(crab: Crab, terrain: Terrain, water: Water, colony: Colony) -> Spot
   }
 
   if is_cool(crab.spot, water) { return crab.spot }
+  heat = water.reading(crab.spot).heat
   crab.spot.neighbors()
-      .filter(spot => can_cling(spot, terrain))
+      .filter(spot => can_cling(spot, terrain) and water.reading(spot).heat < heat)
       .min_by(spot => water.reading(spot).heat)
     else crab.spot
 }

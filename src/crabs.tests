@@ -84,3 +84,14 @@ test "a crab that's caught between two plumes waits where it's coolest" {
     expect crabs.map(crab => crab.spot) == [middle]
   }
 }
+
+test "a crab in warm water backs away from the vent" {
+  (chimney, water) = garden()
+  terrain = chimney.terrain
+  warm = every_spot.filter(spot => can_cling(spot, terrain) and water.reading(spot).heat > 22)
+  expect warm.size > 0
+  for spot in warm {
+    next = next_pace(Crab { spot }, terrain, water, Colony.new())
+    expect next.touches(spot) and water.reading(next).heat < water.reading(spot).heat
+  }
+}
