@@ -214,3 +214,22 @@ test "every key works on every screen late in a game, as the window changes size
     }
   }
 }
+
+// Leaves the first vent alone until its tower is too tall for a screen of 24 rows.
+fn Player.with_tall_tower(size: (Int, Int)) -> Player {
+  var player = Player { ..Player.new(size), app: App { ..App.new(8), screen: :sea } }
+  while player.app.world.chimney.vents.open[0].mouth.y < 24 {
+    expect player.app.is_running()
+    player.app.step()
+  }
+
+  player
+}
+
+test "a layer that's low on a tall tower is in sight when it's selected" {
+  var player = Player.with_tall_tower((80, 24))
+  player.app.cursor = Spot { x: 17, y: 2 }
+  screen = player.press("dv")
+  expect screen.contains("drilled B")
+  expect screen.contains("∘")
+}
