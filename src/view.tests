@@ -233,3 +233,22 @@ test "a layer that's low on a tall tower is in sight when it's selected" {
   expect screen.contains("drilled B")
   expect screen.contains("∘")
 }
+
+test "peeling a tower keeps some of each layer in sight, on a screen of any shape" {
+  var player = Player.with_tall_tower(each((80, 24), (80, 4), (25, 35), (40, 12)))
+  for aim in [Spot { x: 17, y: 2 }, Spot { x: 28, y: 24 }, Spot { x: 39, y: 2 }] {
+    player.app.cursor = aim
+    _ = player.press("d")
+    player.wait(1)
+  }
+
+  _ = player.press("\tpv")
+  expect player.app.screen == :layers(6)
+  for layer in reverse 3..=6 {
+    frame = player.frame()
+    shades = [0.0, 0.13].map(ring => palette.of_layer(layer).toward(palette.abyss, ring).color())
+    tower = marks_of(frame).flat_map(row => copy row.first_items(frame.columns - panel.width))
+    expect tower.any(mark => shades.has(mark.style.color) or shades.has(mark.style.background))
+    _ = player.press("j")
+  }
+}
