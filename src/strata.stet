@@ -6,12 +6,14 @@ import ./chimney { Chimney, Layer }
 import ./grid { Spot, every_spot }
 import ./palette
 import ./panel
-import ./terrain { first_summit }
 
-// The place to keep in sight, which is the top of the tower as it was in that layer's time.
-pub fn summit(chimney: Chimney, newest: Size) -> Spot {
-  every_spot.last_where(spot => chimney.terrain.at(spot) is some(rock) and rock.layer <= newest)
-    else first_summit
+pub fn summit(chimney: Chimney) -> Spot {
+  every_spot.last_where(spot => chimney.terrain.is_rock(spot)) else panic("there's always a floor")
+}
+
+// The place to keep in sight, which is the top of the layer, unless all its rock is falling.
+pub fn focus(chimney: Chimney, layer: Size) -> Spot {
+  every_spot.last_where(spot => chimney.terrain.at(spot)?.layer == layer) else summit(chimney)
 }
 
 // The newest layer is at the top, as it is in the rock.

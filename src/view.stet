@@ -85,7 +85,7 @@ fn sea_screen(edit app: App) {
 }
 
 fn layers_screen(edit app: App, selected: Size) {
-  focus = strata.summit(app.world.chimney, selected)
+  focus = strata.focus(app.world.chimney, selected)
   ui.row(height: :fill, gap: 1, () => {
     ui.canvas((edit frame) => scene.draw_layers(edit frame, app.world, selected, focus))
     strata.list(app.world.chimney, selected)
