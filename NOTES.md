@@ -7,6 +7,10 @@
   finished tower to look at. Losing every worm doesn't end it, since larvae keep drifting in.
 - **What's "bare rock"?** A place in the water with rock below or beside it, and with no worm, crab
   or vent in it.
+- **Should a terminal with only 16 colors get none?** It gets the nearest ones. So the band looks
+  like the foodless water beside it, some rock looks like the sea, and some layers match the next.
+  With no color the sea can all be read by shape, but the worms aren't red and the layers only show
+  by peeling.
 
 ## Rules that must always hold
 1. The whole units of flow leaving the open vents add up to the supply from below.

@@ -1,4 +1,5 @@
 // These draw the whole world, and compare each character with what's in that place.
+import colors { ColorSupport }
 import ./frames { Mark, marks_of }
 
 // The cursor is kept out of the way, in the seafloor.
@@ -179,4 +180,43 @@ test "under water, rock is a dimmer shade of its layer's color" {
   }
 
   expect layers.size == world.chimney.layers.size
+}
+
+// The color that a terminal is told to use, which may stand for many of the game's.
+fn shade(color: tui.Color, support: ColorSupport) -> Text {
+  tui.format_runs([tui.Run { text: "#", style: Style { color } }], support)
+}
+
+// What a player sees of a mark. A glyph in its background's color is a blank.
+fn Mark.look(self, support: ColorSupport) -> Text {
+  if support is :no_color { return "{@glyph}" }
+  ink = shade(@style.color, support)
+  paper = shade(@style.background, support)
+  if @glyph == '█' { return ink }
+  if @glyph == ' ' or ink == paper { paper } else { "{@glyph} {ink} {paper}" }
+}
+
+table meaning(glyph: Char) -> Str {
+  '·'                                    => "band"
+  ' ' or '.'                             => "no food"
+  '░' or '▒'                             => "core"
+  '█' or '▟' or '▙' or '▜' or '▛' or '▓' => "rock"
+  else                                   => "something on top"
+}
+
+// This isn't so with 16 colors, which is an open question in NOTES.md.
+test "the band, the other water and the rock never look alike, in 256 colors or none" {
+  set_time_limit(120s)
+  var meanings = Map<Text, Text>()
+  _ = play(1200, world => {
+    if world.tick % 300 != 0 { return }
+    for mark in sea_of(world).rows.flat_map(row => copy row) {
+      for support in [ColorSupport.no_color, :ansi256, :true_color] {
+        look = "{support.name} {mark.look(support)}"
+        expect meanings.get_or_insert(look, meaning(mark.glyph)) == meaning(mark.glyph)
+      }
+    }
+  })
+
+  expect Set.of(meanings.values()).size == 5
 }
