@@ -70,6 +70,9 @@ and at least 50 µM of oxygen. Working out the probe's reading is only tested.
   named for that vent, and puts one place in it: the rock nearest to the end of the vent's pipe that
   isn't seafloor or the last of a layer. The older layers stay in the list, and all other rock stays
   in its layer. A tick never changes the list.
+- A drill opens its vent at the nearest wall that has none. It costs one bit, and any worm at the
+  new mouth. No other worm is touched by a move, and nor are the water, the larvae, the crabs, the
+  year or the score.
 - Every move's layer always has some rock, either standing or on its way down from a fallen spire.
 - Until the game ends, a plug works if a vent is within three columns and isn't the last. A drill
   works if you have a bit, and water with no vent touches the chimney within six columns. Measuring

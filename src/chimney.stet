@@ -151,13 +151,20 @@ pub fn Chimney.new(supply: Supply, edit rng: Rng) -> Chimney {
 
 pub fn Chimney.set_supply(edit self, supply: Supply) { @vents.set_supply(supply) }
 
-// Whether there's water within six columns that touches the chimney, and has no vent yet.
+// Whether this is water that touches the chimney, and has no vent yet.
+spec fn Chimney.is_at_wall(self, spot: Spot) -> Bool {
+  not @terrain.is_rock(spot)
+    and not @vents.has_mouth(spot)
+    and any wall in spot.neighbors() { @terrain.is_chimney(wall) }
+}
+
 pub spec fn Chimney.has_wall_near(self, aim: Spot) -> Bool {
-  any spot in every_spot {
-    spot.is_within(6, aim)
-      and not @terrain.is_rock(spot)
-      and not @vents.has_mouth(spot)
-      and any wall in spot.neighbors() { @terrain.is_chimney(wall) }
+  any spot in every_spot { spot.is_within(6, aim) and @is_at_wall(spot) }
+}
+
+pub spec fn Chimney.is_nearest_wall(self, mouth: Spot, aim: Spot) -> Bool {
+  @is_at_wall(mouth) and every spot in every_spot {
+    if @is_at_wall(spot) { mouth.squared_distance(aim) <= spot.squared_distance(aim) }
   }
 }
 
@@ -165,6 +172,7 @@ pub spec fn Chimney.has_wall_near(self, aim: Spot) -> Bool {
 pub fn Chimney.drill(edit self, aim: Spot, tick: Size) -> Spot {
   claim if fails { identical(self, old self) }
   claim if succeeds { has_drilled(old self, self, result, tick) }
+  claim if succeeds { (old self).is_nearest_wall(result, aim) }
   claim if (old self).has_wall_near(aim) { succeeds }
   claim if succeeds and (old self).is_cracked_at(aim) { @is_cemented_since(tick) }
 
@@ -190,6 +198,7 @@ fn Chimney.crack_near(self, aim: Spot) -> Spot? {
 // The seafloor is too hard to open a vent in, so a site has to touch the chimney's own rock.
 fn Chimney.drill_site(self, aim: Spot) -> Spot? {
   claim if result is some(spot) { is_water(@terrain, spot) and not @vents.has_mouth(spot) }
+  claim if result is some(spot) { @is_nearest_wall(spot, aim) }
   claim if @has_wall_near(aim) { result is not none }
 
   every_spot

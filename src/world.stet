@@ -74,7 +74,24 @@ pub fn World.drill(edit self, aim: Spot) -> Spot {
   claim if fails { identical(self, old self) }
   claim if succeeds { has_drilled(old @chimney, @chimney, result, @tick) }
   claim if succeeds and (old @chimney).is_cracked_at(aim) { @chimney.is_cemented_since(@tick) }
+  claim if succeeds { (old @chimney).is_nearest_wall(result, aim) }
+
+  // It costs exactly one bit, and any worm at the new mouth.
   claim if succeeds { @bits() == (old self).bits() - 1 }
+  claim if succeeds { @drill_charge == old @drill_charge - 120 }
+  claim if succeeds {
+    every spot: Spot {
+      spot == result or @colony.worms.get(spot) == (old @colony.worms).get(spot)
+    }
+  }
+
+  claim identical(self, World {
+    ..old self,
+    chimney: @chimney,
+    colony: @colony,
+    drill_charge: @drill_charge,
+  })
+
   claim if not (old self).is_over()
       and (old self).bits() > 0
       and (old @chimney).has_wall_near(aim) {
@@ -92,12 +109,11 @@ pub fn World.drill(edit self, aim: Spot) -> Spot {
 pub fn World.plug(edit self, aim: Spot) {
   claim if fails { identical(self, old self) }
   claim if succeeds { has_plugged(old @chimney, @chimney, aim, @tick) }
-  claim @bits() == (old self).bits()
+  claim identical(self, World { ..old self, chimney: @chimney })
   claim succeeds == (not (old self).is_over() and (old @chimney).has_spare_vent_near(aim))
 
   if @is_over() { fail Refusal.too_late }
   @chimney.plug(aim, @tick)
-  @colony.lose_uprooted(@chimney)
 }
 
 // From -1, for a full current to the left, to 1.
