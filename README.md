@@ -39,10 +39,11 @@ so none of them rules out a crash.
 **Flow**
 - The open vents' flows are whole units that add up to the supply, at least one vent is always open,
   and a wider vent never carries less than a narrower one.
-- Each tick feeds the sea from flows that add up to that year's planned supply. Where the water
-  takes them in, each mouth gets exactly its vent's flow, and no other place gets any. The stirring
-  around that, and that it's given the very vents on the panel, are only tested.
-- The planned supply starts at 24, stays from 12 to 40, and changes by 3 to 12 each year.
+- Each tick feeds the sea from all the open vents, with flows that add up to that year's planned
+  supply. Each mouth gets exactly its vent's flow, twice a tick, and no other place gets any. The
+  stirring in between, and that flow is in proportion to width, are only tested.
+- The planned supply starts at 24, stays from 12 to 40, and changes by 3 to 12 each year. No tick
+  and no move changes the plan.
 
 **Worms and larvae.** "Good water" is where the probe reads at most 40 °C, at least 30 µM of sulfide
 and at least 50 µM of oxygen. Working out the probe's reading is only tested.

@@ -28,6 +28,10 @@ pub fn Water.new() -> Water { Water { parcels: List.filled(area, Parcel {}) } }
 
 // `tide` is from -1, for a full current to the left, to 1.
 pub fn Water.step(edit self, terrain: Terrain, vents: [Vent], tide: F64) {
+  // Every vent feeds the sea at each of the two stirs.
+  claim Water.take_in.calls.size == 2
+  claim before Water.take_in(vents: feeding) { feeding == vents }
+
   for _ in 0..stirs_per_tick {
     @take_in(vents)
     @parcels = stirred(@parcels, terrain, tide)

@@ -9,7 +9,7 @@ import ./crabs { Crab }
 import ./grid { Spot }
 import ./larvae { Larva }
 import ./news { News }
-import ./vents { Supply }
+import ./vents { Supply, keeps_all }
 import ./water { Water }
 
 const ticks_per_tide = 170
@@ -46,6 +46,9 @@ pub type World {
 
   // Only a move changes the list of layers.
   claim every method except [drill, plug] { @chimney.layers == old @chimney.layers }
+
+  // The forecast never changes.
+  claim every method { @supplies == old @supplies }
 
 pub fn World.new(seed: u32) -> World {
   var rng = random.new(seed)
@@ -123,6 +126,7 @@ pub fn World.step(edit self) -> List<News> {
   // Larvae settle last, so this holds of the world that the player then sees.
   claim @newcomers_belong(old @colony.settled)
   claim (old self).is_over() or bad_water_hurts(old @colony, @colony, @water)
+  claim (old self).is_over() or Colony.live.calls.size == 1
 
   // No rock is lost or changed without a warning, and a crack that was just drilled is mended.
   claim (old @chimney).is_due_to_fall(@tick) or keeps_rock(old @chimney.terrain, @chimney.terrain)
@@ -130,10 +134,19 @@ pub fn World.step(edit self) -> List<News> {
     @chimney.crack is none and keeps_rock(old @chimney.terrain, @chimney.terrain)
   }
 
-  // The sea is fed once, by flows that add up to the year's supply.
+  // The sea is fed once, by the open vents, whose flows add up to the year's supply.
   claim (old self).is_over() or Water.step.calls.size == 1
   claim before Water.step(vents: feeding) {
     feeding.sum(vent => vent.flow) == (old @supplies)[year_of(old @tick + 1) - 1]
+  }
+
+  claim before Water.step(vents: feeding) {
+    feeding.size == old @chimney.vents.open.size and keeps_all(old @chimney.vents.open, feeding)
+  }
+
+  claim before Water.step(vents: feeding) {
+    feeding == old @chimney.vents.open
+      or (old @supplies)[year_of(old @tick + 1) - 1] != old @chimney.vents.supply
   }
 
   var news = List<News>()
