@@ -61,8 +61,9 @@ and at least 50 µM of oxygen. Working out the probe's reading is only tested.
 **The chimney**
 - Every open vent has an unbroken pipe through rock from the source, and a mouth of its own in the
   water. All water is joined to the top of the sea, and all rock to the floor.
-- No tick removes or changes any rock, unless a crack's warning has run out. Rock that a vent grows
-  is in the newest layer.
+- No tick changes any rock, or removes any unless a crack's warning has run out. Rock that a vent
+  grows is in the newest layer, and its age counts from that tick. A spire's pieces keep their layers
+  as they break off.
 - `c` goes to the crack. After a drill in a crack or next to it, a tick mends it and nothing falls.
 
 **Moves**

@@ -80,6 +80,20 @@ pub spec fn keeps_rock(before: Terrain, after: Terrain) -> Bool {
   every spot: Spot { before.at(spot) is none or after.at(spot) == before.at(spot) }
 }
 
+// Any rock that wasn't there before, just as it is, is either rubble or `fresh`.
+pub spec fn gains_only(fresh: Rock, before: Terrain, after: Terrain) -> Bool {
+  every spot: Spot {
+    if after.at(spot) is some(rock) {
+      before.at(spot) == rock or rock.form is :rubble or rock == fresh
+    }
+  }
+}
+
+// What the vents lay down in this tick.
+pub spec fn Chimney.crust_at(self, tick: Size) -> Rock {
+  Rock { form: :crust, layer: @layers.size - 1, laid_at: tick }
+}
+
 // Whether there's a crack whose warning has run out.
 pub spec fn Chimney.is_due_to_fall(self, tick: Int) -> Bool {
   @crack is some(crack) and crack.breaks_at <= tick
@@ -299,7 +313,8 @@ pub fn Chimney.grow(edit self, water: Water, tick: Size, edit rng: Rng) {
   claim keeps_rock(old @terrain, @terrain)
   claim every spot: Spot {
     (old @terrain).is_rock(spot)
-      or (@terrain.at(spot)?.layer else @layers.size - 1) == @layers.size - 1
+      or @terrain.at(spot) is none
+      or @terrain.at(spot) == @crust_at(tick)
   }
 
   fresh = Rock { form: :crust, layer: @layers.size - 1, laid_at: tick }
@@ -341,6 +356,10 @@ const ticks_of_warning = 80
 pub fn Chimney.weather(edit self, tick: Size, edit rng: Rng, edit news: List<News>) {
   claim (old self).is_due_to_fall(tick) or @terrain == old @terrain
   claim if (old self).is_cemented_since(tick - 1) { @crack is none and @terrain == old @terrain }
+  claim every spot: Spot {
+    @terrain.at(spot) is none or @terrain.at(spot) == (old @terrain).at(spot)
+  }
+
   claim if old @crack is none and @crack is some(crack) { crack.breaks_at == tick + 80 }
 
   if @crack is some(crack) {
@@ -420,6 +439,9 @@ proof fn falling_keeps_the_record(
 // Moves the pieces of a fallen spire for a tick, and turns those that land to rubble.
 pub fn Chimney.drop_debris(edit self, edit rng: Rng) {
   claim keeps_rock(old @terrain, @terrain)
+  claim every spot: Spot {
+    (old @terrain).is_rock(spot) or (@terrain.at(spot)?.form else :rubble) is :rubble
+  }
 
   for index in reverse 0..@debris.size {
     invariant keeps_rock(old @terrain, @terrain)

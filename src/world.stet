@@ -3,7 +3,7 @@
 import math { tau }
 import random { Rng }
 import ./calendar { last_tick, ticks_per_year, year_of }
-import ./chimney { Chimney, Refusal, has_drilled, has_plugged, keeps_rock }
+import ./chimney { Chimney, Refusal, gains_only, has_drilled, has_plugged, keeps_rock }
 import ./colony { Colony, bad_water_hurts, is_on_rock, stays_put, suits_a_larva }
 import ./crabs { Crab }
 import ./grid { Spot }
@@ -133,6 +133,9 @@ pub fn World.step(edit self) -> List<News> {
   claim if not (old self).is_over() and (old @chimney).is_cemented_since(old @tick) {
     @chimney.crack is none and keeps_rock(old @chimney.terrain, @chimney.terrain)
   }
+
+  // New rock is in the newest layer and counts as fresh, and a fall changes none that it leaves.
+  claim gains_only(@chimney.crust_at(@tick), old @chimney.terrain, @chimney.terrain)
 
   // The sea is fed once, by the open vents, whose flows add up to the year's supply.
   claim (old self).is_over() or Water.step.calls.size == 1
