@@ -135,6 +135,19 @@ test "a spire cracks and then topples, and the water leaves by its stump" {
   expect_sound(chimney)
 }
 
+test "a fall moves only the vents whose pipes it breaks, and closes none that has its own" {
+  var rng = random.new(each(1, 2, 3)), news = List<News>()
+  var (chimney, tick) = cracked_chimney(edit rng, edit news)
+  neck = chimney.crack?.neck else panic("it cracked")
+  chimney.plug(chimney.vents.open[1].mouth, 0)
+  _ = chimney.drill(Spot { x: 17, y: 2 }, 0)
+  low = chimney.vents.open[1]
+  chimney.weather(tick + ticks_of_warning, edit rng, edit news)
+  expect news == [:cracked, :toppled]
+  expect chimney.vents.open.map(vent => vent.name()) == ['A', 'C']
+  expect neck.has(chimney.vents.open[0].mouth) and chimney.vents.open[1] == low
+}
+
 test "about half of the pieces that fall land as rubble, in their old layer" {
   var rng = random.new(1), landed = 0
   first = first_chimney()

@@ -5,6 +5,7 @@ import ./grid { Spot, every_spot }
 import ./news { News }
 import ./soundness { expect_sound }
 import ./terrain { Terrain }
+import ./vents { Vent }
 import ./world { World }
 
 // `worms` has the place of every worm that has been seen, by its id. `terrain` and `pipes` are as
@@ -60,6 +61,16 @@ fn expect_fair_fates(before: Colony, world: World) {
   }
 }
 
+// A vent closes only if the player is told that it choked, or a fall merges it with another.
+fn expect_no_vent_vanishes(before: [Vent], world: World, news: [News]) {
+  open = world.chimney.vents.open
+  for was in before {
+    expect open.any(vent => vent.id == was.id)
+      or news.has(:choked(was.name()))
+      or (news.has(:toppled) and open.any(vent => was.pipe.has(vent.mouth)))
+  }
+}
+
 // Plugs a vent or drills somewhere, and checks that it began a layer or else changed nothing.
 fn meddle(edit world: World, edit rng: Rng) {
   before = world
@@ -96,9 +107,11 @@ fn play_checked(seed: u32, ticks_per_move: Int) -> List<News> {
   watcher.look(world)
   while not world.is_over() {
     colony = world.colony
+    vents = world.chimney.vents.open
     news = world.step()
     watcher.look(world)
     expect_fair_fates(colony, world)
+    expect_no_vent_vanishes(vents, world, news)
     if news.has(:cracked) { expect_mendable(world) }
     if not world.is_over() and rng.below(ticks_per_move) == 0 {
       meddle(edit world, edit rng)

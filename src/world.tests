@@ -107,6 +107,19 @@ test "each tick's plumes come from the listed vents, in the rock and the tide of
   }
 }
 
+test "the tide runs fully each way within a year" {
+  start = World.new(1)
+  tides = List.filled_by(ticks_per_year, tick => World { ..start, tick }.tide())
+  expect tides.any(tide => tide > 0.99) and tides.any(tide => tide < -0.99)
+  expect tides.all(tide => tide.abs() <= 1.0)
+}
+
+test "in a running game, a vent that's left alone lasts about three years" {
+  var world = World.new(1)
+  while not world.step().has(:blew_open('A')) { expect world.year() <= 3 }
+  expect world.tick > 5 * ticks_per_year / 2
+}
+
 test "the score adds up the living worms" {
   var world = World.new(1), total = 0
   _ = world.drill(Spot { x: 20, y: 3 })
