@@ -304,7 +304,8 @@ pub fn Chimney.vent_near(self, aim: Spot) -> Size? {
     }
   }
 
-  index = try @vents.open.find_min_by(vent => vent.mouth.squared_distance(aim))
+  index = @vents.open.find_min_by(vent => vent.mouth.squared_distance(aim))
+    else panic("a vent is always open")
   if @vents.open[index].mouth.is_within(plug_reach, aim) { index } else { none }
 }
 

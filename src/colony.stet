@@ -138,7 +138,7 @@ pub fn Colony.graze(edit self, spot: Spot) { @change_health(spot, -bite) }
 
 // A worm dies when it has no health left.
 fn Colony.change_health(edit self, spot: Spot, change: Int) {
-  edit worm = @worms.get(spot) else return
+  edit worm = @worms.get(spot) else panic("only a living worm is fed or hurt")
   if Health.of(min(worm.health + change, full_health)) is some(health) {
     worm.health = health
   } else {

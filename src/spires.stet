@@ -40,7 +40,8 @@ pub fn weak_spire_at(spot: Spot, terrain: Terrain, tick: Size) -> Spire? {
   neck = try stretch_at(spot, terrain)
   if neck.size > widest_neck or not neck.all(part => is_old(part, terrain, tick)) { return none }
   body = held_up_by(neck, terrain)
-  rows = (try body.max_by(part => part.y)).y - spot.y
+  top = body.max_by(part => part.y) else panic("a spire includes its neck")
+  rows = top.y - spot.y
   if rows >= 2 + neck.size / 2 and body.size >= 6 + 3 * neck.size {
     Spire { neck, body }
   } else {

@@ -194,7 +194,8 @@ pub fn Terrain.cement(edit self, spot: Spot, tick: Size) {
   claim every other: Spot { other == spot or @at(other) == (old self).at(other) }
   claim @at(spot) == (old self).at(spot).map(rock => Rock { ..rock, laid_at: tick })
 
-  if edit @cells[spot.index()] is some(rock) { rock.laid_at = tick }
+  edit rock = @cells[spot.index()] else panic("only rock can crack")
+  rock.laid_at = tick
 }
 
 // The eight places around one, in order. Those at even positions share a side with it.
