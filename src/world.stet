@@ -51,6 +51,8 @@ pub type World {
   claim every method { @supplies == old @supplies }
 
 pub fn World.new(seed: u32) -> World {
+  claim calendar.supplies.calls.size == 1 and calendar.supplies returned result.supplies
+
   var rng = random.new(seed)
   supplies = calendar.supplies(edit rng)
   chimney = Chimney.new(supplies[0], edit rng)
