@@ -446,6 +446,8 @@ pub fn Chimney.drop_debris(edit self, edit rng: Rng) {
 
   for index in reverse 0..@debris.size {
     invariant keeps_rock(old @terrain, @terrain)
+
+    // A piece either keeps falling, lands, or leaves other rock of its layer standing.
     invariant records_every_move(@layers.size, @terrain, @debris)
 
     if @debris[index].fall(@terrain) { continue }
