@@ -11,6 +11,12 @@
   like the foodless water beside it, some rock looks like the sea, and some layers match the next.
   With no color the sea can all be read by shape, but the worms aren't red and the layers only show
   by peeling.
+- **Must every layer have a color of its own?** They repeat after 22, and a game can have 67. In
+  most busy games, two layers of one color end up touching, and only the probe and peeling tell them
+  apart. More colors would be harder to tell from their neighbors.
+- **Should news wait its turn?** The status line shows only the latest, so a crack at the new year
+  hides the change of supply. The panel always shows both. A queue would lose nothing, but could
+  hold up the warning of a crack.
 
 ## Rules that must always hold
 1. The whole units of flow leaving the open vents add up to the supply from below.
@@ -43,5 +49,6 @@
   rock of a layer, it goes in the nearest of the chimney's rock that isn't.
 - A drill that's aimed in a crack, or at a place that shares a side with it, cements the crack by
   the next tick, wherever the vent opens. The cemented rock stays in its layer.
-- Vents' letters repeat after Z, and layers' colors after 22 layers.
-- Nothing is saved. Ctrl-C exits with 130 and prints no tower.
+- Vents' letters repeat after Z.
+- The layers screen scrolls to the top of the layer that's selected.
+- Nothing is saved, and `q` doesn't ask first. Ctrl-C exits with 130 and prints no tower.

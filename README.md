@@ -57,13 +57,15 @@ and at least 50 µM of oxygen. Working out the probe's reading is only tested.
 - A worm that spends a tick in bad water ends it weaker or dead, and hasn't grown. Of its 200 points
   of health, the water takes 5 for heat, or else 2 for lack of oxygen, or else 1 for hunger. Good
   water gives back 2.
+- When a crab picks its next step, it picks water above 22 °C only to get out of warmer.
 
 **The chimney**
 - Every open vent has an unbroken pipe through rock from the source, and a mouth of its own in the
   water. All water is joined to the top of the sea, and all rock to the floor.
-- No tick changes any rock, or removes any unless a crack's warning has run out. Rock that a vent
-  grows is in the newest layer, and its age counts from that tick. A spire's pieces keep their layers
-  as they break off.
+- No tick removes or changes any rock, unless a crack's warning has run out. A fall then leaves the
+  rest as it was, and the pieces keep their layers as they break off. Which rock falls, and which
+  vents a tick closes, are only tested.
+- Rock that a vent grows is in the newest layer, and its age counts from that tick.
 - `c` goes to the crack. After a drill in a crack or next to it, a tick mends it and nothing falls.
 
 **Moves**
@@ -78,19 +80,21 @@ and at least 50 µM of oxygen. Working out the probe's reading is only tested.
 - Every move's layer always has some rock, either standing or on its way down from a fallen spire.
 - Until the game ends, a plug works if a vent is within three columns and isn't the last. A drill
   works if you have a bit, and water with no vent touches the chimney within six columns. Measuring
-  those distances, and telling the chimney from the seafloor, are only tested.
+  those distances, telling the chimney from the seafloor, and that a mark goes no further from its
+  pipe than it must, are only tested.
 
 ## What's only tested
 - **The screen and the keys.** Through ten years of one game, samples of the scene are compared with
   the world, character by character. Examples cover the layers' colors, the probe's ticks at each
-  limit, the list of vents and what each key does.
+  limit, the list of vents and what each key does. Others check that the selected layer is in sight,
+  and that the sea can be read in 256 colors or none.
 - **That nothing crashes, and the terminal is put back.** Random keys are tried on screens of random
   sizes, and every key late in a game on very small and large ones. A script plays the built
   program. Indexes and arithmetic that aren't proved are checked as the game runs.
 - **The plumes.** In a closed tank, the sea gains just what the flows add up to, less what decays.
-  Examples cover their shape and the probe's readings.
+  Examples cover their shape, the tide and the probe's readings.
 - **The rest of the rules.** Examples cover the rates of growth, choking and breeding, crabs, which
   spires crack, rubble, drill bits and the score.
 
 Five whole games, with random moves and with none, also check the chimney after every change, the
-worms and the supply at every tick, and that their cracks can be drilled.
+worms, the vents and the supply at every tick, and that their cracks can be drilled.
