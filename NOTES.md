@@ -1,22 +1,7 @@
 # Notes
 
 ## Open questions
-- **What happens when the last vent closes?** The flow has to add up to the supply, so it can't
-  close. Plugging it is refused, and when deposits would choke it, the pressure blows it wide again.
-- **Does the game end?** The spec doesn't say. It lasts a fixed number of years, so that there's a
-  finished tower to look at. Losing every worm doesn't end it, since larvae keep drifting in.
-- **What's "bare rock"?** A place in the water with rock below or beside it, and with no worm, crab
-  or vent in it.
-- **Should a terminal with only 16 colors get none?** It gets the nearest ones. So the band looks
-  like the foodless water beside it, some rock looks like the sea, and some layers match the next.
-  With no color the sea can all be read by shape, but the worms aren't red and the layers only show
-  by peeling.
-- **Must every layer have a color of its own?** They repeat after 22, and a game can have 67. In
-  most busy games, two layers of one color end up touching, and only the probe and peeling tell them
-  apart. More colors would be harder to tell from their neighbors.
-- **Should news wait its turn?** The status line shows only the latest, so a crack at the new year
-  hides the change of supply. The panel always shows both. A queue would lose nothing, but could
-  hold up the warning of a crack.
+None.
 
 ## Rules that must always hold
 1. The whole units of flow leaving the open vents add up to the supply from below.
@@ -26,9 +11,19 @@
 5. Everything that I drill or plug gets a layer of its own, which never vanishes from the tower. A
    move that's refused changes nothing.
 6. No key and no size of window crashes the game, and my terminal is put back when it ends.
+7. On any terminal, I can tell the band, the core, foodless water and rock apart.
+8. No single key but Ctrl-C ends a game that's under way, and declining to quit changes nothing in
+   it.
+9. The same seed and the same moves give the same game, in this version and the next.
 
 ## Other rules that a player would notice
 - A year is 240 ticks, at eight a second. Time stops on the help and layers screens.
+- The game ends after its last year. Losing every worm doesn't end it, since larvae keep drifting
+  in.
+- The last vent can't close. Plugging it is refused, and when deposits would choke it, the pressure
+  blows it wide again.
+- "Bare rock" is a place in the water with rock below or beside it, and with no worm, crab or vent
+  in it.
 - The supply starts at 24, stays from 12 to 40, and changes by 3 to 12 at each new year. It's shared
   in proportion to the vents' widths, and a narrow vent may get none.
 - You hold up to three drill bits, and get one back each half year. Plugs are free.
@@ -51,4 +46,13 @@
   the next tick, wherever the vent opens. The cemented rock stays in its layer.
 - Vents' letters repeat after Z.
 - The layers screen scrolls to the top of the layer that's selected.
-- Nothing is saved, and `q` doesn't ask first. Ctrl-C exits with 130 and prints no tower.
+- In 256 colors or more, the layers' colors repeat after 22, so two that match may touch.
+- With 16 colors they repeat sooner, but each layer differs from the one before it, in the tower and
+  in the list. All rock shows against the sea. Healthy worms are red, and rock never is.
+- The status line shows only the latest news.
+- `?` opens the help from the sea or the layers. Leaving it goes back there, to the same layer.
+- A game is under way from its first tick or move until it's over. A refused move doesn't count.
+  Then `q` asks, on any screen: "Press q again to quit, or any other key to play on." Time stops
+  until a key is pressed. A second `q` quits, and any other key but Ctrl-C only takes the question
+  away. At other times one `q` quits.
+- Nothing is saved. Ctrl-C never asks, exits with 130 and prints no tower.
