@@ -2,6 +2,10 @@
 import sockets { FakeSignals }
 import system { FakeEnv, FakeLog, FakeStdin, FakeStdout }
 import unix { FakeTerminal }
+import extra/tui
+import ./frames { Mark, marks_of }
+import ./grid { height, width }
+import ./looks { Drawing, shade }
 
 with Env = FakeEnv.new(),
   Log = FakeLog.new(),
@@ -48,4 +52,53 @@ test "quitting leaves the tower and its seed in the terminal" {
 test "a seed that's out of range is refused" {
   Env.arguments = ["--seed", each("-1", "4294967296", "worm")]
   expect main() == 2 and Terminal.mode is :normal
+}
+
+type Transcript { last_screen: List<List<Mark>>, printed: List<List<Mark>> }
+
+// Plays seed 5 on a terminal with 16 colors that holds the whole world, and then quits.
+fn play_in_16_colors(keys: Str) -> Transcript {
+  Env.arguments = ["--seed", "5"]
+  Env.vars["TERM"] = each("xterm", "screen", "linux")
+  Terminal.rows = 35
+  Stdin.after(1s, keys)
+  Stdin.after(2s, "qq")
+  expect main() == 0
+  output = Stdout.out
+  (drawn, some(printed)) = output.cut_bytes("\x1b[?1049l") else panic("it leaves the full screen")
+  Transcript {
+    last_screen: emulate(drawn, 35),
+    printed: emulate(printed.replace("\n", "\r\n"), printed.split('\n').count()),
+  }
+}
+
+fn emulate(output: [u8], rows: Int) -> List<List<Mark>> {
+  var pane = tui.Pane.new(80, rows, 0)
+  _ = pane.push(output)
+  marks_of(pane.frame(0))
+}
+
+fn scene_on(screen: [List<Mark>]) -> Drawing {
+  Drawing { rows: screen[1..height + 1].map(row => copy row[..width]) }
+}
+
+test "with 16 colors and no setting, the sea can be read" {
+  run_as_written()
+  scene_on(play_in_16_colors("  ").last_screen).expect_readable(:ansi16)
+}
+
+test "with 16 colors, five layers are clear on the screen, in the list and in the printed tower" {
+  run_as_written()
+  Transcript { last_screen, printed } = play_in_16_colors("  ddv")
+  var app = App.new(5)
+  for _ in 0..2 { app.drill() }
+  shades = scene_on(last_screen).expect_clear_layers(app.world.chimney)
+  expect shades.size == 5
+  for layer, seen in shades {
+    expect shade(last_screen[6 - layer][width + 2].style.color, :ansi16) == seen
+  }
+
+  // The result, the seed and the cursor's line are below the tower.
+  tower = Drawing { rows: printed[..printed.size - 3].map(row => copy row[..width]) }
+  expect tower.expect_clear_layers(app.world.chimney) == shades
 }

@@ -1,13 +1,10 @@
 // These draw the whole world, and compare each character with what's in that place.
 import colors { ColorSupport }
 import ./frames { Mark, marks_of }
+import ./looks { Drawing, color_of_rock, meaning }
 
 // The cursor is kept out of the way, in the seafloor.
 const corner = Spot { x: 0, y: 0 }
-
-type Drawing { rows: List<List<Mark>> }
-
-fn Drawing.at(self, spot: Spot) -> Mark { @rows[height - 1 - spot.y][spot.x] }
 
 fn sea_of(world: World) -> Drawing {
   var frame = Frame.new((width, height))
@@ -121,10 +118,8 @@ test "a healthy worm is red, in the sea and on the finished tower" {
   }
 }
 
-// A borehole or a plug is a mark on its rock's color, and other rock is a block of that color.
 fn Mark.rock_color(self) -> Rgb {
-  color = if @glyph is '∘' | '×' { @style.background } else { @style.color }
-  :rgb(red, green, blue) = color else panic("the scene is drawn in 24-bit color")
+  :rgb(red, green, blue) = color_of_rock(self) else panic("the scene is drawn in 24-bit color")
   Rgb { red, green, blue }
 }
 
@@ -182,28 +177,6 @@ test "under water, rock is a dimmer shade of its layer's color" {
   expect layers.size == world.chimney.layers.size
 }
 
-// The color that a terminal is told to use, which may stand for many of the game's.
-fn shade(color: tui.Color, support: ColorSupport) -> Text {
-  tui.format_runs([tui.Run { text: "#", style: Style { color } }], support)
-}
-
-// What a player sees of a mark. A glyph in its background's color is a blank.
-fn Mark.look(self, support: ColorSupport) -> Text {
-  if support is :no_color { return "{@glyph}" }
-  ink = shade(@style.color, support)
-  paper = shade(@style.background, support)
-  if @glyph == '█' { return ink }
-  if @glyph == ' ' or ink == paper { paper } else { "{@glyph} {ink} {paper}" }
-}
-
-table meaning(glyph: Char) -> Str {
-  '·'                                    => "band"
-  ' ' or '.'                             => "no food"
-  '░' or '▒'                             => "core"
-  '█' or '▟' or '▙' or '▜' or '▛' or '▓' => "rock"
-  else                                   => "something on top"
-}
-
 // This isn't so with 16 colors, which is an open question in NOTES.md.
 test "the band, the other water and the rock never look alike, in 256 colors or none" {
   set_time_limit(120s)
@@ -212,11 +185,18 @@ test "the band, the other water and the rock never look alike, in 256 colors or 
     if world.tick % 300 != 0 { return }
     for mark in sea_of(world).rows.flat_map(row => copy row) {
       for support in [ColorSupport.no_color, :ansi256, :true_color] {
-        look = "{support.name} {mark.look(support)}"
+        look = "{support.name} {looks.look(mark, support)}"
         expect meanings.get_or_insert(look, meaning(mark.glyph)) == meaning(mark.glyph)
       }
     }
   })
 
   expect Set.of(meanings.values()).size == 5
+}
+
+test "with 16 colors, seed 5 can be read at the start and in year 5" {
+  var world = World.new(5)
+  year = each(1, 5)
+  while world.year() < year { _ = world.step() }
+  sea_of(world).expect_readable(:ansi16)
 }
