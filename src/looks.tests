@@ -22,7 +22,7 @@ pub fn is_red(color: tui.Color) -> Bool {
 
 // What a player sees of a mark. A glyph in its background's color is a blank.
 pub fn look(mark: Mark, support: ColorSupport) -> Text {
-  if support is :no_color { return "{mark.glyph}" }
+  if support is :plain | :no_color { return "{mark.glyph}" }
   ink = shade(mark.style.color, support)
   paper = shade(mark.style.background, support)
   if mark.glyph == '█' { return ink }

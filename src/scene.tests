@@ -1,7 +1,7 @@
 // These draw the whole world, and compare each character with what's in that place.
 import colors { ColorSupport }
 import ./frames { Mark, marks_of }
-import ./looks { Drawing, color_of_rock, meaning }
+import ./looks { Drawing, color_of_rock, is_red, meaning, shade }
 
 // The cursor is kept out of the way, in the seafloor.
 const corner = Spot { x: 0, y: 0 }
@@ -86,11 +86,16 @@ fn sea_glyphs(world: World, spot: Spot) -> Text {
   }
 }
 
+// A spire falls quickly, so it's looked at more often.
+fn is_sampled(world: World) -> Bool {
+  world.tick % 60 == 0 or (not world.chimney.debris.is_empty() and world.tick % 10 == 0)
+}
+
 test "the sea shows everything in its place, and nothing that isn't there" {
   set_time_limit(120s)
   var seen = Set<Char>()
   _ = play(2400, world => {
-    if world.tick % 60 != 0 and (world.chimney.debris.is_empty() or world.tick % 10 != 0) { return }
+    if not is_sampled(world) { return }
     drawing = sea_of(world)
     for spot in every_spot {
       mark = drawing.at(spot)
@@ -177,14 +182,13 @@ test "under water, rock is a dimmer shade of its layer's color" {
   expect layers.size == world.chimney.layers.size
 }
 
-// This isn't so with 16 colors, which is an open question in NOTES.md.
-test "the band, the other water and the rock never look alike, in 256 colors or none" {
+test "the band, the other water and the rock never look alike, on any terminal" {
   set_time_limit(120s)
   var meanings = Map<Text, Text>()
   _ = play(1200, world => {
     if world.tick % 300 != 0 { return }
-    for mark in sea_of(world).rows.flat_map(row => copy row) {
-      for support in [ColorSupport.no_color, :ansi256, :true_color] {
+    for support in ColorSupport.all {
+      for mark in sea_of(world).rows.flat_map(row => copy row) {
         look = "{support.name} {looks.look(mark, support)}"
         expect meanings.get_or_insert(look, meaning(mark.glyph)) == meaning(mark.glyph)
       }
@@ -192,6 +196,56 @@ test "the band, the other water and the rock never look alike, in 256 colors or 
   })
 
   expect Set.of(meanings.values()).size == 5
+}
+
+// Shapes alone aren't enough here, since rubble and the core differ only in how dense they are.
+test "with 16 colors, everything in the sea shows, rock has no water's color, and worms are red" {
+  set_time_limit(120s)
+  var waters = Set<Text>(), rocks = Set<Text>(), seen = Set<Char>()
+  _ = play(2400, world => {
+    if not is_sampled(world) { return }
+    drawing = sea_of(world)
+    for spot in every_spot {
+      mark = drawing.at(spot)
+      ink = shade(mark.style.color, :ansi16)
+      paper = shade(mark.style.background, :ansi16)
+      expect sea_glyphs(world, spot).contains("{mark.glyph}")
+      expect mark.glyph is ' ' | '█' or ink != paper
+      expect not is_red(mark.style.background)
+      if is_red(mark.style.color) { expect mark.glyph is '•' | '╻' | '♦' | '◊' }
+      if mark.glyph == '♦' or (mark.glyph == '╻' and world.colony.worms[spot].is_well()) {
+        expect is_red(mark.style.color)
+      }
+
+      match mark.glyph {
+        ' ' | '.' | '·' => waters.add(paper)
+        '░' | '▒' => waters.extend([ink, paper])
+        '█' | '▟' | '▙' | '▜' | '▛' | '▓' | '▚' | '▞' | '∘' | '×' =>
+          rocks.add(shade(color_of_rock(mark), :ansi16))
+        else => {}
+      }
+
+      seen.add(mark.glyph)
+    }
+  })
+
+  expect not rocks.has_any(waters)
+  for glyph in "╻┃♦◊ж•▚/∘×▓·░▒.B".chars { expect seen.has(glyph) }
+}
+
+test "with 16 colors, a tower's layers are clear however many there are" {
+  set_time_limit(120s)
+  var world = World.new(each(1, 2))
+  while world.chimney.layers.size < 25 {
+    if world.bits() > 0 {
+      _ = world.drill(Spot { x: if world.tick % 240 == 0 { 22 } else { 34 }, y: 3 })
+      world.plug(world.chimney.vents.open[0].mouth)
+      layers = world.chimney.layers.size
+      expect layers_of(world, layers - 1).expect_clear_layers(world.chimney).size == layers
+    }
+
+    _ = world.step()
+  }
 }
 
 test "with 16 colors, seed 5 can be read at the start and in year 5" {
