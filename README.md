@@ -13,8 +13,8 @@ it lives. Every move begins a new colored layer, so the tower records what you t
     tmp/main --seed 5     # the same one each time
 
 It's best in a terminal with 24-bit color and at least 80 columns by 24 rows. With 35 rows, the
-whole world shows without scrolling. 256 colors are enough. With only 16 the band is hard to see, so
-set `NO_COLOR=1` there.
+whole world shows without scrolling. It also works with 256 colors, with 16, or with `NO_COLOR=1`.
+With 16, the band is blue, the core is yellow, foodless water is black and the seafloor is gray.
 
 | Key | What it does |
 |-|-|

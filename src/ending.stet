@@ -29,7 +29,7 @@ pub fn portrait(world: World, seed: u32, support: ColorSupport) -> List<Text> {
 
   // The tallest worm stands two rows above the summit.
   var frame = Frame.new((width, summit.y + 3))
-  scene.draw_layers(edit frame, world, newest, summit)
+  scene.draw_layers(edit frame, world, newest, summit, support)
   var lines = frame.runs().map(row => tui.format_runs(row, support))
   lines.push(summary(world))
   lines.push("To play this vent field again, add --seed {seed}.")

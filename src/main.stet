@@ -2,6 +2,7 @@
 //
 // Runs Chimney of Red Worms on the terminal until the player quits.
 import cli
+import colors { ColorSupport }
 import io
 import screen_io { ScreenIo }
 import terminal
@@ -24,12 +25,14 @@ const fresh_seeds = 100_000
 const time_to_stop = 5s
 
 // Takes over the terminal, runs the view until it ends, and then puts the terminal back.
-fn run_on_screen(edit app: App) -> ui.Ending {
+fn run_on_screen(edit app: App, support: ColorSupport) -> ui.Ending {
   (outcome, received) = terminal.full_screen(time_to_stop, screen => with ScreenIo = screen.io() {
     ui.run(
       edit app,
       ui.Options { uses_mouse: false, uses_alt: false },
-      (edit draft, edit provider) => with ui.View = edit provider { view.show(edit draft) },
+      (edit draft, edit provider) => with ui.View = edit provider {
+        view.show(edit draft, support)
+      },
     )
   })
 
@@ -41,13 +44,14 @@ fn run_on_screen(edit app: App) -> ui.Ending {
 fn main() -> u8 {
   options = cli.read<Options>("chimney") catch e { return cli.report(e) }
   var app = App.new(options.seed else u32(Random.below(fresh_seeds)))
-  outcome = run_on_screen(edit app) catch e {
+  support = terminal.palette(:output)
+  outcome = run_on_screen(edit app, support) catch e {
     return io.report(1, "chimney: can't use the terminal: {e}")
   }
 
   match outcome {
     :quit => {
-      for line in portrait(app.world, app.seed, terminal.palette(:output)) { Console.print(line) }
+      for line in portrait(app.world, app.seed, support) { Console.print(line) }
       0
     }
     :interrupted => 130  // as a shell reports Ctrl-C

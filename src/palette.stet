@@ -1,4 +1,5 @@
 // The game's colors. Red is kept for the worms, so no mineral has it.
+import colors { ColorSupport }
 import extra/tui
 import ./habitat { Verdict }
 
@@ -22,6 +23,40 @@ pub fn Rgb.toward(self, other: Rgb, amount: F64) -> Rgb {
 
 fn blend(from: u8, to: u8, share: F64) -> u8 {
   u8((F64(from) + (F64(to) - F64(from)) * share).round().to_int_clamped(0, 255))
+}
+
+// The colors of a terminal that has only 16, in the order of their numbers.
+pub type Basic =
+  | black
+  | red
+  | green
+  | yellow
+  | blue
+  | magenta
+  | cyan
+  | white
+  | gray
+  | bright_red
+  | bright_green
+  | bright_yellow
+  | bright_blue
+  | bright_magenta
+  | bright_cyan
+  | bright_white
+
+// A color, and the one that's chosen to stand for it among 16. Taking the nearest would merge the
+// band and the rock with the sea.
+pub data Paint { full: Rgb, basic: Basic }
+
+pub fn Rgb.or_basic(self, basic: Basic) -> Paint { Paint { full: self, basic } }
+
+// Sixteen colors have no shades, so the basic one stays as it is.
+pub fn Paint.shaded(self, other: Rgb, amount: F64) -> Paint {
+  @full.toward(other, amount).or_basic(@basic)
+}
+
+pub fn Paint.color(self, support: ColorSupport) -> tui.Color {
+  if support is :ansi16 { :numbered(u8(Int(@basic))) } else { @full.color() }
 }
 
 pub const abyss = rgb(0x04070f)
@@ -65,6 +100,32 @@ fn is_dark(layer: Size) -> Bool { layer % 2 == 0 }
 pub fn of_layer(layer: Size) -> Rgb {
   mineral_of(layer).color.toward(abyss, if is_dark(layer) { 0.3 } else { 0.0 })
 }
+
+// Dark and bright take turns, as the layers' names say. So do the hues, since some terminals have
+// no bright backgrounds.
+const basic_layers: [Basic; 8] = [
+  :white,
+  :bright_green,
+  :magenta,
+  :bright_cyan,
+  :green,
+  :bright_white,
+  :cyan,
+  :bright_magenta,
+]
+
+pub fn basic_of_layer(layer: Size) -> Basic {
+  // Red is the worms', black, blue and yellow are the water's, and gray is the seafloor's.
+  claim result is not :red | :bright_red | :black | :blue | :yellow | :bright_yellow | :gray
+
+  basic_layers[layer % basic_layers.size]
+}
+
+pub proof fn each_layer_differs_from_the_last(layer: Size) {
+  claim layer == 0 or basic_of_layer(layer) != basic_of_layer(layer - 1)
+}
+
+pub fn paint_of_layer(layer: Size) -> Paint { of_layer(layer).or_basic(basic_of_layer(layer)) }
 
 pub fn layer_name(layer: Size) -> Text {
   "{if is_dark(layer) { "dark" } else { "bright" }} {mineral_of(layer).name}"

@@ -1,42 +1,59 @@
 // Paints the world, as one character for each place.
+import colors { ColorSupport }
 import extra/tui { Frame, Style }
 import ./calendar { year_of }
 import ./chimney { Chimney }
 import ./colony { Worm }
 import ./grid { Spot, area, every_spot, height, spot_at, width }
 import ./habitat { Reading }
-import ./palette { Rgb }
+import ./palette { Paint, Rgb }
 import ./terrain { Form, Rock, Terrain, source }
 import ./world { World }
 
 // Every glyph makes sense by its shape, so that the game can be played without color.
-data Cell { glyph: Char, ink: Rgb, paper: Rgb }
+data Cell { glyph: Char, ink: Paint, paper: Paint }
 
 type Picture { cells: List<Cell> } where cells.size == area
 
 fn Picture.set(edit self, spot: Spot, cell: Cell) { @cells[spot.index()] = cell }
 
 // Draws a glyph, and keeps the color that's behind it.
-fn Picture.mark(edit self, spot: Spot, glyph: Char, ink: Rgb) {
+fn Picture.mark(edit self, spot: Spot, glyph: Char, ink: Paint) {
   @cells[spot.index()] = Cell { glyph, ink, paper: @cells[spot.index()].paper }
 }
+
+const white = palette.white.or_basic(:bright_white)
+const hot = palette.hot.or_basic(:bright_yellow)
 
 // How many rows of water are kept in sight above the cursor.
 const headroom = 6
 
 // The living scene, with the cursor.
-pub fn draw(edit frame: Frame, world: World, cursor: Spot) {
-  paint(world).show(edit frame, cursor, headroom, has_cursor: true)
+pub fn draw(edit frame: Frame, world: World, cursor: Spot, support: ColorSupport) {
+  paint(world).show(edit frame, cursor, headroom, support, has_cursor: true)
 }
 
 // The bare tower, in which the rock that's newer than this layer is only a ghost.
-pub fn draw_layers(edit frame: Frame, world: World, newest: Size, focus: Spot) {
-  paint_layers(world, newest).show(edit frame, focus, 1, has_cursor: false)
+pub fn draw_layers(
+  edit frame: Frame,
+  world: World,
+  newest: Size,
+  focus: Spot,
+  support: ColorSupport,
+) {
+  paint_layers(world, newest).show(edit frame, focus, 1, support, has_cursor: false)
 }
 
 // If the frame is too small for the world, this shows the part around `focus`, and as much of the
 // floor as it can.
-fn Picture.show(self, edit frame: Frame, focus: Spot, rows_above: Size, has_cursor: Bool) {
+fn Picture.show(
+  self,
+  edit frame: Frame,
+  focus: Spot,
+  rows_above: Size,
+  support: ColorSupport,
+  has_cursor: Bool,
+) {
   left = (focus.x - frame.columns / 2).clamp(0, max(width - frame.columns, 0))
   above = min(rows_above, frame.rows / 2)
   bottom = (focus.y + above + 1 - frame.rows).clamp(0, max(height - frame.rows, 0))
@@ -47,7 +64,7 @@ fn Picture.show(self, edit frame: Frame, focus: Spot, rows_above: Size, has_curs
       if has_cursor and spot == focus {
         frame.put(column, row, cell.under_cursor(), cursor_style)
       } else {
-        style = Style { color: cell.ink.color(), background: cell.paper.color() }
+        style = Style { color: cell.ink.color(support), background: cell.paper.color(support) }
         frame.put(column, row, "{cell.glyph}", style)
       }
     }
@@ -73,9 +90,15 @@ fn paint(world: World) -> Picture {
     paint_rock(edit picture, world.chimney.terrain, spot, rock.form, rock_color(rock, spot))
   }
 
-  for larva in world.larvae { picture.mark(larva.spot, '•', palette.larva) }
+  for larva in world.larvae {
+    picture.mark(larva.spot, '•', palette.larva.or_basic(:bright_red))
+  }
+
   for spot, worm in world.colony.worms { paint_worm(edit picture, world, spot, worm) }
-  for crab in world.crabs { picture.mark(crab.spot, 'ж', palette.crab) }
+  for crab in world.crabs {
+    picture.mark(crab.spot, 'ж', palette.crab.or_basic(:bright_yellow))
+  }
+
   paint_collapse(edit picture, world.chimney, world.tick)
   paint_plumbing(edit picture, world.chimney)
   picture
@@ -87,7 +110,7 @@ fn paint_layers(world: World, newest: Size) -> Picture {
   for spot in every_spot {
     rock = terrain.at(spot) else continue
     if rock.layer > newest {
-      picture.mark(spot, '·', palette.smoke)
+      picture.mark(spot, '·', palette.smoke.or_basic(:gray))
     } else {
       paint_rock(edit picture, terrain, spot, rock.form, true_color(rock))
     }
@@ -100,9 +123,10 @@ fn paint_layers(world: World, newest: Size) -> Picture {
   picture
 }
 
-fn paint_rock(edit picture: Picture, terrain: Terrain, spot: Spot, form: Form, color: Rgb) {
+fn paint_rock(edit picture: Picture, terrain: Terrain, spot: Spot, form: Form, color: Paint) {
   if inlay(form) is some(glyph) {
-    picture.set(spot, Cell { glyph, ink: color.toward(palette.abyss, 0.55), paper: color })
+    ink = color.full.toward(palette.abyss, 0.55).or_basic(:black)
+    picture.set(spot, Cell { glyph, ink, paper: color })
   } else {
     picture.mark(spot, if form is :rubble { '▓' } else { outline(terrain, spot) }, color)
   }
@@ -111,35 +135,36 @@ fn paint_rock(edit picture: Picture, terrain: Terrain, spot: Spot, form: Form, c
 // A crack flashes until its spire falls.
 fn paint_collapse(edit picture: Picture, chimney: Chimney, tick: Size) {
   if chimney.crack is some(crack) {
-    ink = if tick / 4 % 2 == 0 { palette.white } else { palette.hot }
+    ink = if tick / 4 % 2 == 0 { white } else { hot }
     for spot in crack.neck {
       picture.set(spot, Cell {
         glyph: if spot.x % 2 == 0 { '/' } else { '\\' },
         ink,
-        paper: palette.basalt,
+        paper: palette.basalt.or_basic(:black),
       })
     }
   }
 
   for piece in chimney.debris {
     glyph = if (piece.spot.x + piece.spot.y) % 2 == 0 { '▚' } else { '▞' }
-    picture.mark(piece.spot, glyph, palette.of_layer(piece.rock.layer))
+    picture.mark(piece.spot, glyph, palette.paint_of_layer(piece.rock.layer))
   }
 }
 
 // An adult stands on its white tube, if there's room above for its red plume. A sick worm fades.
 fn paint_worm(edit picture: Picture, world: World, spot: Spot, worm: Worm) {
   red = palette.smoke.toward(palette.worm, F64(worm.health) / 120.0)
+    .or_basic(if worm.is_well() { :bright_red } else { :red })
   if not worm.is_adult() { return picture.mark(spot, '╻', red) }
   var head = spot
   if spot.moved(0, 1) is some(above)
       and not world.chimney.terrain.is_rock(above)
       and not world.colony.worms.has(above) {
-    picture.mark(spot, '┃', palette.white)
+    picture.mark(spot, '┃', white)
     head = above
   }
 
-  paper = palette.sea.toward(red, 0.22)
+  paper = palette.sea.toward(red.full, 0.22).or_basic(:black)
   picture.set(head, Cell { glyph: if worm.is_well() { '♦' } else { '◊' }, ink: red, paper })
 }
 
@@ -187,17 +212,21 @@ fn paint_plumbing(edit picture: Picture, chimney: Chimney) {
   for spot, joint in joints {
     rock = chimney.terrain.at(spot) else continue
     glyph = pipe_glyph(joint.up, joint.down, joint.left, joint.right)
-    paper = rock_color(rock, spot).toward(palette.abyss, 0.5)
-    picture.set(spot, Cell { glyph, ink: palette.hot, paper })
+    paper = rock_color(rock, spot).full.toward(palette.abyss, 0.5).or_basic(:black)
+    picture.set(spot, Cell { glyph, ink: hot, paper })
   }
 
   for vent in chimney.vents.open {
-    picture.set(vent.mouth, Cell { glyph: vent.name(), ink: palette.abyss, paper: palette.hot })
+    picture.set(vent.mouth, Cell {
+      glyph: vent.name(),
+      ink: palette.abyss.or_basic(:black),
+      paper: hot,
+    })
   }
 }
 
 fn open_sea(spot: Spot) -> Cell {
-  sea = palette.sea.toward(palette.abyss, F64(spot.y) / F64(height))
+  sea = palette.sea.toward(palette.abyss, F64(spot.y) / F64(height)).or_basic(:black)
   Cell { glyph: ' ', ink: sea, paper: sea }
 }
 
@@ -207,18 +236,30 @@ fn water_cell(world: World, spot: Spot) -> Cell {
 
   // The specks in a plume rise, since each row takes its pattern from the one below.
   speck = grain(spot.x, spot.y - world.tick / 2)
-  paper = water_color(open_sea(spot).paper, reading, speck)
+  tint = water_color(open_sea(spot).paper.full, reading, speck)
   match reading.verdict() {
-    :tolerable => Cell { glyph: '·', ink: paper.toward(palette.band, 0.25 + 0.4 * speck), paper }
+    :tolerable => Cell {
+      glyph: '·',
+      ink: tint.toward(palette.band, 0.25 + 0.4 * speck).or_basic(:bright_cyan),
+      paper: tint.or_basic(:blue),
+    }
     :scalding => Cell {
       glyph: if speck > 0.4 { '░' } else { '▒' },
-      ink: paper.toward(palette.abyss, 0.4),
-      paper,
+      ink: tint.toward(palette.abyss, 0.4).or_basic(:bright_yellow),
+      paper: tint.or_basic(:black),
     }
-    :airless => Cell { glyph: '░', ink: paper.toward(palette.abyss, 0.3 + 0.4 * speck), paper }
+    :airless => Cell {
+      glyph: '░',
+      ink: tint.toward(palette.abyss, 0.3 + 0.4 * speck).or_basic(:yellow),
+      paper: tint.or_basic(:black),
+    }
     :barren => {
       is_snow = grain(spot.x, spot.y + world.tick / 12) > 0.988
-      Cell { glyph: if is_snow { '.' } else { ' ' }, ink: paper.toward(palette.white, 0.25), paper }
+      Cell {
+        glyph: if is_snow { '.' } else { ' ' },
+        ink: tint.toward(palette.white, 0.25).or_basic(:gray),
+        paper: tint.or_basic(:black),
+      }
     }
   }
 }
@@ -235,15 +276,15 @@ fn water_color(sea: Rgb, reading: Reading, speck: F64) -> Rgb {
 }
 
 // Every other year's rock is a little darker, so that a long layer has growth rings.
-fn true_color(rock: Rock) -> Rgb {
-  if rock.form is :basalt { return palette.basalt }
+fn true_color(rock: Rock) -> Paint {
+  if rock.form is :basalt { return palette.basalt.or_basic(:gray) }
   ring = if year_of(rock.laid_at) % 2 == 0 { 0.13 } else { 0.0 }
-  palette.of_layer(rock.layer).toward(palette.abyss, ring)
+  palette.paint_of_layer(rock.layer).shaded(palette.abyss, ring)
 }
 
 // Under water the rock is dimmer, so that the worms stand out.
-fn rock_color(rock: Rock, spot: Spot) -> Rgb {
-  true_color(rock).toward(palette.sea, 0.25 + 0.12 * grain(spot.x, spot.y))
+fn rock_color(rock: Rock, spot: Spot) -> Paint {
+  true_color(rock).shaded(palette.sea, 0.25 + 0.12 * grain(spot.x, spot.y))
 }
 
 // Rounds off the corners that stick out.

@@ -1,20 +1,19 @@
 // These draw the whole world, and compare each character with what's in that place.
-import colors { ColorSupport }
 import ./frames { Mark, marks_of }
 import ./looks { Drawing, color_of_rock, is_red, meaning, shade }
 
 // The cursor is kept out of the way, in the seafloor.
 const corner = Spot { x: 0, y: 0 }
 
-fn sea_of(world: World) -> Drawing {
+fn sea_of(world: World, support: ColorSupport = :true_color) -> Drawing {
   var frame = Frame.new((width, height))
-  draw(edit frame, world, corner)
+  draw(edit frame, world, corner, support)
   Drawing { rows: marks_of(frame) }
 }
 
-fn layers_of(world: World, newest: Size) -> Drawing {
+fn layers_of(world: World, newest: Size, support: ColorSupport = :true_color) -> Drawing {
   var frame = Frame.new((width, height))
-  draw_layers(edit frame, world, newest, corner)
+  draw_layers(edit frame, world, newest, corner, support)
   Drawing { rows: marks_of(frame) }
 }
 
@@ -188,7 +187,7 @@ test "the band, the other water and the rock never look alike, on any terminal" 
   _ = play(1200, world => {
     if world.tick % 300 != 0 { return }
     for support in ColorSupport.all {
-      for mark in sea_of(world).rows.flat_map(row => copy row) {
+      for mark in sea_of(world, support).rows.flat_map(row => copy row) {
         look = "{support.name} {looks.look(mark, support)}"
         expect meanings.get_or_insert(look, meaning(mark.glyph)) == meaning(mark.glyph)
       }
@@ -204,7 +203,7 @@ test "with 16 colors, everything in the sea shows, rock has no water's color, an
   var waters = Set<Text>(), rocks = Set<Text>(), seen = Set<Char>()
   _ = play(2400, world => {
     if not is_sampled(world) { return }
-    drawing = sea_of(world)
+    drawing = sea_of(world, :ansi16)
     for spot in every_spot {
       mark = drawing.at(spot)
       ink = shade(mark.style.color, :ansi16)
@@ -241,7 +240,7 @@ test "with 16 colors, a tower's layers are clear however many there are" {
       _ = world.drill(Spot { x: if world.tick % 240 == 0 { 22 } else { 34 }, y: 3 })
       world.plug(world.chimney.vents.open[0].mouth)
       layers = world.chimney.layers.size
-      expect layers_of(world, layers - 1).expect_clear_layers(world.chimney).size == layers
+      expect layers_of(world, layers - 1, :ansi16).expect_clear_layers(world.chimney).size == layers
     }
 
     _ = world.step()
@@ -252,5 +251,13 @@ test "with 16 colors, seed 5 can be read at the start and in year 5" {
   var world = World.new(5)
   year = each(1, 5)
   while world.year() < year { _ = world.step() }
-  sea_of(world).expect_readable(:ansi16)
+  sea_of(world, :ansi16).expect_readable(:ansi16)
+}
+
+test "only a terminal with 16 colors gets the basic ones" {
+  world = play(300, _ => {})
+  for support in [ColorSupport.plain, :no_color, :ansi256] {
+    expect sea_of(world, support) == sea_of(world)
+    expect layers_of(world, 4, support) == layers_of(world, 4)
+  }
 }

@@ -1,4 +1,5 @@
 // What the screen shows, and what each key does.
+import colors { ColorSupport }
 import extra/term_ui as ui
 import extra/tui { Key, Run, Style }
 import ./app { App }
@@ -26,13 +27,13 @@ const fast_tick_time = 40ms
 const notice_time = 6s
 
 // This runs again after every key or timer, so the state changes only inside a handler.
-pub fn show(edit app: App) {
+pub fn show(edit app: App, support: ColorSupport) {
   centered(() => {
     title_bar(app)
     match copy app.screen {
       :help => help_screen(edit app)
-      :sea => sea_screen(edit app)
-      :layers(selected) => layers_screen(edit app, selected)
+      :sea => sea_screen(edit app, support)
+      :layers(selected) => layers_screen(edit app, selected, support)
     }
   })
 
@@ -54,9 +55,9 @@ fn help_screen(edit app: App) {
   }
 }
 
-fn sea_screen(edit app: App) {
+fn sea_screen(edit app: App, support: ColorSupport) {
   ui.row(height: :fill, gap: 1, () => {
-    ui.canvas((edit frame) => scene.draw(edit frame, app.world, app.cursor))
+    ui.canvas((edit frame) => scene.draw(edit frame, app.world, app.cursor, support))
     panel.show(app)
   })
 
@@ -84,11 +85,11 @@ fn sea_screen(edit app: App) {
   if ui.is_pressed(:char('v')) { app.show_layers() }
 }
 
-fn layers_screen(edit app: App, selected: Size) {
+fn layers_screen(edit app: App, selected: Size, support: ColorSupport) {
   focus = strata.focus(app.world.chimney, selected)
   ui.row(height: :fill, gap: 1, () => {
-    ui.canvas((edit frame) => scene.draw_layers(edit frame, app.world, selected, focus))
-    strata.list(app.world.chimney, selected)
+    ui.canvas((edit frame) => scene.draw_layers(edit frame, app.world, selected, focus, support))
+    strata.list(app.world.chimney, selected, support)
   })
 
   status_line(app.world, "Layer {selected + 1} is {palette.layer_name(selected)}.")

@@ -18,7 +18,7 @@ fn Player.press(edit self, keys: Str) -> Text {
 }
 
 fn Player.frame(edit self) -> Frame {
-  @session.render((edit provider) => with ui.View = edit provider { show(edit @app) })
+  @session.render((edit provider) => with ui.View = edit provider { show(edit @app, :true_color) })
 }
 
 fn Player.wait(edit self, ticks: Int) {
@@ -40,10 +40,10 @@ test "the sea and the layers are drawn whole, below the count of worms" {
   for _ in 0..300 { player.app.step() }
   world = player.app.world
   if each(true, false) {
-    scene.draw(edit scene_only, world, player.app.cursor)
+    scene.draw(edit scene_only, world, player.app.cursor, :true_color)
   } else {
     _ = player.press("v")
-    scene.draw_layers(edit scene_only, world, 3, player.app.cursor)
+    scene.draw_layers(edit scene_only, world, 3, player.app.cursor, :true_color)
   }
 
   screen = marks_of(player.frame())
