@@ -161,6 +161,15 @@ test "the game begins with help that fits the screen, and ? brings it back" {
   expect player.press("?") == page
 }
 
+test "? opens the help from the layers, and space goes back to the same layer" {
+  var player = Player.new()
+  expect player.press("dvjj").contains("Layer 2 is bright sphalerite.")
+  expect player.press("?").contains("Tube worms need")
+  expect player.press(" ").contains("Layer 2 is bright sphalerite.")
+  expect player.press("v?").contains("Tube worms need")
+  expect player.press(" ").contains("Supply 24")
+}
+
 test "f makes time go faster" {
   var player = Player.new()
   expect player.press("f").contains("FAST")
