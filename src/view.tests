@@ -28,6 +28,14 @@ fn Player.wait(edit self, ticks: Int) {
   }
 }
 
+// A world can't be compared whole, since its random numbers are private.
+fn expect_same(app: App, was: App) {
+  expect (app.seed, app.cursor, app.screen) == (was.seed, was.cursor, was.screen)
+  expect (app.is_paused, app.is_fast, app.notice) == (was.is_paused, was.is_fast, was.notice)
+  expect app.world.tick == was.world.tick and app.world.bits() == was.world.bits()
+  expect app.world.chimney == was.world.chimney and app.world.colony == was.world.colony
+}
+
 test "the screen shows the chimney and its vent" {
   var player = Player.new()
   screen = player.press("")
@@ -168,6 +176,27 @@ test "? opens the help from the layers, and space goes back to the same layer" {
   expect player.press(" ").contains("Layer 2 is bright sphalerite.")
   expect player.press("v?").contains("Tube worms need")
   expect player.press(" ").contains("Supply 24")
+}
+
+test "wherever ? is pressed it shows the help, and leaving that puts everything back" {
+  set_time_limit(120s)
+  var player = Player.new()
+  _ = player.press("d")
+  if each(false, true) {
+    while player.app.is_running() { player.app.step() }
+  }
+
+  start = App { ..player.app, notice: "" }
+  for screen in [Screen.sea, :layers(0), :layers(1), :layers(2), :layers(3)] {
+    for leave in [" ", "?", "\r", "\x1b"] {
+      player.app = App { ..start, screen }
+      before = player.press("")
+      expect player.press("?").contains("Tube worms need") and before.contains("? help")
+      player.wait(2)
+      expect player.press(leave) == before
+      expect_same(player.app, App { ..start, screen })
+    }
+  }
 }
 
 test "f makes time go faster" {
