@@ -5,13 +5,13 @@ import ./palette { layer_name }
 import ./terrain { first_summit }
 import ./world { World }
 
-pub type Screen = help | sea | layers(selected: Size)
+pub type Screen = help(came_from: Screen) | sea | layers(selected: Size)
 
 pub data App {
   seed: u32,
   world: World,
   cursor: Spot,
-  screen: Screen = :help,
+  screen: Screen = :help(:sea),
   is_paused: Bool = false,
   is_fast: Bool = false,
   notice: Text = "",

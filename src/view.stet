@@ -2,7 +2,7 @@
 import colors { ColorSupport }
 import extra/term_ui as ui
 import extra/tui { Key, Run, Style }
-import ./app { App }
+import ./app { App, Screen }
 import ./calendar
 import ./ending
 import ./grid
@@ -31,7 +31,7 @@ pub fn show(edit app: App, support: ColorSupport) {
   centered(() => {
     title_bar(app)
     match copy app.screen {
-      :help => help_screen(edit app)
+      :help(came_from) => help_screen(edit app, came_from)
       :sea => sea_screen(edit app, support)
       :layers(selected) => layers_screen(edit app, selected, support)
     }
@@ -43,15 +43,16 @@ pub fn show(edit app: App, support: ColorSupport) {
 
   // The timer is named after the notice, so a new notice gets its full time.
   if not app.notice.is_empty() and ui.after(app.notice, notice_time) { app.notice.clear() }
+  if app.screen is not :help(_) and ui.is_pressed(:char('?')) { app.screen = :help(app.screen) }
   if ui.is_pressed(:char('n')) { app.start_next_game() }
   if ui.is_pressed(:char('q')) { ui.quit() }
 }
 
-fn help_screen(edit app: App) {
+fn help_screen(edit app: App, came_from: Screen) {
   help.show()
-  key_hints([("space", "dive"), ("q", "quit")])
+  key_hints([("space", if came_from is :sea { "dive" } else { "back" }), ("q", "quit")])
   for key in [Key.char(' '), :char('?'), :enter, :escape] {
-    if ui.is_pressed(key) { app.screen = :sea }
+    if ui.is_pressed(key) { app.screen = came_from }
   }
 }
 
@@ -81,7 +82,6 @@ fn sea_screen(edit app: App, support: ColorSupport) {
   if ui.is_pressed(:char('p')) { app.plug() }
   if ui.is_pressed(:char(' ')) { app.is_paused = not app.is_paused }
   if ui.is_pressed(:char('f')) { app.is_fast = not app.is_fast }
-  if ui.is_pressed(:char('?')) { app.screen = :help }
   if ui.is_pressed(:char('v')) { app.show_layers() }
 }
 
@@ -93,7 +93,7 @@ fn layers_screen(edit app: App, selected: Size, support: ColorSupport) {
   })
 
   status_line(app.world, "Layer {selected + 1} is {palette.layer_name(selected)}.")
-  key_hints([("arrows", "peel and replace layers"), ("v", "sea"), ("q", "quit")])
+  key_hints([("arrows", "peel and replace layers"), ("v", "sea"), ("?", "help"), ("q", "quit")])
 
   for move in Move.all {
     if ui.is_pressed(move.arrow) { app.move_selection(move.across + move.rise) }

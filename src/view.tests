@@ -1,6 +1,5 @@
 // A Session runs the view with no terminal.
 import extra/tui { Frame }
-import ./app { Screen }
 import ./frames { marks_of }
 import ./grid { Spot }
 import ./soundness { expect_sound }
@@ -237,7 +236,7 @@ test "every key works on every screen late in a game, as the window changes size
   late = copy player.app
   for size in [(0, 0), (1, 1), (24, 4), (25, 5), (80, 2), (2, 40), (300, 100)] {
     player.session.resize(size)
-    for screen in [Screen.help, :sea, :layers(0)] {
+    for screen in [Screen.help(:sea), :help(:layers(0)), :sea, :layers(0)] {
       player.app = App { ..late, screen }
       _ = player.press("")
       for event in player.session.active_events() {
