@@ -55,4 +55,5 @@ None.
   Then `q` asks, on any screen: "Press q again to quit, or any other key to play on." Time stops
   until a key is pressed. A second `q` quits, and any other key but Ctrl-C only takes the question
   away. At other times one `q` quits.
+- Alt and a letter count as two keys, Esc and that letter, as the terminal sends them.
 - Nothing is saved. Ctrl-C never asks, exits with 130 and prints no tower.

@@ -27,7 +27,7 @@ With 16, the band is blue, the core is yellow, foodless water is black and the s
 | `v` | View the layers, and peel them with the arrows |
 | `?` | Help |
 | `n` | Start another game, once this one is over |
-| `q` | Quit, leaving your tower and its seed in the terminal |
+| `q` | Quit, leaving your tower and its seed in the terminal. In the middle of a game, press it twice |
 
 For a good start, drill low on each side and then plug the top, so that the old chimney stands
 between two plumes.

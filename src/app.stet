@@ -14,6 +14,7 @@ pub data App {
   screen: Screen = :help(:sea),
   is_paused: Bool = false,
   is_fast: Bool = false,
+  is_asking_to_quit: Bool = false,
   notice: Text = "",
 }
 
@@ -32,11 +33,26 @@ pub fn App.step(edit self) {
 
 // A game that's still going can't be thrown away by a stray key.
 pub fn App.start_next_game(edit self) {
+  claim (old @world).is_over() or identical(self, old self)
+
   if @world.is_over() { self = App { ..App.new(@seed +% 1), screen: :sea } }
 }
 
 // Time passes only while the player is watching the sea.
-pub fn App.is_running(self) -> Bool { @screen is :sea and not @is_paused and not @world.is_over() }
+pub fn App.is_running(self) -> Bool {
+  @screen is :sea and not @is_paused and not @is_asking_to_quit and not @world.is_over()
+}
+
+// Returns whether to quit now. If there's a game to lose, the first request only asks.
+pub fn App.request_quit(edit self) -> Bool {
+  claim result == (old @is_asking_to_quit or not @world.is_under_way())
+  claim result or (@is_asking_to_quit and not @is_running())
+  claim identical(self, App { ..old self, is_asking_to_quit: @is_asking_to_quit })
+
+  if @is_asking_to_quit or not @world.is_under_way() { return true }
+  @is_asking_to_quit = true
+  false
+}
 
 pub fn App.show_layers(edit self) { @screen = :layers(@world.chimney.layers.size - 1) }
 

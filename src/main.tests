@@ -25,6 +25,9 @@ test "q quits, and the terminal is put back" {
 
 test "Ctrl-C isn't a success, puts the terminal back and leaves no tower" {
   run_as_written()
+
+  // On the opening help, in a game that's under way, and while q is asking.
+  Stdin.after(500ms, each("h", " d", " dq"))
   Stdin.after(1s, "\x03")
   expect main() == 130
   expect Terminal.mode is :normal and not Stdout.out.contains("--seed")
@@ -47,6 +50,17 @@ test "quitting leaves the tower and its seed in the terminal" {
   Env.arguments = ["--seed", "42"]
   Stdin.after(1s, "q")
   expect main() == 0 and Stdout.out.contains("Left in year 1") and Stdout.out.contains("--seed 42.")
+}
+
+test "in year 2, q waits for an answer, and a second q prints the tower" {
+  run_as_written()
+  Env.arguments = ["--seed", "5"]
+  Stdin.after(1s, " f")
+  Stdin.after(12s, "q")
+  Stdin.after(60s, "q")
+  start = Clock.monotonic()
+  expect main() == 0 and Clock.monotonic() - start >= 60s
+  expect Stdout.out.contains("Left in year 2") and Stdout.out.contains("--seed 5.")
 }
 
 test "a seed that's out of range is refused" {

@@ -42,10 +42,37 @@ pub fn show(edit app: App, support: ColorSupport) {
   }
 
   // The timer is named after the notice, so a new notice gets its full time.
-  if not app.notice.is_empty() and ui.after(app.notice, notice_time) { app.notice.clear() }
+  if not app.notice.is_empty() and not app.is_asking_to_quit and ui.after(app.notice, notice_time) {
+    app.notice.clear()
+  }
+
   if app.screen is not :help(_) and ui.is_pressed(:char('?')) { app.screen = :help(app.screen) }
   if ui.is_pressed(:char('n')) { app.start_next_game() }
-  if ui.is_pressed(:char('q')) { ui.quit() }
+  if ui.is_pressed(:char('q')) and app.request_quit() { ui.quit() }
+  if app.is_asking_to_quit { quit_question(edit app) }
+}
+
+// It floats over the screen, so it shows however little room there is.
+fn quit_question(edit app: App) {
+  ui.overlay(
+    :center,
+    width: :fill,
+    children: () => ui.text(
+      "Press q again to quit, or any other key to play on.",
+      style: Style { bold: true, reverse: true },
+      align: :center,
+    ),
+  )
+
+  // Any key but q or Ctrl-C takes the question away, and no screen gets to see it.
+  ui.intercept_keys(event => match event {
+    :key(:char('q'), :plain) | :key(:char('c'), :ctrl) => false
+    :key(_, _) => {
+      app.is_asking_to_quit = false
+      true
+    }
+    else => false
+  })
 }
 
 fn help_screen(edit app: App, came_from: Screen) {

@@ -31,6 +31,7 @@ fn Player.wait(edit self, ticks: Int) {
 fn expect_same(app: App, was: App) {
   expect (app.seed, app.cursor, app.screen) == (was.seed, was.cursor, was.screen)
   expect (app.is_paused, app.is_fast, app.notice) == (was.is_paused, was.is_fast, was.notice)
+  expect app.is_asking_to_quit == was.is_asking_to_quit
   expect app.world.tick == was.world.tick and app.world.bits() == was.world.bits()
   expect app.world.chimney == was.world.chimney and app.world.colony == was.world.colony
 }
@@ -196,6 +197,80 @@ test "wherever ? is pressed it shows the help, and leaving that puts everything 
       expect_same(player.app, App { ..start, screen })
     }
   }
+}
+
+const question = "Press q again to quit, or any other key to play on."
+
+test "q asks first and stops time, and d then only takes the question away" {
+  var player = Player.new()
+  while player.app.world.year() < 2 { player.app.step() }
+  player.app.cursor = Spot { x: 20, y: 3 }
+  player.app.is_paused = each(false, true)
+  before = player.app
+  asking = player.press("q")
+  expect asking.contains(question) and asking.contains("The supply")
+  player.wait(80)
+  expect player.press("") == asking and player.app.world.tick == 240
+  expect not player.press("d").contains(question) and not player.session.has_quit()
+  expect_same(player.app, before)
+  player.wait(3)
+  expect player.app.world.tick == if before.is_paused { 240 } else { 243 }
+  expect player.press("d").contains("You drilled B")
+  expect player.press("q").contains(question) and not player.session.has_quit()
+  _ = player.press("q")
+  expect player.session.has_quit()
+}
+
+test "q asks from the first tick or move, which a refused move isn't" {
+  var player = Player.new()
+  (keys, ticks, asks) = each(("", 1, true), ("d", 0, true), ("", 0, false), ("\tpv?", 0, false))
+  _ = player.press(keys)
+  player.wait(ticks)
+  expect player.press("q").contains(question) == asks and player.session.has_quit() != asks
+}
+
+test "q asks until the last tick, and then one q quits" {
+  set_time_limit(120s)
+  var player = Player.new()
+  while player.app.world.tick < calendar.last_tick - 1 { player.app.step() }
+  expect player.press("q").contains(question)
+  _ = player.press("n")
+  player.wait(1)
+  expect player.app.world.is_over() and not player.session.has_quit()
+  _ = player.press("q")
+  expect player.session.has_quit()
+}
+
+// Every key that's one byte, apart from Ctrl-C, and some that are longer.
+fn every_key() -> List<Text> {
+  List.filled_by(128, code => "{Char(u8(code))}").filter(key => key != "\x03")
+    + ["é", "\x1b[A", "\x1b[B", "\x1b[C", "\x1b[D", "\x1b[Z", "\x1b[3~", "\x1bOP", "\x1b[1;5A"]
+}
+
+test "on any screen, no single key ends a game, and none that declines to quit changes it" {
+  set_time_limit(120s)
+  var player = Player.new()
+  _ = player.press("d")
+  start = App { ..player.app, screen: each(Screen.sea, :layers(1), :help(:sea), :help(:layers(1))) }
+  player.app = start
+  for key in every_key() {
+    _ = player.press(key)
+    expect not player.session.has_quit() and player.app.seed == start.seed
+
+    // Ctrl-Z leaves a session suspended.
+    player = Player { app: start, session: ui.Session.new((80, 24)) }
+    if key == "q" { continue }
+    before = player.press("")
+    expect player.press("q").contains(question)
+    expect player.press(key) == before and not player.session.has_quit()
+    expect_same(player.app, start)
+  }
+}
+
+test "the whole question shows on a small screen" {
+  var player = Player.new(each((40, 12), (25, 8), (80, 3)))
+  _ = player.press(each("d", "dv", "d?"))
+  expect player.press("q").words().list().join(" ").contains(question)
 }
 
 test "f makes time go faster" {

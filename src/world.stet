@@ -9,6 +9,7 @@ import ./crabs { Crab }
 import ./grid { Spot }
 import ./larvae { Larva }
 import ./news { News }
+import ./terrain { first_layers }
 import ./vents { Supply, keeps_all }
 import ./water { Water }
 
@@ -65,6 +66,11 @@ pub fn World.new(seed: u32) -> World {
 pub fn World.year(self) -> Size { year_of(@tick) }
 
 pub fn World.is_over(self) -> Bool { @tick >= last_tick }
+
+// From the first tick or move until the end. Every move adds a layer.
+pub fn World.is_under_way(self) -> Bool {
+  (@tick > 0 or @chimney.layers.size > first_layers) and not @is_over()
+}
 
 // Returns none for a year that isn't part of the game.
 pub fn World.supply_in(self, year: Int) -> Supply? { @supplies.get(year - 1) }
