@@ -38,6 +38,18 @@ pub fn portrait(world: World, seed: u32, support: ColorSupport) -> List<Text> {
 
 expect rank(129) == "A lonely smoker" and rank(420) == "A red forest"
 
+test "seed 5 scores its living worms, which are fewer than its peak in most years" {
+  set_time_limit(120s)
+  var world = World.new(5), lean_years = 0
+  while not world.is_over() {
+    _ = world.step()
+    if world.tick % 240 == 0 and world.colony.worms.size < 17 { lean_years += 1 }
+  }
+
+  expect lean_years > 7
+  expect summary(world) == "A lonely smoker: 118 worm-years, and 17 worms at the peak."
+}
+
 test "the portrait has each layer's color" {
   picture = portrait(World.new(7), 7, :true_color).join("\n")
   for color in [0, 1, 2].map(layer => palette.of_layer(layer)) {

@@ -104,12 +104,15 @@ fn expect_mendable(world: World) {
 // Returns all the game's news.
 fn play_checked(seed: u32, ticks_per_move: Int) -> List<News> {
   var world = World.new(seed), rng = random.new(seed), watcher = Watcher {}, heard = List<News>()
+  var worm_ticks = 0
   watcher.look(world)
   while not world.is_over() {
     colony = world.colony
     vents = world.chimney.vents.open
     news = world.step()
     watcher.look(world)
+    worm_ticks += world.colony.worms.size
+    expect world.worm_years() == worm_ticks / 240
     expect_fair_fates(colony, world)
     expect_no_vent_vanishes(vents, world, news)
     if news.has(:cracked) { expect_mendable(world) }

@@ -48,11 +48,17 @@ pub type World {
   // Only a move changes the list of layers.
   claim every method except [drill, plug] { @chimney.layers == old @chimney.layers }
 
+  // Only time adds to the score or the peak.
+  claim every method except [step] {
+    @worm_ticks == old @worm_ticks and @most_worms == old @most_worms
+  }
+
   // The forecast never changes.
   claim every method { @supplies == old @supplies }
 
 pub fn World.new(seed: u32) -> World {
   claim calendar.supplies.calls.size == 1 and calendar.supplies returned result.supplies
+  claim result.worm_ticks == 0 and result.most_worms == 0
 
   var rng = random.new(seed)
   supplies = calendar.supplies(edit rng)
@@ -76,7 +82,11 @@ pub fn World.is_under_way(self) -> Bool {
 pub fn World.supply_in(self, year: Int) -> Supply? { @supplies.get(year - 1) }
 
 // The score. A worm that lives for a year earns one.
-pub fn World.worm_years(self) -> Size { @worm_ticks / ticks_per_year }
+pub fn World.worm_years(self) -> Size {
+  claim 240 * result <= @worm_ticks < 240 * (result + 1)
+
+  @worm_ticks / ticks_per_year
+}
 
 pub fn World.bits(self) -> Size { @drill_charge / ticks_per_bit }
 
@@ -135,6 +145,10 @@ pub fn World.step(edit self) -> List<News> {
   claim @newcomers_belong(old @colony.settled)
   claim (old self).is_over() or bad_water_hurts(old @colony, @colony, @water)
   claim (old self).is_over() or Colony.live.calls.size == 1
+
+  // Each tick scores the worms that are alive at its end, and the peak is the most of those.
+  claim @worm_ticks == old @worm_ticks + if (old self).is_over() { 0 } else { @colony.worms.size }
+  claim (old self).is_over() or @most_worms == max(old @most_worms, @colony.worms.size)
 
   // No rock is lost or changed without a warning, and a crack that was just drilled is mended.
   claim (old @chimney).is_due_to_fall(@tick) or keeps_rock(old @chimney.terrain, @chimney.terrain)
