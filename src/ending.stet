@@ -36,7 +36,16 @@ pub fn portrait(world: World, seed: u32, support: ColorSupport) -> List<Text> {
   lines
 }
 
-expect rank(129) == "A lonely smoker" and rank(420) == "A red forest"
+test rank {
+  129 => "A lonely smoker"
+  130 => "A few brave tufts"
+  249 => "A few brave tufts"
+  250 => "A hardy thicket"
+  339 => "A hardy thicket"
+  340 => "A rose garden"
+  419 => "A rose garden"
+  420 => "A red forest"
+}
 
 test "seed 5 scores its living worms, which are fewer than its peak in most years" {
   set_time_limit(120s)

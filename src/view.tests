@@ -160,6 +160,30 @@ test "the last year ends on the layers and the score, and only then does n start
   expect player.press("n").contains("Year 1/15") and player.app.seed == 2
 }
 
+test "a finished game's score, title and peak are on the screen and under the printed tower" {
+  set_time_limit(120s)
+  var player = Player { ..Player.new(), app: App { ..App.new(89), screen: :sea } }
+  while player.app.is_running() {
+    tick = player.app.world.tick
+    if tick % 120 == 0 {
+      player.app.cursor = Spot { x: if tick % 240 == 0 { 20 } else { 36 }, y: 5 }
+      player.app.drill()
+    }
+
+    player.app.step()
+  }
+
+  world = player.app.world
+  verdict = "A few brave tufts: 242 worm-years, and 26 worms at the peak."
+  expect world.worm_years() == 242 and world.most_worms == 26
+  for keys in ["", "v"] {
+    expect player.press(keys).contains("\n{verdict} n: new game\n")
+  }
+
+  printed = ending.portrait(world, 89, :plain)
+  expect printed[printed.size - 2] == verdict
+}
+
 test "the game begins with help that fits the screen, and ? brings it back" {
   var player = Player { ..Player.new(), app: App.new(1) }
   page = player.press("")
