@@ -8,3 +8,10 @@ pub fn marks_of(frame: Frame) -> List<List<Mark>> {
   frame.runs().map(row => row.flat_map(run => run.text.char_list()
     .map(glyph => Mark { glyph, style: run.style })))
 }
+
+// What a terminal with 80 columns shows after this output.
+pub fn emulate(output: [u8], rows: Int) -> List<List<Mark>> {
+  var pane = tui.Pane.new(80, rows, 0)
+  _ = pane.push(output)
+  marks_of(pane.frame(0))
+}

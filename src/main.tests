@@ -2,8 +2,7 @@
 import sockets { FakeSignals }
 import system { FakeEnv, FakeLog, FakeStdin, FakeStdout }
 import unix { FakeTerminal }
-import extra/tui
-import ./frames { Mark, marks_of }
+import ./frames { Mark, emulate }
 import ./grid { height, width }
 import ./looks { Drawing, shade }
 
@@ -84,12 +83,6 @@ fn play_in_16_colors(keys: Str) -> Transcript {
     last_screen: emulate(drawn, 35),
     printed: emulate(printed.replace("\n", "\r\n"), printed.split('\n').count()),
   }
-}
-
-fn emulate(output: [u8], rows: Int) -> List<List<Mark>> {
-  var pane = tui.Pane.new(80, rows, 0)
-  _ = pane.push(output)
-  marks_of(pane.frame(0))
 }
 
 fn scene_on(screen: [List<Mark>]) -> Drawing {

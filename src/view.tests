@@ -1,6 +1,6 @@
 // A Session runs the view with no terminal.
 import extra/tui { Frame }
-import ./frames { marks_of }
+import ./frames { Mark, emulate, marks_of }
 import ./grid { Spot }
 import ./soundness { expect_sound }
 
@@ -139,6 +139,42 @@ test "v lists every move as a layer, and stops time" {
   player.wait(3)
   expect player.app.world.tick == 0
   expect player.press("v").contains("Supply 24")
+}
+
+// The tower that quitting would print, without the two lines below it.
+fn Player.printed_tower(self) -> List<List<Mark>> {
+  lines = ending.portrait(@app.world, @app.seed, :true_color)
+  emulate(lines.join("\r\n").bytes, lines.size)[..lines.size - 2].map(row => copy row[..grid.width])
+}
+
+test "a drill in year 3 is listed with its year, and its borehole is in the printed tower" {
+  var player = Player { ..Player.new(), app: App { ..App.new(5), screen: :sea } }
+  while player.app.world.year() < 3 { player.app.step() }
+  expect player.press("dv").contains("year 3  drilled B")
+  boreholes = player.printed_tower().flat_map(row => row.filter(mark => mark.glyph == '∘'))
+  expect boreholes.map(mark => mark.style.background) == [palette.of_layer(3).color()]
+}
+
+test "the list has every move in its year, and the printed tower is all of the one on the screen" {
+  set_time_limit(120s)
+  var player = Player.new((80, 35)), moves = List<Text>()
+  for year in 1..=calendar.years {
+    // The moves come on a year's first tick and its last, in turn.
+    tick = if year % 2 == 0 { 240 * year - 1 } else { 240 * (year - 1) }
+    while player.app.world.tick < tick { player.app.step() }
+    player.app.cursor = Spot { x: if year % 2 == 0 { 20 } else { 36 }, y: 3 }
+    player.app.drill()
+    moves.push("year {year}".pad_end(8) + "drilled {Char(u8('A' + year))}")
+  }
+
+  listed = player.press("v").lines().filter_map(row => row.cut_text("██ year").1)
+  expect listed.reversed().map(rest => "year{rest}") == moves
+
+  scene_rows = marks_of(player.frame())[1..=grid.height].map(row => copy row[..grid.width])
+  printed = player.printed_tower()
+  sky = grid.height - printed.size
+  expect scene_rows[sky..] == printed[..]
+  expect scene_rows[..sky].all(row => row.all(mark => mark.glyph == ' '))
 }
 
 test "the arrows peel the layers off, and put them back" {
