@@ -14,7 +14,7 @@ None.
 7. On any terminal, I can tell the band, the core, foodless water and rock apart.
 8. No single key but Ctrl-C ends a game that's under way, and declining to quit changes nothing in
    it.
-9. The same seed and the same moves give the same game, in this version and the next.
+9. The same seed and the same moves always give the same game.
 
 ## Other rules that a player would notice
 - A year is 240 ticks, at eight a second. Time stops on the help and layers screens.
@@ -47,7 +47,7 @@ None.
 - Vents' letters repeat after Z.
 - The layers screen scrolls to the top of the layer that's selected.
 - In 256 colors or more, the layers' colors repeat after 22, so two that match may touch.
-- With 16 colors they repeat sooner, but each layer differs from the one before it, in the tower and
+- With 16 colors they repeat after 8, but each layer differs from the one before it, in the tower and
   in the list. All rock shows against the sea. Healthy worms are red, and rock never is.
 - The status line shows only the latest news.
 - `?` opens the help from the sea or the layers. Leaving it goes back there, to the same layer.

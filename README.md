@@ -83,18 +83,35 @@ and at least 50 µM of oxygen. Working out the probe's reading is only tested.
   those distances, telling the chimney from the seafloor, and that a mark goes no further from its
   pipe than it must, are only tested.
 
+**The score**
+- It starts at nothing. Each tick adds the worms that are alive at its end, every 240 of those make
+  a worm-year, and the peak is the most that any tick has ended with. No move changes either.
+  Showing them, and the title that a score earns, are only tested.
+
+**Quitting and colors**
+- In a game that's under way, a first request to quit only asks: it stops time and changes nothing
+  else. Starting the next game does nothing until this one is over. When a game counts as under way,
+  and what each key does, are only tested.
+- With 16 colors, the color that's chosen for a layer is never red, black, blue, yellow or dark
+  gray, and isn't that of the layer before it. That the scene and the list are drawn in those
+  colors is only tested.
+
 ## What's only tested
 - **The screen and the keys.** Through ten years of one game, samples of the scene are compared with
   the world, character by character. Examples cover the layers' colors, the probe's ticks at each
   limit, the list of vents and what each key does. Others check that the selected layer is in sight,
-  and that the sea can be read in 256 colors or none.
+  and that the band, the core, foodless water and rock look different in 24-bit color, 256 colors,
+  16 or none. The help is opened from the sea and from each layer of a tower. On each screen, every
+  one-byte key and some longer ones are tried alone and as the answer to `q`.
+- **The result.** Two whole games have their score, peak and title pinned. With a move in each year,
+  the list gives each its year, and the printed tower matches the layers screen.
 - **That nothing crashes, and the terminal is put back.** Random keys are tried on screens of random
   sizes, and every key late in a game on very small and large ones. A script plays the built
   program. Indexes and arithmetic that aren't proved are checked as the game runs.
 - **The plumes.** In a closed tank, the sea gains just what the flows add up to, less what decays.
   Examples cover their shape, the tide and the probe's readings.
 - **The rest of the rules.** Examples cover the rates of growth, choking and breeding, crabs, which
-  spires crack, rubble, drill bits and the score.
+  spires crack, rubble and drill bits.
 
 Five whole games, with random moves and with none, also check the chimney after every change, the
-worms, the vents and the supply at every tick, and that their cracks can be drilled.
+worms, the vents, the supply and the score at every tick, and that their cracks can be drilled.
