@@ -301,6 +301,13 @@ test "q asks until the last tick, and then one q quits" {
   expect player.session.has_quit()
 }
 
+test "Ctrl-C isn't taken for an answer to the question" {
+  var player = Player.new()
+  expect player.press("dq").contains(question)
+  _ = player.press("\x03")
+  expect player.session.has_quit()
+}
+
 // Every key that's one byte, apart from Ctrl-C, and some that are longer.
 fn every_key() -> List<Text> {
   List.filled_by(128, code => "{Char(u8(code))}").filter(key => key != "\x03")
