@@ -49,6 +49,8 @@ None.
 - In 256 colors or more, the layers' colors repeat after 22, so two that match may touch.
 - With 16 colors they repeat after 8, but each layer differs from the one before it, in the tower and
   in the list. All rock shows against the sea. Healthy worms are red, and rock never is.
+- The scene in 256 colors is kept as it is, at the owner's word, with one exception to rule 7:
+  foodless water that lies on the seafloor and has 29 µM of sulfide is in the seafloor's gray.
 - The status line shows only the latest news.
 - `?` opens the help from the sea or the layers. Leaving it goes back there, to the same layer.
 - A game is under way from its first tick or move until it's over. A refused move doesn't count.

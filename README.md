@@ -101,8 +101,9 @@ and at least 50 µM of oxygen. Working out the probe's reading is only tested.
   the world, character by character. Examples cover the layers' colors, the probe's ticks at each
   limit, the list of vents and what each key does. Others check that the selected layer is in sight,
   and that the band, the core, foodless water and rock look different in 24-bit color, 256 colors,
-  16 or none. The help is opened from the sea and from each layer of a tower. On each screen, every
-  one-byte key and some longer ones are tried alone and as the answer to `q`.
+  16 or none, though NOTES.md gives a rare exception in 256. The help is opened from the sea and
+  from each layer of a tower. On each screen, every one-byte key and some longer ones are tried
+  alone and as the answer to `q`.
 - **The result.** Two whole games have their score, peak and title pinned. With a move in each year,
   the list gives each its year, and the printed tower matches the layers screen.
 - **That nothing crashes, and the terminal is put back.** Random keys are tried on screens of random
