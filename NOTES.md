@@ -15,9 +15,13 @@ None.
 8. No single key but Ctrl-C ends a game that's under way, and declining to quit changes nothing in
    it.
 9. The same seed and the same moves always give the same game.
+10. The survey's forecast is exactly what happens, if I make the plan and no other move.
+11. Until I press Enter, nothing that I do in the survey changes the game or how it will go.
+12. The worms alive now, plus those that settle, less those that die, are the worms forecast.
 
 ## Other rules that a player would notice
-- A year is 240 ticks, at eight a second. Time stops on the help and layers screens.
+- A year is 240 ticks, at eight a second. Time stops on the help and layers screens, and in the
+  survey.
 - The game ends after its last year. Losing every worm doesn't end it, since larvae keep drifting
   in.
 - The last vent can't close. Plugging it is refused, and when deposits would choke it, the pressure
@@ -49,13 +53,28 @@ None.
 - In 256 colors or more, the layers' colors repeat after 22, so two that match may touch.
 - With 16 colors they repeat after 8, but each layer differs from the one before it, in the tower and
   in the list. All rock shows against the sea. Healthy worms are red, and rock never is.
-- The scene in 256 colors is kept as it is, at the owner's word, with one exception to rule 7:
-  foodless water that lies on the seafloor and has 29 µM of sulfide is in the seafloor's gray.
+- In 256 colors, foodless water is never in the seafloor's gray, nor a fading worm in the color
+  behind it.
 - The status line shows only the latest news.
-- `?` opens the help from the sea or the layers. Leaving it goes back there, to the same layer.
-- A game is under way from its first tick or move until it's over. A refused move doesn't count.
-  Then `q` asks, on any screen: "Press q again to quit, or any other key to play on." Time stops
-  until a key is pressed. A second `q` quits, and any other key but Ctrl-C only takes the question
-  away. At other times one `q` quits.
+- `?` opens the help from the sea, the layers or the survey. Leaving it goes back there, to the same
+  layer, or the same plan and month.
+- `s` on the sea opens the survey, until the game is over. Its plan starts empty. The usual rules
+  judge each move, as if the earlier ones were made, and all are made at the present tick.
+- In the survey, Tab, Shift-Tab, `c`, `d` and `p` act on the present chimney as the plan leaves it.
+  The bits, the warning of a crack and the `›` beside a vent go by that too. The scene, the probe,
+  the supply and the vents are the forecast's, and the title bar is the real game's. Space, `f`, `v`
+  and `n` do nothing.
+- A month is 20 ticks. The survey always opens 3 months ahead, and goes from 0, the moment after the
+  moves, to 6. A month that's past the game's end shows its end.
+- The survey counts the worms alive, those of them in good water, and the free homes, which are bare
+  rock in good water, with the plan and with no move. With the plan, it counts the worms that settle
+  and die between now and then. One that's buried, drilled or fallen dies of rock, even if the plan
+  itself drills it. Any other death goes to whatever took the last of the worm's health.
+- Leaving the survey keeps the cursor where it is, and the game paused, running or fast as it was.
+  What the survey's status line said stays behind.
+- A game is under way from its first tick or move until it's over. A move that's refused or only
+  planned doesn't count. Then `q` asks, on any screen: "Press q again to quit, or any other key to
+  play on." Time stops until a key is pressed. A second `q` quits, and any other key but Ctrl-C only
+  takes the question away. At other times one `q` quits.
 - Alt and a letter count as two keys, Esc and that letter, as the terminal sends them.
 - Nothing is saved. Ctrl-C never asks, exits with 130 and prints no tower.
