@@ -20,8 +20,26 @@ pub fn Worm.is_adult(self) -> Bool { @growth >= adult_growth }
 
 pub fn Worm.is_well(self) -> Bool { @health >= first_health }
 
-pub type Colony { pub readonly worms: Map<Spot, Worm> = Map(), pub readonly settled: Size = 0 }
+// How many worms have died of each cause.
+pub data Deaths {
+  heat: Int = 0,
+  no_oxygen: Int = 0,
+  hunger: Int = 0,
+  crabs: Int = 0,
+  rock: Int = 0,
+}
+
+pub spec fn Deaths.total(self) -> Int { @heat + @no_oxygen + @hunger + @crabs + @rock }
+
+pub type Colony {
+  pub readonly worms: Map<Spot, Worm> = Map(),
+  pub readonly settled: Size = 0,
+  pub readonly deaths: Deaths = Deaths {},
+}
   claim every _, worm in @worms { worm.id < @settled }
+
+  // Every worm that has settled is either alive, or has died of just one thing.
+  claim @settled == @worms.size + @deaths.total()
   claim every method { stays_put(old self, self) }
 
   // Settling is the only way to become a worm.
@@ -129,20 +147,34 @@ pub fn Colony.live(edit self, water: Water) {
 
     verdict = water.reading(spot).verdict()
     if verdict is :tolerable and edit @worms.get(spot) is some(worm) { worm.growth += 1 }
-    @change_health(spot, health_change(verdict))
+    @change_health(spot, health_change(verdict), :water(verdict))
   }
 }
 
 // A crab takes a bite of the worm that's here.
-pub fn Colony.graze(edit self, spot: Spot) { @change_health(spot, -bite) }
+pub fn Colony.graze(edit self, spot: Spot) {
+  claim @deaths == Deaths { ..old @deaths, crabs: @deaths.crabs }
 
-// A worm dies when it has no health left.
-fn Colony.change_health(edit self, spot: Spot, change: Int) {
+  @change_health(spot, -bite, :crab)
+}
+
+// What changes a worm's health.
+type Influence = water(Verdict) | crab
+
+// A worm dies when it has no health left, of whatever took the last of it.
+fn Colony.change_health(edit self, spot: Spot, change: Int, influence: Influence) {
   edit worm = @worms.get(spot) else panic("only a living worm is fed or hurt")
   if Health.of(min(worm.health + change, full_health)) is some(health) {
     worm.health = health
   } else {
     _ = @worms.swap_remove(spot)
+    match influence {
+      :water(:scalding) => @deaths.heat += 1
+      :water(:airless) => @deaths.no_oxygen += 1
+      :water(:barren) => @deaths.hunger += 1
+      :water(:tolerable) => panic("good water takes no health")
+      :crab => @deaths.crabs += 1
+    }
   }
 }
 
@@ -153,5 +185,9 @@ pub fn Colony.lose_uprooted(edit self, chimney: Chimney) {
     @worms.get(spot) == if is_on_rock(spot, chimney) { (old @worms).get(spot) } else { none }
   }
 
+  claim @deaths == Deaths { ..old @deaths, rock: @deaths.rock }
+
+  alive = @worms.size
   @worms.retain((spot, _) => has_foothold(spot, chimney))
+  @deaths.rock += alive - @worms.size
 }

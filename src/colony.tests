@@ -59,6 +59,29 @@ test ticks_to_die {
   :scalding  => 40
 }
 
+fn deaths_in(verdict: Verdict) -> Deaths {
+  var (colony, water) = worm_in(verdict, 1)
+  colony.live(water)
+  colony.deaths
+}
+
+expect deaths_in(:tolerable) == Deaths {}
+expect deaths_in(:barren) == Deaths { hunger: 1 }
+expect deaths_in(:airless) == Deaths { no_oxygen: 1 }
+expect deaths_in(:scalding) == Deaths { heat: 1 }
+
+test "a death goes to whatever took the last of the health, however little that was" {
+  var (bitten, water) = worm_in(:barren, 8)
+  spot = bitten.worms.keys()[0]
+  var starved = copy bitten
+  bitten.graze(spot)
+  bitten.live(water)
+  expect bitten.deaths == Deaths { hunger: 1 }
+  for _ in 0..7 { starved.live(water) }
+  starved.graze(spot)
+  expect starved.deaths == Deaths { crabs: 1 }
+}
+
 test "a sick worm recovers in the band" {
   var (colony, water) = worm_in(:tolerable, 1)
   for _ in 0..45 { colony.live(water) }
@@ -72,4 +95,5 @@ test "drilling under a worm kills that worm" {
   expect chimney.drill(spot, 0) == spot
   colony.lose_uprooted(chimney)
   expect not colony.worms.has(spot) and colony.worms.size == colony.settled - 1
+  expect colony.deaths == Deaths { rock: 1 }
 }

@@ -61,6 +61,28 @@ fn expect_fair_fates(before: Colony, world: World) {
   }
 }
 
+// Works out what killed each worm that's gone, from its place and the health that it had.
+fn expect_deaths_counted(before: Colony, world: World) {
+  var deaths = before.deaths
+  for spot, was in before.worms {
+    if world.colony.worms.get(spot)?.id == was.id { continue }
+    reading = world.water.reading(spot)
+    if not world.chimney.terrain.is_foothold(spot) or world.chimney.vents.has_mouth(spot) {
+      deaths.rock += 1
+    } else if reading.heat > 40 and was.health <= 5 {
+      deaths.heat += 1
+    } else if reading.oxygen < 50 and was.health <= 2 {
+      deaths.no_oxygen += 1
+    } else if reading.sulfide < 30 and was.health <= 1 {
+      deaths.hunger += 1
+    } else {
+      deaths.crabs += 1
+    }
+  }
+
+  expect world.colony.deaths == deaths
+}
+
 // A vent closes only if the player is told that it choked, or a fall merges it with another.
 fn expect_no_vent_vanishes(before: [Vent], world: World, news: [News]) {
   open = world.chimney.vents.open
@@ -86,6 +108,7 @@ fn meddle(edit world: World, edit rng: Rng) {
     return
   }
 
+  expect_deaths_counted(before.colony, world)
   newest = before.chimney.layers.size
   expect world.chimney.layers[..newest] == before.chimney.layers[..]
   expect every_spot.any(spot => world.chimney.terrain.at(spot)?.layer == newest)
@@ -114,6 +137,7 @@ fn play_checked(seed: u32, ticks_per_move: Int) -> List<News> {
     worm_ticks += world.colony.worms.size
     expect world.worm_years() == worm_ticks / 240
     expect_fair_fates(colony, world)
+    expect_deaths_counted(colony, world)
     expect_no_vent_vanishes(vents, world, news)
     if news.has(:cracked) { expect_mendable(world) }
     if not world.is_over() and rng.below(ticks_per_move) == 0 {
