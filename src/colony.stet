@@ -78,11 +78,18 @@ pub fn Colony.settle(edit self, spot: Spot, chimney: Chimney, water: Water) -> B
     (result and other == spot) or @worms.get(other) == (old @worms).get(other)
   }
 
-  is_bare = has_foothold(spot, chimney) and not @worms.has(spot)
-  if not is_bare or water.reading(spot).verdict() is not :tolerable { return false }
+  if not @has_room_at(spot, chimney, water) { return false }
   @worms[spot] = Worm { id: @settled }
   @settled += 1
   true
+}
+
+// Whether this place suits a larva, and has no worm yet.
+pub fn Colony.has_room_at(self, spot: Spot, chimney: Chimney, water: Water) -> Bool {
+  claim result == (not @worms.has(spot) and suits_a_larva(spot, chimney, water))
+
+  is_bare = has_foothold(spot, chimney) and not @worms.has(spot)
+  is_bare and water.reading(spot).verdict() is :tolerable
 }
 
 fn has_foothold(spot: Spot, chimney: Chimney) -> Bool {

@@ -6,7 +6,7 @@ import ./calendar { last_tick, ticks_per_year, year_of }
 import ./chimney { Chimney, Refusal, gains_only, has_drilled, has_plugged, keeps_rock }
 import ./colony { Colony, bad_water_hurts, is_on_rock, stays_put, suits_a_larva }
 import ./crabs { Crab }
-import ./grid { Spot }
+import ./grid { Spot, every_spot }
 import ./larvae { Larva }
 import ./news { News }
 import ./terrain { first_layers }
@@ -89,6 +89,26 @@ pub fn World.worm_years(self) -> Size {
 }
 
 pub fn World.bits(self) -> Size { @drill_charge / ticks_per_bit }
+
+// How the colony stands. A free home is bare rock in good water.
+pub data Census { alive: Size, in_good_water: Size, free_homes: Size }
+
+pub fn World.census(self) -> Census {
+  Census {
+    alive: @colony.worms.size,
+    in_good_water: @colony.worms.count((spot, _) => @water.reading(spot).verdict() is :tolerable),
+    free_homes: every_spot.count(spot => @is_free_home(spot)),
+  }
+}
+
+fn World.is_free_home(self, spot: Spot) -> Bool {
+  claim result
+    == (suits_a_larva(spot, @chimney, @water)
+      and not @colony.worms.has(spot)
+      and not has_crab(@crabs, spot))
+
+  @colony.has_room_at(spot, @chimney, @water) and not has_crab(@crabs, spot)
+}
 
 // Returns the new vent's mouth.
 pub fn World.drill(edit self, aim: Spot) -> Spot {

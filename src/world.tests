@@ -60,6 +60,19 @@ test "a larva doesn't settle under a crab" {
   expect world.colony.worms.is_empty() and world.larvae.size == 1
 }
 
+test "a home is free until a crab or a worm takes it, and a worm counts in any water" {
+  var world = empty_garden()
+  full = settled_everywhere(world.chimney, world.water)
+  homes = full.worms.size
+  expect world.census() == Census { alive: 0, in_good_water: 0, free_homes: homes }
+  world.crabs = [Crab { spot: world.first_home() }]
+  expect world.census().free_homes == homes - 1
+  world.colony = full
+  expect world.census() == Census { alive: homes, in_good_water: homes, free_homes: 0 }
+  world.water = Water.new()
+  expect world.census() == Census { alive: homes, in_good_water: 0, free_homes: 0 }
+}
+
 test "in a running game, a crab bites the worm that it has reached" {
   var world = empty_garden()
   world.colony = settled_everywhere(world.chimney, world.water)
