@@ -4,6 +4,7 @@ import ./vents { Supply }
 
 pub const years = 15
 pub const ticks_per_year = 240
+pub const ticks_per_month = ticks_per_year / 12
 pub const last_tick = years * ticks_per_year
 
 const first_supply = 24

@@ -31,6 +31,16 @@ pub data Deaths {
 
 pub spec fn Deaths.total(self) -> Int { @heat + @no_oxygen + @hunger + @crabs + @rock }
 
+pub fn Deaths.since(self, earlier: Deaths) -> Deaths {
+  Deaths {
+    heat: @heat - earlier.heat,
+    no_oxygen: @no_oxygen - earlier.no_oxygen,
+    hunger: @hunger - earlier.hunger,
+    crabs: @crabs - earlier.crabs,
+    rock: @rock - earlier.rock,
+  }
+}
+
 pub type Colony {
   pub readonly worms: Map<Spot, Worm> = Map(),
   pub readonly settled: Size = 0,

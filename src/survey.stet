@@ -1,0 +1,85 @@
+// A plan of moves, and what would come of it. The moves are made in a copy of the game, and the
+// forecast is that copy played on, so no rule is written a second time here.
+import ./calendar { ticks_per_month }
+import ./colony { Deaths }
+import ./grid { Spot }
+import ./world { World }
+
+const last_month = 6
+
+type Month = Int where 0 <= it <= last_month
+
+// `stages` has the game as it is now, and then as each move leaves it. The forecasts have the game
+// in each month. They're kept, since every frame needs them.
+pub type Survey {
+  pub readonly month: Month = 3,
+  stages: List<World>,
+  with_plan: List<World>,
+  with_no_move: List<World>,
+}
+
+pub fn Survey.new(now: World) -> Survey {
+  months = months_from(now)
+  Survey { stages: [now], with_plan: months, with_no_move: months }
+}
+
+// Returns this world, and then what it has become after each month.
+fn months_from(start: World) -> List<World> {
+  var months: List<World> = [start]
+  for month in 0..last_month { months.push(a_month_after(months[month])) }
+  months
+}
+
+fn a_month_after(start: World) -> World {
+  var world = start
+  for _ in 0..ticks_per_month { _ = world.step() }
+  world
+}
+
+pub fn Survey.moves(self) -> Size { @stages.size - 1 }
+
+// The game at the present tick, as the plan leaves it.
+pub fn Survey.planned(self) -> read World { @stages[@moves()] }
+
+pub fn Survey.forecast(self) -> read World { @with_plan[@month] }
+
+pub fn Survey.forecast_with_no_move(self) -> read World { @with_no_move[@month] }
+
+// What happens to the worms between now and the month that's shown.
+pub data Turnover { settled: Int, deaths: Deaths }
+
+// It counts from before the plan's moves, since a drill can kill.
+pub fn Survey.turnover(self) -> Turnover {
+  now = @stages[0].colony
+  then = @forecast().colony
+  Turnover { settled: then.settled - now.settled, deaths: then.deaths.since(now.deaths) }
+}
+
+// The month stops at the nearest and the furthest.
+pub fn Survey.move_month(edit self, step: Int) { @month = (@month + step).clamp(0, last_month) }
+
+// Returns the new vent's mouth.
+pub fn Survey.drill(edit self, aim: Spot) -> Spot {
+  var world = copy @planned()
+  mouth = world.drill(aim)
+  @add_stage(world)
+  mouth
+}
+
+pub fn Survey.plug(edit self, aim: Spot) {
+  var world = copy @planned()
+  world.plug(aim)
+  @add_stage(world)
+}
+
+fn Survey.add_stage(edit self, take world: World) {
+  @with_plan = months_from(world)
+  @stages.push(world)
+}
+
+// An empty plan has no move to take back.
+pub fn Survey.take_back(edit self) {
+  if @moves() == 0 { return }
+  @with_plan = months_from(@stages[@moves() - 1])
+  _ = @stages.pop()
+}
