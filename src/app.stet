@@ -2,16 +2,19 @@
 import ./chimney { has_drilled, has_plugged }
 import ./grid { Spot, height, width }
 import ./palette { layer_name }
+import ./survey { Survey }
 import ./terrain { first_summit }
 import ./world { World }
 
 pub type Screen = help(came_from: Screen) | sea | layers(selected: Size)
 
+// While there's a survey, it takes the sea's place on the screen.
 pub data App {
   seed: u32,
   world: World,
   cursor: Spot,
   screen: Screen = :help(:sea),
+  survey: Survey? = none,
   is_paused: Bool = false,
   is_fast: Bool = false,
   is_asking_to_quit: Bool = false,
@@ -40,7 +43,21 @@ pub fn App.start_next_game(edit self) {
 
 // Time passes only while the player is watching the sea.
 pub fn App.is_running(self) -> Bool {
-  @screen is :sea and not @is_paused and not @is_asking_to_quit and not @world.is_over()
+  @screen is :sea
+    and @survey is none
+    and not @is_paused
+    and not @is_asking_to_quit
+    and not @world.is_over()
+}
+
+// The world that the next move would be made in, which has any moves that are planned.
+pub fn App.present(self) -> read World {
+  if @survey is some(survey) { survey.planned() } else { @world }
+}
+
+// The world that the scene and the instruments show.
+pub fn App.shown(self) -> read World {
+  if @survey is some(survey) { survey.forecast() } else { @world }
 }
 
 // Returns whether to quit now. If there's a game to lose, the first request only asks.
@@ -73,15 +90,15 @@ pub fn App.move_cursor(edit self, right: Int, up: Int) {
 
 // Jumps to the next open vent, or to the previous one if `step` is -1.
 pub fn App.jump_to_vent(edit self, step: Int) {
-  vents = @world.chimney.vents.open
-  next = if @world.chimney.vent_near(@cursor) is some(index) { index + step } else { 0 }
+  vents = @present().chimney.vents.open
+  next = if @present().chimney.vent_near(@cursor) is some(index) { index + step } else { 0 }
   @cursor = vents[next.floor_mod(vents.size)].mouth
 }
 
 pub fn App.jump_to_crack(edit self) {
-  claim @world.chimney.crack is none or @world.chimney.is_cracked_at(@cursor)
+  claim @present().chimney.crack is none or @present().chimney.is_cracked_at(@cursor)
 
-  if @world.chimney.crack is some(crack) { @cursor = crack.neck[0] }
+  if @present().chimney.crack is some(crack) { @cursor = crack.neck[0] }
 }
 
 pub fn App.drill(edit self) {
@@ -105,6 +122,31 @@ pub fn App.plug(edit self) {
     return
   }
 
+  @announce_layer()
+}
+
+pub fn App.open_survey(edit self) {
+  if not @world.is_over() { @survey = Survey.new(@world) }
+}
+
+pub fn App.plan_drill(edit self) {
+  edit survey = @survey else panic("only the survey plans")
+  @cursor = survey.drill(@cursor) catch refusal {
+    survey.refusal = refusal
+    return
+  }
+}
+
+pub fn App.plan_plug(edit self) {
+  edit survey = @survey else panic("only the survey plans")
+  survey.plug(@cursor) catch refusal { survey.refusal = refusal }
+}
+
+// No time has passed, so the survey's copy is the game with those moves made.
+pub fn App.make_plan(edit self) {
+  survey = @survey.take() else panic("only the survey plans")
+  if survey.moves() == 0 { return }
+  @world = copy survey.planned()
   @announce_layer()
 }
 

@@ -15,10 +15,12 @@ const bore_bar_width = 10
 
 pub fn show(app: App) {
   ui.column(width: :fixed(width), children: () => {
-    ui.column(() => probe(app))
-    warning = if app.world.chimney.crack is none { "" } else { "Cracking! Press c" }
+    ui.column(() => probe(app.shown(), app.cursor))
+
+    // This names a key, so it goes by the chimney that the key acts on.
+    warning = if app.present().chimney.crack is none { "" } else { "Cracking! Press c" }
     ui.label(warning, style: Style { ..inked(palette.hot), bold: true })
-    ui.column(() => vent_list(app.world, app.cursor))
+    ui.column(() => vent_list(app.shown(), app.present(), app.cursor))
   })
 }
 
@@ -29,9 +31,9 @@ pub fn line(take runs: List<Run>) { ui.styled_text(runs, wraps: false) }
 fn inked(color: Rgb) -> Style { Style { color: color.color() } }
 
 // Always four rows, so that what's below doesn't jump as the cursor moves.
-fn probe(app: App) {
-  if app.world.chimney.terrain.at(app.cursor) is some(rock) { return rock_probe(app.world, rock) }
-  reading = app.world.water.reading(app.cursor)
+fn probe(world: World, cursor: Spot) {
+  if world.chimney.terrain.at(cursor) is some(rock) { return rock_probe(world, rock) }
+  reading = world.water.reading(cursor)
   verdict = reading.verdict()
   ui.label("Water: {verdict.title}", style: Style {
     ..inked(palette.of_verdict(verdict)),
@@ -67,9 +69,10 @@ fn rock_probe(world: World, rock: Rock) {
   })
 }
 
-fn vent_list(world: World, cursor: Spot) {
+// `world` may be a forecast. The bits, and the vent that a plug would go in, are the present's.
+fn vent_list(world: World, present: World, cursor: Spot) {
   vents = world.chimney.vents
-  bits = " ●".repeat(world.bits()) + " ○".repeat(max_bits - world.bits())
+  bits = " ●".repeat(present.bits()) + " ○".repeat(max_bits - present.bits())
   ui.label("Drill bits{bits}")
   line([
     Run { text: "Supply {vents.supply}", style: Style { bold: true } },
@@ -78,7 +81,8 @@ fn vent_list(world: World, cursor: Spot) {
     },
   ])
   ui.label("vent flow  opening", style: Style { dim: true })
-  for index, vent in vents.open { vent_row(vent, world.chimney.vent_near(cursor) == index) }
+  aimed_at = present.chimney.vent_near(cursor).map(index => present.chimney.vents.open[index].id)
+  for vent in vents.open { vent_row(vent, aimed_at == vent.id) }
 }
 
 fn vent_row(vent: Vent, is_aimed_at: Bool) {

@@ -1,6 +1,7 @@
 // A plan of moves, and what would come of it. The moves are made in a copy of the game, and the
 // forecast is that copy played on, so no rule is written a second time here.
 import ./calendar { ticks_per_month }
+import ./chimney { Refusal }
 import ./colony { Deaths }
 import ./grid { Spot }
 import ./world { World }
@@ -13,6 +14,7 @@ type Month = Int where 0 <= it <= last_month
 // in each month. They're kept, since every frame needs them.
 pub type Survey {
   pub readonly month: Month = 3,
+  pub refusal: Refusal? = none,  // why the latest move wasn't added
   stages: List<World>,
   with_plan: List<World>,
   with_no_move: List<World>,
@@ -75,6 +77,7 @@ pub fn Survey.plug(edit self, aim: Spot) {
 fn Survey.add_stage(edit self, take world: World) {
   @with_plan = months_from(world)
   @stages.push(world)
+  @refusal = none
 }
 
 // An empty plan has no move to take back.
@@ -82,4 +85,5 @@ pub fn Survey.take_back(edit self) {
   if @moves() == 0 { return }
   @with_plan = months_from(@stages[@moves() - 1])
   _ = @stages.pop()
+  @refusal = none
 }

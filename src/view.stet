@@ -32,6 +32,7 @@ pub fn show(edit app: App, support: ColorSupport) {
     title_bar(app)
     match copy app.screen {
       :help(came_from) => help_screen(edit app, came_from)
+      :sea if app.survey is not none => survey_screen(edit app, support)
       :sea => sea_screen(edit app, support)
       :layers(selected) => layers_screen(edit app, selected, support)
     }
@@ -77,18 +78,22 @@ fn quit_question(edit app: App) {
 
 fn help_screen(edit app: App, came_from: Screen) {
   help.show()
-  key_hints([("space", if came_from is :sea { "dive" } else { "back" }), ("q", "quit")])
+  is_diving = came_from is :sea and app.survey is none
+  key_hints([("space", if is_diving { "dive" } else { "back" }), ("q", "quit")])
   for key in [Key.char(' '), :char('?'), :enter, :escape] {
     if ui.is_pressed(key) { app.screen = came_from }
   }
 }
 
-fn sea_screen(edit app: App, support: ColorSupport) {
+fn scene_and_panel(app: App, support: ColorSupport) {
   ui.row(height: :fill, gap: 1, () => {
-    ui.canvas((edit frame) => scene.draw(edit frame, app.world, app.cursor, support))
+    ui.canvas((edit frame) => scene.draw(edit frame, app.shown(), app.cursor, support))
     panel.show(app)
   })
+}
 
+fn sea_screen(edit app: App, support: ColorSupport) {
+  scene_and_panel(app, support)
   status_line(app.world, app.notice)
   key_hints([
     ("arrows", "move"),
@@ -101,15 +106,45 @@ fn sea_screen(edit app: App, support: ColorSupport) {
     ("q", "quit"),
   ])
 
-  move_keys(edit app)
-  if ui.is_pressed(:tab) { app.jump_to_vent(1) }
-  if ui.is_pressed(:tab, mods: :shift) { app.jump_to_vent(-1) }
-  if ui.is_pressed(:char('c')) { app.jump_to_crack() }
+  cursor_keys(edit app)
   if ui.is_pressed(:char('d')) { app.drill() }
   if ui.is_pressed(:char('p')) { app.plug() }
   if ui.is_pressed(:char(' ')) { app.is_paused = not app.is_paused }
   if ui.is_pressed(:char('f')) { app.is_fast = not app.is_fast }
   if ui.is_pressed(:char('v')) { app.show_layers() }
+  if ui.is_pressed(:char('s')) { app.open_survey() }
+}
+
+fn survey_screen(edit app: App, support: ColorSupport) {
+  scene_and_panel(app, support)
+  ui.label(app.survey?.refusal?.message else "")
+  key_hints([
+    ("d", "drill"),
+    ("p", "plug"),
+    ("backspace", "undo"),
+    (", .", "month"),
+    ("enter", "make"),
+    ("esc", "drop"),
+    ("?", "help"),
+    ("q", "quit"),
+  ])
+
+  if edit app.survey is some(survey) {
+    if ui.is_pressed(:backspace) { survey.take_back() }
+    if ui.is_pressed(:char('.')) { survey.move_month(1) }
+    if ui.is_pressed(:char(',')) { survey.move_month(-1) }
+    if survey.refusal is some(refusal)
+        and not app.is_asking_to_quit
+        and ui.after("survey {refusal.name}", notice_time) {
+      survey.refusal = none
+    }
+  }
+
+  cursor_keys(edit app)
+  if ui.is_pressed(:char('d')) { app.plan_drill() }
+  if ui.is_pressed(:char('p')) { app.plan_plug() }
+  if ui.is_pressed(:enter) { app.make_plan() }
+  if ui.is_pressed(:escape) or ui.is_pressed(:char('s')) { app.survey = none }
 }
 
 fn layers_screen(edit app: App, selected: Size, support: ColorSupport) {
@@ -172,7 +207,11 @@ fn title_bar(app: App) {
     ui.label("Year {app.world.year()}/{calendar.years}")
     ui.label("Worm-years {app.world.worm_years()}")
     ui.spacer()
-    if app.is_paused {
+    if app.survey is some(survey) {
+      ui.label("SURVEY +{survey.month.with_noun("month", "months")}", style: Style {
+        reverse: true,
+      })
+    } else if app.is_paused {
       ui.label(" PAUSED ", style: Style { reverse: true })
     } else if app.is_fast {
       ui.label("FAST")
@@ -180,7 +219,7 @@ fn title_bar(app: App) {
   })
 }
 
-fn move_keys(edit app: App) {
+fn cursor_keys(edit app: App) {
   for move in Move.all {
     if ui.is_pressed(move.arrow) { app.move_cursor(move.across, move.rise) }
     if ui.is_pressed(:char(move.letter)) { app.move_cursor(move.across, move.rise) }
@@ -188,4 +227,8 @@ fn move_keys(edit app: App) {
       app.move_cursor(move.across * long_move, move.rise * long_move)
     }
   }
+
+  if ui.is_pressed(:tab) { app.jump_to_vent(1) }
+  if ui.is_pressed(:tab, mods: :shift) { app.jump_to_vent(-1) }
+  if ui.is_pressed(:char('c')) { app.jump_to_crack() }
 }

@@ -32,6 +32,8 @@ fn expect_same(app: App, was: App) {
   expect (app.seed, app.cursor, app.screen) == (was.seed, was.cursor, was.screen)
   expect (app.is_paused, app.is_fast, app.notice) == (was.is_paused, was.is_fast, was.notice)
   expect app.is_asking_to_quit == was.is_asking_to_quit
+  expect app.survey.map(plan => (plan.moves(), plan.month))
+    == was.survey.map(plan => (plan.moves(), plan.month))
   expect app.world.tick == was.world.tick and app.world.bits() == was.world.bits()
   expect app.world.chimney == was.world.chimney and app.world.colony == was.world.colony
 }
@@ -430,4 +432,210 @@ test "peeling a tower keeps some of each layer in sight, on a screen of any shap
     expect tower.any(mark => shades.has(mark.style.color) or shades.has(mark.style.background))
     _ = player.press("j")
   }
+}
+
+const backspace = "\x7f"
+const enter = "\r"
+const escape = "\x1b"
+
+fn Player.on_seed_5() -> Player {
+  Player { ..Player.new(), app: App { ..App.new(5), screen: :sea } }
+}
+
+fn Player.press_at(edit self, x: Int, y: Int, keys: Str) -> Text {
+  @app.cursor = Spot { x, y }
+  @press(keys)
+}
+
+// Drills on each side and plugs A, or plans to.
+fn Player.play_opening(edit self) -> Text {
+  _ = @press_at(20, 3, "d")
+  _ = @press_at(36, 3, "d")
+  @press("\tp")
+}
+
+fn Player.skip(edit self, ticks: Int) {
+  for _ in 0..ticks { @app.step() }
+}
+
+fn Player.final_result(edit self) -> Text {
+  while @app.is_running() { @app.step() }
+  ending.summary(@app.world)
+}
+
+fn Player.scene(edit self) -> List<List<Mark>> {
+  marks_of(@frame())[1..22].map(row => copy row[..grid.width])
+}
+
+test "the survey opens three months ahead, and every month has the bits that the plan leaves" {
+  var player = Player.on_seed_5()
+  expect player.press("s").contains("SURVEY +3 months")
+  _ = player.play_opening()
+  screen = player.press(",,,,")
+  expect screen.contains("SURVEY +0 months") and not screen.contains(" A  ")
+  expect screen.contains(" B     12") and screen.contains(" C     12")
+  expect player.scene()[17][20].glyph == 'B' and player.scene()[17][37].glyph == 'C'
+  for month in ["1 month", "2 months", "3 months", "4 months", "5 months", "6 months", "6 months"] {
+    expect player.press(".").contains("SURVEY +{month}\n")
+    expect player.press("").contains("Drill bits ● ○ ○")
+  }
+
+  undone = player.press(",,,{backspace}")
+  for name in "ABC".chars { expect undone.contains("{name}      8") }
+  expect player.press(backspace).contains("Drill bits ● ● ○")
+  expect player.press("{escape}s").contains("SURVEY +3 months")
+  expect player.press(".ss").contains("SURVEY +3 months")
+}
+
+test "a plan that's dropped leaves no trace" {
+  set_time_limit(120s)
+  var player = Player.on_seed_5()
+  before = player.app
+  _ = player.press("s")
+  _ = player.play_opening()
+  cursor = player.app.cursor
+  expect player.press(",,,......{each(escape, "s")}").contains("Drill bits ● ● ●")
+  expect_same(player.app, App { ..before, cursor })
+  expect player.app.world.chimney.vents.open.size == 1 and player.app.world.chimney.layers.size == 3
+  _ = player.press("q")
+  expect player.session.has_quit()
+  expect player.final_result() == "A lonely smoker: 118 worm-years, and 17 worms at the peak."
+}
+
+test "Enter makes the plan just as the sea's keys would, and the forecast then comes true" {
+  set_time_limit(120s)
+  var player = Player.on_seed_5(), direct = Player.on_seed_5()
+  _ = player.press("s")
+  _ = player.play_opening()
+  forecast = player.scene()
+  expect player.press(enter) == direct.play_opening()
+  expect_same(player.app, direct.app)
+  expect player.app.world.chimney.layers[3..].map(layer => layer.cause.title())
+    == ["drilled B", "drilled C", "plugged A"]
+  player.wait(60)
+  expect player.scene() == forecast
+  for result in [player.final_result(), direct.final_result()] {
+    expect result == "A few brave tufts: 134 worm-years, and 21 worms at the peak."
+  }
+}
+
+test "the title bar stays in the present while the supply, the vents and the probe look ahead" {
+  var player = Player.on_seed_5()
+  _ = player.play_opening()
+  player.skip(200)
+  before = player.app
+  screen = player.press("s.....")
+  expect screen.contains("Worms 14  Year 1/15  Worm-years {before.world.worm_years()} ")
+  expect screen.contains("SURVEY +6 months") and screen.contains("Supply 20,")
+  expect screen.contains("B     10") and screen.contains("C     10")
+  probe = player.press_at(20, 5, "").lines()[1..5].join("\n")
+  _ = player.press(enter)
+  expect_same(player.app, App { ..before, cursor: player.app.cursor })
+  expect not player.press("").contains(probe)
+  player.skip(120)
+  expect player.press("").contains(probe)
+}
+
+test "a planned move that's refused says why, until the plan changes or a while has passed" {
+  var player = Player.on_seed_5()
+  last_vent = "That's the last vent, and the water has to get out. Drill another first."
+  no_bit = "You have no drill bit left. Another is on its way."
+  expect player.press("s\tp").contains(last_vent)
+  expect not player.press("ddd").contains(last_vent)
+  expect player.press("...d").contains(no_bit) and player.app.survey?.moves() == 3
+  expect not player.press(backspace).contains(no_bit)
+  expect not player.press("d").contains(no_bit) and player.app.survey?.moves() == 3
+  expect player.press("d").contains(no_bit)
+  player.session.advance(notice_time)
+  expect not player.press("").contains(no_bit)
+  expect not player.press("d{escape}").contains(no_bit)
+}
+
+test "time stops in the survey, whatever is pressed, and then goes on as it was" {
+  var player = Player.on_seed_5()
+  (keys, ticks) = each(("", 1), (" ", 0), ("f", 3))
+  _ = player.press("{keys}s")
+  surveying = player.app
+  screen = player.press("")
+  for key in [" ", "f", "v", "n"] {
+    expect player.press(key) == screen
+    player.wait(2)
+    expect_same(player.app, surveying)
+  }
+
+  _ = player.press(each(enter, escape, "s"))
+  for _ in 0..25 {
+    player.session.advance(5ms)
+    _ = player.press("")
+  }
+
+  expect player.app.world.tick == ticks
+}
+
+test "the help and the question come back to the same plan, and quitting prints the real tower" {
+  var player = Player.on_seed_5()
+  player.skip(300)
+  tower = ending.portrait(player.app.world, 5, :true_color)
+  screen = player.press("sd\tp..")
+  surveying = player.app
+  expect screen.contains("SURVEY +5 months") and surveying.survey?.moves() == 2
+  for leave in [" ", "?", enter, escape] {
+    expect player.press("?").contains("Tube worms need") and player.press(leave) == screen
+  }
+
+  expect player.press("q").contains(question) and player.press("d") == screen
+  expect_same(player.app, surveying)
+  _ = player.press("qq")
+  expect player.session.has_quit() and ending.portrait(player.app.world, 5, :true_color) == tower
+}
+
+test "a forecast of the end doesn't end the game, and the survey doesn't open after it" {
+  set_time_limit(120s)
+  var player = Player.on_seed_5()
+  player.skip(3570)
+  screen = player.press("s")
+  expect screen.contains("SURVEY") and not screen.contains("at the peak")
+  expect player.press("n") == screen
+  _ = player.press(escape)
+  player.wait(29)
+  expect not player.app.world.is_over()
+  player.wait(1)
+  for keys in ["s", "vs"] {
+    expect player.press(keys).contains("at the peak") and player.app.survey is none
+  }
+}
+
+test "Tab, c, d and p act on the present chimney as the plan leaves it, whichever month is shown" {
+  var player = Player.new()
+  while player.app.world.chimney.crack is none { player.app.step() }
+  _ = player.press("s...")
+  expect player.app.shown().chimney.crack is none
+  expect player.app.shown().chimney.vents.open[0].mouth
+    != player.app.world.chimney.vents.open[0].mouth
+  var direct = Player { ..Player.new(), app: App { ..player.app, survey: none } }
+  for key in ["\t", "c", "d", "\x1b[Z", "\t", "J", "\t", "p"] {
+    expect player.press(key).contains("Cracking! Press c")
+    _ = direct.press(key)
+    expect player.app.cursor == direct.app.cursor
+    expect player.app.present().chimney == direct.app.world.chimney
+  }
+
+  expect player.app.survey?.moves() == 2
+}
+
+test "the vent that's marked in a forecast is the one that p would plug" {
+  var player = Player.on_seed_5()
+  _ = player.press("d")
+  while player.app.world.chimney.vents.open[0].bore > 60 { player.app.step() }
+  _ = player.press("d")
+  _ = player.press("s...")
+  expect player.app.shown().chimney.vents.open[0].name() != 'A'
+  for vent in copy player.app.world.chimney.vents.open {
+    marked = player.press_at(vent.mouth.x, vent.mouth.y, "").cut_text("›").1
+    is_listed = player.app.shown().chimney.vents.open.any(other => other.id == vent.id)
+    expect marked.map(rest => rest.starts_with("{vent.name()}"))
+      == if is_listed { true } else { none }
+  }
+
+  expect player.press("").contains("›C")
 }
