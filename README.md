@@ -23,6 +23,7 @@ With 16, the band is blue, the core is yellow, foodless water is black and the s
 | `p` | Plug the vent at the cursor |
 | Tab, Shift-Tab | Jump from vent to vent |
 | `c` | Jump to a cracking spire |
+| `s` | Survey a plan before you make it |
 | Space, `f` | Pause, or go fast |
 | `v` | View the layers, and peel them with the arrows |
 | `?` | Help |
@@ -31,6 +32,18 @@ With 16, the band is blue, the core is yellow, foodless water is black and the s
 
 For a good start, drill low on each side and then plug the top, so that the old chimney stands
 between two plumes.
+
+### The survey
+Time stops, and `d` and `p` add moves to a plan. The screen shows the game as it will be in three
+months if you make those moves now, and no others. Beside it are the worms alive, those in good
+water and the free homes, with the plan and with no move, and how many will settle and die.
+
+| Key | What it does |
+|-|-|
+| `.` `,` | Look a month further or nearer, from 0 to 6 |
+| Backspace | Take back the last move |
+| Enter | Make the plan's moves |
+| Esc, `s` | Drop the plan |
 
 ## What's proved
 These hold for every seed and every series of moves. Each is about a tick or a move that finishes,

@@ -24,12 +24,15 @@ fn legend() {
   entry("•╻♦", palette.worm, "a larva, a young worm and an adult. A fading ◊ is dying")
   entry(" ж ", palette.crab, "a crab, which grazes on worms but won't cross warm water")
   entry("/\\/", palette.white, "a crack in an old spire. Drill there, or it topples")
+  entry("∘ × ▓", palette.white, "where you drilled, where you plugged, and a fallen spire's rubble")
 }
 
 fn keys() {
   entry("arrows", palette.white, "move the cursor, as do h j k l, or H J K L to go further")
   entry("d", palette.white, "drill a vent in the nearest wall. Try low on the chimney")
   entry("p", palette.white, "plug the vent at the cursor")
+  entry("s", palette.white, "survey a plan of d and p moves. Change the month with , and .")
+  entry("enter", palette.white, "make the plan. Backspace undoes a move, and esc or s drops it all")
   entry("tab, c", palette.white, "jump to the next vent, or to a crack")
   entry("space, f", palette.white, "pause, or go fast. You can drill and plug while paused")
   entry("v", palette.white, "view the tower's layers, one for each thing that you tried")

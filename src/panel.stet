@@ -5,6 +5,7 @@ import ./app { App }
 import ./grid { Spot }
 import ./habitat { Reading, max_heat, min_oxygen, min_sulfide }
 import ./palette { Rgb }
+import ./survey { Survey, Turnover }
 import ./terrain { Rock }
 import ./vents { Vent, full_bore }
 import ./world { World, max_bits }
@@ -20,7 +21,11 @@ pub fn show(app: App) {
     // This names a key, so it goes by the chimney that the key acts on.
     warning = if app.present().chimney.crack is none { "" } else { "Cracking! Press c" }
     ui.label(warning, style: Style { ..inked(palette.hot), bold: true })
-    ui.column(() => vent_list(app.shown(), app.present(), app.cursor))
+
+    // In the survey, the vents get the room that the outlook leaves.
+    height: ui.Length = if app.survey is none { :auto } else { :fill }
+    ui.column(height: height, () => vent_list(app.shown(), app.present(), app.cursor))
+    if app.survey is some(survey) { ui.column(() => outlook(survey)) }
   })
 }
 
@@ -96,4 +101,36 @@ fn vent_row(vent: Vent, is_aimed_at: Bool) {
     Run { text: "■".repeat(filled), style: inked(palette.hot) },
     Run { text: "·".repeat(bore_bar_width - filled), style: Style { dim: true } },
   ])
+}
+
+// Nine rows, which leaves room for four vents on a screen of 24. It needs no color.
+fn outlook(survey: Survey) {
+  planned = survey.forecast().census()
+  unplanned = survey.forecast_with_no_move().census()
+  counts_heading("Plan of", "with", "no")
+  counts_heading(survey.moves().with_noun("move", "moves"), "plan", "move")
+  counts_row("Worms alive", planned.alive, unplanned.alive)
+  counts_row("In good water", planned.in_good_water, unplanned.in_good_water)
+  counts_row("Free homes", planned.free_homes, unplanned.free_homes)
+
+  Turnover { settled, deaths } = survey.turnover()
+  heading("With plan, {settled} settle")
+  ui.label("Die of:    {toll("heat", deaths.heat, 12)}")
+  ui.label("{toll("hunger", deaths.hunger, 9)}  {toll("no oxygen", deaths.no_oxygen, 12)}")
+  ui.label("{toll("crabs", deaths.crabs, 9)}  {toll("rock", deaths.rock, 12)}")
+}
+
+fn counts_heading(title: Str, left: Str, right: Str) {
+  line([
+    Run { text: title.pad_end(13), style: Style { bold: true } },
+    Run { text: left.pad_start(5) + right.pad_start(5), style: Style { dim: true } },
+  ])
+}
+
+fn counts_row(title: Str, with_plan: Size, with_no_move: Size) {
+  ui.label(title.pad_end(13) + "{with_plan}".pad_start(5) + "{with_no_move}".pad_start(5))
+}
+
+fn toll(cause: Str, worms: Int, columns: Size) -> Text {
+  cause + "{worms}".pad_start(columns - cause.size)
 }

@@ -96,10 +96,10 @@ fn sea_screen(edit app: App, support: ColorSupport) {
   scene_and_panel(app, support)
   status_line(app.world, app.notice)
   key_hints([
-    ("arrows", "move"),
     ("tab", "vent"),
     ("d", "drill"),
     ("p", "plug"),
+    ("s", "survey"),
     ("space", "pause"),
     ("v", "layers"),
     ("?", "help"),

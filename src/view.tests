@@ -231,6 +231,23 @@ test "the game begins with help that fits the screen, and ? brings it back" {
   expect player.press("?") == page
 }
 
+test "the help explains the survey's keys and the marks in the rock" {
+  var player = Player.new()
+  page = player.press("?")
+  for words in ["s         survey", "with , and .", "enter", "Backspace", "esc", "∘ × ▓"] {
+    expect page.contains(words)
+  }
+}
+
+test "the key lines give the survey's keys, and fit" {
+  var player = Player.new()
+  expect player.press("").lines()[23]
+    == "tab vent  d drill  p plug  s survey  space pause  v layers  ? help  q quit"
+  expect player.press("s").lines()[23]
+    == "d drill  p plug  backspace undo  , . month  enter make  esc drop  ? help  q quit"
+  expect player.press("?").lines()[23] == "space back  q quit"
+}
+
 test "? opens the help from the layers, and space goes back to the same layer" {
   var player = Player.new()
   expect player.press("dvjj").contains("Layer 2 is bright sphalerite.")
@@ -638,4 +655,74 @@ test "the vent that's marked in a forecast is the one that p would plug" {
   }
 
   expect player.press("").contains("›C")
+}
+
+// The survey's counts, from the foot of the panel.
+fn Player.outlook(edit self) -> List<Text> {
+  marks_of(@frame())[13..22].map(row => row[grid.width + 1..].map(mark => "{mark.glyph}").join(""))
+}
+
+test "the survey gives the plan's size, both sets of counts, and who settles and dies" {
+  var player = Player.on_seed_5()
+  _ = player.play_opening()
+  player.skip(240)
+  _ = player.press_at(33, 5, "sd")
+  expect player.outlook() == [
+    "Plan of       with   no",
+    "1 move        plan move",
+    "Worms alive     11   15",
+    "In good water    8   13",
+    "Free homes       2    5",
+    "With plan, 5 settle    ",
+    "Die of:    heat       2",
+    "hunger  0  no oxygen  0",
+    "crabs   3  rock       3",
+  ]
+}
+
+test "with an empty plan, both sets of counts are the same" {
+  var player = Player.on_seed_5()
+  _ = player.play_opening()
+  player.skip(200)
+  _ = player.press("s.....")
+  expect player.outlook()[1..] == [
+    "0 moves       plan move",
+    "Worms alive     16   16",
+    "In good water   13   13",
+    "Free homes       5    5",
+    "With plan, 9 settle    ",
+    "Die of:    heat       0",
+    "hunger  2  no oxygen  0",
+    "crabs   3  rock       2",
+  ]
+}
+
+test "late in a crowded game, the survey fits 80 by 24 with four vents, and needs no color" {
+  set_time_limit(120s)
+  var player = Player.on_seed_5()
+  while player.app.world.year() < 13 {
+    player.app.step()
+    if player.app.world.tick % 120 == 0 {
+      player.app.cursor = Spot { x: if player.app.world.tick % 240 == 0 { 20 } else { 36 }, y: 5 }
+      player.app.drill()
+    }
+  }
+
+  screen = player.press("s")
+  vents = player.app.shown().chimney.vents.open
+  expect vents.size > 4 and player.app.world.worm_years() >= 100
+  for vent in vents[..4] {
+    expect screen.contains("{vent.name()}{"{vent.flow}".pad_start(7)}  ■")
+  }
+
+  expect screen.contains("Worm-years {player.app.world.worm_years()} ")
+  expect screen.contains("SURVEY +3 months") and screen.contains("? help  q quit")
+
+  // Only the list of vents is cut short.
+  expect screen.count("…") == 1 and player.outlook()[8].starts_with("crabs")
+  for row in marks_of(player.frame())[13..22] {
+    for mark in row[grid.width..] {
+      expect mark.style.color is :usual and mark.style.background is :usual
+    }
+  }
 }
