@@ -726,3 +726,55 @@ test "late in a crowded game, the survey fits 80 by 24 with four vents, and need
     }
   }
 }
+
+// In year 2, with a drill and a plug planned.
+fn Player.surveying() -> Player {
+  var player = Player.on_seed_5()
+  player.skip(300)
+  _ = player.press("sd\tp")
+  expect player.app.survey?.moves() == 2
+  player
+}
+
+test "in the survey, no key but Enter touches the game, and none that declines to quit the plan" {
+  set_time_limit(120s)
+  start = Player.surveying().app
+  var expected = copy start.world
+  for _ in 0..10 { _ = expected.step() }
+  for key in every_key() {
+    var player = Player { app: start, session: ui.Session.new((80, 24)) }
+    before = player.press("")
+    if key != "q" {
+      expect player.press("q").contains(question) and player.press(key) == before
+      expect_same(player.app, start)
+    }
+
+    _ = player.press(key)
+    expect not player.session.has_quit()
+    if key == enter {
+      expect player.app.world.chimney == start.present().chimney
+      continue
+    }
+
+    // Larvae swim at random, so they'd show it if the survey had used up any of the game's luck.
+    for _ in 0..10 { _ = player.app.world.step() }
+    expect player.app.world.larvae == expected.larvae
+    expect player.app.world.chimney == expected.chimney
+    expect player.app.world.bits() == expected.bits()
+  }
+}
+
+test "every key works in the survey, on a screen of any size" {
+  set_time_limit(120s)
+  start = Player.surveying().app
+  for size in [(0, 0), (1, 1), (24, 4), (25, 5), (80, 2), (2, 40), (300, 100)] {
+    var player = Player { app: start, session: ui.Session.new(size) }
+    _ = player.press("")
+    for event in player.session.active_events() {
+      player.session.send_event(event)
+      frame = player.frame()
+      expect (frame.columns, frame.rows) == size
+      player.app = start
+    }
+  }
+}

@@ -33,6 +33,16 @@ fn main() {
   // Time passes by itself, and quickly after f.
   terminal.add("f".bytes)
   wait_for(terminal, edit screen, "Year 2/15")
+
+  // A plan of two drills, of which one is taken back and the other is made.
+  terminal.add("sdd...".bytes)
+  wait_for(terminal, edit screen, "SURVEY +6 months")
+  wait_for(terminal, edit screen, "2 moves")
+  terminal.add("\x7f".bytes)
+  wait_for(terminal, edit screen, "1 move ")
+  terminal.add("\r".bytes)
+  wait_for(terminal, edit screen, "You drilled C")
+
   terminal.add("v".bytes)
   wait_for(terminal, edit screen, "year 1  drilled B")
   terminal.add("q".bytes)
