@@ -130,7 +130,8 @@ fn survey_screen(edit app: App, support: ColorSupport) {
   ])
 
   if edit app.survey is some(survey) {
-    if ui.is_pressed(:backspace) { survey.take_back() }
+    // Some terminals send Ctrl-H for Backspace.
+    if ui.is_pressed(:backspace) or ui.is_pressed(:char('h'), mods: :ctrl) { survey.take_back() }
     if ui.is_pressed(:char('.')) { survey.move_month(1) }
     if ui.is_pressed(:char(',')) { survey.move_month(-1) }
     if survey.refusal is some(refusal)

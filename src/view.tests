@@ -504,6 +504,11 @@ test "the survey opens three months ahead, and every month has the bits that the
   expect player.press(".ss").contains("SURVEY +3 months")
 }
 
+test "Backspace takes back a move, whichever byte the terminal sends for it" {
+  var player = Player.on_seed_5()
+  expect player.press("sdd{each(backspace, "\x08")}").contains("1 move ")
+}
+
 test "a plan that's dropped leaves no trace" {
   set_time_limit(120s)
   var player = Player.on_seed_5()
