@@ -45,10 +45,11 @@ pub type Basic =
   | bright_white
 
 // A color, and the one that's chosen to stand for it among 16. Taking the nearest would merge the
-// band and the rock with the sea.
-pub data Paint { full: Rgb, basic: Basic }
+// band and the rock with the sea. A terminal with 256 gets its nearest to `for_256`, which is the
+// full color unless that would merge with another.
+pub data Paint { full: Rgb, for_256: Rgb, basic: Basic }
 
-pub fn Rgb.or_basic(self, basic: Basic) -> Paint { Paint { full: self, basic } }
+pub fn Rgb.or_basic(self, basic: Basic) -> Paint { Paint { full: self, for_256: self, basic } }
 
 // Sixteen colors have no shades, so the basic one stays as it is.
 pub fn Paint.shaded(self, other: Rgb, amount: F64) -> Paint {
@@ -56,7 +57,11 @@ pub fn Paint.shaded(self, other: Rgb, amount: F64) -> Paint {
 }
 
 pub fn Paint.color(self, support: ColorSupport) -> tui.Color {
-  if support is :ansi16 { :numbered(u8(Int(@basic))) } else { @full.color() }
+  match support {
+    :ansi16 => :numbered(u8(Int(@basic)))
+    :ansi256 => @for_256.color()
+    :plain | :no_color | :true_color => @full.color()
+  }
 }
 
 pub const abyss = rgb(0x04070f)
@@ -66,6 +71,7 @@ pub const hot = rgb(0xff9a2e)
 pub const smoke = rgb(0x6a6470)
 pub const band = rgb(0x3fd0b0)
 pub const worm = rgb(0xff2028)
+pub const fading_worm = rgb(0xaf0000)
 pub const larva = rgb(0xffb3c4)
 pub const crab = rgb(0xfff3a8)
 pub const white = rgb(0xf4f1e8)

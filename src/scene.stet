@@ -84,7 +84,7 @@ fn Cell.under_cursor(self) -> Text {
 }
 
 fn paint(world: World) -> Picture {
-  var picture = Picture { cells: every_spot.map(spot => water_cell(world, spot)) }
+  var picture = Picture { cells: every_spot.map(spot => backdrop(world, spot)) }
   for spot in every_spot {
     rock = world.chimney.terrain.at(spot) else continue
     paint_rock(edit picture, world.chimney.terrain, spot, rock.form, rock_color(rock, spot))
@@ -155,7 +155,12 @@ fn paint_collapse(edit picture: Picture, chimney: Chimney, tick: Size) {
 fn paint_worm(edit picture: Picture, world: World, spot: Spot, worm: Worm) {
   red = palette.smoke.toward(palette.worm, F64(worm.health) / 120.0)
     .or_basic(if worm.is_well() { :bright_red } else { :red })
-  if not worm.is_adult() { return picture.mark(spot, '╻', red) }
+  if not worm.is_adult() {
+    // Its background is the water's, and among 256 colors a faded red is one of the core's.
+    ink = if worm.is_well() { red } else { Paint { ..red, for_256: palette.fading_worm } }
+    return picture.mark(spot, '╻', ink)
+  }
+
   var head = spot
   if spot.moved(0, 1) is some(above)
       and not world.chimney.terrain.is_rock(above)
@@ -230,13 +235,19 @@ fn open_sea(spot: Spot) -> Cell {
   Cell { glyph: ' ', ink: sea, paper: sea }
 }
 
-fn water_cell(world: World, spot: Spot) -> Cell {
+fn backdrop(world: World, spot: Spot) -> Cell {
   if world.chimney.terrain.is_rock(spot) { return open_sea(spot) }
-  reading = world.water.reading(spot)
+  water_cell(world.water.reading(spot), spot, world.tick)
+}
 
+// Among 256 colors, the tint of any more sulfide than this can be the seafloor's gray.
+const richest_barren_in_256 = 26
+
+fn water_cell(reading: Reading, spot: Spot, tick: Size) -> Cell {
   // The specks in a plume rise, since each row takes its pattern from the one below.
-  speck = grain(spot.x, spot.y - world.tick / 2)
-  tint = water_color(open_sea(spot).paper.full, reading, speck)
+  speck = grain(spot.x, spot.y - tick / 2)
+  sea = open_sea(spot).paper.full
+  tint = water_color(sea, reading, speck)
   match reading.verdict() {
     :tolerable => Cell {
       glyph: '·',
@@ -254,11 +265,12 @@ fn water_cell(world: World, spot: Spot) -> Cell {
       paper: tint.or_basic(:black),
     }
     :barren => {
-      is_snow = grain(spot.x, spot.y + world.tick / 12) > 0.988
+      is_snow = grain(spot.x, spot.y + tick / 12) > 0.988
+      fainter = Reading { ..reading, sulfide: min(reading.sulfide, richest_barren_in_256) }
       Cell {
         glyph: if is_snow { '.' } else { ' ' },
         ink: tint.toward(palette.white, 0.25).or_basic(:gray),
-        paper: tint.or_basic(:black),
+        paper: Paint { full: tint, for_256: water_color(sea, fainter, speck), basic: :black },
       }
     }
   }

@@ -256,8 +256,86 @@ test "with 16 colors, seed 5 can be read at the start and in year 5" {
 
 test "only a terminal with 16 colors gets the basic ones" {
   world = play(300, _ => {})
+  for support in [ColorSupport.plain, :no_color] { expect sea_of(world, support) == sea_of(world) }
   for support in [ColorSupport.plain, :no_color, :ansi256] {
-    expect sea_of(world, support) == sea_of(world)
     expect layers_of(world, 4, support) == layers_of(world, 4)
+  }
+
+  // With 256, just the richest foodless water and the fading young worms have other colors.
+  full = sea_of(world)
+  reduced = sea_of(world, :ansi256)
+  for spot in every_spot {
+    reading = world.water.reading(spot)
+    var style = full.at(spot).style
+    if reading.verdict() is :barren and reading.sulfide > 26 {
+      style.background = reduced.at(spot).style.background
+      expect style.background is :rgb(_, _, _)
+    }
+
+    if full.at(spot).glyph == '╻' and not world.colony.worms[spot].is_well() {
+      style.color = palette.fading_worm.color()
+    }
+
+    expect reduced.at(spot) == Mark { glyph: full.at(spot).glyph, style }
+  }
+}
+
+fn in_256(paint: Paint) -> Text { shade(paint.color(:ansi256), :ansi256) }
+
+// These two try the colors themselves, since a game seldom meets the few that could clash.
+test "in 256 colors, foodless water is never the color of the seafloor, or of any rock" {
+  var rocks = Set<Rgb>()
+  for spot in every_spot {
+    rocks.add(rock_color(Rock { form: :basalt }, spot).for_256)
+    for layer in 0..22 {
+      for laid_at in [0, 240] {
+        rocks.add(rock_color(Rock { form: :crust, layer, laid_at }, spot).for_256)
+      }
+    }
+  }
+
+  shades = Set.of(rocks.map(color => shade(color.color(), :ansi256)))
+  for y in 0..height {
+    for sulfide in 0..30 {
+      cell = water_cell(Reading { heat: 2, sulfide, oxygen: 120 }, Spot { x: 0, y }, 0)
+      expect not shades.has(in_256(cell.paper))
+    }
+  }
+}
+
+// The colors of each kind of water at each depth, with a hundred different specks for each heat.
+fn water_shades() -> Set<Text> {
+  var papers = Set<Rgb>()
+  for y in 0..height {
+    spot = Spot { x: 0, y }
+    for sulfide in 0..=30 {
+      papers.add(water_cell(Reading { heat: 2, sulfide, oxygen: 120 }, spot, 0).paper.for_256)
+    }
+
+    for heat in 2..=350 {
+      for tick in 0..200 by 2 {
+        papers.add(water_cell(Reading { heat, sulfide: 99, oxygen: 0 }, spot, tick).paper.for_256)
+      }
+    }
+  }
+
+  Set.of(papers.map(color => shade(color.color(), :ansi256)))
+}
+
+test "in 256 colors, a worm of any health is never in the color behind it" {
+  set_time_limit(120s)
+  world = World.new(1)
+  waters = water_shades()
+  spot = Spot { x: 5, y: 20 }
+  var picture = paint(world)
+  for health in 1..=200 {
+    paint_worm(edit picture, world, spot, Worm { id: 0, health })
+    young = picture.cells[spot.index()]
+    expect young.glyph == '╻' and not waters.has(in_256(young.ink))
+
+    paint_worm(edit picture, world, spot, Worm { id: 0, health, growth: 100 })
+    expect not waters.has(in_256(picture.cells[spot.index()].ink))
+    plume = picture.cells[Spot { x: 5, y: 21 }.index()]
+    expect plume.glyph is '♦' | '◊' and in_256(plume.ink) != in_256(plume.paper)
   }
 }
