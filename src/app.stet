@@ -126,10 +126,19 @@ pub fn App.plug(edit self) {
 }
 
 pub fn App.open_survey(edit self) {
+  claim identical(self, App { ..old self, survey: @survey })
+  claim if @world.is_over() {
+    identical(self, old self)
+  } else {
+    @survey is some(survey) and identical(survey.planned(), @world) and not @is_running()
+  }
+
   if not @world.is_over() { @survey = Survey.new(@world) }
 }
 
 pub fn App.plan_drill(edit self) {
+  claim identical(self, App { ..old self, survey: @survey, cursor: @cursor })
+
   edit survey = @survey else panic("only the survey plans")
   @cursor = survey.drill(@cursor) catch refusal {
     survey.refusal = refusal
@@ -138,12 +147,23 @@ pub fn App.plan_drill(edit self) {
 }
 
 pub fn App.plan_plug(edit self) {
+  claim identical(self, App { ..old self, survey: @survey })
+
   edit survey = @survey else panic("only the survey plans")
   survey.plug(@cursor) catch refusal { survey.refusal = refusal }
 }
 
 // No time has passed, so the survey's copy is the game with those moves made.
 pub fn App.make_plan(edit self) {
+  claim identical(self, App { ..old self, world: @world, notice: @notice, survey: none })
+  claim if old @survey is some(plan) {
+    if plan.moves() == 0 {
+      identical(@world, old @world)
+    } else {
+      identical(@world, plan.planned())
+    }
+  }
+
   survey = @survey.take() else panic("only the survey plans")
   if survey.moves() == 0 { return }
   @world = copy survey.planned()

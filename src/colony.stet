@@ -153,6 +153,7 @@ pub spec fn none_gains(before: Colony, after: Colony) -> Bool {
 pub fn Colony.live(edit self, water: Water) {
   claim every spot, was in old @worms { has_lived(was, @worms.get(spot), water.reading(spot)) }
   claim bad_water_hurts(old self, self, water)
+  claim @deaths.crabs == old @deaths.crabs and @deaths.rock == old @deaths.rock
 
   spots = @worms.keys()
   for done, spot in spots {

@@ -1,7 +1,7 @@
 // A plan of moves, and what would come of it. The moves are made in a copy of the game, and the
 // forecast is that copy played on, so no rule is written a second time here.
 import ./calendar { ticks_per_month }
-import ./chimney { Refusal }
+import ./chimney { Refusal, has_drilled, has_plugged }
 import ./colony { Deaths }
 import ./grid { Spot }
 import ./world { World }
@@ -19,26 +19,50 @@ pub type Survey {
   with_plan: List<World>,
   with_no_move: List<World>,
 }
+  // Neither forecast is ever out of date.
+  claim @stages.size > 0
+    and is_forecast_of(@stages[@stages.size - 1], @with_plan)
+    and is_forecast_of(@stages[0], @with_no_move)
+
+  // Planning leaves the game that the plan starts from as it was.
+  claim every method { identical(@stages[0], (old @stages)[0]) }
+
+// The first month is this world, and each of the six others is the one before it, played on.
+spec fn is_forecast_of(start: World, months: [World]) -> Bool {
+  months.size == 7
+    and identical(months[0], start)
+    and every month in 1..7 { identical(months[month], a_month_after(months[month - 1])) }
+}
 
 pub fn Survey.new(now: World) -> Survey {
+  claim result.moves() == 0 and result.month == 3 and identical(result.now(), now)
+
   months = months_from(now)
   Survey { stages: [now], with_plan: months, with_no_move: months }
 }
 
 // Returns this world, and then what it has become after each month.
 fn months_from(start: World) -> List<World> {
+  claim is_forecast_of(start, result)
+
   var months: List<World> = [start]
   for month in 0..last_month { months.push(a_month_after(months[month])) }
   months
 }
 
 fn a_month_after(start: World) -> World {
+  claim World.step.calls.size == 20
+  claim start.is_over() or result.tick == min(start.tick + 20, 3600)
+
   var world = start
   for _ in 0..ticks_per_month { _ = world.step() }
   world
 }
 
 pub fn Survey.moves(self) -> Size { @stages.size - 1 }
+
+// The game that the plan starts from.
+pub fn Survey.now(self) -> read World { @stages[0] }
 
 // The game at the present tick, as the plan leaves it.
 pub fn Survey.planned(self) -> read World { @stages[@moves()] }
@@ -52,7 +76,10 @@ pub data Turnover { settled: Int, deaths: Deaths }
 
 // It counts from before the plan's moves, since a drill can kill.
 pub fn Survey.turnover(self) -> Turnover {
-  now = @stages[0].colony
+  claim @now().colony.worms.size + result.settled - result.deaths.total()
+    == @forecast().colony.worms.size
+
+  now = @now().colony
   then = @forecast().colony
   Turnover { settled: then.settled - now.settled, deaths: then.deaths.since(now.deaths) }
 }
@@ -62,6 +89,15 @@ pub fn Survey.move_month(edit self, step: Int) { @month = (@month + step).clamp(
 
 // Returns the new vent's mouth.
 pub fn Survey.drill(edit self, aim: Spot) -> Spot {
+  claim if fails { identical(self, old self) }
+  claim if succeeds {
+    @stages.size == old @stages.size + 1 and @keeps_stages_of(old self)
+  }
+
+  claim if succeeds {
+    has_drilled((old self).planned().chimney, @planned().chimney, result, (old self).planned().tick)
+  }
+
   var world = copy @planned()
   mouth = world.drill(aim)
   @add_stage(world)
@@ -69,9 +105,24 @@ pub fn Survey.drill(edit self, aim: Spot) -> Spot {
 }
 
 pub fn Survey.plug(edit self, aim: Spot) {
+  claim if fails { identical(self, old self) }
+  claim if succeeds {
+    @stages.size == old @stages.size + 1 and @keeps_stages_of(old self)
+  }
+
+  claim if succeeds {
+    has_plugged((old self).planned().chimney, @planned().chimney, aim, (old self).planned().tick)
+  }
+
   var world = copy @planned()
   world.plug(aim)
   @add_stage(world)
+}
+
+// Whether this plan begins with all of a shorter one.
+spec fn Survey.keeps_stages_of(self, shorter: Survey) -> Bool {
+  shorter.stages.size <= @stages.size
+    and every i in 0..shorter.stages.size { identical(@stages[i], shorter.stages[i]) }
 }
 
 fn Survey.add_stage(edit self, take world: World) {
@@ -82,6 +133,8 @@ fn Survey.add_stage(edit self, take world: World) {
 
 // An empty plan has no move to take back.
 pub fn Survey.take_back(edit self) {
+  claim @moves() == max((old self).moves() - 1, 0) and (old self).keeps_stages_of(self)
+
   if @moves() == 0 { return }
   @with_plan = months_from(@stages[@moves() - 1])
   _ = @stages.pop()

@@ -161,6 +161,8 @@ pub fn World.plug(edit self, aim: Spot) {
 pub fn World.tide(self) -> F64 { (tau * F64(@tick) / F64(ticks_per_tide)).sin() }
 
 pub fn World.step(edit self) -> List<News> {
+  claim @tick == old @tick + if (old self).is_over() { 0 } else { 1 }
+
   // Larvae settle last, so this holds of the world that the player then sees.
   claim @newcomers_belong(old @colony.settled)
   claim (old self).is_over() or bad_water_hurts(old @colony, @colony, @water)
