@@ -71,7 +71,9 @@ None.
   and die between now and then. One that's buried, drilled or fallen dies of rock, even if the plan
   itself drills it. Any other death goes to whatever took the last of the worm's health.
 - Leaving the survey keeps the cursor where it is, and the game paused, running or fast as it was.
-  What the survey's status line said stays behind.
+  A refusal that the survey gave isn't shown on the sea.
+- At 80 by 24 the survey lists the first four vents, and a taller window lists more.
+- Ctrl-H is Backspace, since some terminals send that.
 - A game is under way from its first tick or move until it's over. A move that's refused or only
   planned doesn't count. Then `q` asks, on any screen: "Press q again to quit, or any other key to
   play on." Time stops until a key is pressed. A second `q` quits, and any other key but Ctrl-C only

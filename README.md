@@ -101,6 +101,20 @@ and at least 50 µM of oxygen. Working out the probe's reading is only tested.
   a worm-year, and the peak is the most that any tick has ended with. No move changes either.
   Showing them, and the title that a score earns, are only tested.
 
+**The survey**
+- Its forecast is never out of date. Month 0 is the game as the plan leaves it, and each later month
+  is the one before it after 20 of the game's own ticks, or at the game's end. The forecast with no
+  move is made in the same way from the game as it is.
+- Opening the survey stops time, and neither that nor planning a move changes the game. A refused
+  move leaves the plan as it was, and taking one back leaves the earlier ones as they were.
+- Making a plan of one move or more puts the game in the state of month 0, and an empty plan changes
+  nothing in it. That this is just what the same moves would do on the sea, which month is shown,
+  and what each key does, are only tested.
+- The worms alive now, plus those that settle, less those that die, are the worms forecast. Each
+  death is counted once. Which cause it goes to is only tested.
+- A place counts as a free home just when it's bare rock in good water. Adding those up, counting
+  the worms in good water and showing the numbers are only tested.
+
 **Quitting and colors**
 - In a game that's under way, a first request to quit only asks: it stops time and changes nothing
   else. Starting the next game does nothing until this one is over. When a game counts as under way,
@@ -114,9 +128,12 @@ and at least 50 µM of oxygen. Working out the probe's reading is only tested.
   the world, character by character. Examples cover the layers' colors, the probe's ticks at each
   limit, the list of vents and what each key does. Others check that the selected layer is in sight,
   and that the band, the core, foodless water and rock look different in 24-bit color, 256 colors,
-  16 or none, though NOTES.md gives a rare exception in 256. The help is opened from the sea and
-  from each layer of a tower. On each screen, every one-byte key and some longer ones are tried
-  alone and as the answer to `q`.
+  16 or none. In 256, foodless water at every depth is compared with all rock, and a worm of every
+  health with the colors that can be behind it. The help is opened from the sea, the survey and each
+  layer of a tower. On each screen, every one-byte key and some longer ones are tried alone and as
+  the answer to `q`.
+- **The survey.** Through a whole game of random plans, each month's forecast is compared with the
+  game when that month comes. Examples pin its counts and its layout at 80 by 24.
 - **The result.** Two whole games have their score, peak and title pinned. With a move in each year,
   the list gives each its year, and the printed tower matches the layers screen.
 - **That nothing crashes, and the terminal is put back.** Random keys are tried on screens of random
@@ -128,4 +145,5 @@ and at least 50 µM of oxygen. Working out the probe's reading is only tested.
   spires crack, rubble and drill bits.
 
 Five whole games, with random moves and with none, also check the chimney after every change, the
-worms, the vents, the supply and the score at every tick, and that their cracks can be drilled.
+worms, what killed them, the vents, the supply and the score at every tick, and that their cracks can
+be drilled.
