@@ -145,5 +145,5 @@ and at least 50 µM of oxygen. Working out the probe's reading is only tested.
   spires crack, rubble and drill bits.
 
 Five whole games, with random moves and with none, also check the chimney after every change, the
-worms, what killed them, the vents, the supply and the score at every tick, and that their cracks can
-be drilled.
+worms, what killed them, the vents, the supply and the score at every tick, and that their cracks
+can be drilled.
