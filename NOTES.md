@@ -1,7 +1,9 @@
 # Notes
 
 ## Open questions
-None.
+- Should one `r` be enough in the middle of a game? The ticket for `r` says that it starts the field
+  again, but rule 8 says that no single key ends a game that's under way, and the ticket doesn't
+  lift that. So there it asks first, as `q` does, and a second `r` starts again.
 
 ## Rules that must always hold
 1. The whole units of flow leaving the open vents add up to the supply from below.
@@ -12,12 +14,14 @@ None.
    move that's refused changes nothing.
 6. No key and no size of window crashes the game, and my terminal is put back when it ends.
 7. On any terminal, I can tell the band, the core, foodless water and rock apart.
-8. No single key but Ctrl-C ends a game that's under way, and declining to quit changes nothing in
-   it.
+8. No single key but Ctrl-C ends a game that's under way, and declining to quit or to start again
+   changes nothing in it.
 9. The same seed and the same moves always give the same game.
 10. The survey's forecast is exactly what happens, if I make the plan and no other move.
 11. Until I press Enter, nothing that I do in the survey changes the game or how it will go.
 12. The worms alive now, plus those that settle, less those that die, are the worms forecast.
+13. A field that I start again plays exactly as it does when I run the program with its seed. Nothing
+    is left of the earlier try.
 
 ## Other rules that a player would notice
 - A year is 240 ticks, at eight a second. Time stops on the help and layers screens, and in the
@@ -62,8 +66,8 @@ None.
   judge each move, as if the earlier ones were made, and all are made at the present tick.
 - In the survey, Tab, Shift-Tab, `c`, `d` and `p` act on the present chimney as the plan leaves it.
   The bits, the warning of a crack and the `›` beside a vent go by that too. The scene, the probe,
-  the supply and the vents are the forecast's, and the title bar is the real game's. Space, `f`, `v`
-  and `n` do nothing.
+  the supply and the vents are the forecast's, and the title bar is the real game's. Space, `f`, `v`,
+  `n` and `r` do nothing.
 - A month is 20 ticks. The survey always opens 3 months ahead, and goes from 0, the moment after the
   moves, to 6. A month that's past the game's end shows its end.
 - The survey counts the worms alive, those of them in good water, and the free homes, which are bare
@@ -78,5 +82,14 @@ None.
   planned doesn't count. Then `q` asks, on any screen: "Press q again to quit, or any other key to
   play on." Time stops until a key is pressed. A second `q` quits, and any other key but Ctrl-C only
   takes the question away. At other times one `q` quits.
+- `r`, on the sea or the layers, starts again the field whose seed quitting would print. It does
+  nothing on the help. The new try is on the sea, paused before the first tick, at normal speed and
+  with the cursor where it starts. The status line says "Seed 5 again. Press space to start.", with
+  that seed, and clears as other messages do. The earlier try isn't printed.
+- In a game that's under way, `r` asks in the same way as `q`: "Press r again to start over, or any
+  other key to play on." Each of those two keys only takes the other's question away. At other times
+  one `r` starts again.
+- Once a game is over, `n` goes on to the next seed, however many times this one was tried. The sea
+  and the layers then give the whole result and name `n` and `r`, at 80 by 24.
 - Alt and a letter count as two keys, Esc and that letter, as the terminal sends them.
 - Nothing is saved. Ctrl-C never asks, exits with 130 and prints no tower.
