@@ -8,6 +8,11 @@ import ./world { World }
 
 pub type Screen = help(came_from: Screen) | sea | layers(selected: Size)
 
+// What's asked before a game that's under way is thrown away. The same key again says yes.
+pub table Question | key: Char | action: Str {
+  quit             | 'q'       | "quit"
+}
+
 // While there's a survey, it takes the sea's place on the screen.
 pub data App {
   seed: u32,
@@ -17,7 +22,7 @@ pub data App {
   survey: Survey? = none,
   is_paused: Bool = false,
   is_fast: Bool = false,
-  is_asking_to_quit: Bool = false,
+  question: Question? = none,
   notice: Text = "",
 }
 
@@ -46,7 +51,7 @@ pub fn App.is_running(self) -> Bool {
   @screen is :sea
     and @survey is none
     and not @is_paused
-    and not @is_asking_to_quit
+    and @question is none
     and not @world.is_over()
 }
 
@@ -62,12 +67,12 @@ pub fn App.shown(self) -> read World {
 
 // Returns whether to quit now. If there's a game to lose, the first request only asks.
 pub fn App.request_quit(edit self) -> Bool {
-  claim result == (old @is_asking_to_quit or not @world.is_under_way())
-  claim result or (@is_asking_to_quit and not @is_running())
-  claim identical(self, App { ..old self, is_asking_to_quit: @is_asking_to_quit })
+  claim result == (old @question == :quit or not @world.is_under_way())
+  claim result or (@question == :quit and not @is_running())
+  claim identical(self, App { ..old self, question: @question })
 
-  if @is_asking_to_quit or not @world.is_under_way() { return true }
-  @is_asking_to_quit = true
+  if @question == :quit or not @world.is_under_way() { return true }
+  @question = :quit
   false
 }
 

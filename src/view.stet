@@ -2,7 +2,7 @@
 import colors { ColorSupport }
 import extra/term_ui as ui
 import extra/tui { Key, Run, Style }
-import ./app { App, Screen }
+import ./app { App, Question, Screen }
 import ./calendar
 import ./ending
 import ./grid
@@ -43,33 +43,34 @@ pub fn show(edit app: App, support: ColorSupport) {
   }
 
   // The timer is named after the notice, so a new notice gets its full time.
-  if not app.notice.is_empty() and not app.is_asking_to_quit and ui.after(app.notice, notice_time) {
+  if not app.notice.is_empty() and app.question is none and ui.after(app.notice, notice_time) {
     app.notice.clear()
   }
 
   if app.screen is not :help(_) and ui.is_pressed(:char('?')) { app.screen = :help(app.screen) }
   if ui.is_pressed(:char('n')) { app.start_next_game() }
   if ui.is_pressed(:char('q')) and app.request_quit() { ui.quit() }
-  if app.is_asking_to_quit { quit_question(edit app) }
+  if app.question is some(question) { ask(edit app, question) }
 }
 
 // It floats over the screen, so it shows however little room there is.
-fn quit_question(edit app: App) {
+fn ask(edit app: App, question: Question) {
   ui.overlay(
     :center,
     width: :fill,
     children: () => ui.text(
-      "Press q again to quit, or any other key to play on.",
+      "Press {question.key} again to {question.action}, or any other key to play on.",
       style: Style { bold: true, reverse: true },
       align: :center,
     ),
   )
 
-  // Any key but q or Ctrl-C takes the question away, and no screen gets to see it.
+  // Any key but the question's own or Ctrl-C takes it away, and no screen gets to see it.
   ui.intercept_keys(event => match event {
-    :key(:char('q'), :plain) | :key(:char('c'), :ctrl) => false
+    :key(:char(key), :plain) if key == question.key => false
+    :key(:char('c'), :ctrl) => false
     :key(_, _) => {
-      app.is_asking_to_quit = false
+      app.question = none
       true
     }
     else => false
@@ -135,7 +136,7 @@ fn survey_screen(edit app: App, support: ColorSupport) {
     if ui.is_pressed(:char('.')) { survey.move_month(1) }
     if ui.is_pressed(:char(',')) { survey.move_month(-1) }
     if survey.refusal is some(refusal)
-        and not app.is_asking_to_quit
+        and app.question is none
         and ui.after("survey {refusal.name}", notice_time) {
       survey.refusal = none
     }

@@ -31,7 +31,7 @@ fn Player.wait(edit self, ticks: Int) {
 fn expect_same(app: App, was: App) {
   expect (app.seed, app.cursor, app.screen) == (was.seed, was.cursor, was.screen)
   expect (app.is_paused, app.is_fast, app.notice) == (was.is_paused, was.is_fast, was.notice)
-  expect app.is_asking_to_quit == was.is_asking_to_quit
+  expect app.question == was.question
   expect app.survey.map(plan => (plan.moves(), plan.month))
     == was.survey.map(plan => (plan.moves(), plan.month))
   expect app.world.tick == was.world.tick and app.world.bits() == was.world.bits()
