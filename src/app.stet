@@ -46,6 +46,17 @@ pub fn App.start_next_game(edit self) {
   if @world.is_over() { self = App { ..App.new(@seed +% 1), screen: :sea } }
 }
 
+// Starts this vent field again, paused for the opening moves.
+pub fn App.request_restart(edit self) {
+  if @world.is_under_way() { return }
+  self = App {
+    ..App.new(@seed),
+    screen: :sea,
+    is_paused: true,
+    notice: "Seed {@seed} again. Press space to start.",
+  }
+}
+
 // Time passes only while the player is watching the sea.
 pub fn App.is_running(self) -> Bool {
   @screen is :sea

@@ -114,6 +114,7 @@ fn sea_screen(edit app: App, support: ColorSupport) {
   if ui.is_pressed(:char('f')) { app.is_fast = not app.is_fast }
   if ui.is_pressed(:char('v')) { app.show_layers() }
   if ui.is_pressed(:char('s')) { app.open_survey() }
+  if ui.is_pressed(:char('r')) { app.request_restart() }
 }
 
 fn survey_screen(edit app: App, support: ColorSupport) {
@@ -165,6 +166,7 @@ fn layers_screen(edit app: App, selected: Size, support: ColorSupport) {
   }
 
   if ui.is_pressed(:char('v')) or ui.is_pressed(:escape) { app.screen = :sea }
+  if ui.is_pressed(:char('r')) { app.request_restart() }
 }
 
 fn status_line(world: World, message: Str) {

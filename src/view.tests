@@ -579,7 +579,7 @@ test "time stops in the survey, whatever is pressed, and then goes on as it was"
   _ = player.press("{keys}s")
   surveying = player.app
   screen = player.press("")
-  for key in [" ", "f", "v", "n"] {
+  for key in [" ", "f", "v", "n", "r"] {
     expect player.press(key) == screen
     player.wait(2)
     expect_same(player.app, surveying)
@@ -782,4 +782,108 @@ test "every key works in the survey, on a screen of any size" {
       player.app = start
     }
   }
+}
+
+const again = "Seed 5 again. Press space to start."
+const left_alone = "A lonely smoker: 118 worm-years, and 17 worms at the peak."
+const after_opening = "A few brave tufts: 134 worm-years, and 21 worms at the peak."
+
+fn Player.expect_seed_5_again(edit self) {
+  screen = @press("")
+  expect screen.lines()[0].contains("Worms 0  Year 1/15  Worm-years 0 ")
+  expect screen.lines()[0].contains("PAUSED") and screen.lines()[22] == again
+  expect screen.contains("Drill bits ● ● ●") and screen.contains(" A     24  ■")
+  expect @app.world.chimney.layers.size == 3 and @app.world.chimney.vents.open.size == 1
+  expect @app.cursor == Spot { x: 23, y: 5 }
+  expect_same(@app, App { ..App.new(5), screen: :sea, is_paused: true, notice: again })
+}
+
+test "r after the end starts the same field again, and it plays as a new game does" {
+  set_time_limit(120s)
+  var player = Player.on_seed_5()
+  _ = player.play_opening()
+  expect player.final_result() == after_opening
+  _ = player.press("vr")
+  player.wait(3)
+  player.expect_seed_5_again()
+  _ = player.press(" ")
+  expect player.final_result() == left_alone
+}
+
+test "r on the layers after a fast game leaves time to survey an opening, at normal speed" {
+  set_time_limit(120s)
+  var player = Player.on_seed_5()
+  expect player.press("f").contains("FAST") and player.final_result() == left_alone
+  expect player.press("").contains("Layers")
+  _ = player.press("r")
+  player.expect_seed_5_again()
+  _ = player.press("s")
+  expect player.play_opening().contains("SURVEY +3 months")
+  expect player.outlook()[2..5]
+    == ["Worms alive      7    4", "In good water    6    2", "Free homes      13    0"]
+  _ = player.press(enter)
+  expect player.app.world.chimney.vents.open.map(vent => vent.name()) == ['B', 'C']
+  expect not player.press(" ").contains("FAST")
+  expect player.final_result() == after_opening
+}
+
+test "r starts the field that n led to, and one q then quits" {
+  set_time_limit(120s)
+  var player = Player.on_seed_5()
+  _ = player.final_result()
+  _ = player.press("n")
+  _ = player.final_result()
+  expect player.press("r").lines()[22] == "Seed 6 again. Press space to start."
+  expect player.app.world.chimney == World.new(6).chimney
+  _ = player.press("q")
+  expect player.session.has_quit()
+  expect ending.portrait(player.app.world, player.app.seed, :plain).last_items(2) == [
+    "Left in year 1: 0 worm-years, and 0 worms at the peak.",
+    "To play this vent field again, add --seed 6.",
+  ]
+}
+
+test "n goes on to the next seed after a second try, and not before that's over" {
+  set_time_limit(120s)
+  var player = Player.on_seed_5()
+  _ = player.final_result()
+  _ = player.press("rn")
+  player.expect_seed_5_again()
+  _ = player.press(" ")
+  _ = player.final_result()
+  _ = player.press("n")
+  expect_same(player.app, App { ..App.new(6), screen: :sea })
+  expect ending.portrait(player.app.world, player.app.seed, :plain).last()
+    == "To play this vent field again, add --seed 6."
+}
+
+test "r does nothing on the opening help, and before the first tick it puts the cursor back" {
+  var player = Player { ..Player.new(), app: App.new(5) }
+  page = player.press("")
+  expect player.press("r") == page
+  expect_same(player.app, App.new(5))
+  _ = player.press(" hhhjj")
+  expect player.app.cursor == Spot { x: 20, y: 3 }
+  _ = player.press("r")
+  player.expect_seed_5_again()
+}
+
+test "r leaves the survey open, with its plan and its month" {
+  var player = Player.on_seed_5()
+  screen = player.press_at(20, 3, "sd..")
+  surveying = player.app
+  expect screen.contains("SURVEY +5 months") and screen.contains("1 move ")
+  expect player.press("r") == screen
+  expect_same(player.app, surveying)
+}
+
+test "the message after r clears as others do, and the game stays paused" {
+  var player = Player.on_seed_5()
+  _ = player.press("r")
+  player.wait(47)
+  expect player.press("").contains(again)
+  player.wait(1)
+  expect not player.press("").contains(again) and player.app.world.tick == 0
+  expect player.press("r").contains(again)
+  expect not player.press("d").contains(again)
 }
