@@ -11,6 +11,7 @@ pub type Screen = help(came_from: Screen) | sea | layers(selected: Size)
 // What's asked before a game that's under way is thrown away. The same key again says yes.
 pub table Question | key: Char | action: Str {
   quit             | 'q'       | "quit"
+  restart          | 'r'       | "start over"
 }
 
 // While there's a survey, it takes the sea's place on the screen.
@@ -46,9 +47,14 @@ pub fn App.start_next_game(edit self) {
   if @world.is_over() { self = App { ..App.new(@seed +% 1), screen: :sea } }
 }
 
-// Starts this vent field again, paused for the opening moves.
+// Starts this vent field again, paused for the opening moves. If there's a game to lose, the first
+// request only asks.
 pub fn App.request_restart(edit self) {
-  if @world.is_under_way() { return }
+  if @world.is_under_way() and @question != :restart {
+    @question = :restart
+    return
+  }
+
   self = App {
     ..App.new(@seed),
     screen: :sea,

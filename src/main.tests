@@ -25,8 +25,8 @@ test "q quits, and the terminal is put back" {
 test "Ctrl-C isn't a success, puts the terminal back and leaves no tower" {
   run_as_written()
 
-  // On the opening help, in a game that's under way, and while q is asking.
-  Stdin.after(500ms, each("h", " d", " dq"))
+  // On the opening help, in a game that's under way, and while q or r is asking.
+  Stdin.after(500ms, each("h", " d", " dq", " dr"))
   Stdin.after(1s, "\x03")
   expect main() == 130
   expect Terminal.mode is :normal and not Stdout.out.contains("--seed")
@@ -60,6 +60,23 @@ test "in year 2, q waits for an answer, and a second q prints the tower" {
   start = Clock.monotonic()
   expect main() == 0 and Clock.monotonic() - start >= 60s
   expect Stdout.out.contains("Left in year 2") and Stdout.out.contains("--seed 5.")
+}
+
+test "after r, quitting prints the new try alone, with the seed that was typed or drawn" {
+  run_as_written()
+  Env.arguments = each(["--seed", "5"].map(word => "{word}"), List<Text>())
+  Stdin.after(1s, " fd")
+  Stdin.after(12s, "rr")
+  Stdin.after(13s, "q")
+  expect main() == 0
+  (drawn, some(printed)) =
+    Stdout.out.cut_bytes("\x1b[?1049l") else panic("it leaves the full screen")
+  (_, some(rest)) = printed.cut_bytes("--seed ") else panic("it prints the seed")
+  seed = rest.cut('.').0.to_int() else panic("the seed is a number")
+  expect Env.arguments.is_empty() or seed == 5
+  status = emulate(drawn, 24)[22].map(mark => "{mark.glyph}").join("")
+  expect drawn.contains("drilled") and status.trim() == "Seed {seed} again. Press space to start."
+  expect printed.contains("Left in year 1: 0 worm-years") and not printed.contains("∘")
 }
 
 test "a seed that's out of range is refused" {

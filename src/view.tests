@@ -279,6 +279,7 @@ test "wherever ? is pressed it shows the help, and leaving that puts everything 
 }
 
 const question = "Press q again to quit, or any other key to play on."
+const restart_question = "Press r again to start over, or any other key to play on."
 
 test "q asks first and stops time, and d then only takes the question away" {
   var player = Player.new()
@@ -322,7 +323,8 @@ test "q asks until the last tick, and then one q quits" {
 
 test "Ctrl-C isn't taken for an answer to the question" {
   var player = Player.new()
-  expect player.press("dq").contains(question)
+  (key, asked) = each(("q", question), ("r", restart_question))
+  expect player.press("d{key}").contains(asked)
   _ = player.press("\x03")
   expect player.session.has_quit()
 }
@@ -342,6 +344,7 @@ test "on any screen, no single key ends a game, and none that declines to quit c
   for key in every_key() {
     _ = player.press(key)
     expect not player.session.has_quit() and player.app.seed == start.seed
+    expect player.app.world.is_under_way()
 
     // Ctrl-Z leaves a session suspended.
     player = Player { app: start, session: ui.Session.new((80, 24)) }
@@ -886,4 +889,73 @@ test "the message after r clears as others do, and the game stays paused" {
   expect not player.press("").contains(again) and player.app.world.tick == 0
   expect player.press("r").contains(again)
   expect not player.press("d").contains(again)
+}
+
+test "in a game that's under way, r asks first and stops time, and a second r starts again" {
+  var player = Player.on_seed_5()
+  (keys, ticks) = each(("", 1), ("d", 0), ("df", 500), ("dv", 500))
+  _ = player.press(keys)
+  player.skip(ticks)
+  before = player.app
+  asking = player.press("r")
+  expect asking.contains(restart_question)
+  player.wait(80)
+  expect player.press("") == asking
+  expect_same(player.app, App { ..before, question: :restart })
+  expect not player.press("r").contains(restart_question)
+  player.expect_seed_5_again()
+}
+
+test "r doesn't ask after a move that was refused or only planned" {
+  var player = Player.on_seed_5()
+  _ = player.press(each("\tpr", "sdsr"))
+  player.expect_seed_5_again()
+}
+
+test "every other key, even q, only takes r's question away" {
+  set_time_limit(120s)
+  var player = Player.on_seed_5()
+  _ = player.press(each("d", "dvj"))
+  start = player.app
+  before = player.press("")
+  for key in every_key().filter(other => other != "r") {
+    expect player.press("r").contains(restart_question)
+    expect player.press(key) == before and not player.session.has_quit()
+    expect_same(player.app, start)
+  }
+}
+
+test "in a game that's under way, r doesn't ask on the help or in the survey" {
+  var player = Player.on_seed_5()
+  screen = player.press(each("d?", "dv?", "dsd", "ds?"))
+  before = player.app
+  for _ in 0..2 { expect player.press("r") == screen }
+  expect_same(player.app, before)
+}
+
+test "r's whole question shows on a small screen, and can be answered there" {
+  var player = Player.new(each((40, 12), (25, 8), (80, 3)))
+  _ = player.press(each("d", "dv"))
+  expect player.press("r").words().list().join(" ").contains(restart_question)
+  _ = player.press("r")
+  expect not player.app.world.is_under_way() and player.app.question is none
+}
+
+test "a field that's given up in year 3 plays again, screen for screen, as its seed does" {
+  set_time_limit(120s)
+  var player = Player.on_seed_5(), fresh = Player.on_seed_5()
+  _ = player.press("fdLLd\tp")
+  while player.app.world.year() < 3 { player.app.step() }
+  _ = player.press("sd{enter}vjrr ")
+  while fresh.app.is_running() {
+    keys = if fresh.app.world.tick % 480 == 0 { "Hd" } else { "LLd\tp" }
+    expect player.press(keys) == fresh.press(keys)
+    player.skip(240)
+    fresh.skip(240)
+    expect marks_of(player.frame()) == marks_of(fresh.frame())
+    expect player.app.world.larvae == fresh.app.world.larvae
+    expect_same(player.app, fresh.app)
+  }
+
+  expect player.printed_tower() == fresh.printed_tower()
 }

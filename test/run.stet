@@ -45,6 +45,15 @@ fn main() {
 
   terminal.add("v".bytes)
   wait_for(terminal, edit screen, "year 1  drilled B")
+
+  // The same field again, where the first drill is B once more.
+  terminal.add("r".bytes)
+  wait_for(terminal, edit screen, "Press r again to start over")
+  terminal.add("r".bytes)
+  wait_for(terminal, edit screen, "again. Press space to start.")
+  terminal.add("d".bytes)
+  wait_for(terminal, edit screen, "You drilled B")
+
   terminal.add("q".bytes)
   wait_for(terminal, edit screen, "Press q again to quit")
   terminal.add("q".bytes)
