@@ -27,6 +27,7 @@ With 16, the band is blue, the core is yellow, foodless water is black and the s
 | Space, `f` | Pause, or go fast |
 | `v` | View the layers, and peel them with the arrows |
 | `?` | Help |
+| `r` | Try this vent field again, paused at its start. In the middle of a game, press it twice |
 | `n` | Start another game, once this one is over |
 | `q` | Quit, leaving your tower and its seed in the terminal. In the middle of a game, press it twice |
 

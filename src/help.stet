@@ -6,7 +6,9 @@ import ./palette { Rgb }
 import ./panel
 
 pub fn show() {
-  ui.column(height: :fill, gap: 1, padding: (1, 1), () => {
+  // There's room for a blank row above the page, but not for one below it.
+  ui.label("")
+  ui.column(height: :fill, gap: 1, padding: (1, 0), () => {
     ui.text(
       "Tube worms need the vents' sulfide and the sea's oxygen, so they live only "
         + "where the edge of a plume touches rock. Keep as many alive as you can for "
@@ -36,6 +38,7 @@ fn keys() {
   entry("tab, c", palette.white, "jump to the next vent, or to a crack")
   entry("space, f", palette.white, "pause, or go fast. You can drill and plug while paused")
   entry("v", palette.white, "view the tower's layers, one for each thing that you tried")
+  entry("r", palette.white, "try this vent field again. In the middle of a game, press it twice")
 }
 
 fn entry(sign: Str, color: Rgb, meaning: Str) {

@@ -26,6 +26,9 @@ const tick_time = 125ms
 const fast_tick_time = 40ms
 const notice_time = 6s
 
+// A finished game gives this in the key line, since its result and n can fill the status line.
+const restart_hint = ("r", "try again")
+
 // This runs again after every key or timer, so the state changes only inside a handler.
 pub fn show(edit app: App, support: ColorSupport) {
   centered(() => {
@@ -100,7 +103,7 @@ fn sea_screen(edit app: App, support: ColorSupport) {
     ("tab", "vent"),
     ("d", "drill"),
     ("p", "plug"),
-    ("s", "survey"),
+    if app.world.is_over() { restart_hint } else { ("s", "survey") },
     ("space", "pause"),
     ("v", "layers"),
     ("?", "help"),
@@ -158,7 +161,15 @@ fn layers_screen(edit app: App, selected: Size, support: ColorSupport) {
   })
 
   status_line(app.world, "Layer {selected + 1} is {palette.layer_name(selected)}.")
-  key_hints([("arrows", "peel and replace layers"), ("v", "sea"), ("?", "help"), ("q", "quit")])
+  var hints: List<(Str, Str)> = [
+    ("arrows", "peel and replace layers"),
+    ("v", "sea"),
+    ("?", "help"),
+    ("q", "quit"),
+  ]
+
+  if app.world.is_over() { hints.insert(1, restart_hint) }
+  key_hints(hints)
 
   for move in Move.all {
     if ui.is_pressed(move.arrow) { app.move_selection(move.across + move.rise) }

@@ -239,6 +239,15 @@ test "the help explains the survey's keys and the marks in the rock" {
   }
 }
 
+test "the help ends with r, and none of it is cut short" {
+  var player = Player.new()
+  page = player.press("?")
+  expect page.contains(
+    "r         try this vent field again. In the middle of a game, press it twice"
+  )
+  expect page.contains("makes the rest burn hotter.") and not page.contains("…")
+}
+
 test "the key lines give the survey's keys, and fit" {
   var player = Player.new()
   expect player.press("").lines()[23]
@@ -806,7 +815,14 @@ test "r after the end starts the same field again, and it plays as a new game do
   var player = Player.on_seed_5()
   _ = player.play_opening()
   expect player.final_result() == after_opening
-  _ = player.press("vr")
+  for (keys, hints) in [
+    ("", "arrows peel and replace layers  r try again  v sea  ? help  q quit"),
+    ("v", "tab vent  d drill  p plug  r try again  space pause  v layers  ? help  q quit"),
+  ] {
+    expect player.press(keys).lines()[22..] == ["{after_opening} n: new game", hints]
+  }
+
+  _ = player.press("r")
   player.wait(3)
   player.expect_seed_5_again()
   _ = player.press(" ")
