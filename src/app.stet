@@ -50,6 +50,16 @@ pub fn App.start_next_game(edit self) {
 // Starts this vent field again, paused for the opening moves. If there's a game to lose, the first
 // request only asks.
 pub fn App.request_restart(edit self) {
+  claim @seed == old @seed and not @is_running()
+  claim if (old @world).is_under_way() and old @question != :restart {
+    identical(self, App { ..old self, question: :restart })
+  } else {
+    identical(self, App { ..App.new(@seed), screen: :sea, is_paused: true, notice: @notice })
+  }
+
+  // The world is the one that was there, or the seed's own, with nothing of the earlier try.
+  claim identical(@world, old @world) or identical(@world, World.new(@seed))
+
   if @world.is_under_way() and @question != :restart {
     @question = :restart
     return
