@@ -59,7 +59,8 @@
   in the list. All rock shows against the sea. Healthy worms are red, and rock never is.
 - In 256 colors, foodless water is never in the seafloor's gray, nor a fading worm in the color
   behind it.
-- The status line shows only the latest news.
+- The status line shows only the latest news, for six seconds. A message that's repeated while it's
+  showing gets no more time.
 - `?` opens the help from the sea, the layers or the survey. Leaving it goes back there, to the same
   layer, or the same plan and month.
 - `s` on the sea opens the survey, until the game is over. Its plan starts empty. The usual rules

@@ -116,6 +116,13 @@ and at least 50 µM of oxygen. Working out the probe's reading is only tested.
 - A place counts as a free home just when it's bare rock in good water. Adding those up, counting
   the worms in good water and showing the numbers are only tested.
 
+**Starting again**
+- In a game that's under way, a first request to start again only asks: it stops time and changes
+  nothing else.
+- Any other request gives a new game of the same seed, on the sea and paused. Apart from that and
+  its message, it's just what the program starts with, so nothing is left of the earlier try. The
+  message, and where `r` works, are only tested.
+
 **Quitting and colors**
 - In a game that's under way, a first request to quit only asks: it stops time and changes nothing
   else. Starting the next game does nothing until this one is over. When a game counts as under way,
@@ -132,7 +139,9 @@ and at least 50 µM of oxygen. Working out the probe's reading is only tested.
   16 or none. In 256, foodless water at every depth is compared with all rock, and a worm of every
   health with the colors that can be behind it. The help is opened from the sea, the survey and each
   layer of a tower. On each screen, every one-byte key and some longer ones are tried alone and as
-  the answer to `q`.
+  the answer to `q`, and on the sea and the layers as the answer to `r`.
+- **A second try.** A field that's given up in year 3 is played again beside a new game of its seed,
+  and their screens are compared each year to the end.
 - **The survey.** Through a whole game of random plans, each month's forecast is compared with the
   game when that month comes. Examples pin its counts and its layout at 80 by 24.
 - **The result.** Two whole games have their score, peak and title pinned. With a move in each year,
