@@ -48,7 +48,8 @@ water and the free homes, with the plan and with no move, and how many will sett
 
 ## What's proved
 These hold for every seed and every series of moves. Each is about a tick or a move that finishes,
-so none of them rules out a crash.
+so none of them rules out a crash. They're about the game behind the screen. What each key does,
+what's drawn, and that the clock really stops when the game asks it to, are only tested.
 
 **Flow**
 - The open vents' flows are whole units that add up to the supply, at least one vent is always open,
@@ -60,17 +61,18 @@ so none of them rules out a crash.
   and no move changes the plan.
 
 **Worms and larvae.** "Good water" is where the probe reads at most 40 °C, at least 30 µM of sulfide
-and at least 50 µM of oxygen. Working out the probe's reading is only tested.
-- A new worm appears only in good water with rock below or beside it, where there's no vent, crab or
-  other worm.
-- When larvae settle, each new worm uses up one larva from its place, and none passes up such a
-  home. A released larva comes from the world's edge or from a healthy adult. That adults do release
-  them, and where they swim, are only tested.
+and at least 50 µM of oxygen. A "free home" is a place in good water with rock below or beside it,
+and with no vent, crab or worm. Working out the probe's reading is only tested.
+- A new worm appears only in a free home.
+- When larvae settle, each new worm uses up one larva from its place, and no larva passes up a free
+  home. A released larva comes from the world's edge or from a healthy adult. That larvae do get
+  released, where they swim, and that every tick lets them settle, are only tested.
 - No tick and no move changes a living worm's place, or leaves one inside rock, on a vent or with no
   rock to hold.
 - A worm that spends a tick in bad water ends it weaker or dead, and hasn't grown. Of its 200 points
   of health, the water takes 5 for heat, or else 2 for lack of oxygen, or else 1 for hunger. Good
-  water gives back 2.
+  water gives back 2. That a worm in good water lives on, if no crab or rock gets it, is only
+  tested.
 - When a crab picks its next step, it picks water above 22 °C only to get out of warmer.
 
 **The chimney**
@@ -80,56 +82,58 @@ and at least 50 µM of oxygen. Working out the probe's reading is only tested.
   rest as it was, and the pieces keep their layers as they break off. Which rock falls, and which
   vents a tick closes, are only tested.
 - Rock that a vent grows is in the newest layer, and its age counts from that tick.
-- `c` goes to the crack. After a drill in a crack or next to it, a tick mends it and nothing falls.
+- Jumping to a crack puts the cursor in it or next to it. If you drill there, and the drill isn't
+  refused, the next tick mends the crack and nothing falls.
 
 **Moves**
 - A drill or a plug that's refused changes nothing in the world.
-- One that works opens or closes one vent, and leaves the others where they are. It adds one layer,
-  named for that vent, and puts one place in it: the rock nearest to the end of the vent's pipe that
-  isn't seafloor or the last of a layer. The older layers stay in the list, and all other rock stays
-  in its layer. A tick never changes the list.
+- One that works opens or closes one vent, and leaves the others where they are. It adds one layer
+  to the list, named for that vent. The older layers stay there, and a tick never changes the list.
+- The new layer begins as one place of rock, and all other rock stays in its layer. That place is
+  the nearest to the end of the vent's pipe that isn't seafloor or the last of a layer.
 - A drill opens its vent at the nearest wall that has none. It costs one bit, and any worm at the
   new mouth. No other worm is touched by a move, and nor are the water, the larvae, the crabs, the
   year or the score.
 - Every move's layer always has some rock, either standing or on its way down from a fallen spire.
+  The layers screen and the printed tower show only the rock that's standing.
 - Until the game ends, a plug works if a vent is within three columns and isn't the last. A drill
-  works if you have a bit, and water with no vent touches the chimney within six columns. Measuring
-  those distances, telling the chimney from the seafloor, and that a mark goes no further from its
-  pipe than it must, are only tested.
+  works if you have a bit, and water with no vent touches the chimney within six columns. A row
+  counts as two columns.
+- In these rules, measuring distances, telling the chimney from the seafloor, and telling which rock
+  is the last of its layer, are only tested.
 
 **The score**
 - It starts at nothing. Each tick adds the worms that are alive at its end, every 240 of those make
   a worm-year, and the peak is the most that any tick has ended with. No move changes either.
-  Showing them, and the title that a score earns, are only tested.
+  The title that a score earns is only tested.
 
 **The survey**
 - Its forecast is never out of date. Month 0 is the game as the plan leaves it, and each later month
   is the one before it after 20 of the game's own ticks, or at the game's end. The forecast with no
-  move is made in the same way from the game as it is.
+  move is made in the same way from the game as it is. That nothing but those ticks happens in a
+  month, so that the forecast comes true, is only tested.
 - Opening the survey stops time, and neither that nor planning a move changes the game. A refused
   move leaves the plan as it was, and taking one back leaves the earlier ones as they were.
 - Making a plan of one move or more puts the game in the state of month 0, and an empty plan changes
-  nothing in it. That this is just what the same moves would do on the sea, which month is shown,
-  and what each key does, are only tested.
-- The worms alive now, plus those that settle, less those that die, are the worms forecast. Each
-  death is counted once. Which cause it goes to is only tested.
-- A place counts as a free home just when it's bare rock in good water. Adding those up, counting
-  the worms in good water and showing the numbers are only tested.
+  nothing in it. That this is just what the same moves would do on the sea is only tested.
+- The worms alive now, plus those that settle, less those that die, are the worms forecast. The game
+  counts each death once. Which cause it goes to is only tested.
+- The survey tells correctly whether a place is a free home. Adding those up, and counting the worms
+  in good water, are only tested.
 
-**Starting again**
-- In a game that's under way, a first request to start again only asks: it stops time and changes
-  nothing else.
-- Any other request gives a new game of the same seed, on the sea and paused. Apart from that and
-  its message, it's just what the program starts with, so nothing is left of the earlier try. The
-  message, and where `r` works, are only tested.
+**Quitting and starting again.** A game is "under way" from its first tick or move until it's over.
+That the program tells this correctly is only tested.
+- While a game is under way, a first request to quit or to start again only asks: it stops time and
+  changes nothing else.
+- Starting again keeps the seed, and leaves nothing of the earlier try. You get the game that the
+  program starts with for that seed, but paused on the sea, with a message.
+- Asking for the next game does nothing until this one is over. Which game you then get is only
+  tested.
 
-**Quitting and colors**
-- In a game that's under way, a first request to quit only asks: it stops time and changes nothing
-  else. Starting the next game does nothing until this one is over. When a game counts as under way,
-  and what each key does, are only tested.
-- With 16 colors, the color that's chosen for a layer is never red, black, blue, yellow or dark
-  gray, and isn't that of the layer before it. That the scene and the list are drawn in those
-  colors is only tested.
+**Colors**
+- With 16 colors, a layer is never given red, black, dark blue, yellow or dark gray, or the color of
+  the layer before it. Nothing is proved of other terminals, and with 256 colors two layers can look
+  the same.
 
 ## What's only tested
 - **The screen and the keys.** Through ten years of one game, samples of the scene are compared with
