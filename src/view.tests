@@ -674,6 +674,70 @@ test "the vent that's marked in a forecast is the one that p would plug" {
   expect player.press("").contains("›C")
 }
 
+fn Player.on_seed(seed: u32, size: (Int, Int) = (80, 24)) -> Player {
+  Player { app: App { ..App.new(seed), screen: :sea }, session: ui.Session.new(size) }
+}
+
+// The rows of the list of vents, such as "›B 12, C 12".
+fn Player.listed_vents(edit self) -> Text {
+  marks_of(@frame())
+    .map(row => row.last_items(panel.width).map(mark => "{mark.glyph}").join(""))
+    .filter(row => row.contains("■"))
+    .map(row => row.words().list().first_items(2).join(" "))
+    .join(", ")
+}
+
+// The moves so far, with any that are planned.
+fn Player.moves(self) -> List<Text> {
+  @app.present().chimney.layers[3..].map(layer => layer.cause.title())
+}
+
+test "in the survey, p on B's letter plugs B, though A is nearer to that place now" {
+  var player = Player.on_seed(7)
+  _ = player.press_at(25, 7, "sdkk")
+  expect player.scene()[11][25].glyph == 'B' and player.scene()[11][28].glyph == 'A'
+  expect player.press("").contains("›B")
+  _ = player.press("p")
+  expect player.listed_vents() == "›A 24"
+  _ = player.press(enter)
+  expect player.app.survey is none and player.moves() == ["drilled B", "plugged B"]
+}
+
+test "at month 0, p goes by where the vents are now" {
+  var player = Player.on_seed(7)
+  _ = player.press_at(25, 7, "sdkk,,,p")
+  expect player.moves() == ["drilled B", "plugged A"]
+}
+
+test "in the survey, Tab and Shift-Tab go between the letters of the month that's shown" {
+  var player = Player.on_seed(7)
+  (keys, a, b) = each(
+    ("", Spot { x: 28, y: 9 }, Spot { x: 25, y: 9 }),
+    ("...", Spot { x: 28, y: 10 }, Spot { x: 25, y: 9 }),
+    (",,,", Spot { x: 28, y: 9 }, Spot { x: 25, y: 7 }),
+  )
+  jump = each("\t", "\x1b[Z")
+  _ = player.press_at(25, 7, "sd{keys}")
+  player.app.cursor = b
+  for letter in [a, b] {
+    _ = player.press(jump)
+    expect player.app.cursor == letter
+  }
+}
+
+test "a vent that will have choked is plugged from an earlier month, and still counts as open" {
+  var player = Player.on_seed_5()
+  _ = player.press_at(20, 3, "d")
+  player.skip(600)
+  expect player.press_at(20, 8, "sp").contains("There's no vent here. Tab jumps to one.")
+  _ = player.press_at(28, 8, "p")
+  expect player.moves() == ["drilled B", "plugged A"]
+  _ = player.press_at(20, 9, "{backspace},")
+  expect player.scene()[11][20].glyph == 'B'
+  _ = player.press("p")
+  expect player.moves() == ["drilled B", "plugged B"]
+}
+
 // The survey's counts, from the foot of the panel.
 fn Player.outlook(edit self) -> List<Text> {
   marks_of(@frame())[13..22].map(row => row[grid.width + 1..].map(mark => "{mark.glyph}").join(""))
