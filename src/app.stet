@@ -4,6 +4,7 @@ import ./grid { Spot, height, width }
 import ./palette { layer_name }
 import ./survey { Survey }
 import ./terrain { first_summit }
+import ./vents { closes_only }
 import ./world { World }
 
 pub type Screen = help(came_from: Screen) | sea | layers(selected: Size)
@@ -180,6 +181,15 @@ pub fn App.plan_drill(edit self) {
 
 pub fn App.plan_plug(edit self) {
   claim identical(self, App { ..old self, survey: @survey })
+
+  // A plug on a vent that's shown closes that vent and no other, unless it's the last one now.
+  claim every vent in (old self).shown().chimney.vents.open {
+    if vent.mouth == @cursor
+        and (old self).present().chimney.vents.open.size > 1
+        and not (old self).present().is_over() {
+      closes_only(vent.id, (old self).present().chimney.vents.open, @present().chimney.vents.open)
+    }
+  }
 
   edit survey = @survey else panic("only the survey plans")
   survey.plug(@cursor) catch refusal { survey.refusal = refusal }

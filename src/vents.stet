@@ -34,6 +34,12 @@ pub spec fn keeps_all_but(closed: Int, was: [Vent], now: [Vent]) -> Bool {
   }
 }
 
+// Whether the vent with this id has gone, and all the others are as they were.
+pub spec fn closes_only(id: Size, was: [Vent], now: [Vent]) -> Bool {
+  (any i in 0..was.size { was[i].id == id and keeps_all_but(i, was, now) })
+    and every vent in now { vent.id != id }
+}
+
 pub type Vents { pub readonly supply: Supply, pub readonly open: List<Vent>, next_id: Size }
   // The flow leaving the open vents adds up to the supply, so there's always one open.
   claim @open.sum(vent => vent.flow) == @supply

@@ -1,7 +1,9 @@
 // A Session runs the view with no terminal.
+import random
 import extra/tui { Frame }
 import ./frames { Mark, emulate, marks_of }
 import ./grid { Spot }
+import ./looks { Drawing }
 import ./soundness { expect_sound }
 
 type Player { app: App, session: ui.Session }
@@ -736,6 +738,59 @@ test "a vent that will have choked is plugged from an earlier month, and still c
   expect player.scene()[11][20].glyph == 'B'
   _ = player.press("p")
   expect player.moves() == ["drilled B", "plugged B"]
+}
+
+// Where each vent's letter is drawn, on a screen that holds the whole world.
+fn Player.letters(edit self) -> Map<Spot, Char> {
+  drawing = Drawing { rows: marks_of(@frame())[1..=grid.height].map(row => copy row) }
+  drawn = grid.every_spot.filter(spot => drawing.at(spot).glyph is 'A'..='Z')
+  Map.of(drawn, spot => (spot, drawing.at(spot).glyph))
+}
+
+fn names_of(world: World) -> List<Char> { world.chimney.vents.open.map(vent => vent.name()) }
+
+// Tab and Shift-Tab each go round the letters. On each, › marks its vent and p closes just that.
+fn Player.expect_aims_by_letters(edit self) {
+  letters = @letters()
+  for jump in ["\t", "\x1b[Z"] {
+    var visited = Set<Spot>()
+    for _ in 0..letters.size {
+      _ = @press(jump)
+      visited.add(@app.cursor)
+    }
+
+    expect visited == Set.of(letters.keys())
+  }
+
+  open = names_of(@app.present())
+  for spot, letter in letters {
+    expect @press_at(spot.x, spot.y, "").contains("›{letter}")
+    var trial = Player { app: copy @app, session: ui.Session.new((80, 35)) }
+    expect trial.press("p").contains("That's the last vent") == (open.size == 1)
+    expect names_of(trial.app.present()) == open.filter(name => open.size == 1 or name != letter)
+  }
+}
+
+test "in any month of a random plan, Tab, › and p go by the letters that are drawn" {
+  set_time_limit(120s)
+  var player = Player.on_seed(7, (80, 35)), rng = random.new(7), moved = 0, closed = 0
+  for round in 0..21 {
+    _ = player.press("s,,,{".".repeat(round % 7)}")
+    if rng.chance(0.6) {
+      _ = player.press_at(rng.between(20, 36), rng.between(3, 9), "d")
+    }
+
+    player.expect_aims_by_letters()
+
+    now = player.app.present().chimney.vents
+    then = player.app.shown().chimney.vents
+    moved += then.open.count(vent => not now.has_mouth(vent.mouth))
+    closed += now.open.size - then.open.size
+    _ = player.press(enter)
+    player.skip(rng.between(100, 170))
+  }
+
+  expect moved >= 10 and closed >= 3
 }
 
 // The survey's counts, from the foot of the panel.
