@@ -22,6 +22,7 @@
 12. The worms alive now, plus those that settle, less those that die, are the worms forecast.
 13. A field that I start again plays exactly as it does when I run the program with its seed. Nothing
     is left of the earlier try.
+14. In the survey, a plug that's planned on a vent's letter closes that vent and no other.
 
 ## Other rules that a player would notice
 - A year is 240 ticks, at eight a second. Time stops on the help and layers screens, and in the
@@ -65,10 +66,12 @@
   layer, or the same plan and month.
 - `s` on the sea opens the survey, until the game is over. Its plan starts empty. The usual rules
   judge each move, as if the earlier ones were made, and all are made at the present tick.
-- In the survey, Tab, Shift-Tab, `c`, `d` and `p` act on the present chimney as the plan leaves it.
-  The bits, the warning of a crack and the `›` beside a vent go by that too. The scene, the probe,
-  the supply and the vents are the forecast's, and the title bar is the real game's. Space, `f`, `v`,
-  `n` and `r` do nothing.
+- In the survey, `p`, Tab, Shift-Tab and the `›` beside a vent go by the letters as they're drawn in
+  the month shown, with the usual reach. A vent that's closed by then can be aimed at from an earlier
+  month. The present decides whether it's the last vent.
+- In the survey, `c` and `d` act on the present chimney as the plan leaves it. The bits and the
+  warning of a crack go by that too. The scene, the probe, the supply and the vents are the
+  forecast's, and the title bar is the real game's. Space, `f`, `v`, `n` and `r` do nothing.
 - A month is 20 ticks. The survey always opens 3 months ahead, and goes from 0, the moment after the
   moves, to 6. A month that's past the game's end shows its end.
 - The survey counts the worms alive, those of them in good water, and the free homes, which are bare

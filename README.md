@@ -37,7 +37,9 @@ between two plumes.
 ### The survey
 Time stops, and `d` and `p` add moves to a plan. The screen shows the game as it will be in three
 months if you make those moves now, and no others. Beside it are the worms alive, those in good
-water and the free homes, with the plan and with no move, and how many will settle and die.
+water and the free homes, with the plan and with no move, and how many will settle and die. Tab and
+`p` go by the letters that you see, so to plug a vent that will have choked, look at an earlier
+month.
 
 | Key | What it does |
 |-|-|
@@ -114,6 +116,9 @@ and with no vent, crab or worm. Working out the probe's reading is only tested.
   month, so that the forecast comes true, is only tested.
 - Opening the survey stops time, and neither that nor planning a move changes the game. A refused
   move leaves the plan as it was, and taking one back leaves the earlier ones as they were.
+- A plug that's planned on a vent's mouth, where the month shown has it, closes that vent now and no
+  other, unless it's the last that's open now. That the letters are drawn at those mouths, and that
+  a vent keeps its letter as time passes, are only tested.
 - Making a plan of one move or more puts the game in the state of month 0, and an empty plan changes
   nothing in it. That this is just what the same moves would do on the sea is only tested.
 - The worms alive now, plus those that settle, less those that die, are the worms forecast. The game
@@ -147,7 +152,8 @@ That the program tells this correctly is only tested.
 - **A second try.** A field that's given up in year 3 is played again beside a new game of its seed,
   and their screens are compared each year to the end.
 - **The survey.** Through a whole game of random plans, each month's forecast is compared with the
-  game when that month comes. Examples pin its counts and its layout at 80 by 24.
+  game when that month comes. In other random plans, Tab, `›` and `p` are tried on each letter that's
+  drawn. Examples pin its counts and its layout at 80 by 24.
 - **The result.** Two whole games have their score, peak and title pinned. With a move in each year,
   the list gives each its year, and the printed tower matches the layers screen.
 - **That nothing crashes, and the terminal is put back.** Random keys are tried on screens of random

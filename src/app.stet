@@ -121,10 +121,12 @@ pub fn App.move_cursor(edit self, right: Int, up: Int) {
   }
 }
 
-// Jumps to the next open vent, or to the previous one if `step` is -1.
+// Jumps to the next vent that's shown, or to the previous one if `step` is -1.
 pub fn App.jump_to_vent(edit self, step: Int) {
-  vents = @present().chimney.vents.open
-  next = if @present().chimney.vent_near(@cursor) is some(index) { index + step } else { 0 }
+  claim @shown().chimney.vents.has_mouth(@cursor)
+
+  vents = @shown().chimney.vents.open
+  next = if @shown().chimney.vent_near(@cursor) is some(index) { index + step } else { 0 }
   @cursor = vents[next.floor_mod(vents.size)].mouth
 }
 

@@ -304,6 +304,10 @@ pub fn Chimney.vent_near(self, aim: Spot) -> Size? {
     }
   }
 
+  claim every i, vent in @vents.open {
+    if vent.mouth == aim { result == i }
+  }
+
   index = @vents.open.find_min_by(vent => vent.mouth.squared_distance(aim))
     else panic("a vent is always open")
   if @vents.open[index].mouth.is_within(plug_reach, aim) { index } else { none }

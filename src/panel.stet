@@ -74,7 +74,7 @@ fn rock_probe(world: World, rock: Rock) {
   })
 }
 
-// `world` may be a forecast. The bits, and the vent that a plug would go in, are the present's.
+// `world` may be a forecast. The bits are the present's.
 fn vent_list(world: World, present: World, cursor: Spot) {
   vents = world.chimney.vents
   bits = " ●".repeat(present.bits()) + " ○".repeat(max_bits - present.bits())
@@ -86,8 +86,8 @@ fn vent_list(world: World, present: World, cursor: Spot) {
     },
   ])
   ui.label("vent flow  opening", style: Style { dim: true })
-  aimed_at = present.chimney.vent_near(cursor).map(index => present.chimney.vents.open[index].id)
-  for vent in vents.open { vent_row(vent, aimed_at == vent.id) }
+  aimed_at = world.chimney.vent_near(cursor)
+  for index, vent in vents.open { vent_row(vent, aimed_at == index) }
 }
 
 fn vent_row(vent: Vent, is_aimed_at: Bool) {

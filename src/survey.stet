@@ -4,6 +4,7 @@ import ./calendar { ticks_per_month }
 import ./chimney { Refusal, has_drilled, has_plugged }
 import ./colony { Deaths }
 import ./grid { Spot }
+import ./vents { closes_only }
 import ./world { World }
 
 const last_month = 6
@@ -104,18 +105,34 @@ pub fn Survey.drill(edit self, aim: Spot) -> Spot {
   mouth
 }
 
+// Plugs the vent that's nearest to `aim` in the month that's shown, wherever its mouth is now.
 pub fn Survey.plug(edit self, aim: Spot) {
   claim if fails { identical(self, old self) }
   claim if succeeds {
     @stages.size == old @stages.size + 1 and @keeps_stages_of(old self)
   }
 
-  claim if succeeds {
-    has_plugged((old self).planned().chimney, @planned().chimney, aim, (old self).planned().tick)
+  spec shown = (old self).forecast().chimney
+  spec was = (old self).planned()
+  claim succeeds
+    == (shown.vent_near(aim) is not none and was.chimney.vents.open.size > 1 and not was.is_over())
+  claim if succeeds and shown.vent_near(aim) is some(index) {
+    any vent in was.chimney.vents.open {
+      vent.id == shown.vents.open[index].id
+        and has_plugged(was.chimney, @planned().chimney, vent.mouth, was.tick)
+    }
   }
 
+  claim if succeeds and shown.vent_near(aim) is some(index) {
+    closes_only(shown.vents.open[index].id, was.chimney.vents.open, @planned().chimney.vents.open)
+  }
+
+  aimed_at = @forecast().chimney.vent_near(aim) else fail Refusal.no_vent
+  id = @forecast().chimney.vents.open[aimed_at].id
+  vent = @planned().chimney.vents.open.first_where(open => open.id == id)
+    else panic("only a move opens a vent, so one in the forecast is open now")
   var world = copy @planned()
-  world.plug(aim)
+  world.plug(vent.mouth)
   @add_stage(world)
 }
 

@@ -79,14 +79,14 @@ test "an empty plan is forecast into the next year, and no further than six mont
 test "a move is judged as if the earlier ones were made, and now, whichever month is shown" {
   var survey = Survey.new(World.new(5))
   survey.move_month(each(-3, 0, 3))
-  expect survey.plug(top) fails Refusal.last_vent
+  expect survey.plug(survey.forecast().chimney.vents.open[0].mouth) fails Refusal.last_vent
   for _ in 0..3 { _ = survey.drill(left) }
   expect survey.drill(left) fails Refusal.no_bit
   expect survey.moves() == 3
   survey.take_back()
   expect survey.planned().bits() == 1
   _ = survey.drill(left)
-  survey.plug(top)
+  survey.plug(survey.forecast().chimney.vents.open[0].mouth)
   expect survey.moves() == 4
 }
 
@@ -122,9 +122,10 @@ fn plan_at_random(edit survey: Survey, edit rng: random.Rng) -> List<Move> {
       survey.take_back()
       _ = moves.pop()
     } else if rng.chance(0.3) {
-      aim = (rng.choice(chimney.vents.open) else panic("one is open")).mouth
-      survey.plug(aim) catch :last_vent { continue }
-      moves.push(:plug(aim))
+      shown = copy (rng.choice(survey.forecast().chimney.vents.open) else panic("one is open"))
+      survey.plug(shown.mouth) catch :last_vent { continue }
+      vent = chimney.vents.open.first_where(open => open.id == shown.id) else panic("it's open now")
+      moves.push(:plug(vent.mouth))
     } else {
       rocks = every_spot.filter(spot => chimney.terrain.is_chimney(spot))
       aim = rng.choice(rocks) else panic("there's a chimney")

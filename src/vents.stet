@@ -45,6 +45,12 @@ pub type Vents { pub readonly supply: Supply, pub readonly open: List<Vent>, nex
   claim @open.sum(vent => vent.flow) == @supply
   claim @open.size > 0
   claim is_fair(@open)
+
+  // They're in the order that they were opened, and no id is used twice.
+  claim every j in 0..@open.size {
+    @open[j].id < @next_id and every i in 0..j { @open[i].id < @open[j].id }
+  }
+
   claim every method except [set_supply] { @supply == old @supply }
 
 // A wider vent never carries less than a narrower one.

@@ -641,7 +641,7 @@ test "a forecast of the end doesn't end the game, and the survey doesn't open af
   }
 }
 
-test "Tab, c, d and p act on the present chimney as the plan leaves it, whichever month is shown" {
+test "c and d act on the present chimney as the plan leaves it, whichever month is shown" {
   var player = Player.new()
   while player.app.world.chimney.crack is none { player.app.step() }
   _ = player.press("s...")
@@ -649,7 +649,7 @@ test "Tab, c, d and p act on the present chimney as the plan leaves it, whicheve
   expect player.app.shown().chimney.vents.open[0].mouth
     != player.app.world.chimney.vents.open[0].mouth
   var direct = Player { ..Player.new(), app: App { ..player.app, survey: none } }
-  for key in ["\t", "c", "d", "\x1b[Z", "\t", "J", "\t", "p"] {
+  for key in ["c", "d", "J", "d"] {
     expect player.press(key).contains("Cracking! Press c")
     _ = direct.press(key)
     expect player.app.cursor == direct.app.cursor
@@ -666,14 +666,19 @@ test "the vent that's marked in a forecast is the one that p would plug" {
   _ = player.press("d")
   _ = player.press("s...")
   expect player.app.shown().chimney.vents.open[0].name() != 'A'
-  for vent in copy player.app.world.chimney.vents.open {
-    marked = player.press_at(vent.mouth.x, vent.mouth.y, "").cut_text("›").1
-    is_listed = player.app.shown().chimney.vents.open.any(other => other.id == vent.id)
-    expect marked.map(rest => rest.starts_with("{vent.name()}"))
-      == if is_listed { true } else { none }
+  start = player.app
+  var marks = Set<Text>()
+  for vent in start.present().chimney.vents.open + start.shown().chimney.vents.open {
+    player.app = start
+    marked = player.press_at(vent.mouth.x, vent.mouth.y, "")
+      .cut_text("›").1
+      .map(rest => "plugged {rest.first_bytes(1)}")
+    _ = player.press("p")
+    expect player.moves().get(2) == marked
+    marks.add(marked else "nothing")
   }
 
-  expect player.press("").contains("›C")
+  expect marks.has("plugged C") and marks.has("nothing")
 }
 
 fn Player.on_seed(seed: u32, size: (Int, Int) = (80, 24)) -> Player {
@@ -700,7 +705,7 @@ test "in the survey, p on B's letter plugs B, though A is nearer to that place n
   expect player.scene()[11][25].glyph == 'B' and player.scene()[11][28].glyph == 'A'
   expect player.press("").contains("›B")
   _ = player.press("p")
-  expect player.listed_vents() == "›A 24"
+  expect player.listed_vents() == "A 24"
   _ = player.press(enter)
   expect player.app.survey is none and player.moves() == ["drilled B", "plugged B"]
 }
