@@ -1,12 +1,14 @@
 // A Session runs the view with no terminal.
 import random
 import extra/tui { Frame }
+import ./contrast { is_readable }
 import ./frames { Mark, emulate, marks_of }
 import ./grid { Spot }
+import ./habitat { Verdict }
 import ./looks { Drawing }
 import ./soundness { expect_sound }
 
-type Player { app: App, session: ui.Session }
+type Player { app: App, session: ui.Session, support: ColorSupport = :true_color }
 
 fn Player.new(size: (Int, Int) = (80, 24)) -> Player {
   Player { app: App { ..App.new(1), screen: :sea }, session: ui.Session.new(size) }
@@ -19,7 +21,7 @@ fn Player.press(edit self, keys: Str) -> Text {
 }
 
 fn Player.frame(edit self) -> Frame {
-  @session.render((edit provider) => with ui.View = edit provider { show(edit @app, :true_color) })
+  @session.render((edit provider) => with ui.View = edit provider { show(edit @app, @support) })
 }
 
 fn Player.wait(edit self, ticks: Int) {
@@ -1098,4 +1100,58 @@ test "a field that's given up in year 3 plays again, screen for screen, as its s
   }
 
   expect player.printed_tower() == fresh.printed_tower()
+}
+
+// Finds these words on the screen, outside the first `left` columns.
+fn Player.expect_readable(edit self, words: Str, left: Size = 0) {
+  glyphs = words.char_list()
+  var found = 0
+  for row in marks_of(@frame()) {
+    for start in left..=row.size - glyphs.size {
+      marks = row[start..start + glyphs.size]
+      if marks.map(mark => mark.glyph) != glyphs { continue }
+      expect marks.all(mark => mark.glyph == ' ' or is_readable(mark.style, @support))
+      found += 1
+    }
+  }
+
+  expect found > 0
+}
+
+test "the help's keys and signs can be read on white and on black" {
+  var player = Player { ..Player.new(), support: each(ColorSupport.true_color, :ansi256, :ansi16) }
+  _ = player.press("?")
+  for key in ["arrows", "d", "p", "s", "enter", "tab, c", "space, f", "v", "r"] {
+    player.expect_readable(" {key.pad_end(10)}")
+  }
+
+  for sign in ["···", "░▒░", "•╻♦", "ж", "/\\/", "∘ × ▓"] { player.expect_readable(sign) }
+}
+
+test "the count of worms, the probe, the vents and the warning can be read on white and on black" {
+  var player = Player { ..Player.new(), support: each(ColorSupport.true_color, :ansi256, :ansi16) }
+  for verdict in Verdict.all {
+    player.app.cursor = grid.every_spot.last_where(
+      spot => player.app.world.water.reading(spot).verdict() == verdict
+    ) else panic("the first plume has every kind of water")
+    player.expect_readable("Water: {verdict.title}")
+  }
+
+  while player.app.world.chimney.crack is none { player.app.step() }
+  _ = player.press("\t")
+  player.expect_readable("Worms {player.app.world.colony.worms.size}")
+  for words in ["✓", "✗", "›A", "■", "Cracking! Press c"] {
+    player.expect_readable(words, grid.width)
+  }
+}
+
+test "with no color, the help's keys and signs are bold, and nothing else is set" {
+  var player = Player { ..Player.new(), support: :no_color }
+  _ = player.press("?")
+  sent = player.frame().runs().map(row => tui.format_runs(row, :no_color))
+  entries = emulate(sent.join("\r\n").bytes, 24)[6..23].filter(row => not row.is_empty())
+  expect entries.size == 15
+  for row in entries {
+    for column, mark in row { expect mark.style == Style { bold: 1 <= column <= 10 } }
+  }
 }
