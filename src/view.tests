@@ -1155,3 +1155,50 @@ test "with no color, the help's keys and signs are bold, and nothing else is set
     for column, mark in row { expect mark.style == Style { bold: 1 <= column <= 10 } }
   }
 }
+
+// All that's on the screen but the scene, which paints its own background, and the swatches.
+fn Player.words_and_signs(edit self) -> List<Mark> {
+  frame = @frame()
+  var marks = List<Mark>()
+  for y, row in marks_of(frame) {
+    for x, mark in row {
+      is_scene = @app.screen is not :help(_)
+        and 1 <= y < frame.rows - 2
+        and x < frame.columns - panel.width - 1
+        and not mark.style.reverse
+      is_swatch = @app.screen is :layers(_) and mark.glyph == '█'
+      if mark.glyph != ' ' and not is_scene and not is_swatch { marks.push(mark) }
+    }
+  }
+
+  marks
+}
+
+test "whatever is pressed, every word and sign outside the scene can be read on white and on black" {
+  set_time_limit(120s)
+  var game = App { ..App.new(3), screen: :sea }, rng = random.new(1)
+  var styles = Set<Text>(), seen = Set<Char>()
+  for _ in 0..=calendar.years {
+    size = rng.choice([(80, 24), (80, 35), (60, 16)]) else panic("there are three")
+    for support in ColorSupport.all {
+      var player = Player { app: game, session: ui.Session.new(size), support }
+      _ = player.frame()
+      for _ in 0..20 {
+        events = player.session.active_events()
+        player.session.send_event(events[rng.below(events.size)])
+        for mark in player.words_and_signs() {
+          style = tui.format_runs([Run { text: "#", style: mark.style }], support)
+          if not styles.has(style) { expect is_readable(mark.style, support) }
+          styles.add(style)
+          seen.add(mark.glyph)
+        }
+
+        if player.session.has_quit() { break }
+      }
+    }
+
+    for _ in 0..calendar.ticks_per_year { game.step() }
+  }
+
+  for glyph in "✓✗›■●○!ж♦…".chars { expect seen.has(glyph) }
+}
