@@ -60,6 +60,9 @@
   in the list. All rock shows against the sea. Healthy worms are red, and rock never is.
 - In 256 colors, foodless water is never in the seafloor's gray, nor a fading worm in the color
   behind it.
+- Every word and sign outside the scene can be read on both white and black. It's in the terminal's
+  own colors, or has a contrast of at least 3 to 1 with what's behind it, taking xterm's values for
+  the 16. The swatches in the list of layers are exempt. The help's signs have the sea behind them.
 - The status line shows only the latest news, for six seconds. A message that's repeated while it's
   showing gets no more time.
 - `?` opens the help from the sea, the layers or the survey. Leaving it goes back there, to the same

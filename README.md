@@ -13,8 +13,9 @@ it lives. Every move begins a new colored layer, so the tower records what you t
     tmp/main --seed 5     # the same one each time
 
 It's best in a terminal with 24-bit color and at least 80 columns by 24 rows. With 35 rows, the
-whole world shows without scrolling. It also works with 256 colors, with 16, or with `NO_COLOR=1`.
-With 16, the band is blue, the core is yellow, foodless water is black and the seafloor is gray.
+whole world shows without scrolling. It also works with 256 colors, with 16, or with `NO_COLOR=1`,
+and on a white background or a black one. With 16, the band is blue, the core is yellow, foodless
+water is black and the seafloor is gray.
 
 | Key | What it does |
 |-|-|
@@ -149,6 +150,8 @@ That the program tells this correctly is only tested.
   health with the colors that can be behind it. The help is opened from the sea, the survey and each
   layer of a tower. On each screen, every one-byte key and some longer ones are tried alone and as
   the answer to `q`, and on the sea and the layers as the answer to `r`.
+- **White and black terminals.** Random keys are pressed in each year of a game, with each kind of
+  color, and every word and sign outside the scene is measured against both backgrounds.
 - **A second try.** A field that's given up in year 3 is played again beside a new game of its seed,
   and their screens are compared each year to the end.
 - **The survey.** Through a whole game of random plans, each month's forecast is compared with the

@@ -76,11 +76,16 @@ pub const larva = rgb(0xffb3c4)
 pub const crab = rgb(0xfff3a8)
 pub const white = rgb(0xf4f1e8)
 
-pub table of_verdict(verdict: Verdict) -> Rgb {
-  :tolerable => band
-  :scalding  => hot
-  :airless   => rgb(0xb0a0c8)
-  :barren    => rgb(0x6f93c9)
+// Words and signs outside the scene are on the terminal's own background, which may be white or
+// black. So these are middle tones, with a contrast of 3 to 1 against both.
+pub const band_ink = rgb(0x008787).or_basic(:bright_blue)
+pub const hot_ink = rgb(0xd75f00).or_basic(:red)
+
+pub table ink_of(verdict: Verdict) -> Paint {
+  :tolerable => band_ink
+  :scalding  => hot_ink
+  :airless   => rgb(0x875fd7).or_basic(:magenta)
+  :barren    => rgb(0x5f87af).or_basic(:gray)
 }
 
 // These go gradually round the color wheel, so that layers from the same years look related.

@@ -1,10 +1,11 @@
 // The instruments beside the scene.
+import colors { ColorSupport }
 import extra/term_ui as ui
 import extra/tui { Run, Style }
 import ./app { App }
 import ./grid { Spot }
 import ./habitat { Reading, max_heat, min_oxygen, min_sulfide }
-import ./palette { Rgb }
+import ./palette { Paint }
 import ./survey { Survey, Turnover }
 import ./terrain { Rock }
 import ./vents { Vent, full_bore }
@@ -14,17 +15,17 @@ pub const width = 23
 
 const bore_bar_width = 10
 
-pub fn show(app: App) {
+pub fn show(app: App, support: ColorSupport) {
   ui.column(width: :fixed(width), children: () => {
-    ui.column(() => probe(app.shown(), app.cursor))
+    ui.column(() => probe(app.shown(), app.cursor, support))
 
     // This names a key, so it goes by the chimney that the key acts on.
     warning = if app.present().chimney.crack is none { "" } else { "Cracking! Press c" }
-    ui.label(warning, style: Style { ..inked(palette.hot), bold: true })
+    ui.label(warning, style: Style { ..inked(palette.hot_ink, support), bold: true })
 
     // In the survey, the vents get the room that the outlook leaves.
     height: ui.Length = if app.survey is none { :auto } else { :fill }
-    ui.column(height: height, () => vent_list(app.shown(), app.present(), app.cursor))
+    ui.column(height: height, () => vent_list(app.shown(), app.present(), app.cursor, support))
     if app.survey is some(survey) { ui.column(() => outlook(survey)) }
   })
 }
@@ -33,34 +34,35 @@ fn heading(title: Str) { ui.label(title, style: Style { bold: true }) }
 
 pub fn line(take runs: List<Run>) { ui.styled_text(runs, wraps: false) }
 
-fn inked(color: Rgb) -> Style { Style { color: color.color() } }
+fn inked(ink: Paint, support: ColorSupport) -> Style { Style { color: ink.color(support) } }
 
 // Always four rows, so that what's below doesn't jump as the cursor moves.
-fn probe(world: World, cursor: Spot) {
+fn probe(world: World, cursor: Spot, support: ColorSupport) {
   if world.chimney.terrain.at(cursor) is some(rock) { return rock_probe(world, rock) }
   reading = world.water.reading(cursor)
   verdict = reading.verdict()
   ui.label("Water: {verdict.title}", style: Style {
-    ..inked(palette.of_verdict(verdict)),
+    ..inked(palette.ink_of(verdict), support),
     bold: true,
   })
 
-  gauges(reading)
+  gauges(reading, support)
 }
 
-fn gauges(reading: Reading) {
-  gauge("heat", "{reading.heat}°C", "max {max_heat}", reading.heat <= max_heat)
-  gauge("sulfide", "{reading.sulfide}µM", "min {min_sulfide}", reading.sulfide >= min_sulfide)
-  gauge("oxygen", "{reading.oxygen}µM", "min {min_oxygen}", reading.oxygen >= min_oxygen)
+fn gauges(reading: Reading, support: ColorSupport) {
+  Reading { heat, sulfide, oxygen } = reading
+  gauge("heat", "{heat}°C", "max {max_heat}", heat <= max_heat, support)
+  gauge("sulfide", "{sulfide}µM", "min {min_sulfide}", sulfide >= min_sulfide, support)
+  gauge("oxygen", "{oxygen}µM", "min {min_oxygen}", oxygen >= min_oxygen, support)
 }
 
-fn gauge(title: Str, amount: Str, limit: Str, is_met: Bool) {
+fn gauge(title: Str, amount: Str, limit: Str, is_met: Bool, support: ColorSupport) {
   line([
     Run { text: "{title.pad_end(7)}{amount.pad_start(7)} " },
     Run { text: "{limit} ", style: Style { dim: true } },
     Run {
       text: if is_met { "✓" } else { "✗" },
-      style: inked(if is_met { palette.band } else { palette.hot }),
+      style: inked(if is_met { palette.band_ink } else { palette.hot_ink }, support),
     },
   ])
 }
@@ -75,7 +77,7 @@ fn rock_probe(world: World, rock: Rock) {
 }
 
 // `world` may be a forecast. The bits are the present's.
-fn vent_list(world: World, present: World, cursor: Spot) {
+fn vent_list(world: World, present: World, cursor: Spot, support: ColorSupport) {
   vents = world.chimney.vents
   bits = " ●".repeat(present.bits()) + " ○".repeat(max_bits - present.bits())
   ui.label("Drill bits{bits}")
@@ -87,18 +89,18 @@ fn vent_list(world: World, present: World, cursor: Spot) {
   ])
   ui.label("vent flow  opening", style: Style { dim: true })
   aimed_at = world.chimney.vent_near(cursor)
-  for index, vent in vents.open { vent_row(vent, aimed_at == index) }
+  for index, vent in vents.open { vent_row(vent, aimed_at == index, support) }
 }
 
-fn vent_row(vent: Vent, is_aimed_at: Bool) {
+fn vent_row(vent: Vent, is_aimed_at: Bool, support: ColorSupport) {
   filled = (vent.bore * bore_bar_width).ceil_div(full_bore)
   line([
     Run {
       text: "{if is_aimed_at { "›" } else { " " }}{vent.name()}",
-      style: Style { ..inked(palette.hot), bold: true },
+      style: Style { ..inked(palette.hot_ink, support), bold: true },
     },
     Run { text: "{vent.flow}".pad_start(7) + "  " },
-    Run { text: "■".repeat(filled), style: inked(palette.hot) },
+    Run { text: "■".repeat(filled), style: inked(palette.hot_ink, support) },
     Run { text: "·".repeat(bore_bar_width - filled), style: Style { dim: true } },
   ])
 }

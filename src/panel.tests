@@ -3,13 +3,14 @@ import ./habitat { Verdict }
 
 fn gauge_lines(reading: Reading) -> List<Text> {
   var session = ui.Session.new((width, 3))
-  frame = session.render((edit provider) => with ui.View = edit provider { gauges(reading) })
+  frame =
+    session.render((edit provider) => with ui.View = edit provider { gauges(reading, :true_color) })
   frame.text().lines().map(row => "{row}")
 }
 
 fn panel_lines(app: App) -> List<Text> {
   var session = ui.Session.new((width, 21))
-  frame = session.render((edit provider) => with ui.View = edit provider { show(app) })
+  frame = session.render((edit provider) => with ui.View = edit provider { show(app, :true_color) })
   frame.text().lines().map(row => "{row}")
 }
 

@@ -34,7 +34,7 @@ pub fn show(edit app: App, support: ColorSupport) {
   centered(() => {
     title_bar(app)
     match copy app.screen {
-      :help(came_from) => help_screen(edit app, came_from)
+      :help(came_from) => help_screen(edit app, came_from, support)
       :sea if app.survey is not none => survey_screen(edit app, support)
       :sea => sea_screen(edit app, support)
       :layers(selected) => layers_screen(edit app, selected, support)
@@ -80,8 +80,8 @@ fn ask(edit app: App, question: Question) {
   })
 }
 
-fn help_screen(edit app: App, came_from: Screen) {
-  help.show()
+fn help_screen(edit app: App, came_from: Screen, support: ColorSupport) {
+  help.show(support)
   is_diving = came_from is :sea and app.survey is none
   key_hints([("space", if is_diving { "dive" } else { "back" }), ("q", "quit")])
   for key in [Key.char(' '), :char('?'), :enter, :escape] {
@@ -92,7 +92,7 @@ fn help_screen(edit app: App, came_from: Screen) {
 fn scene_and_panel(app: App, support: ColorSupport) {
   ui.row(height: :fill, gap: 1, () => {
     ui.canvas((edit frame) => scene.draw(edit frame, app.shown(), app.cursor, support))
-    panel.show(app)
+    panel.show(app, support)
   })
 }
 
