@@ -42,6 +42,20 @@ pub fn color_of_rock(mark: Mark) -> tui.Color {
   if mark.glyph is '∘' | '×' { mark.style.background } else { mark.style.color }
 }
 
+// The colors that each layer's standing rock has, wherever nothing is drawn over it.
+pub fn Drawing.shades_by_layer(self, chimney: Chimney, support: ColorSupport) -> Map<Int, Set<Text>> {
+  var shades = Map<Int, Set<Text>>()
+  for spot in every_spot {
+    rock = chimney.terrain.at(spot) else continue
+    mark = @at(spot)
+    if rock.form is not :basalt and (meaning(mark.glyph) == "rock" or mark.glyph is '∘' | '×') {
+      shades.get_or_insert(rock.layer, Set()).add(shade(color_of_rock(mark), support))
+    }
+  }
+
+  shades
+}
+
 // The band, the core, foodless water and rock are all in this sea, and no two of them look alike.
 pub fn Drawing.expect_readable(self, support: ColorSupport) {
   var meanings = Map<Text, Text>()

@@ -5,7 +5,7 @@ import ./contrast { is_readable }
 import ./frames { Mark, emulate, marks_of }
 import ./grid { Spot }
 import ./habitat { Verdict }
-import ./looks { Drawing }
+import ./looks { Drawing, shade }
 import ./soundness { expect_sound }
 
 type Player { app: App, session: ui.Session, support: ColorSupport = :true_color }
@@ -149,7 +149,7 @@ test "v lists every move as a layer, and stops time" {
 
 // The tower that quitting would print, without the two lines below it.
 fn Player.printed_tower(self) -> List<List<Mark>> {
-  lines = ending.portrait(@app.world, @app.seed, :true_color)
+  lines = ending.portrait(@app.world, @app.seed, @support)
   emulate(lines.join("\r\n").bytes, lines.size)[..lines.size - 2].map(row => copy row[..grid.width])
 }
 
@@ -747,9 +747,14 @@ test "a vent that will have choked is plugged from an earlier month, and still c
   expect player.moves() == ["drilled B", "plugged B"]
 }
 
-// Where each vent's letter is drawn, on a screen that holds the whole world.
+// The scene, on a screen of 80 by 35.
+fn Player.whole_scene(edit self) -> Drawing {
+  Drawing { rows: marks_of(@frame())[1..=grid.height].map(row => copy row[..grid.width]) }
+}
+
+// Where each vent's letter is drawn.
 fn Player.letters(edit self) -> Map<Spot, Char> {
-  drawing = Drawing { rows: marks_of(@frame())[1..=grid.height].map(row => copy row) }
+  drawing = @whole_scene()
   drawn = grid.every_spot.filter(spot => drawing.at(spot).glyph is 'A'..='Z')
   Map.of(drawn, spot => (spot, drawing.at(spot).glyph))
 }
@@ -1201,4 +1206,32 @@ test "whatever is pressed, every word and sign outside the scene can be read on 
   }
 
   for glyph in "✓✗›■●○!ж♦…".chars { expect seen.has(glyph) }
+}
+
+// The colors in the list of layers, from the oldest.
+fn Player.swatches(edit self) -> List<Text> {
+  marks_of(@frame())
+    .reversed()
+    .filter_map(row => row.get(grid.width + 2).map(mark => copy mark))
+    .filter(mark => mark.glyph == '█')
+    .map(mark => shade(mark.style.color, @support))
+}
+
+test "in 256 colors, eleven layers have eleven colors, and the last is green wherever it's seen" {
+  var player = Player { ..Player.on_seed(5, (80, 35)), support: :ansi256 }
+  for keys in ["dpdpdp", "dp"] {
+    _ = player.press(keys)
+    player.skip(240)
+  }
+
+  sea = player.whole_scene()
+  _ = player.press("v")
+  swatches = player.swatches()
+  green = shade(:numbered(65), :ansi256)
+  expect swatches.size == 11 and Set.of(swatches).size == 11 and swatches[10] == green
+  for drawing in [sea, player.whole_scene(), Drawing { rows: player.printed_tower() }] {
+    shades = drawing.shades_by_layer(player.app.world.chimney, :ansi256)
+    expect shades.get(10) == Set.of([green])
+    for layer, seen in shades { expect seen == Set.of([swatches[layer]]) }
+  }
 }
