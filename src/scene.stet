@@ -203,6 +203,9 @@ table pipe_glyph(up: Bool, down: Bool, left: Bool, right: Bool) -> Char {
   false | true  | false | true  => '╭'
 }
 
+// It's dark, so that the pipe shows in any layer.
+fn pipe_lining(rock: Paint) -> Paint { rock.full.toward(palette.abyss, 0.5).or_basic(:black) }
+
 fn paint_plumbing(edit picture: Picture, chimney: Chimney) {
   var joints = Map<Spot, Joint>()
   joints[source] = Joint { down: true }
@@ -217,8 +220,7 @@ fn paint_plumbing(edit picture: Picture, chimney: Chimney) {
   for spot, joint in joints {
     rock = chimney.terrain.at(spot) else continue
     glyph = pipe_glyph(joint.up, joint.down, joint.left, joint.right)
-    paper = rock_color(rock, spot).full.toward(palette.abyss, 0.5).or_basic(:black)
-    picture.set(spot, Cell { glyph, ink: hot, paper })
+    picture.set(spot, Cell { glyph, ink: hot, paper: pipe_lining(rock_color(rock, spot)) })
   }
 
   for vent in chimney.vents.open {

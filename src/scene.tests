@@ -304,28 +304,28 @@ test "in 256 colors, foodless water is never the color of the seafloor, or of an
 }
 
 // The colors of each kind of water at each depth, with a hundred different specks for each heat.
-fn water_shades() -> Set<Text> {
-  var papers = Set<Rgb>()
+fn water_shades(part: fn(Cell) -> Paint) -> Set<Text> {
+  var paints = Set<Paint>()
   for y in 0..height {
     spot = Spot { x: 0, y }
-    for sulfide in 0..=30 {
-      papers.add(water_cell(Reading { heat: 2, sulfide, oxygen: 120 }, spot, 0).paper.for_256)
-    }
+    for tick in 0..200 by 2 {
+      for sulfide in 0..=30 {
+        paints.add(part(water_cell(Reading { heat: 2, sulfide, oxygen: 120 }, spot, tick)))
+      }
 
-    for heat in 2..=350 {
-      for tick in 0..200 by 2 {
-        papers.add(water_cell(Reading { heat, sulfide: 99, oxygen: 0 }, spot, tick).paper.for_256)
+      for heat in 2..=350 {
+        paints.add(part(water_cell(Reading { heat, sulfide: 99, oxygen: 0 }, spot, tick)))
       }
     }
   }
 
-  Set.of(papers.map(color => shade(color.color(), :ansi256)))
+  Set.of(paints.map(color => in_256(color)))
 }
 
 test "in 256 colors, a worm of any health is never in the color behind it" {
   set_time_limit(120s)
   world = World.new(1)
-  waters = water_shades()
+  waters = water_shades(cell => cell.paper)
   spot = Spot { x: 5, y: 20 }
   var picture = paint(world)
   for health in 1..=200 {
@@ -338,4 +338,76 @@ test "in 256 colors, a worm of any health is never in the color behind it" {
     plume = picture.cells[Spot { x: 5, y: 21 }.index()]
     expect plume.glyph is '♦' | '◊' and in_256(plume.ink) != in_256(plume.paper)
   }
+}
+
+test "in 256 colors, all rock has its swatch's color, which only comes again after 22 layers" {
+  set_time_limit(120s)
+  swatches = List.filled_by(70, layer => in_256(palette.paint_of_layer(layer)))
+  for layer, swatch in swatches {
+    for other in 0..layer {
+      expect (swatches[other] == swatch) == ((layer - other) % 22 == 0)
+    }
+  }
+
+  // Every bit is used, and each drill is followed by a plug, for as many layers as there can be.
+  var world = World.new(each(1, 2)), seen = Set<Int>()
+  while not world.is_over() {
+    while world.bits() > 0 {
+      _ = world.drill(Spot { x: if world.tick % 240 == 0 { 22 } else { 34 }, y: 6 })
+      world.plug(world.chimney.vents.open[0].mouth)
+    }
+
+    for _ in 0..120 { _ = world.step() }
+    newest = world.chimney.layers.size - 1
+    for drawing in [sea_of(world, :ansi256), layers_of(world, newest, :ansi256)] {
+      for layer, shades in drawing.shades_by_layer(world.chimney, :ansi256) {
+        expect shades == Set.of([swatches[layer]])
+        seen.add(layer)
+      }
+    }
+  }
+
+  expect seen.size == world.chimney.layers.size and seen.size > 66
+}
+
+test "in 256 colors, no layer has a color of the water, the animals, the seafloor or a pipe" {
+  set_time_limit(120s)
+  var others = water_shades(cell => cell.paper).union(water_shades(cell => cell.ink))
+  world = World.new(1)
+  var picture = paint(world)
+  for health in 1..=200 {
+    for growth in [0, 100] {
+      paint_worm(edit picture, world, Spot { x: 5, y: 20 }, Worm { id: 0, health, growth })
+      for y in [20, 21] {
+        others.add(in_256(picture.cells[Spot { x: 5, y }.index()].ink))
+      }
+    }
+  }
+
+  // Smoke is also the ghost of a layer that's been peeled off.
+  for color in [palette.larva, palette.crab, palette.hot, palette.smoke] {
+    others.add(shade(color.color(), :ansi256))
+  }
+
+  others.add(in_256(true_color(Rock { form: :basalt })))
+  for spot in every_spot[..4 * width] {
+    others.add(in_256(rock_color(Rock { form: :basalt }, spot)))
+  }
+
+  var layers = Set<Text>()
+  for layer in 0..22 {
+    for laid_at in [0, 240] {
+      for spot in every_spot[..width] {
+        color = rock_color(Rock { form: :crust, layer, laid_at }, spot)
+        layers.add(in_256(color))
+        others.add(in_256(pipe_lining(color)))
+
+        // A move's mark shows on its rock.
+        paint_rock(edit picture, world.chimney.terrain, spot, :plug, color)
+        others.add(in_256(picture.cells[spot.index()].ink))
+      }
+    }
+  }
+
+  expect layers.intersection(others) == Set<Text>()
 }
