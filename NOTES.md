@@ -56,6 +56,9 @@
 - Vents' letters repeat after Z.
 - The layers screen scrolls to the top of the layer that's selected.
 - In 256 colors or more, the layers' colors repeat after 22, so two that match may touch.
+- In 256 colors, two layers share a color only if they're a multiple of 22 apart. A layer's rock has
+  no rings or shading, and is in its swatch's color on the sea, the layers screen and the printed
+  tower. No water or animal has that color. A pipe hides its rock, and is dark in every layer.
 - With 16 colors they repeat after 8, but each layer differs from the one before it, in the tower and
   in the list. All rock shows against the sea. Healthy worms are red, and rock never is.
 - In 256 colors, foodless water is never in the seafloor's gray, nor a fading worm in the color

@@ -138,16 +138,19 @@ That the program tells this correctly is only tested.
 
 **Colors**
 - With 16 colors, a layer is never given red, black, dark blue, yellow or dark gray, or the color of
-  the layer before it. Nothing is proved of other terminals, and with 256 colors two layers can look
-  the same.
+  the layer before it.
+- With 256, two layers are given the same color only if they're a multiple of 22 apart. That their
+  rock is drawn in it is only tested.
 
 ## What's only tested
 - **The screen and the keys.** Through ten years of one game, samples of the scene are compared with
   the world, character by character. Examples cover the layers' colors, the probe's ticks at each
   limit, the list of vents and what each key does. Others check that the selected layer is in sight,
   and that the band, the core, foodless water and rock look different in 24-bit color, 256 colors,
-  16 or none. In 256, foodless water at every depth is compared with all rock, and a worm of every
-  health with the colors that can be behind it. The help is opened from the sea, the survey and each
+  16 or none. In 256, the layers' colors are compared with the water's and the animals', foodless
+  water at every depth with the seafloor, and a worm of every health with the colors that can be
+  behind it. Two games with as many layers as there can be compare their rock with its swatches.
+  The help is opened from the sea, the survey and each
   layer of a tower. On each screen, every one-byte key and some longer ones are tried alone and as
   the answer to `q`, and on the sea and the layers as the answer to `r`.
 - **White and black terminals.** Random keys are pressed in each year of a game, with each kind of

@@ -43,7 +43,11 @@ pub fn color_of_rock(mark: Mark) -> tui.Color {
 }
 
 // The colors that each layer's standing rock has, wherever nothing is drawn over it.
-pub fn Drawing.shades_by_layer(self, chimney: Chimney, support: ColorSupport) -> Map<Int, Set<Text>> {
+pub fn Drawing.shades_by_layer(
+  self,
+  chimney: Chimney,
+  support: ColorSupport,
+) -> Map<Int, Set<Text>> {
   var shades = Map<Int, Set<Text>>()
   for spot in every_spot {
     rock = chimney.terrain.at(spot) else continue

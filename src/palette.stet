@@ -45,21 +45,21 @@ pub type Basic =
   | bright_white
 
 // A color, and the one that's chosen to stand for it among 16. Taking the nearest would merge the
-// band and the rock with the sea. A terminal with 256 gets its nearest to `for_256`, which is the
-// full color unless that would merge with another.
-pub data Paint { full: Rgb, for_256: Rgb, basic: Basic }
+// band and the rock with the sea. A terminal with 256 gets its nearest to the full color, unless
+// that would merge with another and `for_256` is chosen.
+pub data Paint { full: Rgb, for_256: tui.Color? = none, basic: Basic }
 
-pub fn Rgb.or_basic(self, basic: Basic) -> Paint { Paint { full: self, for_256: self, basic } }
+pub fn Rgb.or_basic(self, basic: Basic) -> Paint { Paint { full: self, basic } }
 
-// Sixteen colors have no shades, so the basic one stays as it is.
+// A color that was chosen has no shades, so it stays as it is.
 pub fn Paint.shaded(self, other: Rgb, amount: F64) -> Paint {
-  @full.toward(other, amount).or_basic(@basic)
+  Paint { ..self, full: @full.toward(other, amount) }
 }
 
 pub fn Paint.color(self, support: ColorSupport) -> tui.Color {
   match support {
     :ansi16 => :numbered(u8(Int(@basic)))
-    :ansi256 => @for_256.color()
+    :ansi256 => @for_256 else @full.color()
     :plain | :no_color | :true_color => @full.color()
   }
 }
@@ -88,19 +88,20 @@ pub table ink_of(verdict: Verdict) -> Paint {
   :barren    => rgb(0x5f87af).or_basic(:gray)
 }
 
-// These go gradually round the color wheel, so that layers from the same years look related.
-table Mineral  | color: Rgb {
-  sphalerite   | rgb(0x6c6a78)
-  pyrrhotite   | rgb(0x8a6f55)
-  goethite     | rgb(0xcf8236)
-  chalcopyrite | rgb(0xe3b83e)
-  sulfur       | rgb(0xc3cf5c)
-  atacamite    | rgb(0x56b56e)
-  opal         | rgb(0x4fb8c4)
-  covellite    | rgb(0x5585dd)
-  bornite      | rgb(0x9370d4)
-  barite       | rgb(0xb9a3c4)
-  anhydrite    | rgb(0xd8d2c0)
+// These go gradually round the color wheel, so that layers from the same years look related. Among
+// 256 colors, each has the numbers of two that nothing else in the scene uses.
+table Mineral  | color: Rgb    | dark_256: u8 | bright_256: u8 {
+  sphalerite   | rgb(0x6c6a78) | 60           | 245
+  pyrrhotite   | rgb(0x8a6f55) | 101          | 180
+  goethite     | rgb(0xcf8236) | 172          | 215
+  chalcopyrite | rgb(0xe3b83e) | 136          | 220
+  sulfur       | rgb(0xc3cf5c) | 106          | 185
+  atacamite    | rgb(0x56b56e) | 65           | 77
+  opal         | rgb(0x4fb8c4) | 31           | 80
+  covellite    | rgb(0x5585dd) | 25           | 69
+  bornite      | rgb(0x9370d4) | 97           | 141
+  barite       | rgb(0xb9a3c4) | 139          | 183
+  anhydrite    | rgb(0xd8d2c0) | 144          | 187
 }
 
 // Each mineral makes two layers: a dark one, and then a bright one.
@@ -136,7 +137,19 @@ pub proof fn each_layer_differs_from_the_last(layer: Size) {
   claim layer == 0 or basic_of_layer(layer) != basic_of_layer(layer - 1)
 }
 
-pub fn paint_of_layer(layer: Size) -> Paint { of_layer(layer).or_basic(basic_of_layer(layer)) }
+pub fn paint_of_layer(layer: Size) -> Paint {
+  mineral = mineral_of(layer)
+  Paint {
+    full: of_layer(layer),
+    for_256: :numbered(if is_dark(layer) { mineral.dark_256 } else { mineral.bright_256 }),
+    basic: basic_of_layer(layer),
+  }
+}
+
+pub proof fn colors_of_256_repeat_after_22(layer: Size, other: Size) {
+  claim (paint_of_layer(layer).color(:ansi256) == paint_of_layer(other).color(:ansi256))
+    == (layer % 22 == other % 22)
+}
 
 pub fn layer_name(layer: Size) -> Text {
   "{if is_dark(layer) { "dark" } else { "bright" }} {mineral_of(layer).name}"

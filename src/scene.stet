@@ -157,7 +157,7 @@ fn paint_worm(edit picture: Picture, world: World, spot: Spot, worm: Worm) {
     .or_basic(if worm.is_well() { :bright_red } else { :red })
   if not worm.is_adult() {
     // Its background is the water's, and among 256 colors a faded red is one of the core's.
-    ink = if worm.is_well() { red } else { Paint { ..red, for_256: palette.fading_worm } }
+    ink = if worm.is_well() { red } else { Paint { ..red, for_256: palette.fading_worm.color() } }
     return picture.mark(spot, '╻', ink)
   }
 
@@ -272,7 +272,11 @@ fn water_cell(reading: Reading, spot: Spot, tick: Size) -> Cell {
       Cell {
         glyph: if is_snow { '.' } else { ' ' },
         ink: tint.toward(palette.white, 0.25).or_basic(:gray),
-        paper: Paint { full: tint, for_256: water_color(sea, fainter, speck), basic: :black },
+        paper: Paint {
+          full: tint,
+          for_256: water_color(sea, fainter, speck).color(),
+          basic: :black,
+        },
       }
     }
   }

@@ -254,19 +254,38 @@ test "with 16 colors, seed 5 can be read at the start and in year 5" {
   sea_of(world, :ansi16).expect_readable(:ansi16)
 }
 
+fn with_rock_in_256(mark: Mark, world: World, spot: Spot) -> Mark {
+  rock = world.chimney.terrain.at(spot) else return mark
+  if rock.form is :basalt or not rock_glyphs(rock.form).contains("{mark.glyph}") { return mark }
+  color = palette.paint_of_layer(rock.layer).color(:ansi256)
+  style = if mark.glyph is '∘' | '×' {
+    Style { ..mark.style, background: color }
+  } else {
+    Style { ..mark.style, color }
+  }
+
+  Mark { ..mark, style }
+}
+
 test "only a terminal with 16 colors gets the basic ones" {
   world = play(300, _ => {})
   for support in [ColorSupport.plain, :no_color] { expect sea_of(world, support) == sea_of(world) }
-  for support in [ColorSupport.plain, :no_color, :ansi256] {
+  for support in [ColorSupport.plain, :no_color] {
     expect layers_of(world, 4, support) == layers_of(world, 4)
   }
 
-  // With 256, just the richest foodless water and the fading young worms have other colors.
+  // With 256, the layers' rock has other colors.
+  (tower, reduced_tower) = (layers_of(world, 4), layers_of(world, 4, :ansi256))
+  for spot in every_spot {
+    expect reduced_tower.at(spot) == with_rock_in_256(tower.at(spot), world, spot)
+  }
+
+  // On the sea, so do the richest foodless water and the fading young worms, and nothing else.
   full = sea_of(world)
   reduced = sea_of(world, :ansi256)
   for spot in every_spot {
     reading = world.water.reading(spot)
-    var style = full.at(spot).style
+    var style = with_rock_in_256(full.at(spot), world, spot).style
     if reading.verdict() is :barren and reading.sulfide > 26 {
       style.background = reduced.at(spot).style.background
       expect style.background is :rgb(_, _, _)
@@ -284,17 +303,17 @@ fn in_256(paint: Paint) -> Text { shade(paint.color(:ansi256), :ansi256) }
 
 // These two try the colors themselves, since a game seldom meets the few that could clash.
 test "in 256 colors, foodless water is never the color of the seafloor, or of any rock" {
-  var rocks = Set<Rgb>()
+  var rocks = Set<Paint>()
   for spot in every_spot {
-    rocks.add(rock_color(Rock { form: :basalt }, spot).for_256)
+    rocks.add(rock_color(Rock { form: :basalt }, spot))
     for layer in 0..22 {
       for laid_at in [0, 240] {
-        rocks.add(rock_color(Rock { form: :crust, layer, laid_at }, spot).for_256)
+        rocks.add(rock_color(Rock { form: :crust, layer, laid_at }, spot))
       }
     }
   }
 
-  shades = Set.of(rocks.map(color => shade(color.color(), :ansi256)))
+  shades = Set.of(rocks.map(color => in_256(color)))
   for y in 0..height {
     for sulfide in 0..30 {
       cell = water_cell(Reading { heat: 2, sulfide, oxygen: 120 }, Spot { x: 0, y }, 0)
