@@ -4,6 +4,7 @@ import extra/tui { Style }
 import ./chimney { Chimney }
 import ./frames { Mark }
 import ./grid { Spot, every_spot }
+import ./palette
 
 // The world's places, from the top down. The last row is the bottom of the seafloor.
 pub data Drawing { rows: List<List<Mark>> }
@@ -40,6 +41,12 @@ pub table meaning(glyph: Char) -> Str {
 // A borehole or a plug is a mark on its rock's color, and other rock is a block of that color.
 pub fn color_of_rock(mark: Mark) -> tui.Color {
   if mark.glyph is '∘' | '×' { mark.style.background } else { mark.style.color }
+}
+
+// Whether any of these marks is this layer's rock, in 24-bit color.
+pub fn shows_layer(rows: [List<Mark>], layer: Size) -> Bool {
+  shades = [0.0, 0.13].map(ring => palette.of_layer(layer).toward(palette.abyss, ring).color())
+  rows.any(row => row.any(mark => shades.has(color_of_rock(mark))))
 }
 
 // The colors that each layer's standing rock has, wherever nothing is drawn over it.

@@ -5,7 +5,7 @@ import ./contrast { is_readable }
 import ./frames { Mark, emulate, marks_of }
 import ./grid { Spot }
 import ./habitat { Verdict }
-import ./looks { Drawing, shade }
+import ./looks { Drawing, shade, shows_layer }
 import ./soundness { expect_sound }
 
 type Player { app: App, session: ui.Session, support: ColorSupport = :true_color }
@@ -1234,4 +1234,26 @@ test "in 256 colors, eleven layers have eleven colors, and the last is green whe
     expect shades.get(10) == Set.of([green])
     for layer, seen in shades { expect seen == Set.of([swatches[layer]]) }
   }
+}
+
+test "while a spire falls, both moves' layers are in the tower, and can be peeled off" {
+  set_time_limit(120s)
+  var player = Player.on_seed_5()
+  _ = player.press_at(27, 9, "dp")
+  expect player.moves() == ["drilled B", "plugged B"]
+  player.skip(379)
+  for tick in 380..=403 {
+    player.skip(1)
+    expect player.app.world.chimney.debris.is_empty() == (tick == 403)
+    _ = player.press("v")
+    for layer in [3, 4] {
+      expect shows_layer(player.scene(), layer) and shows_layer(player.printed_tower(), layer)
+    }
+
+    expect player.press("jj").contains("Layer 3 is")
+    for layer in [3, 4] { expect not shows_layer(player.scene(), layer) }
+    _ = player.press("v")
+  }
+
+  expect player.final_result() == left_alone
 }
