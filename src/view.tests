@@ -1257,3 +1257,49 @@ test "while a spire falls, both moves' layers are in the tower, and can be peele
 
   expect player.final_result() == left_alone
 }
+
+// Each layer is in the printed tower, is in sight when it's selected, and goes when it's peeled.
+fn Player.expect_every_move_shows(edit self) {
+  layers = @app.world.chimney.layers.size
+  printed = @printed_tower()
+  @app.show_layers()
+  for layer in reverse 3..layers {
+    expect shows_layer(printed, layer) and shows_layer(@scene(), layer)
+    _ = @press("j")
+    expect not shows_layer(@scene(), layer)
+  }
+}
+
+test "at every tick of any fall, every move's layer shows" {
+  set_time_limit(120s)
+  var in_air = 0, covered = 0
+  for seed in 1..=6 {
+    var player = Player.on_seed(u32(seed)), rng = random.new(seed)
+    while player.app.world.year() < 8 {
+      // A vent that's plugged at once leaves a layer of one place, which is easily lost.
+      if player.app.world.tick % 240 == 0 {
+        top = strata.summit(player.app.world.chimney)
+        player.app.cursor = Spot { x: top.x + rng.between(-3, 3), y: top.y - rng.below(3) }
+        player.app.drill()
+        player.app.plug()
+      }
+
+      player.app.step()
+      chimney = copy player.app.world.chimney
+      if chimney.debris.is_empty() { continue }
+      player.expect_every_move_shows()
+
+      // A layer's only piece may be in the same place as other rock.
+      for piece in chimney.debris {
+        is_alone = not chimney.terrain.has_layer(piece.rock.layer)
+          and chimney.debris.count(other => other.rock.layer == piece.rock.layer) == 1
+        is_covered = chimney.terrain.is_rock(piece.spot)
+          or chimney.debris.count(other => other.spot == piece.spot) > 1
+        if is_alone { in_air += 1 }
+        if is_alone and is_covered { covered += 1 }
+      }
+    }
+  }
+
+  expect in_air >= 20 and covered >= 5
+}
