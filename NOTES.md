@@ -10,8 +10,8 @@
 2. A larva settles only on bare rock where heat, sulfide and oxygen are all tolerable.
 3. A settled worm never moves.
 4. Every open vent leads out to the sea, and no rock or worm hangs in the water.
-5. Everything that I drill or plug gets a layer of its own, which never vanishes from the tower. A
-   move that's refused changes nothing.
+5. Everything that I drill or plug gets a layer of its own, which shows in my tower whenever I look
+   or quit. A move that's refused changes nothing.
 6. No key and no size of window crashes the game, and my terminal is put back when it ends.
 7. On any terminal, I can tell the band, the core, foodless water and rock apart.
 8. No single key but Ctrl-C ends a game that's under way, and declining to quit or to start again
@@ -55,6 +55,8 @@
   the next tick, wherever the vent opens. The cemented rock stays in its layer.
 - Vents' letters repeat after Z.
 - The layers screen scrolls to the top of the layer that's selected.
+- The layers screen and the printed tower show a falling piece as rubble in the air, at the nearest
+  place that has no other rock, and in front of any worm. It's peeled with the rest of its layer.
 - In 256 colors or more, the layers' colors repeat after 22, so two that match may touch.
 - In 256 colors, two layers share a color only if they're a multiple of 22 apart. A layer's rock has
   no rings or shading, and is in its swatch's color on the sea, the layers screen and the printed

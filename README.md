@@ -98,7 +98,8 @@ and with no vent, crab or worm. Working out the probe's reading is only tested.
   new mouth. No other worm is touched by a move, and nor are the water, the larvae, the crabs, the
   year or the score.
 - Every move's layer always has some rock, either standing or on its way down from a fallen spire.
-  The layers screen and the printed tower show only the rock that's standing.
+  In the tower that the layers screen and quitting draw from, each has a place of its own, even
+  during a fall. Drawing it is only tested.
 - Until the game ends, a plug works if a vent is within three columns and isn't the last. A drill
   works if you have a bit, and water with no vent touches the chimney within six columns. A row
   counts as two columns.
@@ -161,7 +162,8 @@ That the program tells this correctly is only tested.
   game when that month comes. In other random plans, Tab, `›` and `p` are tried on each letter that's
   drawn. Examples pin its counts and its layout at 80 by 24.
 - **The result.** Two whole games have their score, peak and title pinned. With a move in each year,
-  the list gives each its year, and the printed tower matches the layers screen.
+  the list gives each its year, and the printed tower matches the layers screen. At every tick of
+  six games' falls, each move's layer is looked for in both.
 - **That nothing crashes, and the terminal is put back.** Random keys are tried on screens of random
   sizes, and every key late in a game on very small and large ones. A script plays the built
   program. Indexes and arithmetic that aren't proved are checked as the game runs.

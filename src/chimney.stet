@@ -462,6 +462,26 @@ pub fn Chimney.drop_debris(edit self, edit rng: Rng) {
   }
 }
 
+// The rock that the layers screen and the printed tower show, where a falling piece is rubble in
+// the air. Pieces pass through one another, so each takes the nearest place that's still free.
+pub fn Chimney.tower(self) -> Terrain {
+  claim keeps_rock(@terrain, result)
+  claim if @debris.is_empty() { result == @terrain }
+
+  // Every move's layer has a place of its own.
+  claim every layer in first_layers..@layers.size { is_recorded(layer, result, []) }
+
+  var tower = copy @terrain
+  for index, piece in @debris {
+    invariant keeps_rock(@terrain, tower)
+    invariant records_every_move(@layers.size, tower, @debris[index..])
+
+    tower.put(tower.water_near(piece.spot), Rock { ..piece.rock, form: :rubble })
+  }
+
+  tower
+}
+
 // Half of the pieces crumble to nothing, and so does any that would block a vent. But one whose
 // layer has no rock standing always lands, as near as it can.
 fn landing_site(piece: Debris, terrain: Terrain, vents: Vents, edit rng: Rng) -> Spot? {

@@ -25,7 +25,7 @@ pub fn summary(world: World) -> Text {
 // Returns the lines to print.
 pub fn portrait(world: World, seed: u32, support: ColorSupport) -> List<Text> {
   newest = world.chimney.layers.size - 1
-  summit = strata.summit(world.chimney)
+  summit = strata.summit(world.chimney.tower())
 
   // The tallest worm stands two rows above the summit.
   var frame = Frame.new((width, summit.y + 3))

@@ -105,19 +105,21 @@ fn paint(world: World) -> Picture {
 }
 
 fn paint_layers(world: World, newest: Size) -> Picture {
-  terrain = world.chimney.terrain
   var picture = Picture { cells: every_spot.map(spot => open_sea(spot)) }
+
+  // The worms go first, so that none hides a piece that's falling past it.
+  if newest == world.chimney.layers.size - 1 {
+    for spot, worm in world.colony.worms { paint_worm(edit picture, world, spot, worm) }
+  }
+
+  tower = world.chimney.tower()
   for spot in every_spot {
-    rock = terrain.at(spot) else continue
+    rock = tower.at(spot) else continue
     if rock.layer > newest {
       picture.mark(spot, '·', palette.smoke.or_basic(:gray))
     } else {
-      paint_rock(edit picture, terrain, spot, rock.form, true_color(rock))
+      paint_rock(edit picture, tower, spot, rock.form, true_color(rock))
     }
-  }
-
-  if newest == world.chimney.layers.size - 1 {
-    for spot, worm in world.colony.worms { paint_worm(edit picture, world, spot, worm) }
   }
 
   picture

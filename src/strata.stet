@@ -7,14 +7,15 @@ import ./chimney { Chimney, Layer }
 import ./grid { Spot, every_spot }
 import ./palette
 import ./panel
+import ./terrain { Terrain }
 
-pub fn summit(chimney: Chimney) -> Spot {
-  every_spot.last_where(spot => chimney.terrain.is_rock(spot)) else panic("there's always a floor")
+pub fn summit(tower: Terrain) -> Spot {
+  every_spot.last_where(spot => tower.is_rock(spot)) else panic("there's always a floor")
 }
 
-// The place to keep in sight, which is the top of the layer, unless all its rock is falling.
-pub fn focus(chimney: Chimney, layer: Size) -> Spot {
-  every_spot.last_where(spot => chimney.terrain.at(spot)?.layer == layer) else summit(chimney)
+// The place to keep in sight, which is the top of the layer.
+pub fn focus(tower: Terrain, layer: Size) -> Spot {
+  every_spot.last_where(spot => tower.at(spot)?.layer == layer) else summit(tower)
 }
 
 // The newest layer is at the top, as it is in the rock.

@@ -157,6 +157,15 @@ pub fn Terrain.spare_rock_near(self, aim: Spot) -> Spot {
     else panic("a chimney has far more rock than layers")
 }
 
+// Returns the nearest place that has no rock.
+pub fn Terrain.water_near(self, aim: Spot) -> Spot {
+  claim not @is_rock(result)
+
+  if not @is_rock(aim) { return aim }
+  every_spot.filter(spot => not @is_rock(spot)).min_by(spot => spot.squared_distance(aim))
+    else panic("a game can't fill the sea")
+}
+
 pub fn Terrain.put(edit self, spot: Spot, rock: Rock) {
   claim every other: Spot {
     @at(other) == if other == spot { rock } else { (old self).at(other) }

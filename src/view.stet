@@ -154,7 +154,7 @@ fn survey_screen(edit app: App, support: ColorSupport) {
 }
 
 fn layers_screen(edit app: App, selected: Size, support: ColorSupport) {
-  focus = strata.focus(app.world.chimney, selected)
+  focus = strata.focus(app.world.chimney.tower(), selected)
   ui.row(height: :fill, gap: 1, () => {
     ui.canvas((edit frame) => scene.draw_layers(edit frame, app.world, selected, focus, support))
     strata.list(app.world.chimney, selected, support)

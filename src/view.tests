@@ -1263,10 +1263,12 @@ fn Player.expect_every_move_shows(edit self) {
   layers = @app.world.chimney.layers.size
   printed = @printed_tower()
   @app.show_layers()
+  var shown = @scene()
   for layer in reverse 3..layers {
-    expect shows_layer(printed, layer) and shows_layer(@scene(), layer)
-    _ = @press("j")
-    expect not shows_layer(@scene(), layer)
+    expect shows_layer(printed, layer) and shows_layer(shown, layer)
+    @app.move_selection(-1)
+    shown = @scene()
+    expect not shows_layer(shown, layer)
   }
 }
 
@@ -1278,7 +1280,7 @@ test "at every tick of any fall, every move's layer shows" {
     while player.app.world.year() < 8 {
       // A vent that's plugged at once leaves a layer of one place, which is easily lost.
       if player.app.world.tick % 240 == 0 {
-        top = strata.summit(player.app.world.chimney)
+        top = strata.summit(player.app.world.chimney.terrain)
         player.app.cursor = Spot { x: top.x + rng.between(-3, 3), y: top.y - rng.below(3) }
         player.app.drill()
         player.app.plug()
