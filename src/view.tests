@@ -1305,3 +1305,24 @@ test "at every tick of any fall, every move's layer shows" {
 
   expect in_air >= 20 and covered >= 5
 }
+
+// With A to D open, and a drill planned.
+fn Player.planning_fifth_vent(size: (Int, Int)) -> Player {
+  var player = Player.on_seed(5, size)
+  for (x, y) in [(20, 3), (36, 3), (37, 5)] { _ = player.press_at(x, y, "d") }
+  player.skip(120)
+  _ = player.press_at(24, 6, "sd")
+  player
+}
+
+test "at 80 by 24, the survey lists a fifth vent that's planned, and the vent that's aimed at" {
+  var player = Player.planning_fifth_vent((80, 24))
+  expect player.listed_vents() == "B 5, C 4, D 5, ›E 6" and player.press("").count("…") == 1
+  expect player.press_at(28, 10, "").count("…") == 1
+  expect player.listed_vents() == "›A 4, C 4, D 5, E 6"
+}
+
+test "at 80 by 35, the survey lists all five vents" {
+  var player = Player.planning_fifth_vent((80, 35))
+  expect player.listed_vents() == "A 4, B 5, C 4, D 5, ›E 6" and not player.press("").contains("…")
+}
