@@ -1326,3 +1326,33 @@ test "at 80 by 35, the survey lists all five vents" {
   var player = Player.planning_fifth_vent((80, 35))
   expect player.listed_vents() == "A 4, B 5, C 4, D 5, ›E 6" and not player.press("").contains("…")
 }
+
+test "in a window of any height, the list has the vent that's aimed at, and then the newest" {
+  set_time_limit(120s)
+  var player = Player.on_seed(1)
+  while player.app.world.chimney.vents.open.size < 8 {
+    if player.app.world.bits() > 0 { _ = player.press_at(28, 3, "d") } else { player.skip(1) }
+  }
+
+  // The rows that the screen needs for all else. The sea's probe gives way in a smaller window.
+  (keys, other_rows, least_rows) = each(("", 11, 14), ("s,,", 20, 20))
+  _ = player.press(keys)
+  vents = copy player.app.shown().chimney.vents.open
+  for rows in least_rows..=30 {
+    player.session.resize((80, rows))
+    room = rows - other_rows
+
+    // Past the last vent, nothing is aimed at.
+    for aimed_at in 0..=vents.size {
+      player.app.cursor = vents.get(aimed_at)?.mouth else Spot { x: 0, y: 0 }
+      by_rank =
+        List.filled_by(vents.size, index => index).sorted_by(index => (index != aimed_at, -index))
+      expected = by_rank.first_items(room).sorted().map(index => {
+        "{if index == aimed_at { "›" } else { "" }}{vents[index].name()} {vents[index].flow}"
+      })
+
+      expect player.listed_vents() == expected.join(", ")
+      expect player.press("").count("…") == if room < vents.size { 1 } else { 0 }
+    }
+  }
+}
