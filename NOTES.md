@@ -88,7 +88,9 @@
   itself drills it. Any other death goes to whatever took the last of the worm's health.
 - Leaving the survey keeps the cursor where it is, and the game paused, running or fast as it was.
   A refusal that the survey gave isn't shown on the sea.
-- At 80 by 24 the survey lists the first four vents, and a taller window lists more.
+- When the vents don't all fit, on the sea or in the survey, the list has the newest that do, in the
+  usual order, and ends in `…`. If the vent that `›` marks isn't among those, it takes the place of
+  the oldest of them. At 80 by 24 the survey has room for four.
 - Ctrl-H is Backspace, since some terminals send that.
 - A game is under way from its first tick or move until it's over. A move that's refused or only
   planned doesn't count. Then `q` asks, on any screen: "Press q again to quit, or any other key to

@@ -160,7 +160,8 @@ That the program tells this correctly is only tested.
   and their screens are compared each year to the end.
 - **The survey.** Through a whole game of random plans, each month's forecast is compared with the
   game when that month comes. In other random plans, Tab, `›` and `p` are tried on each letter that's
-  drawn. Examples pin its counts and its layout at 80 by 24.
+  drawn. Examples pin its counts and its layout at 80 by 24. A list of eight vents is read in windows
+  of many heights, there and on the sea.
 - **The result.** Two whole games have their score, peak and title pinned. With a move in each year,
   the list gives each its year, and the printed tower matches the layers screen. At every tick of
   six games' falls, each move's layer is looked for in both.

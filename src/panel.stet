@@ -89,7 +89,30 @@ fn vent_list(world: World, present: World, cursor: Spot, support: ColorSupport) 
   ])
   ui.label("vent flow  opening", style: Style { dim: true })
   aimed_at = world.chimney.vent_near(cursor)
-  for index, vent in vents.open { vent_row(vent, aimed_at == index, support) }
+  ui.with_size(height: :auto, children: (_, rows) => {
+    listed = vents_to_list(vents.open.size, rows, aimed_at)
+    for index in listed { vent_row(vents.open[index], aimed_at == index, support) }
+
+    // The others still ask for their rows, so the list grows when it can, and ends in … until then.
+    for _ in listed.size..vents.open.size { ui.label("") }
+  })
+}
+
+// Returns the positions of the newest vents that fit. If the one that's aimed at is older, it takes
+// the place of the oldest of them.
+fn vents_to_list(vents: Size, room: Size, aimed_at: Size?) -> List<Size> {
+  require if aimed_at is some(index) { index < vents }
+
+  claim result.size == min(vents, room)
+  claim every i in 1..result.size { result[i - 1] < result[i] }
+  claim if room > 0 and aimed_at is some(index) { result.has(index) }
+  claim every i, index in result { index == vents - result.size + i or index == aimed_at }
+
+  oldest = max(vents - room, 0)
+  var listed = List.filled_by(vents - oldest, i => Size(oldest + i))
+  if room > 0 and aimed_at is some(index) and index < oldest { listed[0] = index }
+  prove if room > 0 and aimed_at is some(index) { listed[max(index - oldest, 0)] == index }
+  listed
 }
 
 fn vent_row(vent: Vent, is_aimed_at: Bool, support: ColorSupport) {

@@ -690,8 +690,8 @@ fn Player.on_seed(seed: u32, size: (Int, Int) = (80, 24)) -> Player {
 // The rows of the list of vents, such as "›B 12, C 12".
 fn Player.listed_vents(edit self) -> Text {
   marks_of(@frame())
-    .map(row => row.last_items(panel.width).map(mark => "{mark.glyph}").join(""))
-    .filter(row => row.contains("■"))
+    .filter(row => row.any(mark => mark.glyph == '■'))
+    .map(row => row[grid.width..].map(mark => "{mark.glyph}").join(""))
     .map(row => row.words().list().first_items(2).join(" "))
     .join(", ")
 }
@@ -859,7 +859,7 @@ test "late in a crowded game, the survey fits 80 by 24 with four vents, and need
   screen = player.press("s")
   vents = player.app.shown().chimney.vents.open
   expect vents.size > 4 and player.app.world.worm_years() >= 100
-  for vent in vents[..4] {
+  for vent in vents.last_items(4) {
     expect screen.contains("{vent.name()}{"{vent.flow}".pad_start(7)}  ■")
   }
 
@@ -1335,7 +1335,7 @@ test "in a window of any height, the list has the vent that's aimed at, and then
   }
 
   // The rows that the screen needs for all else. The sea's probe gives way in a smaller window.
-  (keys, other_rows, least_rows) = each(("", 11, 14), ("s,,", 20, 20))
+  (keys, other_rows, least_rows) = each(("", 11, 12), ("s,,", 20, 20))
   _ = player.press(keys)
   vents = copy player.app.shown().chimney.vents.open
   for rows in least_rows..=30 {
