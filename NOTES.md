@@ -1,9 +1,7 @@
 # Notes
 
 ## Open questions
-- Should one `r` be enough in the middle of a game? The ticket for `r` says that it starts the field
-  again, but rule 8 says that no single key ends a game that's under way, and the ticket doesn't
-  lift that. So there it asks first, as `q` does, and a second `r` starts again.
+None.
 
 ## Rules that must always hold
 1. The whole units of flow leaving the open vents add up to the supply from below.
