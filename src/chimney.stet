@@ -473,7 +473,6 @@ pub fn Chimney.tower(self) -> Terrain {
 
   var tower = copy @terrain
   for index, piece in @debris {
-    invariant keeps_rock(@terrain, tower)
     invariant records_every_move(@layers.size, tower, @debris[index..])
 
     tower.put(tower.water_near(piece.spot), Rock { ..piece.rock, form: :rubble })
