@@ -55,12 +55,14 @@ None.
 - The layers screen scrolls to the top of the layer that's selected.
 - The layers screen and the printed tower show a falling piece as rubble in the air, at the nearest
   place that has no other rock, and in front of any worm. It's peeled with the rest of its layer.
-- In 256 colors or more, the layers' colors repeat after 22, so two that match may touch.
-- In 256 colors, two layers share a color only if they're a multiple of 22 apart. A layer's rock has
-  no rings or shading, and is in its swatch's color on the sea, the layers screen and the printed
-  tower. No water or animal has that color. A pipe hides its rock, and is dark in every layer.
-- With 16 colors they repeat after 8, but each layer differs from the one before it, in the tower and
-  in the list. All rock shows against the sea. Healthy worms are red, and rock never is.
+- In 256 colors or more, two layers share a color only if they're a multiple of 22 apart, and those
+  may touch.
+- In 256 colors, a layer's rock has no rings or shading, and is in its swatch's color on the sea,
+  the layers screen and the printed tower. No water or animal has that color. A pipe hides its rock,
+  and is dark in every layer.
+- With 16 colors the layers' colors repeat after 8, but each layer differs from the one before it,
+  in the tower and in the list. All rock shows against the sea. Healthy worms are red, and rock
+  never is.
 - In 256 colors, foodless water is never in the seafloor's gray, nor a fading worm in the color
   behind it.
 - Every word and sign outside the scene can be read on both white and black. It's in the terminal's
@@ -73,8 +75,8 @@ None.
 - `s` on the sea opens the survey, until the game is over. Its plan starts empty. The usual rules
   judge each move, as if the earlier ones were made, and all are made at the present tick.
 - In the survey, `p`, Tab, Shift-Tab and the `›` beside a vent go by the letters as they're drawn in
-  the month shown, with the usual reach. A vent that's closed by then can be aimed at from an earlier
-  month. The present decides whether it's the last vent.
+  the month shown, with the usual reach. A vent that's closed by then can be aimed at from an
+  earlier month. The present decides whether it's the last vent.
 - In the survey, `c` and `d` act on the present chimney as the plan leaves it. The bits and the
   warning of a crack go by that too. The scene, the probe, the supply and the vents are the
   forecast's, and the title bar is the real game's. Space, `f`, `v`, `n` and `r` do nothing.

@@ -120,7 +120,7 @@ and with no vent, crab or worm. Working out the probe's reading is only tested.
   move leaves the plan as it was, and taking one back leaves the earlier ones as they were.
 - A plug that's planned on a vent's mouth, where the month shown has it, closes that vent now and no
   other, unless it's the last that's open now. That the letters are drawn at those mouths, and that
-  a vent keeps its letter as time passes, are only tested.
+  each vent in a forecast is still the one that's open now under its letter, are only tested.
 - Making a plan of one move or more puts the game in the state of month 0, and an empty plan changes
   nothing in it. That this is just what the same moves would do on the sea is only tested.
 - The worms alive now, plus those that settle, less those that die, are the worms forecast. The game
@@ -150,18 +150,18 @@ That the program tells this correctly is only tested.
   and that the band, the core, foodless water and rock look different in 24-bit color, 256 colors,
   16 or none. In 256, the layers' colors are compared with the water's and the animals', foodless
   water at every depth with the seafloor, and a worm of every health with the colors that can be
-  behind it. Two games with as many layers as there can be compare their rock with its swatches.
-  The help is opened from the sea, the survey and each
-  layer of a tower. On each screen, every one-byte key and some longer ones are tried alone and as
-  the answer to `q`, and on the sea and the layers as the answer to `r`.
+  behind it. Two games with as many layers as there can be compare their rock with its swatches. The
+  help is opened from the sea, the survey and each layer of a tower. On each screen, every one-byte
+  key and some longer ones are tried alone and as the answer to `q`, and on the sea and the layers
+  as the answer to `r`.
 - **White and black terminals.** Random keys are pressed in each year of a game, with each kind of
   color, and every word and sign outside the scene is measured against both backgrounds.
 - **A second try.** A field that's given up in year 3 is played again beside a new game of its seed,
   and their screens are compared each year to the end.
 - **The survey.** Through a whole game of random plans, each month's forecast is compared with the
-  game when that month comes. In other random plans, Tab, `›` and `p` are tried on each letter that's
-  drawn. Examples pin its counts and its layout at 80 by 24. A list of eight vents is read in windows
-  of many heights, there and on the sea.
+  game when that month comes. In other random plans, Tab, `›` and `p` are tried on each letter
+  that's drawn. Examples pin its counts and its layout at 80 by 24. A list of eight vents is read in
+  windows of many heights, there and on the sea.
 - **The result.** Two whole games have their score, peak and title pinned. With a move in each year,
   the list gives each its year, and the printed tower matches the layers screen. At every tick of
   six games' falls, each move's layer is looked for in both.

@@ -1179,7 +1179,7 @@ fn Player.words_and_signs(edit self) -> List<Mark> {
   marks
 }
 
-test "whatever is pressed, every word and sign outside the scene can be read on white and on black" {
+test "whatever is pressed, all that's outside the scene can be read on white and on black" {
   set_time_limit(120s)
   var game = App { ..App.new(3), screen: :sea }, rng = random.new(1)
   var styles = Set<Text>(), seen = Set<Char>()
