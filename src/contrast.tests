@@ -1,5 +1,4 @@
 // Whether a word or a sign can be read, whatever the terminal's theme.
-import arrays
 import colors { ColorSupport }
 import extra/tui { Color, Run, Style }
 import ./frames { emulate }
@@ -15,18 +14,18 @@ const named_colors: [Color; 8] = [:black, :red, :green, :yellow, :blue, :magenta
 // The rest of the 256 are a cube of these levels, and then 24 grays.
 const levels = [0, 95, 135, 175, 215, 255]
 
-fn channels(number: Int) -> [Int; 3] {
+fn channels(number: Int) -> List<Int> {
   if number < 16 {
-    return arrays.map([16, 8, 0], shift => Int(basic_colors[number] >> shift) % 256)
+    return [16, 8, 0].map(shift => Int(basic_colors[number] >> shift) % 256)
   }
 
-  if number >= 232 { return [8 + 10 * (number - 232); 3] }
-  arrays.map([36, 6, 1], place => levels[(number - 16) / place % 6])
+  if number >= 232 { return List.filled(3, 8 + 10 * (number - 232)) }
+  [36, 6, 1].map(place => levels[(number - 16) / place % 6])
 }
 
 // From 0 for black to 1 for white. It's none for the terminal's own color.
 fn luminance(color: Color) -> F64? {
-  values = match color {
+  values: List<Int> = match color {
     :rgb(red, green, blue) => [Int(red), Int(green), Int(blue)]
     :numbered(number) => channels(number)
     else => channels(try named_colors.find(color))
