@@ -8,11 +8,18 @@ import ./habitat { Verdict }
 import ./looks { Drawing, shade, shows_layer }
 import ./soundness { expect_sound }
 
-type Player { app: App, session: ui.Session, support: ColorSupport = :true_color }
+type Player { app: App, session: ui.Session, support: ColorSupport }
 
-fn Player.new(size: (Int, Int) = (80, 24)) -> Player {
-  Player { app: App { ..App.new(1), screen: :sea }, session: ui.Session.new(size) }
+fn Player.new(
+  take app: App,
+  size: (Int, Int) = (80, 24),
+  support: ColorSupport = :true_color,
+) -> Player {
+  Player { app, session: ui.Session.new(size), support }
 }
+
+// A game on the sea, just after the opening help.
+fn new_game(seed: u32) -> App { App { ..App.new(seed), screen: :sea } }
 
 // Types these keys, and returns the text on the screen.
 fn Player.press(edit self, keys: Str) -> Text {
@@ -43,13 +50,13 @@ fn expect_same(app: App, was: App) {
 }
 
 test "the screen shows the chimney and its vent" {
-  var player = Player.new()
+  var player = Player.new(new_game(1))
   screen = player.press("")
   expect screen.contains("▟█│█▙") and screen.contains(" A     24  ■■■■■■■■■■")
 }
 
 test "the sea and the layers are drawn whole, below the count of worms" {
-  var player = Player.new((80, 35)), scene_only = Frame.new((grid.width, grid.height))
+  var player = Player.new(new_game(1), (80, 35)), scene_only = Frame.new((grid.width, grid.height))
   _ = player.press("d")
   for _ in 0..300 { player.app.step() }
   world = player.app.world
@@ -68,7 +75,7 @@ test "the sea and the layers are drawn whole, below the count of worms" {
 }
 
 test "the list of layers has the colors that the tower has" {
-  var player = Player.new((80, 35))
+  var player = Player.new(new_game(1), (80, 35))
   _ = player.press("d\tpv")
   screen = marks_of(player.frame())
   for layer in 0..5 {
@@ -78,7 +85,7 @@ test "the list of layers has the colors that the tower has" {
 }
 
 test "arrows and letters move the cursor, and capitals move it further" {
-  var player = Player.new()
+  var player = Player.new(new_game(1))
   player.app.cursor = Spot { x: 20, y: 10 }
   _ = player.press("\x1b[A\x1b[Dkh")
   expect player.app.cursor == Spot { x: 18, y: 12 }
@@ -87,13 +94,13 @@ test "arrows and letters move the cursor, and capitals move it further" {
 }
 
 test "the cursor stays in sight at every edge of the world" {
-  var player = Player.new(each((80, 24), (40, 12), (200, 60)))
+  var player = Player.new(new_game(1), each((80, 24), (40, 12), (200, 60)))
   for key in ["H", "K", "L", "J"] { expect player.press(key.repeat(15)).contains("+") }
   expect player.app.cursor == Spot { x: grid.width - 1, y: 0 }
 }
 
 test "the probe reads whatever is under the cursor" {
-  var player = Player.new()
+  var player = Player.new(new_game(1))
   player.app.cursor = player.app.world.chimney.vents.open[0].mouth
   expect player.press("").contains("Water: too hot")
   expect player.press("j").contains("dark sphalerite")
@@ -101,7 +108,7 @@ test "the probe reads whatever is under the cursor" {
 }
 
 test "time passes until space is pressed" {
-  var player = Player.new()
+  var player = Player.new(new_game(1))
   _ = player.press("")
   player.wait(3)
   expect player.press(" ").contains("PAUSED")
@@ -110,7 +117,7 @@ test "time passes until space is pressed" {
 }
 
 test "d drills at the cursor, tab goes round the vents and p plugs one" {
-  var player = Player.new()
+  var player = Player.new(new_game(1))
   screen = player.press("d")
   expect screen.contains("You drilled B. New rock is now bright pyrrhotite.")
   expect screen.contains("›B     12") and screen.contains("● ● ○")
@@ -121,14 +128,14 @@ test "d drills at the cursor, tab goes round the vents and p plugs one" {
 }
 
 test "a refusal says why, for a while" {
-  var player = Player.new()
+  var player = Player.new(new_game(1))
   expect player.press(" \tp").contains("That's the last vent")
   player.session.advance(notice_time)
   expect not player.press("").contains("That's the last vent")
 }
 
 test "c goes to a crack, where d mends it" {
-  var player = Player.new()
+  var player = Player.new(new_game(1))
   while player.app.world.chimney.crack is none { player.app.step() }
   expect player.press("").contains("An old spire is cracking!")
   expect player.press("").contains("Cracking! Press c")
@@ -139,7 +146,7 @@ test "c goes to a crack, where d mends it" {
 }
 
 test "v lists every move as a layer, and stops time" {
-  var player = Player.new()
+  var player = Player.new(new_game(1))
   screen = player.press("d\tpv")
   expect screen.contains("›██ year 1  plugged A") and screen.contains(" ██ year 1  drilled B")
   player.wait(3)
@@ -154,7 +161,7 @@ fn Player.printed_tower(self) -> List<List<Mark>> {
 }
 
 test "a drill in year 3 is listed with its year, and its borehole is in the printed tower" {
-  var player = Player { ..Player.new(), app: App { ..App.new(5), screen: :sea } }
+  var player = Player.new(new_game(5))
   while player.app.world.year() < 3 { player.app.step() }
   expect player.press("dv").contains("year 3  drilled B")
   boreholes = player.printed_tower().flat_map(row => row.filter(mark => mark.glyph == '∘'))
@@ -163,7 +170,7 @@ test "a drill in year 3 is listed with its year, and its borehole is in the prin
 
 test "the list has every move in its year, and the printed tower is all of the one on the screen" {
   set_time_limit(120s)
-  var player = Player.new((80, 35)), moves = List<Text>()
+  var player = Player.new(new_game(1), (80, 35)), moves = List<Text>()
   for year in 1..=calendar.years {
     // The moves come on a year's first tick and its last, in turn.
     tick = if year % 2 == 0 { 240 * year - 1 } else { 240 * (year - 1) }
@@ -184,7 +191,7 @@ test "the list has every move in its year, and the printed tower is all of the o
 }
 
 test "the arrows peel the layers off, and put them back" {
-  var player = Player.new()
+  var player = Player.new(new_game(1))
   whole = player.press("v")
   peeled = player.press("\x1b[Bjjj")
   expect peeled.contains("Layer 1 is dark sphalerite.") and peeled.contains("··█··")
@@ -193,7 +200,7 @@ test "the arrows peel the layers off, and put them back" {
 
 test "the last year ends on the layers and the score, and only then does n start again" {
   set_time_limit(120s)
-  var player = Player.new()
+  var player = Player.new(new_game(1))
   expect player.press("dn").contains("›B")
   while player.app.is_running() { player.app.step() }
   screen = player.press("")
@@ -204,7 +211,7 @@ test "the last year ends on the layers and the score, and only then does n start
 
 test "a finished game's score, title and peak are on the screen and under the printed tower" {
   set_time_limit(120s)
-  var player = Player { ..Player.new(), app: App { ..App.new(89), screen: :sea } }
+  var player = Player.new(new_game(89))
   while player.app.is_running() {
     tick = player.app.world.tick
     if tick % 120 == 0 {
@@ -227,7 +234,7 @@ test "a finished game's score, title and peak are on the screen and under the pr
 }
 
 test "the game begins with help that fits the screen, and ? brings it back" {
-  var player = Player { ..Player.new(), app: App.new(1) }
+  var player = Player.new(App.new(1))
   page = player.press("")
   expect page.contains("one for each thing that you tried") and not page.contains("…")
   player.wait(3)
@@ -236,7 +243,7 @@ test "the game begins with help that fits the screen, and ? brings it back" {
 }
 
 test "the help explains the survey's keys and the marks in the rock" {
-  var player = Player.new()
+  var player = Player.new(new_game(1))
   page = player.press("?")
   for words in ["s         survey", "with , and .", "enter", "Backspace", "esc", "∘ × ▓"] {
     expect page.contains(words)
@@ -244,7 +251,7 @@ test "the help explains the survey's keys and the marks in the rock" {
 }
 
 test "the help ends with r, and none of it is cut short" {
-  var player = Player.new()
+  var player = Player.new(new_game(1))
   page = player.press("?")
   expect page.contains(
     "r         try this vent field again. In the middle of a game, press it twice"
@@ -253,7 +260,7 @@ test "the help ends with r, and none of it is cut short" {
 }
 
 test "the key lines give the survey's keys, and fit" {
-  var player = Player.new()
+  var player = Player.new(new_game(1))
   expect player.press("").lines()[23]
     == "tab vent  d drill  p plug  s survey  space pause  v layers  ? help  q quit"
   expect player.press("s").lines()[23]
@@ -262,7 +269,7 @@ test "the key lines give the survey's keys, and fit" {
 }
 
 test "? opens the help from the layers, and space goes back to the same layer" {
-  var player = Player.new()
+  var player = Player.new(new_game(1))
   expect player.press("dvjj").contains("Layer 2 is bright sphalerite.")
   expect player.press("?").contains("Tube worms need")
   expect player.press(" ").contains("Layer 2 is bright sphalerite.")
@@ -272,7 +279,7 @@ test "? opens the help from the layers, and space goes back to the same layer" {
 
 test "wherever ? is pressed it shows the help, and leaving that puts everything back" {
   set_time_limit(120s)
-  var player = Player.new()
+  var player = Player.new(new_game(1))
   _ = player.press("d")
   if each(false, true) {
     while player.app.is_running() { player.app.step() }
@@ -295,7 +302,7 @@ const question = "Press q again to quit, or any other key to play on."
 const restart_question = "Press r again to start over, or any other key to play on."
 
 test "q asks first and stops time, and d then only takes the question away" {
-  var player = Player.new()
+  var player = Player.new(new_game(1))
   while player.app.world.year() < 2 { player.app.step() }
   player.app.cursor = Spot { x: 20, y: 3 }
   player.app.is_paused = each(false, true)
@@ -315,7 +322,7 @@ test "q asks first and stops time, and d then only takes the question away" {
 }
 
 test "q asks from the first tick or move, which a refused move isn't" {
-  var player = Player.new()
+  var player = Player.new(new_game(1))
   (keys, ticks, asks) = each(("", 1, true), ("d", 0, true), ("", 0, false), ("\tpv?", 0, false))
   _ = player.press(keys)
   player.wait(ticks)
@@ -324,7 +331,7 @@ test "q asks from the first tick or move, which a refused move isn't" {
 
 test "q asks until the last tick, and then one q quits" {
   set_time_limit(120s)
-  var player = Player.new()
+  var player = Player.new(new_game(1))
   while player.app.world.tick < calendar.last_tick - 1 { player.app.step() }
   expect player.press("q").contains(question)
   _ = player.press("n")
@@ -335,7 +342,7 @@ test "q asks until the last tick, and then one q quits" {
 }
 
 test "Ctrl-C isn't taken for an answer to the question" {
-  var player = Player.new()
+  var player = Player.new(new_game(1))
   (key, asked) = each(("q", question), ("r", restart_question))
   expect player.press("d{key}").contains(asked)
   _ = player.press("\x03")
@@ -350,7 +357,7 @@ fn every_key() -> List<Text> {
 
 test "on any screen, no single key ends a game, and none that declines to quit changes it" {
   set_time_limit(120s)
-  var player = Player.new()
+  var player = Player.new(new_game(1))
   _ = player.press("d")
   start = App { ..player.app, screen: each(Screen.sea, :layers(1), :help(:sea), :help(:layers(1))) }
   player.app = start
@@ -360,7 +367,7 @@ test "on any screen, no single key ends a game, and none that declines to quit c
     expect player.app.world.is_under_way()
 
     // Ctrl-Z leaves a session suspended.
-    player = Player { app: start, session: ui.Session.new((80, 24)) }
+    player = Player.new(start)
     if key == "q" { continue }
     before = player.press("")
     expect player.press("q").contains(question)
@@ -370,13 +377,13 @@ test "on any screen, no single key ends a game, and none that declines to quit c
 }
 
 test "the whole question shows on a small screen" {
-  var player = Player.new(each((40, 12), (25, 8), (80, 3)))
+  var player = Player.new(new_game(1), each((40, 12), (25, 8), (80, 3)))
   _ = player.press(each("d", "dv", "d?"))
   expect player.press("q").words().list().join(" ").contains(question)
 }
 
 test "f makes time go faster" {
-  var player = Player.new()
+  var player = Player.new(new_game(1))
   expect player.press("f").contains("FAST")
   for _ in 0..5 {
     player.session.advance(fast_tick_time)
@@ -388,7 +395,7 @@ test "f makes time go faster" {
 
 test "any keys work on a screen of any size" (choices: List<u8>, columns: u8, rows: u8) {
   set_time_limit(120s)
-  var player = Player.new((columns, rows))
+  var player = Player.new(new_game(1), (columns, rows))
   _ = player.press("")
   for choice in choices.first_items(12) {
     events = player.session.active_events()
@@ -402,7 +409,7 @@ test "any keys work on a screen of any size" (choices: List<u8>, columns: u8, ro
 // Random keys seldom get past the first year, so this tries a crowded world and a finished one.
 test "every key works on every screen late in a game, as the window changes size" {
   set_time_limit(120s)
-  var player = Player.new()
+  var player = Player.new(new_game(1))
   is_over = each(false, true)
   while player.app.is_running() {
     player.app.step()
@@ -431,7 +438,7 @@ test "every key works on every screen late in a game, as the window changes size
 
 // Leaves the first vent alone until its tower is too tall for a screen of 24 rows.
 fn Player.with_tall_tower(size: (Int, Int)) -> Player {
-  var player = Player { ..Player.new(size), app: App { ..App.new(8), screen: :sea } }
+  var player = Player.new(new_game(8), size)
   while player.app.world.chimney.vents.open[0].mouth.y < 24 {
     expect player.app.is_running()
     player.app.step()
@@ -471,10 +478,6 @@ const backspace = "\x7f"
 const enter = "\r"
 const escape = "\x1b"
 
-fn Player.on_seed_5() -> Player {
-  Player { ..Player.new(), app: App { ..App.new(5), screen: :sea } }
-}
-
 fn Player.press_at(edit self, x: Int, y: Int, keys: Str) -> Text {
   @app.cursor = Spot { x, y }
   @press(keys)
@@ -501,7 +504,7 @@ fn Player.scene(edit self) -> List<List<Mark>> {
 }
 
 test "the survey opens three months ahead, and every month has the bits that the plan leaves" {
-  var player = Player.on_seed_5()
+  var player = Player.new(new_game(5))
   expect player.press("s").contains("SURVEY +3 months")
   _ = player.play_opening()
   screen = player.press(",,,,")
@@ -521,13 +524,13 @@ test "the survey opens three months ahead, and every month has the bits that the
 }
 
 test "Backspace takes back a move, whichever byte the terminal sends for it" {
-  var player = Player.on_seed_5()
+  var player = Player.new(new_game(5))
   expect player.press("sdd{each(backspace, "\x08")}").contains("1 move ")
 }
 
 test "a plan that's dropped leaves no trace" {
   set_time_limit(120s)
-  var player = Player.on_seed_5()
+  var player = Player.new(new_game(5))
   before = player.app
   _ = player.press("s")
   _ = player.play_opening()
@@ -542,7 +545,7 @@ test "a plan that's dropped leaves no trace" {
 
 test "Enter makes the plan just as the sea's keys would, and the forecast then comes true" {
   set_time_limit(120s)
-  var player = Player.on_seed_5(), direct = Player.on_seed_5()
+  var player = Player.new(new_game(5)), direct = Player.new(new_game(5))
   _ = player.press("s")
   _ = player.play_opening()
   forecast = player.scene()
@@ -558,7 +561,7 @@ test "Enter makes the plan just as the sea's keys would, and the forecast then c
 }
 
 test "the title bar stays in the present while the supply, the vents and the probe look ahead" {
-  var player = Player.on_seed_5()
+  var player = Player.new(new_game(5))
   _ = player.play_opening()
   player.skip(200)
   before = player.app
@@ -575,7 +578,7 @@ test "the title bar stays in the present while the supply, the vents and the pro
 }
 
 test "a planned move that's refused says why, until the plan changes or a while has passed" {
-  var player = Player.on_seed_5()
+  var player = Player.new(new_game(5))
   last_vent = "That's the last vent, and the water has to get out. Drill another first."
   no_bit = "You have no drill bit left. Another is on its way."
   expect player.press("s\tp").contains(last_vent)
@@ -590,7 +593,7 @@ test "a planned move that's refused says why, until the plan changes or a while 
 }
 
 test "time stops in the survey, whatever is pressed, and then goes on as it was" {
-  var player = Player.on_seed_5()
+  var player = Player.new(new_game(5))
   (keys, ticks) = each(("", 1), (" ", 0), ("f", 3))
   _ = player.press("{keys}s")
   surveying = player.app
@@ -611,7 +614,7 @@ test "time stops in the survey, whatever is pressed, and then goes on as it was"
 }
 
 test "the help and the question come back to the same plan, and quitting prints the real tower" {
-  var player = Player.on_seed_5()
+  var player = Player.new(new_game(5))
   player.skip(300)
   tower = ending.portrait(player.app.world, 5, :true_color)
   screen = player.press("sd\tp..")
@@ -629,7 +632,7 @@ test "the help and the question come back to the same plan, and quitting prints 
 
 test "a forecast of the end doesn't end the game, and the survey doesn't open after it" {
   set_time_limit(120s)
-  var player = Player.on_seed_5()
+  var player = Player.new(new_game(5))
   player.skip(3570)
   screen = player.press("s")
   expect screen.contains("SURVEY") and not screen.contains("at the peak")
@@ -644,13 +647,13 @@ test "a forecast of the end doesn't end the game, and the survey doesn't open af
 }
 
 test "c and d act on the present chimney as the plan leaves it, whichever month is shown" {
-  var player = Player.new()
+  var player = Player.new(new_game(1))
   while player.app.world.chimney.crack is none { player.app.step() }
   _ = player.press("s...")
   expect player.app.shown().chimney.crack is none
   expect player.app.shown().chimney.vents.open[0].mouth
     != player.app.world.chimney.vents.open[0].mouth
-  var direct = Player { ..Player.new(), app: App { ..player.app, survey: none } }
+  var direct = Player.new(App { ..player.app, survey: none })
   for key in ["c", "d", "J", "d"] {
     expect player.press(key).contains("Cracking! Press c")
     _ = direct.press(key)
@@ -662,7 +665,7 @@ test "c and d act on the present chimney as the plan leaves it, whichever month 
 }
 
 test "the vent that's marked in a forecast is the one that p would plug" {
-  var player = Player.on_seed_5()
+  var player = Player.new(new_game(5))
   _ = player.press("d")
   while player.app.world.chimney.vents.open[0].bore > 60 { player.app.step() }
   _ = player.press("d")
@@ -683,10 +686,6 @@ test "the vent that's marked in a forecast is the one that p would plug" {
   expect marks.has("plugged C") and marks.has("nothing")
 }
 
-fn Player.on_seed(seed: u32, size: (Int, Int) = (80, 24)) -> Player {
-  Player { app: App { ..App.new(seed), screen: :sea }, session: ui.Session.new(size) }
-}
-
 // The rows of the list of vents, such as "›B 12, C 12".
 fn Player.listed_vents(edit self) -> Text {
   marks_of(@frame())
@@ -702,7 +701,7 @@ fn Player.moves(self) -> List<Text> {
 }
 
 test "in the survey, p on B's letter plugs B, though A is nearer to that place now" {
-  var player = Player.on_seed(7)
+  var player = Player.new(new_game(7))
   _ = player.press_at(25, 7, "sdkk")
   expect player.scene()[11][25].glyph == 'B' and player.scene()[11][28].glyph == 'A'
   expect player.press("").contains("›B")
@@ -713,13 +712,13 @@ test "in the survey, p on B's letter plugs B, though A is nearer to that place n
 }
 
 test "at month 0, p goes by where the vents are now" {
-  var player = Player.on_seed(7)
+  var player = Player.new(new_game(7))
   _ = player.press_at(25, 7, "sdkk,,,p")
   expect player.moves() == ["drilled B", "plugged A"]
 }
 
 test "in the survey, Tab and Shift-Tab go between the letters of the month that's shown" {
-  var player = Player.on_seed(7)
+  var player = Player.new(new_game(7))
   (keys, a, b) = each(
     ("", Spot { x: 28, y: 9 }, Spot { x: 25, y: 9 }),
     ("...", Spot { x: 28, y: 10 }, Spot { x: 25, y: 9 }),
@@ -735,7 +734,7 @@ test "in the survey, Tab and Shift-Tab go between the letters of the month that'
 }
 
 test "a vent that will have choked is plugged from an earlier month, and still counts as open" {
-  var player = Player.on_seed_5()
+  var player = Player.new(new_game(5))
   _ = player.press_at(20, 3, "d")
   player.skip(600)
   expect player.press_at(20, 8, "sp").contains("There's no vent here. Tab jumps to one.")
@@ -777,7 +776,7 @@ fn Player.expect_aims_by_letters(edit self) {
   open = names_of(@app.present())
   for spot, letter in letters {
     expect @press_at(spot.x, spot.y, "").contains("›{letter}")
-    var trial = Player { app: copy @app, session: ui.Session.new((80, 35)) }
+    var trial = Player.new(@app, (80, 35))
     expect trial.press("p").contains("That's the last vent") == (open.size == 1)
     expect names_of(trial.app.present()) == open.filter(name => open.size == 1 or name != letter)
   }
@@ -785,7 +784,7 @@ fn Player.expect_aims_by_letters(edit self) {
 
 test "in any month of a random plan, Tab, › and p go by the letters that are drawn" {
   set_time_limit(120s)
-  var player = Player.on_seed(7, (80, 35)), rng = random.new(7), moved = 0, closed = 0
+  var player = Player.new(new_game(7), (80, 35)), rng = random.new(7), moved = 0, closed = 0
   for round in 0..21 {
     _ = player.press("s,,,{".".repeat(round % 7)}")
     if rng.chance(0.6) {
@@ -811,7 +810,7 @@ fn Player.outlook(edit self) -> List<Text> {
 }
 
 test "the survey gives the plan's size, both sets of counts, and who settles and dies" {
-  var player = Player.on_seed_5()
+  var player = Player.new(new_game(5))
   _ = player.play_opening()
   player.skip(240)
   _ = player.press_at(33, 5, "sd")
@@ -829,7 +828,7 @@ test "the survey gives the plan's size, both sets of counts, and who settles and
 }
 
 test "with an empty plan, both sets of counts are the same" {
-  var player = Player.on_seed_5()
+  var player = Player.new(new_game(5))
   _ = player.play_opening()
   player.skip(200)
   _ = player.press("s.....")
@@ -847,7 +846,7 @@ test "with an empty plan, both sets of counts are the same" {
 
 test "late in a crowded game, the survey fits 80 by 24 with four vents, and needs no color" {
   set_time_limit(120s)
-  var player = Player.on_seed_5()
+  var player = Player.new(new_game(5))
   while player.app.world.year() < 13 {
     player.app.step()
     if player.app.world.tick % 120 == 0 {
@@ -877,7 +876,7 @@ test "late in a crowded game, the survey fits 80 by 24 with four vents, and need
 
 // In year 2, with a drill and a plug planned.
 fn Player.surveying() -> Player {
-  var player = Player.on_seed_5()
+  var player = Player.new(new_game(5))
   player.skip(300)
   _ = player.press("sd\tp")
   expect player.app.survey?.moves() == 2
@@ -890,7 +889,7 @@ test "in the survey, no key but Enter touches the game, and none that declines t
   var expected = copy start.world
   for _ in 0..10 { _ = expected.step() }
   for key in every_key() {
-    var player = Player { app: start, session: ui.Session.new((80, 24)) }
+    var player = Player.new(start)
     before = player.press("")
     if key != "q" {
       expect player.press("q").contains(question) and player.press(key) == before
@@ -916,7 +915,7 @@ test "every key works in the survey, on a screen of any size" {
   set_time_limit(120s)
   start = Player.surveying().app
   for size in [(0, 0), (1, 1), (24, 4), (25, 5), (80, 2), (2, 40), (300, 100)] {
-    var player = Player { app: start, session: ui.Session.new(size) }
+    var player = Player.new(start, size)
     _ = player.press("")
     for event in player.session.active_events() {
       player.session.send_event(event)
@@ -938,12 +937,12 @@ fn Player.expect_seed_5_again(edit self) {
   expect screen.contains("Drill bits ● ● ●") and screen.contains(" A     24  ■")
   expect @app.world.chimney.layers.size == 3 and @app.world.chimney.vents.open.size == 1
   expect @app.cursor == Spot { x: 23, y: 5 }
-  expect_same(@app, App { ..App.new(5), screen: :sea, is_paused: true, notice: again })
+  expect_same(@app, App { ..new_game(5), is_paused: true, notice: again })
 }
 
 test "r after the end starts the same field again, and it plays as a new game does" {
   set_time_limit(120s)
-  var player = Player.on_seed_5()
+  var player = Player.new(new_game(5))
   _ = player.play_opening()
   expect player.final_result() == after_opening
   for (keys, hints) in [
@@ -962,7 +961,7 @@ test "r after the end starts the same field again, and it plays as a new game do
 
 test "r on the layers after a fast game leaves time to survey an opening, at normal speed" {
   set_time_limit(120s)
-  var player = Player.on_seed_5()
+  var player = Player.new(new_game(5))
   expect player.press("f").contains("FAST") and player.final_result() == left_alone
   expect player.press("").contains("Layers")
   _ = player.press("r")
@@ -979,7 +978,7 @@ test "r on the layers after a fast game leaves time to survey an opening, at nor
 
 test "r starts the field that n led to, and one q then quits" {
   set_time_limit(120s)
-  var player = Player.on_seed_5()
+  var player = Player.new(new_game(5))
   _ = player.final_result()
   _ = player.press("n")
   _ = player.final_result()
@@ -995,20 +994,20 @@ test "r starts the field that n led to, and one q then quits" {
 
 test "n goes on to the next seed after a second try, and not before that's over" {
   set_time_limit(120s)
-  var player = Player.on_seed_5()
+  var player = Player.new(new_game(5))
   _ = player.final_result()
   _ = player.press("rn")
   player.expect_seed_5_again()
   _ = player.press(" ")
   _ = player.final_result()
   _ = player.press("n")
-  expect_same(player.app, App { ..App.new(6), screen: :sea })
+  expect_same(player.app, new_game(6))
   expect ending.portrait(player.app.world, player.app.seed, :plain).last()
     == "To play this vent field again, add --seed 6."
 }
 
 test "r does nothing on the opening help, and before the first tick it puts the cursor back" {
-  var player = Player { ..Player.new(), app: App.new(5) }
+  var player = Player.new(App.new(5))
   page = player.press("")
   expect player.press("r") == page
   expect_same(player.app, App.new(5))
@@ -1019,7 +1018,7 @@ test "r does nothing on the opening help, and before the first tick it puts the 
 }
 
 test "r leaves the survey open, with its plan and its month" {
-  var player = Player.on_seed_5()
+  var player = Player.new(new_game(5))
   screen = player.press_at(20, 3, "sd..")
   surveying = player.app
   expect screen.contains("SURVEY +5 months") and screen.contains("1 move ")
@@ -1028,7 +1027,7 @@ test "r leaves the survey open, with its plan and its month" {
 }
 
 test "the message after r clears as others do, and the game stays paused" {
-  var player = Player.on_seed_5()
+  var player = Player.new(new_game(5))
   _ = player.press("r")
   player.wait(47)
   expect player.press("").contains(again)
@@ -1039,7 +1038,7 @@ test "the message after r clears as others do, and the game stays paused" {
 }
 
 test "in a game that's under way, r asks first and stops time, and a second r starts again" {
-  var player = Player.on_seed_5()
+  var player = Player.new(new_game(5))
   (keys, ticks) = each(("", 1), ("d", 0), ("df", 500), ("dv", 500))
   _ = player.press(keys)
   player.skip(ticks)
@@ -1054,14 +1053,14 @@ test "in a game that's under way, r asks first and stops time, and a second r st
 }
 
 test "r doesn't ask after a move that was refused or only planned" {
-  var player = Player.on_seed_5()
+  var player = Player.new(new_game(5))
   _ = player.press(each("\tpr", "sdsr"))
   player.expect_seed_5_again()
 }
 
 test "every other key, even q, only takes r's question away" {
   set_time_limit(120s)
-  var player = Player.on_seed_5()
+  var player = Player.new(new_game(5))
   _ = player.press(each("d", "dvj"))
   start = player.app
   before = player.press("")
@@ -1073,7 +1072,7 @@ test "every other key, even q, only takes r's question away" {
 }
 
 test "in a game that's under way, r doesn't ask on the help or in the survey" {
-  var player = Player.on_seed_5()
+  var player = Player.new(new_game(5))
   screen = player.press(each("d?", "dv?", "dsd", "ds?"))
   before = player.app
   for _ in 0..2 { expect player.press("r") == screen }
@@ -1081,7 +1080,7 @@ test "in a game that's under way, r doesn't ask on the help or in the survey" {
 }
 
 test "r's whole question shows on a small screen, and can be answered there" {
-  var player = Player.new(each((40, 12), (25, 8), (80, 3)))
+  var player = Player.new(new_game(1), each((40, 12), (25, 8), (80, 3)))
   _ = player.press(each("d", "dv"))
   expect player.press("r").words().list().join(" ").contains(restart_question)
   _ = player.press("r")
@@ -1090,7 +1089,7 @@ test "r's whole question shows on a small screen, and can be answered there" {
 
 test "a field that's given up in year 3 plays again, screen for screen, as its seed does" {
   set_time_limit(120s)
-  var player = Player.on_seed_5(), fresh = Player.on_seed_5()
+  var player = Player.new(new_game(5)), fresh = Player.new(new_game(5))
   _ = player.press("fdLLd\tp")
   while player.app.world.year() < 3 { player.app.step() }
   _ = player.press("sd{enter}vjrr ")
@@ -1124,7 +1123,7 @@ fn Player.expect_readable(edit self, words: Str, left: Size = 0) {
 }
 
 test "the help's keys and signs can be read on white and on black" {
-  var player = Player { ..Player.new(), support: each(ColorSupport.true_color, :ansi256, :ansi16) }
+  var player = Player.new(new_game(1), support: each(ColorSupport.true_color, :ansi256, :ansi16))
   _ = player.press("?")
   for key in ["arrows", "d", "p", "s", "enter", "tab, c", "space, f", "v", "r"] {
     player.expect_readable(" {key.pad_end(10)}")
@@ -1134,7 +1133,7 @@ test "the help's keys and signs can be read on white and on black" {
 }
 
 test "the count of worms, the probe, the vents and the warning can be read on white and on black" {
-  var player = Player { ..Player.new(), support: each(ColorSupport.true_color, :ansi256, :ansi16) }
+  var player = Player.new(new_game(1), support: each(ColorSupport.true_color, :ansi256, :ansi16))
   for verdict in Verdict.all {
     player.app.cursor = grid.every_spot.last_where(
       spot => player.app.world.water.reading(spot).verdict() == verdict
@@ -1151,7 +1150,7 @@ test "the count of worms, the probe, the vents and the warning can be read on wh
 }
 
 test "with no color, the help's keys and signs are bold, and nothing else is set" {
-  var player = Player { ..Player.new(), support: :no_color }
+  var player = Player.new(new_game(1), support: :no_color)
   _ = player.press("?")
   sent = player.frame().runs().map(row => tui.format_runs(row, :no_color))
   entries = emulate(sent.join("\r\n").bytes, 24)[6..23].filter(row => not row.is_empty())
@@ -1181,12 +1180,12 @@ fn Player.words_and_signs(edit self) -> List<Mark> {
 
 test "whatever is pressed, all that's outside the scene can be read on white and on black" {
   set_time_limit(120s)
-  var game = App { ..App.new(3), screen: :sea }, rng = random.new(1)
+  var game = new_game(3), rng = random.new(1)
   var styles = Set<Text>(), seen = Set<Char>()
   for _ in 0..=calendar.years {
     size = rng.choice([(80, 24), (80, 35), (60, 16)]) else panic("there are three")
     for support in ColorSupport.all {
-      var player = Player { app: game, session: ui.Session.new(size), support }
+      var player = Player.new(game, size, support)
       _ = player.frame()
       for _ in 0..20 {
         events = player.session.active_events()
@@ -1218,7 +1217,7 @@ fn Player.swatches(edit self) -> List<Text> {
 }
 
 test "in 256 colors, eleven layers have eleven colors, and the last is green wherever it's seen" {
-  var player = Player { ..Player.on_seed(5, (80, 35)), support: :ansi256 }
+  var player = Player.new(new_game(5), (80, 35), :ansi256)
   for keys in ["dpdpdp", "dp"] {
     _ = player.press(keys)
     player.skip(240)
@@ -1238,7 +1237,7 @@ test "in 256 colors, eleven layers have eleven colors, and the last is green whe
 
 test "while a spire falls, both moves' layers are in the tower, and can be peeled off" {
   set_time_limit(120s)
-  var player = Player.on_seed_5()
+  var player = Player.new(new_game(5))
   _ = player.press_at(27, 9, "dp")
   expect player.moves() == ["drilled B", "plugged B"]
   player.skip(379)
@@ -1276,7 +1275,7 @@ test "at every tick of any fall, every move's layer shows" {
   set_time_limit(120s)
   var in_air = 0, covered = 0
   for seed in 1..=6 {
-    var player = Player.on_seed(u32(seed)), rng = random.new(seed)
+    var player = Player.new(new_game(u32(seed))), rng = random.new(seed)
     while player.app.world.year() < 8 {
       // A vent that's plugged at once leaves a layer of one place, which is easily lost.
       if player.app.world.tick % 240 == 0 {
@@ -1308,7 +1307,7 @@ test "at every tick of any fall, every move's layer shows" {
 
 // With A to D open, and a drill planned.
 fn Player.planning_fifth_vent(size: (Int, Int)) -> Player {
-  var player = Player.on_seed(5, size)
+  var player = Player.new(new_game(5), size)
   for (x, y) in [(20, 3), (36, 3), (37, 5)] { _ = player.press_at(x, y, "d") }
   player.skip(120)
   _ = player.press_at(24, 6, "sd")
@@ -1329,7 +1328,7 @@ test "at 80 by 35, the survey lists all five vents" {
 
 test "in a window of any height, the list has the vent that's aimed at, and then the newest" {
   set_time_limit(120s)
-  var player = Player.on_seed(1)
+  var player = Player.new(new_game(1))
   while player.app.world.chimney.vents.open.size < 8 {
     if player.app.world.bits() > 0 { _ = player.press_at(28, 3, "d") } else { player.skip(1) }
   }
