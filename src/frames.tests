@@ -9,6 +9,8 @@ pub fn marks_of(frame: Frame) -> List<List<Mark>> {
     .map(glyph => Mark { glyph, style: run.style })))
 }
 
+pub fn text_of(marks: [Mark]) -> Text { marks.map(mark => "{mark.glyph}").join("") }
+
 // What a terminal with 80 columns shows after this output.
 pub fn emulate(output: [u8], rows: Int) -> List<List<Mark>> {
   var pane = tui.Pane.new(80, rows, 0)

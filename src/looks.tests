@@ -2,14 +2,26 @@
 import colors { ColorSupport }
 import extra/tui { Style }
 import ./chimney { Chimney }
-import ./frames { Mark }
-import ./grid { Spot, every_spot }
+import ./frames { Mark, emulate }
+import ./grid { Spot, every_spot, width }
 import ./palette
+import ./panel
 
 // The world's places, from the top down. The last row is the bottom of the seafloor.
 pub data Drawing { rows: List<List<Mark>> }
 
 pub fn Drawing.at(self, spot: Spot) -> Mark { @rows[@rows.size - 1 - spot.y][spot.x] }
+
+// The scene is below the title bar, above the status and key lines, and to the left of the panel.
+pub fn scene_on(screen: [List<Mark>], columns: Size = 80) -> Drawing {
+  Drawing { rows: screen[1..screen.size - 2].map(row => copy row[..columns - panel.width - 1]) }
+}
+
+// The tower in what quitting prints. The result, the seed and the cursor's line are below it.
+pub fn tower_in(printed: [u8]) -> Drawing {
+  rows = emulate(printed.replace("\n", "\r\n"), printed.split('\n').count())
+  Drawing { rows: rows[..rows.size - 3].map(row => copy row[..width]) }
+}
 
 // The color that a terminal is told to use, which may stand for many of the game's.
 pub fn shade(color: tui.Color, support: ColorSupport) -> Text {
@@ -43,10 +55,10 @@ pub fn color_of_rock(mark: Mark) -> tui.Color {
   if mark.glyph is '∘' | '×' { mark.style.background } else { mark.style.color }
 }
 
-// Whether any of these marks is this layer's rock, in 24-bit color.
-pub fn shows_layer(rows: [List<Mark>], layer: Size) -> Bool {
+// Whether any of this layer's rock is in sight, in 24-bit color.
+pub fn Drawing.shows_layer(self, layer: Size) -> Bool {
   shades = [0.0, 0.13].map(ring => palette.of_layer(layer).toward(palette.abyss, ring).color())
-  rows.any(row => row.any(mark => shades.has(color_of_rock(mark))))
+  @rows.any(row => row.any(mark => shades.has(color_of_rock(mark))))
 }
 
 // The colors that each layer's standing rock has, wherever nothing is drawn over it.

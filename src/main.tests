@@ -2,9 +2,9 @@
 import sockets { FakeSignals }
 import system { FakeEnv, FakeLog, FakeStdin, FakeStdout }
 import unix { FakeTerminal }
-import ./frames { Mark, emulate }
-import ./grid { height, width }
-import ./looks { Drawing, shade }
+import ./frames { Mark, emulate, text_of }
+import ./grid { width }
+import ./looks { Drawing, scene_on, shade, tower_in }
 
 with Env = FakeEnv.new(),
   Log = FakeLog.new(),
@@ -74,7 +74,7 @@ test "after r, quitting prints the new try alone, with the seed that was typed o
   (_, some(rest)) = printed.cut_bytes("--seed ") else panic("it prints the seed")
   seed = rest.cut('.').0.to_int() else panic("the seed is a number")
   expect Env.arguments.is_empty() or seed == 5
-  status = emulate(drawn, 24)[22].map(mark => "{mark.glyph}").join("")
+  status = text_of(emulate(drawn, 24)[22])
   expect drawn.contains("drilled") and status.trim() == "Seed {seed} again. Press space to start."
   expect printed.contains("Left in year 1: 0 worm-years") and not printed.contains("∘")
 }
@@ -84,7 +84,7 @@ test "a seed that's out of range is refused" {
   expect main() == 2 and Terminal.mode is :normal
 }
 
-type Transcript { last_screen: List<List<Mark>>, printed: List<List<Mark>> }
+type Transcript { last_screen: List<List<Mark>>, tower: Drawing }
 
 // Plays seed 5 on a terminal with 16 colors that holds the whole world, and then quits.
 fn play_in_16_colors(keys: Str) -> Transcript {
@@ -96,14 +96,7 @@ fn play_in_16_colors(keys: Str) -> Transcript {
   expect main() == 0
   output = Stdout.out
   (drawn, some(printed)) = output.cut_bytes("\x1b[?1049l") else panic("it leaves the full screen")
-  Transcript {
-    last_screen: emulate(drawn, 35),
-    printed: emulate(printed.replace("\n", "\r\n"), printed.split('\n').count()),
-  }
-}
-
-fn scene_on(screen: [List<Mark>]) -> Drawing {
-  Drawing { rows: screen[1..height + 1].map(row => copy row[..width]) }
+  Transcript { last_screen: emulate(drawn, 35), tower: tower_in(printed) }
 }
 
 test "with 16 colors and no setting, the sea can be read" {
@@ -113,7 +106,7 @@ test "with 16 colors and no setting, the sea can be read" {
 
 test "with 16 colors, five layers are clear on the screen, in the list and in the printed tower" {
   run_as_written()
-  Transcript { last_screen, printed } = play_in_16_colors("  ddv")
+  Transcript { last_screen, tower } = play_in_16_colors("  ddv")
   var app = App.new(5)
   for _ in 0..2 { app.drill() }
   shades = scene_on(last_screen).expect_clear_layers(app.world.chimney)
@@ -122,7 +115,5 @@ test "with 16 colors, five layers are clear on the screen, in the list and in th
     expect shade(last_screen[6 - layer][width + 2].style.color, :ansi16) == seen
   }
 
-  // The result, the seed and the cursor's line are below the tower.
-  tower = Drawing { rows: printed[..printed.size - 3].map(row => copy row[..width]) }
   expect tower.expect_clear_layers(app.world.chimney) == shades
 }

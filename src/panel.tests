@@ -1,3 +1,5 @@
+import extra/tui { Frame }
+import ./frames { marks_of, text_of }
 import ./grid { every_spot }
 import ./habitat { Verdict }
 
@@ -8,10 +10,19 @@ fn gauge_lines(reading: Reading) -> List<Text> {
   frame.text().lines().map(row => "{row}")
 }
 
-fn panel_lines(app: App) -> List<Text> {
+fn panel_of(app: App) -> Frame {
   var session = ui.Session.new((width, 21))
-  frame = session.render((edit provider) => with ui.View = edit provider { show(app, :true_color) })
-  frame.text().lines().map(row => "{row}")
+  session.render((edit provider) => with ui.View = edit provider { show(app, :true_color) })
+}
+
+fn panel_lines(app: App) -> List<Text> { panel_of(app).text().lines().map(row => "{row}") }
+
+// The list of vents in a panel at this frame's right edge, such as "›B 12, C 12".
+pub fn listed_vents(frame: Frame) -> Text {
+  marks_of(frame)
+    .filter(row => row.any(mark => mark.glyph == '■'))
+    .map(row => text_of(row[frame.columns - width..]).words().list().first_items(2).join(" "))
+    .join(", ")
 }
 
 test "a gauge has its amount and its limit" {
@@ -54,13 +65,10 @@ test "the panel lists every vent's flow, and they add up to the supply that it s
     while app.world.bits() > 0 { _ = app.world.drill(Spot { x: 28, y: 3 }) }
 
     vents = app.world.chimney.vents.open
-    lines = panel_lines(app)
-    rows = lines
-      .filter(row => row.contains("■"))
-      .map(row => row.trim_prefix("›").words().list().first_items(2).join(" "))
-    expect rows == vents.map(vent => "{vent.name()} {vent.flow}")
+    listed = listed_vents(panel_of(app)).replace("›", "")
+    expect listed == vents.map(vent => "{vent.name()} {vent.flow}").join(", ")
     next = app.world.supply_in(app.world.year() + 1) else panic("it isn't the last year")
-    expect lines.has("Supply {vents.sum(vent => vent.flow)}, next year {next}")
+    expect panel_lines(app).has("Supply {vents.sum(vent => vent.flow)}, next year {next}")
     most_vents = max(most_vents, vents.size)
     for _ in 0..120 { app.step() }
   }

@@ -2,10 +2,11 @@
 import random
 import extra/tui { Frame }
 import ./contrast { is_readable }
-import ./frames { Mark, emulate, marks_of }
+import ./frames { Mark, emulate, marks_of, text_of }
 import ./grid { Spot }
 import ./habitat { Verdict }
-import ./looks { Drawing, shade, shows_layer }
+import ./looks { Drawing, scene_on, shade, tower_in }
+import ./panel { listed_vents }
 import ./soundness { expect_sound }
 
 type Player { app: App, session: ui.Session, support: ColorSupport }
@@ -67,8 +68,7 @@ test "the sea and the layers are drawn whole, below the count of worms" {
     scene.draw_layers(edit scene_only, world, 3, player.app.cursor, :true_color)
   }
 
-  screen = marks_of(player.frame())
-  for index, row in marks_of(scene_only) { expect screen[index + 1][..grid.width] == row[..] }
+  expect player.scene().rows == marks_of(scene_only)
   expect world.colony.worms.size > 0 and world.worm_years() > 0
   expect player.press("")
     .contains("Worms {world.colony.worms.size}  Year 2/15  Worm-years {world.worm_years()}")
@@ -154,17 +154,16 @@ test "v lists every move as a layer, and stops time" {
   expect player.press("v").contains("Supply 24")
 }
 
-// The tower that quitting would print, without the two lines below it.
-fn Player.printed_tower(self) -> List<List<Mark>> {
-  lines = ending.portrait(@app.world, @app.seed, @support)
-  emulate(lines.join("\r\n").bytes, lines.size)[..lines.size - 2].map(row => copy row[..grid.width])
+// The tower that quitting would print.
+fn Player.printed_tower(self) -> Drawing {
+  tower_in(ending.portrait(@app.world, @app.seed, @support).join("\n") + "\n")
 }
 
 test "a drill in year 3 is listed with its year, and its borehole is in the printed tower" {
   var player = Player.new(new_game(5))
   while player.app.world.year() < 3 { player.app.step() }
   expect player.press("dv").contains("year 3  drilled B")
-  boreholes = player.printed_tower().flat_map(row => row.filter(mark => mark.glyph == '∘'))
+  boreholes = player.printed_tower().rows.flat_map(row => row.filter(mark => mark.glyph == '∘'))
   expect boreholes.map(mark => mark.style.background) == [palette.of_layer(3).color()]
 }
 
@@ -183,8 +182,8 @@ test "the list has every move in its year, and the printed tower is all of the o
   listed = player.press("v").lines().filter_map(row => row.cut_text("██ year").1)
   expect listed.reversed().map(rest => "year{rest}") == moves
 
-  scene_rows = marks_of(player.frame())[1..=grid.height].map(row => copy row[..grid.width])
-  printed = player.printed_tower()
+  scene_rows = player.scene().rows
+  printed = player.printed_tower().rows
   sky = grid.height - printed.size
   expect scene_rows[sky..] == printed[..]
   expect scene_rows[..sky].all(row => row.all(mark => mark.glyph == ' '))
@@ -466,10 +465,7 @@ test "peeling a tower keeps some of each layer in sight, on a screen of any shap
   _ = player.press("\tpv")
   expect player.app.screen == :layers(6)
   for layer in reverse 3..=6 {
-    frame = player.frame()
-    shades = [0.0, 0.13].map(ring => palette.of_layer(layer).toward(palette.abyss, ring).color())
-    tower = marks_of(frame).flat_map(row => copy row.first_items(frame.columns - panel.width))
-    expect tower.any(mark => shades.has(mark.style.color) or shades.has(mark.style.background))
+    expect player.scene().shows_layer(layer)
     _ = player.press("j")
   }
 }
@@ -499,9 +495,12 @@ fn Player.final_result(edit self) -> Text {
   ending.summary(@app.world)
 }
 
-fn Player.scene(edit self) -> List<List<Mark>> {
-  marks_of(@frame())[1..22].map(row => copy row[..grid.width])
+fn Player.scene(edit self) -> Drawing {
+  frame = @frame()
+  scene_on(marks_of(frame), frame.columns)
 }
+
+fn Player.glyph_at(edit self, x: Int, y: Int) -> Char { @scene().at(Spot { x, y }).glyph }
 
 test "the survey opens three months ahead, and every month has the bits that the plan leaves" {
   var player = Player.new(new_game(5))
@@ -510,7 +509,7 @@ test "the survey opens three months ahead, and every month has the bits that the
   screen = player.press(",,,,")
   expect screen.contains("SURVEY +0 months") and not screen.contains(" A  ")
   expect screen.contains(" B     12") and screen.contains(" C     12")
-  expect player.scene()[17][20].glyph == 'B' and player.scene()[17][37].glyph == 'C'
+  expect player.glyph_at(20, 3) == 'B' and player.glyph_at(37, 3) == 'C'
   for month in ["1 month", "2 months", "3 months", "4 months", "5 months", "6 months", "6 months"] {
     expect player.press(".").contains("SURVEY +{month}\n")
     expect player.press("").contains("Drill bits ● ○ ○")
@@ -686,15 +685,6 @@ test "the vent that's marked in a forecast is the one that p would plug" {
   expect marks.has("plugged C") and marks.has("nothing")
 }
 
-// The rows of the list of vents, such as "›B 12, C 12".
-fn Player.listed_vents(edit self) -> Text {
-  marks_of(@frame())
-    .filter(row => row.any(mark => mark.glyph == '■'))
-    .map(row => row[grid.width..].map(mark => "{mark.glyph}").join(""))
-    .map(row => row.words().list().first_items(2).join(" "))
-    .join(", ")
-}
-
 // The moves so far, with any that are planned.
 fn Player.moves(self) -> List<Text> {
   @app.present().chimney.layers[3..].map(layer => layer.cause.title())
@@ -703,10 +693,10 @@ fn Player.moves(self) -> List<Text> {
 test "in the survey, p on B's letter plugs B, though A is nearer to that place now" {
   var player = Player.new(new_game(7))
   _ = player.press_at(25, 7, "sdkk")
-  expect player.scene()[11][25].glyph == 'B' and player.scene()[11][28].glyph == 'A'
+  expect player.glyph_at(25, 9) == 'B' and player.glyph_at(28, 9) == 'A'
   expect player.press("").contains("›B")
   _ = player.press("p")
-  expect player.listed_vents() == "A 24"
+  expect listed_vents(player.frame()) == "A 24"
   _ = player.press(enter)
   expect player.app.survey is none and player.moves() == ["drilled B", "plugged B"]
 }
@@ -741,19 +731,14 @@ test "a vent that will have choked is plugged from an earlier month, and still c
   _ = player.press_at(28, 8, "p")
   expect player.moves() == ["drilled B", "plugged A"]
   _ = player.press_at(20, 9, "{backspace},")
-  expect player.scene()[11][20].glyph == 'B'
+  expect player.glyph_at(20, 9) == 'B'
   _ = player.press("p")
   expect player.moves() == ["drilled B", "plugged B"]
 }
 
-// The scene, on a screen of 80 by 35.
-fn Player.whole_scene(edit self) -> Drawing {
-  Drawing { rows: marks_of(@frame())[1..=grid.height].map(row => copy row[..grid.width]) }
-}
-
 // Where each vent's letter is drawn.
 fn Player.letters(edit self) -> Map<Spot, Char> {
-  drawing = @whole_scene()
+  drawing = @scene()
   drawn = grid.every_spot.filter(spot => drawing.at(spot).glyph is 'A'..='Z')
   Map.of(drawn, spot => (spot, drawing.at(spot).glyph))
 }
@@ -806,7 +791,7 @@ test "in any month of a random plan, Tab, › and p go by the letters that are d
 
 // The survey's counts, from the foot of the panel.
 fn Player.outlook(edit self) -> List<Text> {
-  marks_of(@frame())[13..22].map(row => row[grid.width + 1..].map(mark => "{mark.glyph}").join(""))
+  marks_of(@frame())[13..22].map(row => text_of(row[grid.width + 1..]))
 }
 
 test "the survey gives the plan's size, both sets of counts, and who settles and dies" {
@@ -1223,12 +1208,12 @@ test "in 256 colors, eleven layers have eleven colors, and the last is green whe
     player.skip(240)
   }
 
-  sea = player.whole_scene()
+  sea = player.scene()
   _ = player.press("v")
   swatches = player.swatches()
   green = shade(:numbered(65), :ansi256)
   expect swatches.size == 11 and Set.of(swatches).size == 11 and swatches[10] == green
-  for drawing in [sea, player.whole_scene(), Drawing { rows: player.printed_tower() }] {
+  for drawing in [sea, player.scene(), player.printed_tower()] {
     shades = drawing.shades_by_layer(player.app.world.chimney, :ansi256)
     expect shades.get(10) == Set.of([green])
     for layer, seen in shades { expect seen == Set.of([swatches[layer]]) }
@@ -1246,11 +1231,11 @@ test "while a spire falls, both moves' layers are in the tower, and can be peele
     expect player.app.world.chimney.debris.is_empty() == (tick == 403)
     _ = player.press("v")
     for layer in [3, 4] {
-      expect shows_layer(player.scene(), layer) and shows_layer(player.printed_tower(), layer)
+      expect player.scene().shows_layer(layer) and player.printed_tower().shows_layer(layer)
     }
 
     expect player.press("jj").contains("Layer 3 is")
-    for layer in [3, 4] { expect not shows_layer(player.scene(), layer) }
+    for layer in [3, 4] { expect not player.scene().shows_layer(layer) }
     _ = player.press("v")
   }
 
@@ -1264,10 +1249,10 @@ fn Player.expect_every_move_shows(edit self) {
   @app.show_layers()
   var shown = @scene()
   for layer in reverse 3..layers {
-    expect shows_layer(printed, layer) and shows_layer(shown, layer)
+    expect printed.shows_layer(layer) and shown.shows_layer(layer)
     @app.move_selection(-1)
     shown = @scene()
-    expect not shows_layer(shown, layer)
+    expect not shown.shows_layer(layer)
   }
 }
 
@@ -1316,14 +1301,15 @@ fn Player.planning_fifth_vent(size: (Int, Int)) -> Player {
 
 test "at 80 by 24, the survey lists a fifth vent that's planned, and the vent that's aimed at" {
   var player = Player.planning_fifth_vent((80, 24))
-  expect player.listed_vents() == "B 5, C 4, D 5, ›E 6" and player.press("").count("…") == 1
+  expect listed_vents(player.frame()) == "B 5, C 4, D 5, ›E 6" and player.press("").count("…") == 1
   expect player.press_at(28, 10, "").count("…") == 1
-  expect player.listed_vents() == "›A 4, C 4, D 5, E 6"
+  expect listed_vents(player.frame()) == "›A 4, C 4, D 5, E 6"
 }
 
 test "at 80 by 35, the survey lists all five vents" {
   var player = Player.planning_fifth_vent((80, 35))
-  expect player.listed_vents() == "A 4, B 5, C 4, D 5, ›E 6" and not player.press("").contains("…")
+  expect listed_vents(player.frame()) == "A 4, B 5, C 4, D 5, ›E 6"
+    and not player.press("").contains("…")
 }
 
 test "in a window of any height, the list has the vent that's aimed at, and then the newest" {
@@ -1350,7 +1336,7 @@ test "in a window of any height, the list has the vent that's aimed at, and then
         "{if index == aimed_at { "›" } else { "" }}{vents[index].name()} {vents[index].flow}"
       })
 
-      expect player.listed_vents() == expected.join(", ")
+      expect listed_vents(player.frame()) == expected.join(", ")
       expect player.press("").count("…") == if room < vents.size { 1 } else { 0 }
     }
   }
