@@ -2,6 +2,7 @@
 import random
 import ./chimney { Refusal }
 import ./grid { every_spot }
+import ./world { expect_same_world }
 
 const left = Spot { x: 20, y: 3 }
 const right = Spot { x: 36, y: 3 }
@@ -104,15 +105,6 @@ test "a month that's past the game's end shows its end" {
 
 type Move = drill(Spot) | plug(Spot)
 
-// All that can be compared, since a world's random numbers are private.
-fn expect_same(world: World, other: World) {
-  expect (world.tick, world.bits(), world.most_worms)
-    == (other.tick, other.bits(), other.most_worms)
-  expect world.chimney == other.chimney and world.water == other.water
-  expect world.colony == other.colony and world.larvae == other.larvae
-  expect world.crabs == other.crabs and world.worm_years() == other.worm_years()
-}
-
 // Plans some moves and takes some back, and returns those that are left.
 fn plan_at_random(edit survey: Survey, edit rng: random.Rng) -> List<Move> {
   var moves = List<Move>()
@@ -152,8 +144,8 @@ test "through a whole game of random plans, each month comes as it was forecast"
 
     survey.move_month(-3)
     for _ in 0..=6 {
-      expect_same(survey.forecast(), world)
-      expect_same(survey.forecast_with_no_move(), untouched)
+      expect_same_world(survey.forecast(), world)
+      expect_same_world(survey.forecast_with_no_move(), untouched)
       Turnover { settled, deaths } = survey.turnover()
       tolls = [deaths.heat, deaths.no_oxygen, deaths.hunger, deaths.crabs, deaths.rock]
       expect alive + settled - tolls.sum() == world.colony.worms.size

@@ -8,6 +8,7 @@ import ./habitat { Verdict }
 import ./looks { Drawing, scene_on, shade, tower_in }
 import ./panel { listed_vents }
 import ./soundness { expect_sound }
+import ./world { expect_same_world }
 
 type Player { app: App, session: ui.Session, support: ColorSupport }
 
@@ -39,15 +40,13 @@ fn Player.wait(edit self, ticks: Int) {
   }
 }
 
-// A world can't be compared whole, since its random numbers are private.
-fn expect_same(app: App, was: App) {
+fn expect_same_app(app: App, was: App) {
   expect (app.seed, app.cursor, app.screen) == (was.seed, was.cursor, was.screen)
   expect (app.is_paused, app.is_fast, app.notice) == (was.is_paused, was.is_fast, was.notice)
   expect app.question == was.question
   expect app.survey.map(plan => (plan.moves(), plan.month))
     == was.survey.map(plan => (plan.moves(), plan.month))
-  expect app.world.tick == was.world.tick and app.world.bits() == was.world.bits()
-  expect app.world.chimney == was.world.chimney and app.world.colony == was.world.colony
+  expect_same_world(app.world, was.world)
 }
 
 test "the screen shows the chimney and its vent" {
@@ -292,7 +291,7 @@ test "wherever ? is pressed it shows the help, and leaving that puts everything 
       expect player.press("?").contains("Tube worms need") and before.contains("? help")
       player.wait(2)
       expect player.press(leave) == before
-      expect_same(player.app, App { ..start, screen })
+      expect_same_app(player.app, App { ..start, screen })
     }
   }
 }
@@ -311,7 +310,7 @@ test "q asks first and stops time, and d then only takes the question away" {
   player.wait(80)
   expect player.press("") == asking and player.app.world.tick == 240
   expect not player.press("d").contains(question) and not player.session.has_quit()
-  expect_same(player.app, before)
+  expect_same_app(player.app, before)
   player.wait(3)
   expect player.app.world.tick == if before.is_paused { 240 } else { 243 }
   expect player.press("d").contains("You drilled B")
@@ -371,7 +370,7 @@ test "on any screen, no single key ends a game, and none that declines to quit c
     before = player.press("")
     expect player.press("q").contains(question)
     expect player.press(key) == before and not player.session.has_quit()
-    expect_same(player.app, start)
+    expect_same_app(player.app, start)
   }
 }
 
@@ -535,7 +534,7 @@ test "a plan that's dropped leaves no trace" {
   _ = player.play_opening()
   cursor = player.app.cursor
   expect player.press(",,,......{each(escape, "s")}").contains("Drill bits ● ● ●")
-  expect_same(player.app, App { ..before, cursor })
+  expect_same_app(player.app, App { ..before, cursor })
   expect player.app.world.chimney.vents.open.size == 1 and player.app.world.chimney.layers.size == 3
   _ = player.press("q")
   expect player.session.has_quit()
@@ -549,7 +548,7 @@ test "Enter makes the plan just as the sea's keys would, and the forecast then c
   _ = player.play_opening()
   forecast = player.scene()
   expect player.press(enter) == direct.play_opening()
-  expect_same(player.app, direct.app)
+  expect_same_app(player.app, direct.app)
   expect player.app.world.chimney.layers[3..].map(layer => layer.cause.title())
     == ["drilled B", "drilled C", "plugged A"]
   player.wait(60)
@@ -570,7 +569,7 @@ test "the title bar stays in the present while the supply, the vents and the pro
   expect screen.contains("B     10") and screen.contains("C     10")
   probe = player.press_at(20, 5, "").lines()[1..5].join("\n")
   _ = player.press(enter)
-  expect_same(player.app, App { ..before, cursor: player.app.cursor })
+  expect_same_app(player.app, App { ..before, cursor: player.app.cursor })
   expect not player.press("").contains(probe)
   player.skip(120)
   expect player.press("").contains(probe)
@@ -600,7 +599,7 @@ test "time stops in the survey, whatever is pressed, and then goes on as it was"
   for key in [" ", "f", "v", "n", "r"] {
     expect player.press(key) == screen
     player.wait(2)
-    expect_same(player.app, surveying)
+    expect_same_app(player.app, surveying)
   }
 
   _ = player.press(each(enter, escape, "s"))
@@ -624,7 +623,7 @@ test "the help and the question come back to the same plan, and quitting prints 
   }
 
   expect player.press("q").contains(question) and player.press("d") == screen
-  expect_same(player.app, surveying)
+  expect_same_app(player.app, surveying)
   _ = player.press("qq")
   expect player.session.has_quit() and ending.portrait(player.app.world, 5, :true_color) == tower
 }
@@ -878,7 +877,7 @@ test "in the survey, no key but Enter touches the game, and none that declines t
     before = player.press("")
     if key != "q" {
       expect player.press("q").contains(question) and player.press(key) == before
-      expect_same(player.app, start)
+      expect_same_app(player.app, start)
     }
 
     _ = player.press(key)
@@ -890,9 +889,7 @@ test "in the survey, no key but Enter touches the game, and none that declines t
 
     // Larvae swim at random, so they'd show it if the survey had used up any of the game's luck.
     for _ in 0..10 { _ = player.app.world.step() }
-    expect player.app.world.larvae == expected.larvae
-    expect player.app.world.chimney == expected.chimney
-    expect player.app.world.bits() == expected.bits()
+    expect_same_world(player.app.world, expected)
   }
 }
 
@@ -922,7 +919,7 @@ fn Player.expect_seed_5_again(edit self) {
   expect screen.contains("Drill bits ● ● ●") and screen.contains(" A     24  ■")
   expect @app.world.chimney.layers.size == 3 and @app.world.chimney.vents.open.size == 1
   expect @app.cursor == Spot { x: 23, y: 5 }
-  expect_same(@app, App { ..new_game(5), is_paused: true, notice: again })
+  expect_same_app(@app, App { ..new_game(5), is_paused: true, notice: again })
 }
 
 test "r after the end starts the same field again, and it plays as a new game does" {
@@ -986,7 +983,7 @@ test "n goes on to the next seed after a second try, and not before that's over"
   _ = player.press(" ")
   _ = player.final_result()
   _ = player.press("n")
-  expect_same(player.app, new_game(6))
+  expect_same_app(player.app, new_game(6))
   expect ending.portrait(player.app.world, player.app.seed, :plain).last()
     == "To play this vent field again, add --seed 6."
 }
@@ -995,7 +992,7 @@ test "r does nothing on the opening help, and before the first tick it puts the 
   var player = Player.new(App.new(5))
   page = player.press("")
   expect player.press("r") == page
-  expect_same(player.app, App.new(5))
+  expect_same_app(player.app, App.new(5))
   _ = player.press(" hhhjj")
   expect player.app.cursor == Spot { x: 20, y: 3 }
   _ = player.press("r")
@@ -1008,7 +1005,7 @@ test "r leaves the survey open, with its plan and its month" {
   surveying = player.app
   expect screen.contains("SURVEY +5 months") and screen.contains("1 move ")
   expect player.press("r") == screen
-  expect_same(player.app, surveying)
+  expect_same_app(player.app, surveying)
 }
 
 test "the message after r clears as others do, and the game stays paused" {
@@ -1032,7 +1029,7 @@ test "in a game that's under way, r asks first and stops time, and a second r st
   expect asking.contains(restart_question)
   player.wait(80)
   expect player.press("") == asking
-  expect_same(player.app, App { ..before, question: :restart })
+  expect_same_app(player.app, App { ..before, question: :restart })
   expect not player.press("r").contains(restart_question)
   player.expect_seed_5_again()
 }
@@ -1052,7 +1049,7 @@ test "every other key, even q, only takes r's question away" {
   for key in every_key().filter(other => other != "r") {
     expect player.press("r").contains(restart_question)
     expect player.press(key) == before and not player.session.has_quit()
-    expect_same(player.app, start)
+    expect_same_app(player.app, start)
   }
 }
 
@@ -1061,7 +1058,7 @@ test "in a game that's under way, r doesn't ask on the help or in the survey" {
   screen = player.press(each("d?", "dv?", "dsd", "ds?"))
   before = player.app
   for _ in 0..2 { expect player.press("r") == screen }
-  expect_same(player.app, before)
+  expect_same_app(player.app, before)
 }
 
 test "r's whole question shows on a small screen, and can be answered there" {
@@ -1084,8 +1081,7 @@ test "a field that's given up in year 3 plays again, screen for screen, as its s
     player.skip(240)
     fresh.skip(240)
     expect marks_of(player.frame()) == marks_of(fresh.frame())
-    expect player.app.world.larvae == fresh.app.world.larvae
-    expect_same(player.app, fresh.app)
+    expect_same_app(player.app, fresh.app)
   }
 
   expect player.printed_tower() == fresh.printed_tower()

@@ -3,6 +3,17 @@ import ./gardens { garden, settled_everywhere }
 
 const left_wall = Spot { x: 24, y: 5 }
 
+// Worlds have no ==, since their random numbers don't. So those are compared by the next one.
+pub fn expect_same_world(world: World, other: World) {
+  expect (world.tick, world.drill_charge) == (other.tick, other.drill_charge)
+  expect (world.worm_ticks, world.most_worms) == (other.worm_ticks, other.most_worms)
+  expect world.chimney == other.chimney and world.water == other.water
+  expect world.colony == other.colony and world.larvae == other.larvae
+  expect world.crabs == other.crabs and world.supplies == other.supplies
+  var rng = copy world.rng, other_rng = copy other.rng
+  expect rng.float() == other_rng.float()
+}
+
 test "drill bits run out, and come back one at a time" {
   var world = World.new(1)
   for _ in 0..max_bits { _ = world.drill(left_wall) }
