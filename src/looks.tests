@@ -80,7 +80,7 @@ pub fn Drawing.shades_by_layer(
 }
 
 // The band, the core, foodless water and rock are all in this sea, and no two of them look alike.
-pub fn Drawing.expect_readable(self, support: ColorSupport) {
+pub fn Drawing.expect_distinct_looks(self, support: ColorSupport) {
   var meanings = Map<Text, Text>()
   for row in @rows {
     for mark in row {

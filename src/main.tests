@@ -101,7 +101,7 @@ fn play_in_16_colors(keys: Str) -> Transcript {
 
 test "with 16 colors and no setting, the sea can be read" {
   run_as_written()
-  scene_on(play_in_16_colors("  ").last_screen).expect_readable(:ansi16)
+  scene_on(play_in_16_colors("  ").last_screen).expect_distinct_looks(:ansi16)
 }
 
 test "with 16 colors, five layers are clear on the screen, in the list and in the printed tower" {

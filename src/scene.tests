@@ -251,7 +251,7 @@ test "with 16 colors, seed 5 can be read at the start and in year 5" {
   var world = World.new(5)
   year = each(1, 5)
   while world.year() < year { _ = world.step() }
-  sea_of(world, :ansi16).expect_readable(:ansi16)
+  sea_of(world, :ansi16).expect_distinct_looks(:ansi16)
 }
 
 fn with_rock_in_256(mark: Mark, world: World, spot: Spot) -> Mark {

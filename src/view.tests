@@ -33,7 +33,8 @@ fn Player.frame(edit self) -> Frame {
   @session.render((edit provider) => with ui.View = edit provider { show(edit @app, @support) })
 }
 
-fn Player.wait(edit self, ticks: Int) {
+// Lets the time of this many ticks go by. The game only moves on if it's running.
+fn Player.run_clock(edit self, ticks: Int) {
   for _ in 0..ticks {
     @session.advance(tick_time)
     _ = @press("")
@@ -58,7 +59,7 @@ test "the screen shows the chimney and its vent" {
 test "the sea and the layers are drawn whole, below the count of worms" {
   var player = Player.new(new_game(1), (80, 35)), scene_only = Frame.new((grid.width, grid.height))
   _ = player.press("d")
-  for _ in 0..300 { player.app.step() }
+  player.step_without_clock(300)
   world = player.app.world
   if each(true, false) {
     scene.draw(edit scene_only, world, player.app.cursor, :true_color)
@@ -109,9 +110,9 @@ test "the probe reads whatever is under the cursor" {
 test "time passes until space is pressed" {
   var player = Player.new(new_game(1))
   _ = player.press("")
-  player.wait(3)
+  player.run_clock(3)
   expect player.press(" ").contains("PAUSED")
-  player.wait(3)
+  player.run_clock(3)
   expect player.app.world.tick == 3
 }
 
@@ -140,7 +141,7 @@ test "c goes to a crack, where d mends it" {
   expect player.press("").contains("Cracking! Press c")
   expect player.press("c").contains("\\")
   _ = player.press("d")
-  player.wait(1)
+  player.run_clock(1)
   expect player.press("").contains("cemented the crack")
 }
 
@@ -148,7 +149,7 @@ test "v lists every move as a layer, and stops time" {
   var player = Player.new(new_game(1))
   screen = player.press("d\tpv")
   expect screen.contains("›██ year 1  plugged A") and screen.contains(" ██ year 1  drilled B")
-  player.wait(3)
+  player.run_clock(3)
   expect player.app.world.tick == 0
   expect player.press("v").contains("Supply 24")
 }
@@ -235,7 +236,7 @@ test "the game begins with help that fits the screen, and ? brings it back" {
   var player = Player.new(App.new(1))
   page = player.press("")
   expect page.contains("one for each thing that you tried") and not page.contains("…")
-  player.wait(3)
+  player.run_clock(3)
   expect player.press(" ").contains("? help  q quit") and player.app.world.tick == 0
   expect player.press("?") == page
 }
@@ -289,7 +290,7 @@ test "wherever ? is pressed it shows the help, and leaving that puts everything 
       player.app = App { ..start, screen }
       before = player.press("")
       expect player.press("?").contains("Tube worms need") and before.contains("? help")
-      player.wait(2)
+      player.run_clock(2)
       expect player.press(leave) == before
       expect_same_app(player.app, App { ..start, screen })
     }
@@ -307,11 +308,11 @@ test "q asks first and stops time, and d then only takes the question away" {
   before = player.app
   asking = player.press("q")
   expect asking.contains(question) and asking.contains("The supply")
-  player.wait(80)
+  player.run_clock(80)
   expect player.press("") == asking and player.app.world.tick == 240
   expect not player.press("d").contains(question) and not player.session.has_quit()
   expect_same_app(player.app, before)
-  player.wait(3)
+  player.run_clock(3)
   expect player.app.world.tick == if before.is_paused { 240 } else { 243 }
   expect player.press("d").contains("You drilled B")
   expect player.press("q").contains(question) and not player.session.has_quit()
@@ -323,7 +324,7 @@ test "q asks from the first tick or move, which a refused move isn't" {
   var player = Player.new(new_game(1))
   (keys, ticks, asks) = each(("", 1, true), ("d", 0, true), ("", 0, false), ("\tpv?", 0, false))
   _ = player.press(keys)
-  player.wait(ticks)
+  player.run_clock(ticks)
   expect player.press("q").contains(question) == asks and player.session.has_quit() != asks
 }
 
@@ -333,7 +334,7 @@ test "q asks until the last tick, and then one q quits" {
   while player.app.world.tick < calendar.last_tick - 1 { player.app.step() }
   expect player.press("q").contains(question)
   _ = player.press("n")
-  player.wait(1)
+  player.run_clock(1)
   expect player.app.world.is_over() and not player.session.has_quit()
   _ = player.press("q")
   expect player.session.has_quit()
@@ -398,7 +399,7 @@ test "any keys work on a screen of any size" (choices: List<u8>, columns: u8, ro
   for choice in choices.first_items(12) {
     events = player.session.active_events()
     player.session.send_event(events[choice % events.size])
-    player.wait(1)
+    player.run_clock(1)
   }
 
   expect_sound(player.app.world.chimney)
@@ -458,7 +459,7 @@ test "peeling a tower keeps some of each layer in sight, on a screen of any shap
   for aim in [Spot { x: 17, y: 2 }, Spot { x: 28, y: 24 }, Spot { x: 39, y: 2 }] {
     player.app.cursor = aim
     _ = player.press("d")
-    player.wait(1)
+    player.run_clock(1)
   }
 
   _ = player.press("\tpv")
@@ -485,7 +486,8 @@ fn Player.play_opening(edit self) -> Text {
   @press("\tp")
 }
 
-fn Player.skip(edit self, ticks: Int) {
+// Plays this many ticks, even if the game is stopped. No time goes by, so no message clears.
+fn Player.step_without_clock(edit self, ticks: Int) {
   for _ in 0..ticks { @app.step() }
 }
 
@@ -538,7 +540,7 @@ test "a plan that's dropped leaves no trace" {
   expect player.app.world.chimney.vents.open.size == 1 and player.app.world.chimney.layers.size == 3
   _ = player.press("q")
   expect player.session.has_quit()
-  expect player.final_result() == "A lonely smoker: 118 worm-years, and 17 worms at the peak."
+  expect player.final_result() == left_alone
 }
 
 test "Enter makes the plan just as the sea's keys would, and the forecast then comes true" {
@@ -551,17 +553,15 @@ test "Enter makes the plan just as the sea's keys would, and the forecast then c
   expect_same_app(player.app, direct.app)
   expect player.app.world.chimney.layers[3..].map(layer => layer.cause.title())
     == ["drilled B", "drilled C", "plugged A"]
-  player.wait(60)
+  player.run_clock(60)
   expect player.scene() == forecast
-  for result in [player.final_result(), direct.final_result()] {
-    expect result == "A few brave tufts: 134 worm-years, and 21 worms at the peak."
-  }
+  for result in [player.final_result(), direct.final_result()] { expect result == after_opening }
 }
 
 test "the title bar stays in the present while the supply, the vents and the probe look ahead" {
   var player = Player.new(new_game(5))
   _ = player.play_opening()
-  player.skip(200)
+  player.step_without_clock(200)
   before = player.app
   screen = player.press("s.....")
   expect screen.contains("Worms 14  Year 1/15  Worm-years {before.world.worm_years()} ")
@@ -571,7 +571,7 @@ test "the title bar stays in the present while the supply, the vents and the pro
   _ = player.press(enter)
   expect_same_app(player.app, App { ..before, cursor: player.app.cursor })
   expect not player.press("").contains(probe)
-  player.skip(120)
+  player.step_without_clock(120)
   expect player.press("").contains(probe)
 }
 
@@ -598,7 +598,7 @@ test "time stops in the survey, whatever is pressed, and then goes on as it was"
   screen = player.press("")
   for key in [" ", "f", "v", "n", "r"] {
     expect player.press(key) == screen
-    player.wait(2)
+    player.run_clock(2)
     expect_same_app(player.app, surveying)
   }
 
@@ -613,7 +613,7 @@ test "time stops in the survey, whatever is pressed, and then goes on as it was"
 
 test "the help and the question come back to the same plan, and quitting prints the real tower" {
   var player = Player.new(new_game(5))
-  player.skip(300)
+  player.step_without_clock(300)
   tower = ending.portrait(player.app.world, 5, :true_color)
   screen = player.press("sd\tp..")
   surveying = player.app
@@ -631,14 +631,14 @@ test "the help and the question come back to the same plan, and quitting prints 
 test "a forecast of the end doesn't end the game, and the survey doesn't open after it" {
   set_time_limit(120s)
   var player = Player.new(new_game(5))
-  player.skip(3570)
+  player.step_without_clock(3570)
   screen = player.press("s")
   expect screen.contains("SURVEY") and not screen.contains("at the peak")
   expect player.press("n") == screen
   _ = player.press(escape)
-  player.wait(29)
+  player.run_clock(29)
   expect not player.app.world.is_over()
-  player.wait(1)
+  player.run_clock(1)
   for keys in ["s", "vs"] {
     expect player.press(keys).contains("at the peak") and player.app.survey is none
   }
@@ -725,7 +725,7 @@ test "in the survey, Tab and Shift-Tab go between the letters of the month that'
 test "a vent that will have choked is plugged from an earlier month, and still counts as open" {
   var player = Player.new(new_game(5))
   _ = player.press_at(20, 3, "d")
-  player.skip(600)
+  player.step_without_clock(600)
   expect player.press_at(20, 8, "sp").contains("There's no vent here. Tab jumps to one.")
   _ = player.press_at(28, 8, "p")
   expect player.moves() == ["drilled B", "plugged A"]
@@ -782,7 +782,7 @@ test "in any month of a random plan, Tab, › and p go by the letters that are d
     moved += then.open.count(vent => not now.has_mouth(vent.mouth))
     closed += now.open.size - then.open.size
     _ = player.press(enter)
-    player.skip(rng.between(100, 170))
+    player.step_without_clock(rng.between(100, 170))
   }
 
   expect moved >= 10 and closed >= 3
@@ -796,7 +796,7 @@ fn Player.outlook(edit self) -> List<Text> {
 test "the survey gives the plan's size, both sets of counts, and who settles and dies" {
   var player = Player.new(new_game(5))
   _ = player.play_opening()
-  player.skip(240)
+  player.step_without_clock(240)
   _ = player.press_at(33, 5, "sd")
   expect player.outlook() == [
     "Plan of       with   no",
@@ -814,7 +814,7 @@ test "the survey gives the plan's size, both sets of counts, and who settles and
 test "with an empty plan, both sets of counts are the same" {
   var player = Player.new(new_game(5))
   _ = player.play_opening()
-  player.skip(200)
+  player.step_without_clock(200)
   _ = player.press("s.....")
   expect player.outlook()[1..] == [
     "0 moves       plan move",
@@ -861,7 +861,7 @@ test "late in a crowded game, the survey fits 80 by 24 with four vents, and need
 // In year 2, with a drill and a plug planned.
 fn Player.surveying() -> Player {
   var player = Player.new(new_game(5))
-  player.skip(300)
+  player.step_without_clock(300)
   _ = player.press("sd\tp")
   expect player.app.survey?.moves() == 2
   player
@@ -935,7 +935,7 @@ test "r after the end starts the same field again, and it plays as a new game do
   }
 
   _ = player.press("r")
-  player.wait(3)
+  player.run_clock(3)
   player.expect_seed_5_again()
   _ = player.press(" ")
   expect player.final_result() == left_alone
@@ -1011,9 +1011,9 @@ test "r leaves the survey open, with its plan and its month" {
 test "the message after r clears as others do, and the game stays paused" {
   var player = Player.new(new_game(5))
   _ = player.press("r")
-  player.wait(47)
+  player.run_clock(47)
   expect player.press("").contains(again)
-  player.wait(1)
+  player.run_clock(1)
   expect not player.press("").contains(again) and player.app.world.tick == 0
   expect player.press("r").contains(again)
   expect not player.press("d").contains(again)
@@ -1023,11 +1023,11 @@ test "in a game that's under way, r asks first and stops time, and a second r st
   var player = Player.new(new_game(5))
   (keys, ticks) = each(("", 1), ("d", 0), ("df", 500), ("dv", 500))
   _ = player.press(keys)
-  player.skip(ticks)
+  player.step_without_clock(ticks)
   before = player.app
   asking = player.press("r")
   expect asking.contains(restart_question)
-  player.wait(80)
+  player.run_clock(80)
   expect player.press("") == asking
   expect_same_app(player.app, App { ..before, question: :restart })
   expect not player.press("r").contains(restart_question)
@@ -1078,8 +1078,8 @@ test "a field that's given up in year 3 plays again, screen for screen, as its s
   while fresh.app.is_running() {
     keys = if fresh.app.world.tick % 480 == 0 { "Hd" } else { "LLd\tp" }
     expect player.press(keys) == fresh.press(keys)
-    player.skip(240)
-    fresh.skip(240)
+    player.step_without_clock(240)
+    fresh.step_without_clock(240)
     expect marks_of(player.frame()) == marks_of(fresh.frame())
     expect_same_app(player.app, fresh.app)
   }
@@ -1087,8 +1087,8 @@ test "a field that's given up in year 3 plays again, screen for screen, as its s
   expect player.printed_tower() == fresh.printed_tower()
 }
 
-// Finds these words on the screen, outside the first `left` columns.
-fn Player.expect_readable(edit self, words: Str, left: Size = 0) {
+// These words are on the screen, past its first `left` columns, and show on white and on black.
+fn Player.expect_contrast(edit self, words: Str, left: Size = 0) {
   glyphs = words.char_list()
   var found = 0
   for row in marks_of(@frame()) {
@@ -1107,10 +1107,10 @@ test "the help's keys and signs can be read on white and on black" {
   var player = Player.new(new_game(1), support: each(ColorSupport.true_color, :ansi256, :ansi16))
   _ = player.press("?")
   for key in ["arrows", "d", "p", "s", "enter", "tab, c", "space, f", "v", "r"] {
-    player.expect_readable(" {key.pad_end(10)}")
+    player.expect_contrast(" {key.pad_end(10)}")
   }
 
-  for sign in ["···", "░▒░", "•╻♦", "ж", "/\\/", "∘ × ▓"] { player.expect_readable(sign) }
+  for sign in ["···", "░▒░", "•╻♦", "ж", "/\\/", "∘ × ▓"] { player.expect_contrast(sign) }
 }
 
 test "the count of worms, the probe, the vents and the warning can be read on white and on black" {
@@ -1119,14 +1119,14 @@ test "the count of worms, the probe, the vents and the warning can be read on wh
     player.app.cursor = grid.every_spot.last_where(
       spot => player.app.world.water.reading(spot).verdict() == verdict
     ) else panic("the first plume has every kind of water")
-    player.expect_readable("Water: {verdict.title}")
+    player.expect_contrast("Water: {verdict.title}")
   }
 
   while player.app.world.chimney.crack is none { player.app.step() }
   _ = player.press("\t")
-  player.expect_readable("Worms {player.app.world.colony.worms.size}")
+  player.expect_contrast("Worms {player.app.world.colony.worms.size}")
   for words in ["✓", "✗", "›A", "■", "Cracking! Press c"] {
-    player.expect_readable(words, grid.width)
+    player.expect_contrast(words, grid.width)
   }
 }
 
@@ -1201,7 +1201,7 @@ test "in 256 colors, eleven layers have eleven colors, and the last is green whe
   var player = Player.new(new_game(5), (80, 35), :ansi256)
   for keys in ["dpdpdp", "dp"] {
     _ = player.press(keys)
-    player.skip(240)
+    player.step_without_clock(240)
   }
 
   sea = player.scene()
@@ -1221,9 +1221,9 @@ test "while a spire falls, both moves' layers are in the tower, and can be peele
   var player = Player.new(new_game(5))
   _ = player.press_at(27, 9, "dp")
   expect player.moves() == ["drilled B", "plugged B"]
-  player.skip(379)
+  player.step_without_clock(379)
   for tick in 380..=403 {
-    player.skip(1)
+    player.step_without_clock(1)
     expect player.app.world.chimney.debris.is_empty() == (tick == 403)
     _ = player.press("v")
     for layer in [3, 4] {
@@ -1290,7 +1290,7 @@ test "at every tick of any fall, every move's layer shows" {
 fn Player.planning_fifth_vent(size: (Int, Int)) -> Player {
   var player = Player.new(new_game(5), size)
   for (x, y) in [(20, 3), (36, 3), (37, 5)] { _ = player.press_at(x, y, "d") }
-  player.skip(120)
+  player.step_without_clock(120)
   _ = player.press_at(24, 6, "sd")
   player
 }
@@ -1312,7 +1312,11 @@ test "in a window of any height, the list has the vent that's aimed at, and then
   set_time_limit(120s)
   var player = Player.new(new_game(1))
   while player.app.world.chimney.vents.open.size < 8 {
-    if player.app.world.bits() > 0 { _ = player.press_at(28, 3, "d") } else { player.skip(1) }
+    if player.app.world.bits() > 0 {
+      _ = player.press_at(28, 3, "d")
+    } else {
+      player.step_without_clock(1)
+    }
   }
 
   // The rows that the screen needs for all else. The sea's probe gives way in a smaller window.
