@@ -2,52 +2,16 @@
 import random
 import extra/tui { Frame }
 import ./contrast { is_readable }
-import ./frames { Mark, emulate, marks_of, text_of }
+import ./frames { Mark, emulate, marks_of }
 import ./grid { Spot }
 import ./habitat { Verdict }
-import ./looks { Drawing, scene_on, shade, tower_in }
+import ./looks { shade }
 import ./panel { listed_vents }
 import ./soundness { expect_sound }
 import ./world { expect_same_world }
-
-type Player { app: App, session: ui.Session, support: ColorSupport }
-
-fn Player.new(
-  take app: App,
-  size: (Int, Int) = (80, 24),
-  support: ColorSupport = :true_color,
-) -> Player {
-  Player { app, session: ui.Session.new(size), support }
-}
-
-// A game on the sea, just after the opening help.
-fn new_game(seed: u32) -> App { App { ..App.new(seed), screen: :sea } }
-
-// Types these keys, and returns the text on the screen.
-fn Player.press(edit self, keys: Str) -> Text {
-  @session.send_keys(keys, uses_alt: false)
-  @frame().text()
-}
-
-fn Player.frame(edit self) -> Frame {
-  @session.render((edit provider) => with ui.View = edit provider { show(edit @app, @support) })
-}
-
-// Lets the time of this many ticks go by. The game only moves on if it's running.
-fn Player.run_clock(edit self, ticks: Int) {
-  for _ in 0..ticks {
-    @session.advance(tick_time)
-    _ = @press("")
-  }
-}
-
-fn expect_same_app(app: App, was: App) {
-  expect (app.seed, app.cursor, app.screen) == (was.seed, was.cursor, was.screen)
-  expect (app.is_paused, app.is_fast, app.notice) == (was.is_paused, was.is_fast, was.notice)
-  expect app.question == was.question
-  expect app.survey.map(plan => (plan.moves(), plan.month))
-    == was.survey.map(plan => (plan.moves(), plan.month))
-  expect_same_world(app.world, was.world)
+import ./screens/player {
+  Player, after_opening, again, backspace, enter, escape, every_key, expect_same_app,
+  game_in_survey, left_alone, new_game, question, restart_question,
 }
 
 test "the screen shows the chimney and its vent" {
@@ -152,11 +116,6 @@ test "v lists every move as a layer, and stops time" {
   player.run_clock(3)
   expect player.app.world.tick == 0
   expect player.press("v").contains("Supply 24")
-}
-
-// The tower that quitting would print.
-fn Player.printed_tower(self) -> Drawing {
-  tower_in(ending.portrait(@app.world, @app.seed, @support).join("\n") + "\n")
 }
 
 test "a drill in year 3 is listed with its year, and its borehole is in the printed tower" {
@@ -297,9 +256,6 @@ test "wherever ? is pressed it shows the help, and leaving that puts everything 
   }
 }
 
-const question = "Press q again to quit, or any other key to play on."
-const restart_question = "Press r again to start over, or any other key to play on."
-
 test "q asks first and stops time, and d then only takes the question away" {
   var player = Player.new(new_game(1))
   while player.app.world.year() < 2 { player.app.step() }
@@ -346,12 +302,6 @@ test "Ctrl-C isn't taken for an answer to the question" {
   expect player.press("d{key}").contains(asked)
   _ = player.press("\x03")
   expect player.session.has_quit()
-}
-
-// Every key that's one byte, apart from Ctrl-C, and some that are longer.
-fn every_key() -> List<Text> {
-  List.filled_by(128, code => "{Char(u8(code))}").filter(key => key != "\x03")
-    + ["é", "\x1b[A", "\x1b[B", "\x1b[C", "\x1b[D", "\x1b[Z", "\x1b[3~", "\x1bOP", "\x1b[1;5A"]
 }
 
 test "on any screen, no single key ends a game, and none that declines to quit changes it" {
@@ -468,37 +418,6 @@ test "peeling a tower keeps some of each layer in sight, on a screen of any shap
     expect player.scene().shows_layer(layer)
     _ = player.press("j")
   }
-}
-
-const backspace = "\x7f"
-const enter = "\r"
-const escape = "\x1b"
-
-fn Player.press_at(edit self, x: Int, y: Int, keys: Str) -> Text {
-  @app.cursor = Spot { x, y }
-  @press(keys)
-}
-
-// Drills on each side and plugs A, or plans to.
-fn Player.play_opening(edit self) -> Text {
-  _ = @press_at(20, 3, "d")
-  _ = @press_at(36, 3, "d")
-  @press("\tp")
-}
-
-// Plays this many ticks, even if the game is stopped. No time goes by, so no message clears.
-fn Player.step_without_clock(edit self, ticks: Int) {
-  for _ in 0..ticks { @app.step() }
-}
-
-fn Player.final_result(edit self) -> Text {
-  while @app.is_running() { @app.step() }
-  ending.summary(@app.world)
-}
-
-fn Player.scene(edit self) -> Drawing {
-  frame = @frame()
-  scene_on(marks_of(frame), frame.columns)
 }
 
 fn Player.glyph_at(edit self, x: Int, y: Int) -> Char { @scene().at(Spot { x, y }).glyph }
@@ -684,11 +603,6 @@ test "the vent that's marked in a forecast is the one that p would plug" {
   expect marks.has("plugged C") and marks.has("nothing")
 }
 
-// The moves so far, with any that are planned.
-fn Player.moves(self) -> List<Text> {
-  @app.present().chimney.layers[3..].map(layer => layer.cause.title())
-}
-
 test "in the survey, p on B's letter plugs B, though A is nearer to that place now" {
   var player = Player.new(new_game(7))
   _ = player.press_at(25, 7, "sdkk")
@@ -788,11 +702,6 @@ test "in any month of a random plan, Tab, › and p go by the letters that are d
   expect moved >= 10 and closed >= 3
 }
 
-// The survey's counts, from the foot of the panel.
-fn Player.outlook(edit self) -> List<Text> {
-  marks_of(@frame())[13..22].map(row => text_of(row[grid.width + 1..]))
-}
-
 test "the survey gives the plan's size, both sets of counts, and who settles and dies" {
   var player = Player.new(new_game(5))
   _ = player.play_opening()
@@ -858,18 +767,9 @@ test "late in a crowded game, the survey fits 80 by 24 with four vents, and need
   }
 }
 
-// In year 2, with a drill and a plug planned.
-fn Player.surveying() -> Player {
-  var player = Player.new(new_game(5))
-  player.step_without_clock(300)
-  _ = player.press("sd\tp")
-  expect player.app.survey?.moves() == 2
-  player
-}
-
 test "in the survey, no key but Enter touches the game, and none that declines to quit the plan" {
   set_time_limit(120s)
-  start = Player.surveying().app
+  start = game_in_survey()
   var expected = copy start.world
   for _ in 0..10 { _ = expected.step() }
   for key in every_key() {
@@ -895,7 +795,7 @@ test "in the survey, no key but Enter touches the game, and none that declines t
 
 test "every key works in the survey, on a screen of any size" {
   set_time_limit(120s)
-  start = Player.surveying().app
+  start = game_in_survey()
   for size in [(0, 0), (1, 1), (24, 4), (25, 5), (80, 2), (2, 40), (300, 100)] {
     var player = Player.new(start, size)
     _ = player.press("")
@@ -906,20 +806,6 @@ test "every key works in the survey, on a screen of any size" {
       player.app = start
     }
   }
-}
-
-const again = "Seed 5 again. Press space to start."
-const left_alone = "A lonely smoker: 118 worm-years, and 17 worms at the peak."
-const after_opening = "A few brave tufts: 134 worm-years, and 21 worms at the peak."
-
-fn Player.expect_seed_5_again(edit self) {
-  screen = @press("")
-  expect screen.lines()[0].contains("Worms 0  Year 1/15  Worm-years 0 ")
-  expect screen.lines()[0].contains("PAUSED") and screen.lines()[22] == again
-  expect screen.contains("Drill bits ● ● ●") and screen.contains(" A     24  ■")
-  expect @app.world.chimney.layers.size == 3 and @app.world.chimney.vents.open.size == 1
-  expect @app.cursor == Spot { x: 23, y: 5 }
-  expect_same_app(@app, App { ..new_game(5), is_paused: true, notice: again })
 }
 
 test "r after the end starts the same field again, and it plays as a new game does" {
