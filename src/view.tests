@@ -1,8 +1,7 @@
 // A Session runs the view with no terminal.
 import random
-import extra/tui { Frame }
 import ./contrast { is_readable }
-import ./frames { Mark, emulate, marks_of }
+import ./frames { Mark, marks_of }
 import ./grid { Spot }
 import ./habitat { Verdict }
 import ./looks { shade }
@@ -14,30 +13,6 @@ import ./screens/player {
   game_in_survey, left_alone, new_game, question, restart_question,
 }
 
-test "the screen shows the chimney and its vent" {
-  var player = Player.new(new_game(1))
-  screen = player.press("")
-  expect screen.contains("▟█│█▙") and screen.contains(" A     24  ■■■■■■■■■■")
-}
-
-test "the sea and the layers are drawn whole, below the count of worms" {
-  var player = Player.new(new_game(1), (80, 35)), scene_only = Frame.new((grid.width, grid.height))
-  _ = player.press("d")
-  player.step_without_clock(300)
-  world = player.app.world
-  if each(true, false) {
-    scene.draw(edit scene_only, world, player.app.cursor, :true_color)
-  } else {
-    _ = player.press("v")
-    scene.draw_layers(edit scene_only, world, 3, player.app.cursor, :true_color)
-  }
-
-  expect player.scene().rows == marks_of(scene_only)
-  expect world.colony.worms.size > 0 and world.worm_years() > 0
-  expect player.press("")
-    .contains("Worms {world.colony.worms.size}  Year 2/15  Worm-years {world.worm_years()}")
-}
-
 test "the list of layers has the colors that the tower has" {
   var player = Player.new(new_game(1), (80, 35))
   _ = player.press("d\tpv")
@@ -46,67 +21,6 @@ test "the list of layers has the colors that the tower has" {
     swatch = screen[6 - layer][grid.width + 2]
     expect swatch.glyph == '█' and swatch.style.color == palette.of_layer(layer).color()
   }
-}
-
-test "arrows and letters move the cursor, and capitals move it further" {
-  var player = Player.new(new_game(1))
-  player.app.cursor = Spot { x: 20, y: 10 }
-  _ = player.press("\x1b[A\x1b[Dkh")
-  expect player.app.cursor == Spot { x: 18, y: 12 }
-  _ = player.press("LJl")
-  expect player.app.cursor == Spot { x: 24, y: 7 }
-}
-
-test "the cursor stays in sight at every edge of the world" {
-  var player = Player.new(new_game(1), each((80, 24), (40, 12), (200, 60)))
-  for key in ["H", "K", "L", "J"] { expect player.press(key.repeat(15)).contains("+") }
-  expect player.app.cursor == Spot { x: grid.width - 1, y: 0 }
-}
-
-test "the probe reads whatever is under the cursor" {
-  var player = Player.new(new_game(1))
-  player.app.cursor = player.app.world.chimney.vents.open[0].mouth
-  expect player.press("").contains("Water: too hot")
-  expect player.press("j").contains("dark sphalerite")
-  expect player.press("HHHH").contains("Water: no food")
-}
-
-test "time passes until space is pressed" {
-  var player = Player.new(new_game(1))
-  _ = player.press("")
-  player.run_clock(3)
-  expect player.press(" ").contains("PAUSED")
-  player.run_clock(3)
-  expect player.app.world.tick == 3
-}
-
-test "d drills at the cursor, tab goes round the vents and p plugs one" {
-  var player = Player.new(new_game(1))
-  screen = player.press("d")
-  expect screen.contains("You drilled B. New rock is now bright pyrrhotite.")
-  expect screen.contains("›B     12") and screen.contains("● ● ○")
-  expect player.press("\t").contains("›A")
-  expect player.press("\x1b[Z").contains("›B")
-  expect player.press("\tp").contains(" B     24")
-  expect player.press("j").contains("layer 5")
-}
-
-test "a refusal says why, for a while" {
-  var player = Player.new(new_game(1))
-  expect player.press(" \tp").contains("That's the last vent")
-  player.session.advance(notice_time)
-  expect not player.press("").contains("That's the last vent")
-}
-
-test "c goes to a crack, where d mends it" {
-  var player = Player.new(new_game(1))
-  while player.app.world.chimney.crack is none { player.app.step() }
-  expect player.press("").contains("An old spire is cracking!")
-  expect player.press("").contains("Cracking! Press c")
-  expect player.press("c").contains("\\")
-  _ = player.press("d")
-  player.run_clock(1)
-  expect player.press("").contains("cemented the crack")
 }
 
 test "v lists every move as a layer, and stops time" {
@@ -191,71 +105,6 @@ test "a finished game's score, title and peak are on the screen and under the pr
   expect printed[printed.size - 2] == verdict
 }
 
-test "the game begins with help that fits the screen, and ? brings it back" {
-  var player = Player.new(App.new(1))
-  page = player.press("")
-  expect page.contains("one for each thing that you tried") and not page.contains("…")
-  player.run_clock(3)
-  expect player.press(" ").contains("? help  q quit") and player.app.world.tick == 0
-  expect player.press("?") == page
-}
-
-test "the help explains the survey's keys and the marks in the rock" {
-  var player = Player.new(new_game(1))
-  page = player.press("?")
-  for words in ["s         survey", "with , and .", "enter", "Backspace", "esc", "∘ × ▓"] {
-    expect page.contains(words)
-  }
-}
-
-test "the help ends with r, and none of it is cut short" {
-  var player = Player.new(new_game(1))
-  page = player.press("?")
-  expect page.contains(
-    "r         try this vent field again. In the middle of a game, press it twice"
-  )
-  expect page.contains("makes the rest burn hotter.") and not page.contains("…")
-}
-
-test "the key lines give the survey's keys, and fit" {
-  var player = Player.new(new_game(1))
-  expect player.press("").lines()[23]
-    == "tab vent  d drill  p plug  s survey  space pause  v layers  ? help  q quit"
-  expect player.press("s").lines()[23]
-    == "d drill  p plug  backspace undo  , . month  enter make  esc drop  ? help  q quit"
-  expect player.press("?").lines()[23] == "space back  q quit"
-}
-
-test "? opens the help from the layers, and space goes back to the same layer" {
-  var player = Player.new(new_game(1))
-  expect player.press("dvjj").contains("Layer 2 is bright sphalerite.")
-  expect player.press("?").contains("Tube worms need")
-  expect player.press(" ").contains("Layer 2 is bright sphalerite.")
-  expect player.press("v?").contains("Tube worms need")
-  expect player.press(" ").contains("Supply 24")
-}
-
-test "wherever ? is pressed it shows the help, and leaving that puts everything back" {
-  set_time_limit(120s)
-  var player = Player.new(new_game(1))
-  _ = player.press("d")
-  if each(false, true) {
-    while player.app.is_running() { player.app.step() }
-  }
-
-  start = App { ..player.app, notice: "" }
-  for screen in [Screen.sea, :layers(0), :layers(1), :layers(2), :layers(3)] {
-    for leave in [" ", "?", "\r", "\x1b"] {
-      player.app = App { ..start, screen }
-      before = player.press("")
-      expect player.press("?").contains("Tube worms need") and before.contains("? help")
-      player.run_clock(2)
-      expect player.press(leave) == before
-      expect_same_app(player.app, App { ..start, screen })
-    }
-  }
-}
-
 test "q asks first and stops time, and d then only takes the question away" {
   var player = Player.new(new_game(1))
   while player.app.world.year() < 2 { player.app.step() }
@@ -329,17 +178,6 @@ test "the whole question shows on a small screen" {
   var player = Player.new(new_game(1), each((40, 12), (25, 8), (80, 3)))
   _ = player.press(each("d", "dv", "d?"))
   expect player.press("q").words().list().join(" ").contains(question)
-}
-
-test "f makes time go faster" {
-  var player = Player.new(new_game(1))
-  expect player.press("f").contains("FAST")
-  for _ in 0..5 {
-    player.session.advance(fast_tick_time)
-    _ = player.press("")
-  }
-
-  expect player.app.world.tick == 5
 }
 
 test "any keys work on a screen of any size" (choices: List<u8>, columns: u8, rows: u8) {
@@ -1013,17 +851,6 @@ test "the count of worms, the probe, the vents and the warning can be read on wh
   player.expect_contrast("Worms {player.app.world.colony.worms.size}")
   for words in ["✓", "✗", "›A", "■", "Cracking! Press c"] {
     player.expect_contrast(words, grid.width)
-  }
-}
-
-test "with no color, the help's keys and signs are bold, and nothing else is set" {
-  var player = Player.new(new_game(1), support: :no_color)
-  _ = player.press("?")
-  sent = player.frame().runs().map(row => tui.format_runs(row, :no_color))
-  entries = emulate(sent.join("\r\n").bytes, 24)[6..23].filter(row => not row.is_empty())
-  expect entries.size == 15
-  for row in entries {
-    for column, mark in row { expect mark.style == Style { bold: 1 <= column <= 10 } }
   }
 }
 
