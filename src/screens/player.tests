@@ -23,8 +23,12 @@ pub fn every_key() -> List<Text> {
     + ["é", "\x1b[A", "\x1b[B", "\x1b[C", "\x1b[D", "\x1b[Z", "\x1b[3~", "\x1bOP", "\x1b[1;5A"]
 }
 
-pub const question = "Press q again to quit, or any other key to play on."
-pub const restart_question = "Press r again to start over, or any other key to play on."
+// The keys that ask before they throw a game away.
+pub table Request | key: Str | question: Str {
+  quit            | "q"      | "Press q again to quit, or any other key to play on."
+  restart         | "r"      | "Press r again to start over, or any other key to play on."
+}
+
 pub const again = "Seed 5 again. Press space to start."
 
 // How seed 5 ends with no move, and with just those of `play_opening`.

@@ -7,8 +7,8 @@ import /src/grid { Spot }
 import /src/panel { listed_vents }
 import /src/world { World, expect_same_world }
 import ./player {
-  Player, after_opening, backspace, enter, escape, every_key, expect_same_app, game_in_survey,
-  left_alone, new_game, notice_time, question,
+  Player, Request, after_opening, backspace, enter, escape, every_key, expect_same_app,
+  game_in_survey, left_alone, new_game, notice_time,
 }
 
 fn Player.glyph_at(edit self, x: Int, y: Int) -> Char { @scene().at(Spot { x, y }).glyph }
@@ -164,25 +164,19 @@ test "the help and the question come back to the same plan, and quitting prints 
     expect player.press("?").contains("Tube worms need") and player.press(leave) == screen
   }
 
-  expect player.press("q").contains(question) and player.press("d") == screen
+  expect player.press("q").contains(Request.quit.question) and player.press("d") == screen
   expect_same_app(player.app, surveying)
   _ = player.press("qq")
   expect player.session.has_quit() and ending.portrait(player.app.world, 5, :true_color) == tower
 }
 
-test "in the survey, no key but Enter touches the game, and none that declines to quit the plan" {
+test "in the survey, no key but Enter touches the game" {
   set_time_limit(120s)
   start = game_in_survey()
   var expected = copy start.world
   for _ in 0..10 { _ = expected.step() }
   for key in every_key() {
     var player = Player.new(start)
-    before = player.press("")
-    if key != "q" {
-      expect player.press("q").contains(question) and player.press(key) == before
-      expect_same_app(player.app, start)
-    }
-
     _ = player.press(key)
     expect not player.session.has_quit()
     if key == enter {
