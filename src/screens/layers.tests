@@ -7,7 +7,7 @@ import /src/grid { Spot }
 import /src/looks { shade }
 import /src/palette
 import /src/strata
-import ./player { Player, left_alone, new_game }
+import ./player { Player, escape, left_alone, new_game }
 
 // Leaves the first vent alone until its tower is too tall for a screen of 24 rows.
 fn game_with_tall_tower() -> App {
@@ -82,6 +82,29 @@ test "the list has every move in its year, and the printed tower is all of the o
   expect scene_rows[..sky].all(row => row.all(mark => mark.glyph == ' '))
 }
 
+test "a list of 25 layers scrolls to keep the selected one near its middle" {
+  var player = Player.new(new_game(5))
+  _ = player.press("dpdpdp")
+  for _ in 0..8 {
+    player.step_without_clock(120)
+    _ = player.press("dp")
+  }
+
+  expect player.press("v").contains("Layer 25 is")
+  expect player.panel_rows()[1] == "›██ year 5  plugged L"
+
+  // These count layers from 1, as the screen does.
+  for (presses, top, selected) in [(0, 25, 25), (12, 22, 13), (12, 20, 1)] {
+    _ = player.press("j".repeat(presses))
+    expect player.swatches()
+      == List.filled_by(20, i => shade(palette.of_layer(top - 20 + i).color(), :true_color))
+    for below, row in player.panel_rows()[1..] {
+      expect row.ends_with(player.app.world.chimney.layers[top - below - 1].cause.title())
+      expect row.starts_with("›") == (top - below == selected)
+    }
+  }
+}
+
 test "the list of layers has the colors that the tower has" {
   var player = Player.new(new_game(1), (80, 35))
   _ = player.press("d\tpv")
@@ -117,6 +140,15 @@ test "the arrows peel the layers off, and put them back" {
   peeled = player.press("\x1b[Bjjj")
   expect peeled.contains("Layer 1 is dark sphalerite.") and peeled.contains("··█··")
   expect player.press("kkkk") == whole
+}
+
+test "Esc goes back to the sea as it was, and the layers then open on the newest again" {
+  var player = Player.new(new_game(5))
+  sea = player.press_at(20, 3, " d")
+  expect player.press("vjj").lines()[22] == "Layer 2 is bright sphalerite."
+  expect player.press(escape) == sea and sea.contains("PAUSED")
+  expect player.app.cursor == Spot { x: 20, y: 3 }
+  expect player.press("v").lines()[22] == "Layer 4 is bright pyrrhotite."
 }
 
 test "a layer that's low on a tall tower is in sight when it's selected" {

@@ -109,10 +109,13 @@ pub fn Player.printed_tower(self) -> Drawing {
   tower_in(ending.portrait(@app.world, @app.seed, @support).join("\n") + "\n")
 }
 
-// The survey's counts, from the foot of the panel.
-pub fn Player.outlook(edit self) -> List<Text> {
-  marks_of(@frame())[13..22].map(row => text_of(row[grid.width + 1..]))
+// The panel's rows, on a screen of 80 by 24.
+pub fn Player.panel_rows(edit self) -> List<Text> {
+  marks_of(@frame())[1..22].map(row => "{text_of(row[grid.width..]).trim_prefix(" ").trim_end()}")
 }
+
+// The survey's counts, from the foot of the panel.
+pub fn Player.outlook(edit self) -> List<Text> { copy @panel_rows()[12..] }
 
 // The moves so far, with any that are planned.
 pub fn Player.moves(self) -> List<Text> {

@@ -146,3 +146,15 @@ test "n goes on to the next seed after a second try, and not before that's over"
   expect ending.portrait(player.app.world, player.app.seed, :plain).last()
     == "To play this vent field again, add --seed 6."
 }
+
+test "after the last seed, n goes on to seed 0" {
+  set_time_limit(120s)
+  var player = Player.new(new_game(4294967295))
+  _ = player.final_result()
+  expect player.press("n").contains("Year 1/15")
+  expect_same_app(player.app, new_game(0))
+  _ = player.press("q")
+  expect player.session.has_quit()
+  expect ending.portrait(player.app.world, player.app.seed, :plain).last()
+    == "To play this vent field again, add --seed 0."
+}

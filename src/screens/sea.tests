@@ -37,6 +37,19 @@ test "the probe reads whatever is under the cursor" {
   expect player.press("HHHH").contains("Water: no food")
 }
 
+test "the probe gives a rock's layer, mineral and move, in the rows that it has for water" {
+  var player = Player.new(new_game(5))
+  _ = player.press_at(20, 3, "d")
+  expect player.panel_rows()[5] == "Drill bits ● ● ○"
+  (x, y, title, mineral, cause) = each(
+    (21, 3, "Rock: layer 4", "bright pyrrhotite", "drilled B"),
+    (28, 8, "Rock: layer 1", "dark sphalerite", "before you came"),
+    (21, 1, "Rock: basalt", "", ""),
+  )
+  _ = player.press_at(x, y, "")
+  expect player.panel_rows()[..6] == [title, mineral, cause, "", "", "Drill bits ● ● ○"]
+}
+
 test "arrows and letters move the cursor, and capitals move it further" {
   var player = Player.new(new_game(1))
   player.app.cursor = Spot { x: 20, y: 10 }
@@ -99,4 +112,16 @@ test "a refusal says why, for a while" {
   expect player.press(" \tp").contains("That's the last vent")
   player.session.advance(notice_time)
   expect not player.press("").contains("That's the last vent")
+}
+
+test "a message that's repeated while it's showing gets no more time" {
+  var player = Player.new(new_game(5))
+  no_vent = "There's no vent here. Tab jumps to one."
+  expect player.press(" p").lines()[22] == no_vent
+  player.session.advance(4s)
+  _ = player.press("p")
+  player.session.advance(1999ms)
+  expect player.press("").lines()[22] == no_vent
+  player.session.advance(1ms)
+  expect player.press("").lines()[22] == ""
 }

@@ -123,6 +123,30 @@ test "a planned move that's refused says why, until the plan changes or a while 
   expect not player.press("d{escape}").contains(no_bit)
 }
 
+test "the sea's message runs out behind the survey, whose own has its full time" {
+  var player = Player.new(new_game(5))
+  no_vent = "There's no vent here."
+  expect player.press(" p").contains(no_vent) and not player.press("s").contains(no_vent)
+  player.session.advance(4s)
+  expect player.press(escape).contains(no_vent) and player.press("sp").contains(no_vent)
+  player.session.advance(5s)
+  expect player.press(backspace).contains(no_vent) and not player.press(escape).contains(no_vent)
+}
+
+test "a refusal in the survey waits for the help or a question, and then has its time again" {
+  var player = Player.new(game_in_survey())
+  refusal = "That's the last vent"
+  expect player.press("\tp").contains(refusal)
+  player.session.advance(4s)
+  _ = player.press(each("?", "q"))
+  player.run_clock(80)
+  _ = player.press(" ")
+  player.run_clock(47)
+  expect player.press("").contains(refusal)
+  player.run_clock(1)
+  expect not player.press("").contains(refusal)
+}
+
 test "time stops in the survey, whatever is pressed, and then goes on as it was" {
   var player = Player.new(new_game(5))
   (keys, ticks) = each(("", 1), (" ", 0), ("f", 3))
@@ -331,6 +355,19 @@ test "the title bar stays in the present while the supply, the vents and the pro
   expect player.press("").contains(probe)
 }
 
+test "the last year has no next year's supply, in a forecast or when it comes" {
+  set_time_limit(120s)
+  var player = Player.new(new_game(5))
+  player.step_without_clock(3300)
+  expect player.press("s,").contains("Supply 37, next year 31\n")
+  expect player.press(".").contains("Supply 31\n")
+  _ = player.press(escape)
+  player.step_without_clock(59)
+  expect player.press("").contains("Supply 37, next year 31\n")
+  player.step_without_clock(1)
+  expect player.press("").contains("Supply 31\n")
+}
+
 test "the survey gives the plan's size, both sets of counts, and who settles and dies" {
   var player = Player.new(new_game(5))
   _ = player.play_opening()
@@ -342,7 +379,7 @@ test "the survey gives the plan's size, both sets of counts, and who settles and
     "Worms alive     11   15",
     "In good water    8   13",
     "Free homes       2    5",
-    "With plan, 5 settle    ",
+    "With plan, 5 settle",
     "Die of:    heat       2",
     "hunger  0  no oxygen  0",
     "crabs   3  rock       3",
@@ -359,10 +396,26 @@ test "with an empty plan, both sets of counts are the same" {
     "Worms alive     16   16",
     "In good water   13   13",
     "Free homes       5    5",
-    "With plan, 9 settle    ",
+    "With plan, 9 settle",
     "Die of:    heat       0",
     "hunger  2  no oxygen  0",
     "crabs   3  rock       2",
+  ]
+}
+
+test "the survey counts a death from lack of oxygen apart from the others" {
+  set_time_limit(120s)
+  var player = Player.new(new_game(1))
+  player.step_without_clock(3240)
+  expect player.press("s").contains("SURVEY +3 months")
+  expect player.outlook()[2..] == [
+    "Worms alive      4    4",
+    "In good water    4    4",
+    "Free homes       4    4",
+    "With plan, 8 settle",
+    "Die of:    heat       0",
+    "hunger  0  no oxygen  1",
+    "crabs   0  rock       7",
   ]
 }
 

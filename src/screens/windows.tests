@@ -1,8 +1,23 @@
 // Every screen, in windows of many sizes.
 import extra/term_ui as ui
+import extra/tui { Frame }
 import /src/app { App, Screen }
+import /src/frames { marks_of }
 import /src/soundness { expect_sound }
 import ./player { Player, game_in_survey, new_game }
+
+test "a window that's larger than the game has each screen in its middle, and nothing else" {
+  var fitted = Player.new(new_game(5), (80, 35)), large = Player.new(new_game(5), (120, 45))
+  keys = each("d?", "d", "dsd", "dv")
+  _ = fitted.press(keys)
+  _ = large.press(keys)
+  var expected = Frame.new((120, 45))
+  for y, row in marks_of(fitted.frame()) {
+    for x, mark in row { expected.put(x + 20, y + 5, "{mark.glyph}", mark.style) }
+  }
+
+  expect marks_of(large.frame()) == marks_of(expected)
+}
 
 test "any keys work on a screen of any size" (choices: List<u8>, columns: u8, rows: u8) {
   set_time_limit(120s)
