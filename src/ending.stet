@@ -61,7 +61,7 @@ test "seed 5 scores its living worms, which are fewer than its peak in most year
 
 test "the portrait has each layer's color" {
   picture = portrait(World.new(7), 7, :true_color).join("\n")
-  for color in [0, 1, 2].map(layer => palette.of_layer(layer)) {
+  for color in [0, 1, 2].map(layer => palette.of_layer(layer).full) {
     expect picture.contains("38;2;{color.red};{color.green};{color.blue}")
   }
 }

@@ -57,7 +57,7 @@ pub fn color_of_rock(mark: Mark) -> tui.Color {
 
 // Whether any of this layer's rock is in sight, in 24-bit color.
 pub fn Drawing.shows_layer(self, layer: Size) -> Bool {
-  shades = [0.0, 0.13].map(ring => palette.of_layer(layer).toward(palette.abyss, ring).color())
+  shades = [0.0, 0.13].map(ring => palette.of_layer(layer).full.toward(palette.abyss, ring).color())
   @rows.any(row => row.any(mark => shades.has(color_of_rock(mark))))
 }
 

@@ -109,10 +109,6 @@ fn mineral_of(layer: Size) -> Mineral { Mineral.all[layer / 2 % Mineral.all.size
 
 fn is_dark(layer: Size) -> Bool { layer % 2 == 0 }
 
-pub fn of_layer(layer: Size) -> Rgb {
-  mineral_of(layer).color.toward(abyss, if is_dark(layer) { 0.3 } else { 0.0 })
-}
-
 // Dark and bright take turns, as the layers' names say. So do the hues, since some terminals have
 // no bright backgrounds.
 const basic_layers: [Basic; 8] = [
@@ -126,28 +122,25 @@ const basic_layers: [Basic; 8] = [
   :bright_magenta,
 ]
 
-pub fn basic_of_layer(layer: Size) -> Basic {
+// The color of a layer's swatch, which its rock's are shades of.
+pub fn of_layer(layer: Size) -> Paint {
   // Red is the worms', black, blue and yellow are the water's, and gray is the seafloor's.
-  claim result is not :red | :bright_red | :black | :blue | :yellow | :bright_yellow | :gray
+  claim result.basic is not :red | :bright_red | :black | :blue | :yellow | :bright_yellow | :gray
 
-  basic_layers[layer % basic_layers.size]
-}
-
-pub proof fn each_layer_differs_from_the_last(layer: Size) {
-  claim layer == 0 or basic_of_layer(layer) != basic_of_layer(layer - 1)
-}
-
-pub fn paint_of_layer(layer: Size) -> Paint {
   mineral = mineral_of(layer)
   Paint {
-    full: of_layer(layer),
+    full: mineral.color.toward(abyss, if is_dark(layer) { 0.3 } else { 0.0 }),
     for_256: :numbered(if is_dark(layer) { mineral.dark_256 } else { mineral.bright_256 }),
-    basic: basic_of_layer(layer),
+    basic: basic_layers[layer % basic_layers.size],
   }
 }
 
+pub proof fn each_layer_differs_from_the_last(layer: Size) {
+  claim layer == 0 or of_layer(layer).basic != of_layer(layer - 1).basic
+}
+
 pub proof fn colors_of_256_repeat_after_22(layer: Size, other: Size) {
-  claim (paint_of_layer(layer).color(:ansi256) == paint_of_layer(other).color(:ansi256))
+  claim (of_layer(layer).color(:ansi256) == of_layer(other).color(:ansi256))
     == (layer % 22 == other % 22)
 }
 
@@ -155,8 +148,10 @@ pub fn layer_name(layer: Size) -> Text {
   "{if is_dark(layer) { "dark" } else { "bright" }} {mineral_of(layer).name}"
 }
 
-test "each layer has another color than the twenty before it" (layer: u16) {
-  for later in 1..=20 { expect of_layer(Int(layer) + later) != of_layer(layer) }
+test "in 24-bit color, a layer's color first comes again after 22 layers" (layer: u16) {
+  for later in 1..=22 {
+    expect (of_layer(Int(layer) + later).full == of_layer(layer).full) == (later == 22)
+  }
 }
 
 expect abyss.toward(white, 0.0) == abyss and abyss.toward(white, 7.0) == white

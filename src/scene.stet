@@ -149,7 +149,7 @@ fn paint_collapse(edit picture: Picture, chimney: Chimney, tick: Size) {
 
   for piece in chimney.debris {
     glyph = if (piece.spot.x + piece.spot.y) % 2 == 0 { '▚' } else { '▞' }
-    picture.mark(piece.spot, glyph, palette.paint_of_layer(piece.rock.layer))
+    picture.mark(piece.spot, glyph, palette.of_layer(piece.rock.layer))
   }
 }
 
@@ -299,7 +299,7 @@ fn water_color(sea: Rgb, reading: Reading, speck: F64) -> Rgb {
 fn true_color(rock: Rock) -> Paint {
   if rock.form is :basalt { return palette.basalt.or_basic(:gray) }
   ring = if year_of(rock.laid_at) % 2 == 0 { 0.13 } else { 0.0 }
-  palette.paint_of_layer(rock.layer).shaded(palette.abyss, ring)
+  palette.of_layer(rock.layer).shaded(palette.abyss, ring)
 }
 
 // Under water the rock is dimmer, so that the worms stand out.

@@ -130,7 +130,7 @@ fn Mark.rock_color(self) -> Rgb {
 // The color of a rock's layer, which is a little darker if it's from an even year.
 fn mineral_color(rock: Rock) -> Rgb {
   if rock.form is :basalt { return palette.basalt }
-  palette.of_layer(rock.layer)
+  palette.of_layer(rock.layer).full
     .toward(palette.abyss, if rock.laid_at / 240 % 2 == 1 { 0.13 } else { 0.0 })
 }
 
@@ -257,7 +257,7 @@ test "with 16 colors, seed 5 can be read at the start and in year 5" {
 fn with_rock_in_256(mark: Mark, world: World, spot: Spot) -> Mark {
   rock = world.chimney.terrain.at(spot) else return mark
   if rock.form is :basalt or not rock_glyphs(rock.form).contains("{mark.glyph}") { return mark }
-  color = palette.paint_of_layer(rock.layer).color(:ansi256)
+  color = palette.of_layer(rock.layer).color(:ansi256)
   style = if mark.glyph is '∘' | '×' {
     Style { ..mark.style, background: color }
   } else {
@@ -361,7 +361,7 @@ test "in 256 colors, a worm of any health is never in the color behind it" {
 
 test "in 256 colors, all rock has its swatch's color, which only comes again after 22 layers" {
   set_time_limit(120s)
-  swatches = List.filled_by(70, layer => in_256(palette.paint_of_layer(layer)))
+  swatches = List.filled_by(70, layer => in_256(palette.of_layer(layer)))
   for layer, swatch in swatches {
     for other in 0..layer {
       expect (swatches[other] == swatch) == ((layer - other) % 22 == 0)

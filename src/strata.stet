@@ -34,7 +34,7 @@ fn row(index: Size, layer: Layer, is_selected: Bool, support: ColorSupport) {
   year = if layer.cause is :nature { "" } else { "year {year_of(layer.tick)}".pad_end(8) }
   panel.line([
     Run { text: if is_selected { "›" } else { " " } },
-    Run { text: "██ ", style: Style { color: palette.paint_of_layer(index).color(support) } },
+    Run { text: "██ ", style: Style { color: palette.of_layer(index).color(support) } },
     Run { text: "{year}{layer.cause.title()}", style: Style { bold: is_selected } },
   ])
 }

@@ -57,7 +57,7 @@ test "a drill in year 3 is listed with its year, and its borehole is in the prin
   while player.app.world.year() < 3 { player.app.step() }
   expect player.press("dv").contains("year 3  drilled B")
   boreholes = player.printed_tower().rows.flat_map(row => row.filter(mark => mark.glyph == '∘'))
-  expect boreholes.map(mark => mark.style.background) == [palette.of_layer(3).color()]
+  expect boreholes.map(mark => mark.style.background) == [palette.of_layer(3).color(:true_color)]
 }
 
 test "the list has every move in its year, and the printed tower is all of the one on the screen" {
@@ -96,8 +96,10 @@ test "a list of 25 layers scrolls to keep the selected one near its middle" {
   // These count layers from 1, as the screen does.
   for (presses, top, selected) in [(0, 25, 25), (12, 22, 13), (12, 20, 1)] {
     _ = player.press("j".repeat(presses))
-    expect player.swatches()
-      == List.filled_by(20, i => shade(palette.of_layer(top - 20 + i).color(), :true_color))
+    expect player.swatches() == List.filled_by(
+      20,
+      i => shade(palette.of_layer(top - 20 + i).color(:true_color), :true_color),
+    )
     for below, row in player.panel_rows()[1..] {
       expect row.ends_with(player.app.world.chimney.layers[top - below - 1].cause.title())
       expect row.starts_with("›") == (top - below == selected)
@@ -111,7 +113,7 @@ test "the list of layers has the colors that the tower has" {
   screen = marks_of(player.frame())
   for layer in 0..5 {
     swatch = screen[6 - layer][grid.width + 2]
-    expect swatch.glyph == '█' and swatch.style.color == palette.of_layer(layer).color()
+    expect swatch.glyph == '█' and swatch.style.color == palette.of_layer(layer).color(:true_color)
   }
 }
 
