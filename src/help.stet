@@ -3,7 +3,7 @@ import colors { ColorSupport }
 import extra/term_ui as ui
 import extra/tui { Run, Style }
 import ./calendar { years }
-import ./palette { Basic, Rgb }
+import ./palette { Paint }
 import ./panel
 
 pub fn show(support: ColorSupport) {
@@ -22,26 +22,23 @@ pub fn show(support: ColorSupport) {
 }
 
 fn legend(support: ColorSupport) {
-  band = on_sea(palette.band, :bright_cyan, support)
-  hot = on_sea(palette.hot, :bright_yellow, support)
-  worm = on_sea(palette.worm, :bright_red, support)
-  crab = on_sea(palette.crab, :bright_yellow, support)
-  white = on_sea(palette.white, :bright_white, support)
+  band = on_sea(palette.band, support)
+  hot = on_sea(palette.hot, support)
+  worm = on_sea(palette.healthy_worm, support)
+  crab = on_sea(palette.crab, support)
+  crack = on_sea(palette.crack, support)
+  white = on_sea(palette.white, support)
   entry("···", band, "the band where worms can live. Bring it onto the rock")
   entry("░▒░", hot, "the plume's core, which is too hot or has no oxygen")
   entry("•╻♦", worm, "a larva, a young worm and an adult. A fading ◊ is dying")
   entry(" ж ", crab, "a crab, which grazes on worms but won't cross warm water")
-  entry("/\\/", white, "a crack in an old spire. Drill there, or it topples")
+  entry("/\\/", crack, "a crack in an old spire. Drill there, or it topples")
   entry("∘ × ▓", white, "where you drilled, where you plugged, and a fallen spire's rubble")
 }
 
 // A sign has the sea behind it, as in the scene, so that it shows on a white terminal too.
-fn on_sea(color: Rgb, basic: Basic, support: ColorSupport) -> Style {
-  Style {
-    color: color.or_basic(basic).color(support),
-    background: palette.sea.or_basic(:black).color(support),
-    bold: true,
-  }
+fn on_sea(ink: Paint, support: ColorSupport) -> Style {
+  Style { color: ink.color(support), background: palette.sea.color(support), bold: true }
 }
 
 fn keys() {

@@ -57,7 +57,8 @@ pub fn color_of_rock(mark: Mark) -> tui.Color {
 
 // Whether any of this layer's rock is in sight, in 24-bit color.
 pub fn Drawing.shows_layer(self, layer: Size) -> Bool {
-  shades = [0.0, 0.13].map(ring => palette.of_layer(layer).full.toward(palette.abyss, ring).color())
+  swatch = palette.of_layer(layer).full
+  shades = [0.0, 0.13].map(ring => swatch.toward(palette.abyss.full, ring).color())
   @rows.any(row => row.any(mark => shades.has(color_of_rock(mark))))
 }
 

@@ -1,12 +1,11 @@
-// Paints the world, as one character for each place.
+// Paints the world, as one character for each place. The colors are all from palette.stet.
 import colors { ColorSupport }
 import extra/tui { Frame, Style }
-import ./calendar { year_of }
 import ./chimney { Chimney }
 import ./colony { Worm }
 import ./grid { Spot, area, every_spot, height, spot_at, width }
 import ./habitat { Reading }
-import ./palette { Paint, Rgb }
+import ./palette { Paint }
 import ./terrain { Form, Rock, Terrain, source }
 import ./world { World }
 
@@ -21,9 +20,6 @@ fn Picture.set(edit self, spot: Spot, cell: Cell) { @cells[spot.index()] = cell 
 fn Picture.mark(edit self, spot: Spot, glyph: Char, ink: Paint) {
   @cells[spot.index()] = Cell { glyph, ink, paper: @cells[spot.index()].paper }
 }
-
-const white = palette.white.or_basic(:bright_white)
-const hot = palette.hot.or_basic(:bright_yellow)
 
 // How many rows of water are kept in sight above the cursor.
 const headroom = 6
@@ -72,8 +68,8 @@ fn Picture.show(
 }
 
 const cursor_style = Style {
-  color: palette.white.color(),
-  background: palette.abyss.color(),
+  color: palette.cursor_ink,
+  background: palette.cursor_paper,
   bold: true,
   reverse: true,
 }
@@ -87,18 +83,12 @@ fn paint(world: World) -> Picture {
   var picture = Picture { cells: every_spot.map(spot => backdrop(world, spot)) }
   for spot in every_spot {
     rock = world.chimney.terrain.at(spot) else continue
-    paint_rock(edit picture, world.chimney.terrain, spot, rock.form, rock_color(rock, spot))
+    paint_rock(edit picture, world.chimney.terrain, spot, rock.form, underwater_color(rock, spot))
   }
 
-  for larva in world.larvae {
-    picture.mark(larva.spot, '•', palette.larva.or_basic(:bright_red))
-  }
-
+  for larva in world.larvae { picture.mark(larva.spot, '•', palette.larva) }
   for spot, worm in world.colony.worms { paint_worm(edit picture, world, spot, worm) }
-  for crab in world.crabs {
-    picture.mark(crab.spot, 'ж', palette.crab.or_basic(:bright_yellow))
-  }
-
+  for crab in world.crabs { picture.mark(crab.spot, 'ж', palette.crab) }
   paint_collapse(edit picture, world.chimney, world.tick)
   paint_plumbing(edit picture, world.chimney)
   picture
@@ -116,9 +106,9 @@ fn paint_layers(world: World, newest: Size) -> Picture {
   for spot in every_spot {
     rock = tower.at(spot) else continue
     if rock.layer > newest {
-      picture.mark(spot, '·', palette.smoke.or_basic(:gray))
+      picture.mark(spot, '·', palette.smoke)
     } else {
-      paint_rock(edit picture, tower, spot, rock.form, true_color(rock))
+      paint_rock(edit picture, tower, spot, rock.form, palette.rock_in_tower(rock))
     }
   }
 
@@ -127,8 +117,7 @@ fn paint_layers(world: World, newest: Size) -> Picture {
 
 fn paint_rock(edit picture: Picture, terrain: Terrain, spot: Spot, form: Form, color: Paint) {
   if inlay(form) is some(glyph) {
-    ink = color.full.toward(palette.abyss, 0.55).or_basic(:black)
-    picture.set(spot, Cell { glyph, ink, paper: color })
+    picture.set(spot, Cell { glyph, ink: palette.mark_on(color), paper: color })
   } else {
     picture.mark(spot, if form is :rubble { '▓' } else { outline(terrain, spot) }, color)
   }
@@ -137,12 +126,12 @@ fn paint_rock(edit picture: Picture, terrain: Terrain, spot: Spot, form: Form, c
 // A crack flashes until its spire falls.
 fn paint_collapse(edit picture: Picture, chimney: Chimney, tick: Size) {
   if chimney.crack is some(crack) {
-    ink = if tick / 4 % 2 == 0 { white } else { hot }
+    ink = if tick / 4 % 2 == 0 { palette.crack } else { palette.hot }
     for spot in crack.neck {
       picture.set(spot, Cell {
         glyph: if spot.x % 2 == 0 { '/' } else { '\\' },
         ink,
-        paper: palette.basalt.or_basic(:black),
+        paper: palette.behind_crack,
       })
     }
   }
@@ -153,25 +142,20 @@ fn paint_collapse(edit picture: Picture, chimney: Chimney, tick: Size) {
   }
 }
 
-// An adult stands on its white tube, if there's room above for its red plume. A sick worm fades.
+// An adult stands on its white tube, if there's room above for its red plume.
 fn paint_worm(edit picture: Picture, world: World, spot: Spot, worm: Worm) {
-  red = palette.smoke.toward(palette.worm, F64(worm.health) / 120.0)
-    .or_basic(if worm.is_well() { :bright_red } else { :red })
-  if not worm.is_adult() {
-    // Its background is the water's, and among 256 colors a faded red is one of the core's.
-    ink = if worm.is_well() { red } else { Paint { ..red, for_256: palette.fading_worm.color() } }
-    return picture.mark(spot, '╻', ink)
-  }
+  red = palette.of_worm(worm)
+  if not worm.is_adult() { return picture.mark(spot, '╻', red) }
 
   var head = spot
   if spot.moved(0, 1) is some(above)
       and not world.chimney.terrain.is_rock(above)
       and not world.colony.worms.has(above) {
-    picture.mark(spot, '┃', white)
+    picture.mark(spot, '┃', palette.white)
     head = above
   }
 
-  paper = palette.sea.toward(red.full, 0.22).or_basic(:black)
+  paper = palette.behind_worm(red)
   picture.set(head, Cell { glyph: if worm.is_well() { '♦' } else { '◊' }, ink: red, paper })
 }
 
@@ -205,9 +189,6 @@ table pipe_glyph(up: Bool, down: Bool, left: Bool, right: Bool) -> Char {
   false | true  | false | true  => '╭'
 }
 
-// It's dark, so that the pipe shows in any layer.
-fn pipe_lining(rock: Paint) -> Paint { rock.full.toward(palette.abyss, 0.5).or_basic(:black) }
-
 fn paint_plumbing(edit picture: Picture, chimney: Chimney) {
   var joints = Map<Spot, Joint>()
   joints[source] = Joint { down: true }
@@ -222,20 +203,17 @@ fn paint_plumbing(edit picture: Picture, chimney: Chimney) {
   for spot, joint in joints {
     rock = chimney.terrain.at(spot) else continue
     glyph = pipe_glyph(joint.up, joint.down, joint.left, joint.right)
-    picture.set(spot, Cell { glyph, ink: hot, paper: pipe_lining(rock_color(rock, spot)) })
+    paper = palette.pipe_lining(underwater_color(rock, spot))
+    picture.set(spot, Cell { glyph, ink: palette.hot, paper })
   }
 
   for vent in chimney.vents.open {
-    picture.set(vent.mouth, Cell {
-      glyph: vent.name(),
-      ink: palette.abyss.or_basic(:black),
-      paper: hot,
-    })
+    picture.set(vent.mouth, Cell { glyph: vent.name(), ink: palette.abyss, paper: palette.hot })
   }
 }
 
 fn open_sea(spot: Spot) -> Cell {
-  sea = palette.sea.toward(palette.abyss, F64(spot.y) / F64(height)).or_basic(:black)
+  sea = palette.open_sea(spot.y)
   Cell { glyph: ' ', ink: sea, paper: sea }
 }
 
@@ -244,67 +222,24 @@ fn backdrop(world: World, spot: Spot) -> Cell {
   water_cell(world.water.reading(spot), spot, world.tick)
 }
 
-// Among 256 colors, the tint of any more sulfide than this can be the seafloor's gray.
-const richest_barren_in_256 = 26
-
 fn water_cell(reading: Reading, spot: Spot, tick: Size) -> Cell {
   // The specks in a plume rise, since each row takes its pattern from the one below.
   speck = grain(spot.x, spot.y - tick / 2)
-  sea = open_sea(spot).paper.full
-  tint = water_color(sea, reading, speck)
-  match reading.verdict() {
-    :tolerable => Cell {
-      glyph: '·',
-      ink: tint.toward(palette.band, 0.25 + 0.4 * speck).or_basic(:bright_cyan),
-      paper: tint.or_basic(:blue),
-    }
-    :scalding => Cell {
-      glyph: if speck > 0.4 { '░' } else { '▒' },
-      ink: tint.toward(palette.abyss, 0.4).or_basic(:bright_yellow),
-      paper: tint.or_basic(:black),
-    }
-    :airless => Cell {
-      glyph: '░',
-      ink: tint.toward(palette.abyss, 0.3 + 0.4 * speck).or_basic(:yellow),
-      paper: tint.or_basic(:black),
-    }
-    :barren => {
-      is_snow = grain(spot.x, spot.y + tick / 12) > 0.988
-      fainter = Reading { ..reading, sulfide: min(reading.sulfide, richest_barren_in_256) }
-      Cell {
-        glyph: if is_snow { '.' } else { ' ' },
-        ink: tint.toward(palette.white, 0.25).or_basic(:gray),
-        paper: Paint {
-          full: tint,
-          for_256: water_color(sea, fainter, speck).color(),
-          basic: :black,
-        },
-      }
-    }
+  glyph: Char = match reading.verdict() {
+    :tolerable => '·'
+    :scalding => if speck > 0.4 { '░' } else { '▒' }
+    :airless => '░'
+    :barren => if is_snow(spot, tick) { '.' } else { ' ' }
   }
+
+  (ink, paper) = palette.of_water(reading, spot.y, speck)
+  Cell { glyph, ink, paper }
 }
 
-fn water_color(sea: Rgb, reading: Reading, speck: F64) -> Rgb {
-  match reading.verdict() {
-    :barren => sea.toward(palette.band, F64(reading.sulfide) / 350.0)
-    :tolerable => sea.toward(palette.band, 0.18)
-    :scalding | :airless => {
-      smoke = sea.toward(palette.smoke, 0.55 + 0.25 * speck)
-      smoke.toward(palette.hot, (F64(reading.heat) - 25.0) / 150.0)
-    }
-  }
-}
+fn is_snow(spot: Spot, tick: Size) -> Bool { grain(spot.x, spot.y + tick / 12) > 0.988 }
 
-// Every other year's rock is a little darker, so that a long layer has growth rings.
-fn true_color(rock: Rock) -> Paint {
-  if rock.form is :basalt { return palette.basalt.or_basic(:gray) }
-  ring = if year_of(rock.laid_at) % 2 == 0 { 0.13 } else { 0.0 }
-  palette.of_layer(rock.layer).shaded(palette.abyss, ring)
-}
-
-// Under water the rock is dimmer, so that the worms stand out.
-fn rock_color(rock: Rock, spot: Spot) -> Paint {
-  true_color(rock).shaded(palette.sea, 0.25 + 0.12 * grain(spot.x, spot.y))
+fn underwater_color(rock: Rock, spot: Spot) -> Paint {
+  palette.rock_under_water(rock, grain(spot.x, spot.y))
 }
 
 // Rounds off the corners that stick out.

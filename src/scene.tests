@@ -1,6 +1,7 @@
 // These draw the whole world, and compare each character with what's in that place.
 import ./frames { Mark, marks_of }
 import ./looks { Drawing, color_of_rock, is_red, meaning, shade }
+import ./palette { Rgb }
 
 // The cursor is kept out of the way, in the seafloor.
 const corner = Spot { x: 0, y: 0 }
@@ -129,9 +130,9 @@ fn Mark.rock_color(self) -> Rgb {
 
 // The color of a rock's layer, which is a little darker if it's from an even year.
 fn mineral_color(rock: Rock) -> Rgb {
-  if rock.form is :basalt { return palette.basalt }
+  if rock.form is :basalt { return palette.basalt.full }
   palette.of_layer(rock.layer).full
-    .toward(palette.abyss, if rock.laid_at / 240 % 2 == 1 { 0.13 } else { 0.0 })
+    .toward(palette.abyss.full, if rock.laid_at / 240 % 2 == 1 { 0.13 } else { 0.0 })
 }
 
 test "the layers screen gives each layer its own color, and leaves a ghost of the newer ones" {
@@ -172,8 +173,8 @@ test "under water, rock is a dimmer shade of its layer's color" {
     color = mineral_color(rock)
     expect is_between(
       mark.rock_color(),
-      color.toward(palette.sea, 0.25),
-      color.toward(palette.sea, 0.37),
+      color.toward(palette.sea.full, 0.25),
+      color.toward(palette.sea.full, 0.37),
     )
     layers.add(rock.layer)
   }
@@ -267,20 +268,21 @@ fn with_rock_in_256(mark: Mark, world: World, spot: Spot) -> Mark {
   Mark { ..mark, style }
 }
 
-test "only a terminal with 16 colors gets the basic ones" {
+test "a terminal with no color gets no stand-ins" {
   world = play(300, _ => {})
-  for support in [ColorSupport.plain, :no_color] { expect sea_of(world, support) == sea_of(world) }
   for support in [ColorSupport.plain, :no_color] {
+    expect sea_of(world, support) == sea_of(world)
     expect layers_of(world, 4, support) == layers_of(world, 4)
   }
+}
 
-  // With 256, the layers' rock has other colors.
+test "in 256 colors, only rock, the richest foodless water and fading young worms have stand-ins" {
+  world = play(300, _ => {})
   (tower, reduced_tower) = (layers_of(world, 4), layers_of(world, 4, :ansi256))
   for spot in every_spot {
     expect reduced_tower.at(spot) == with_rock_in_256(tower.at(spot), world, spot)
   }
 
-  // On the sea, so do the richest foodless water and the fading young worms, and nothing else.
   full = sea_of(world)
   reduced = sea_of(world, :ansi256)
   for spot in every_spot {
@@ -292,7 +294,7 @@ test "only a terminal with 16 colors gets the basic ones" {
     }
 
     if full.at(spot).glyph == '╻' and not world.colony.worms[spot].is_well() {
-      style.color = palette.fading_worm.color()
+      style.color = palette.fading_worm_in_256
     }
 
     expect reduced.at(spot) == Mark { glyph: full.at(spot).glyph, style }
@@ -305,10 +307,10 @@ fn in_256(paint: Paint) -> Text { shade(paint.color(:ansi256), :ansi256) }
 test "in 256 colors, foodless water is never the color of the seafloor, or of any rock" {
   var rocks = Set<Paint>()
   for spot in every_spot {
-    rocks.add(rock_color(Rock { form: :basalt }, spot))
+    rocks.add(underwater_color(Rock { form: :basalt }, spot))
     for layer in 0..22 {
       for laid_at in [0, 240] {
-        rocks.add(rock_color(Rock { form: :crust, layer, laid_at }, spot))
+        rocks.add(underwater_color(Rock { form: :crust, layer, laid_at }, spot))
       }
     }
   }
@@ -405,21 +407,21 @@ test "in 256 colors, no layer has a color of the water, the animals, the seafloo
 
   // Smoke is also the ghost of a layer that's been peeled off.
   for color in [palette.larva, palette.crab, palette.hot, palette.smoke] {
-    others.add(shade(color.color(), :ansi256))
+    others.add(in_256(color))
   }
 
-  others.add(in_256(true_color(Rock { form: :basalt })))
+  others.add(in_256(palette.rock_in_tower(Rock { form: :basalt })))
   for spot in every_spot[..4 * width] {
-    others.add(in_256(rock_color(Rock { form: :basalt }, spot)))
+    others.add(in_256(underwater_color(Rock { form: :basalt }, spot)))
   }
 
   var layers = Set<Text>()
   for layer in 0..22 {
     for laid_at in [0, 240] {
       for spot in every_spot[..width] {
-        color = rock_color(Rock { form: :crust, layer, laid_at }, spot)
+        color = underwater_color(Rock { form: :crust, layer, laid_at }, spot)
         layers.add(in_256(color))
-        others.add(in_256(pipe_lining(color)))
+        others.add(in_256(palette.pipe_lining(color)))
 
         // A move's mark shows on its rock.
         paint_rock(edit picture, world.chimney.terrain, spot, :plug, color)

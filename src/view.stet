@@ -215,7 +215,7 @@ fn title_bar(app: App) {
   ui.row(gap: 2, () => {
     ui.label("Chimney of Red Worms", style: Style { bold: true })
     ui.label("Worms {app.world.colony.worms.size}", style: Style {
-      color: palette.worm.color(),
+      color: palette.worm_count_ink,
       bold: true,
     })
 
