@@ -84,13 +84,13 @@ pub fn App.is_running(self) -> Bool {
 }
 
 // The world that the next move would be made in, which has any moves that are planned.
-pub fn App.present(self) -> read World {
+pub fn App.planned(self) -> read World {
   if @survey is some(survey) { survey.planned() } else { @world }
 }
 
 // The world that the scene and the instruments show.
 pub fn App.shown(self) -> read World {
-  if @survey is some(survey) { survey.forecast() } else { @world }
+  if @survey is some(survey) { survey.shown() } else { @world }
 }
 
 // Returns whether to quit now. If there's a game to lose, the first request only asks.
@@ -131,9 +131,9 @@ pub fn App.jump_to_vent(edit self, step: Int) {
 }
 
 pub fn App.jump_to_crack(edit self) {
-  claim @present().chimney.crack is none or @present().chimney.is_cracked_at(@cursor)
+  claim @planned().chimney.crack is none or @planned().chimney.is_cracked_at(@cursor)
 
-  if @present().chimney.crack is some(crack) { @cursor = crack.neck[0] }
+  if @planned().chimney.crack is some(crack) { @cursor = crack.neck[0] }
 }
 
 pub fn App.drill(edit self) {
@@ -187,9 +187,9 @@ pub fn App.plan_plug(edit self) {
   // A plug on a vent that's shown closes that vent and no other, unless it's the last one now.
   claim every vent in (old self).shown().chimney.vents.open {
     if vent.mouth == @cursor
-        and (old self).present().chimney.vents.open.size > 1
-        and not (old self).present().is_over() {
-      closes_only(vent.id, (old self).present().chimney.vents.open, @present().chimney.vents.open)
+        and (old self).planned().chimney.vents.open.size > 1
+        and not (old self).planned().is_over() {
+      closes_only(vent.id, (old self).planned().chimney.vents.open, @planned().chimney.vents.open)
     }
   }
 

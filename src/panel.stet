@@ -20,12 +20,12 @@ pub fn show(app: App, support: ColorSupport) {
     ui.column(() => probe(app.shown(), app.cursor, support))
 
     // This names a key, so it goes by the chimney that the key acts on.
-    warning = if app.present().chimney.crack is none { "" } else { "Cracking! Press c" }
+    warning = if app.planned().chimney.crack is none { "" } else { "Cracking! Press c" }
     ui.label(warning, style: Style { ..inked(palette.hot_ink, support), bold: true })
 
     // In the survey, the vents get the room that the outlook leaves.
     height: ui.Length = if app.survey is none { :auto } else { :fill }
-    ui.column(height: height, () => vent_list(app.shown(), app.present(), app.cursor, support))
+    ui.column(height: height, () => vent_list(app.shown(), app.planned(), app.cursor, support))
     if app.survey is some(survey) { ui.column(() => outlook(survey)) }
   })
 }
@@ -76,19 +76,19 @@ fn rock_probe(world: World, rock: Rock) {
   })
 }
 
-// `world` may be a forecast. The bits are the present's.
-fn vent_list(world: World, present: World, cursor: Spot, support: ColorSupport) {
-  vents = world.chimney.vents
-  bits = " ●".repeat(present.bits()) + " ○".repeat(max_bits - present.bits())
+// The bits are those that the next move would have. On the sea, both of these are the game itself.
+fn vent_list(shown: World, planned: World, cursor: Spot, support: ColorSupport) {
+  vents = shown.chimney.vents
+  bits = " ●".repeat(planned.bits()) + " ○".repeat(max_bits - planned.bits())
   ui.label("Drill bits{bits}")
   line([
     Run { text: "Supply {vents.supply}", style: Style { bold: true } },
     Run {
-      text: if world.supply_in(world.year() + 1) is some(next) { ", next year {next}" } else { "" },
+      text: if shown.supply_in(shown.year() + 1) is some(next) { ", next year {next}" } else { "" },
     },
   ])
   ui.label("vent flow  opening", style: Style { dim: true })
-  aimed_at = world.chimney.vent_near(cursor)
+  aimed_at = shown.chimney.vent_near(cursor)
   ui.with_size(height: :auto, children: (_, rows) => {
     listed = vents_to_list(vents.open.size, rows, aimed_at)
     for index in listed { vent_row(vents.open[index], aimed_at == index, support) }
@@ -130,13 +130,13 @@ fn vent_row(vent: Vent, is_aimed_at: Bool, support: ColorSupport) {
 
 // Nine rows, which leaves room for four vents on a screen of 24. It needs no color.
 fn outlook(survey: Survey) {
-  planned = survey.forecast().census()
-  unplanned = survey.forecast_with_no_move().census()
+  with_plan = survey.shown().census()
+  with_no_move = survey.shown_with_no_move().census()
   counts_heading("Plan of", "with", "no")
   counts_heading(survey.moves().with_noun("move", "moves"), "plan", "move")
-  counts_row("Worms alive", planned.alive, unplanned.alive)
-  counts_row("In good water", planned.in_good_water, unplanned.in_good_water)
-  counts_row("Free homes", planned.free_homes, unplanned.free_homes)
+  counts_row("Worms alive", with_plan.alive, with_no_move.alive)
+  counts_row("In good water", with_plan.in_good_water, with_no_move.in_good_water)
+  counts_row("Free homes", with_plan.free_homes, with_no_move.free_homes)
 
   Turnover { settled, deaths } = survey.turnover()
   heading("With plan, {settled} settle")

@@ -68,9 +68,10 @@ pub fn Survey.now(self) -> read World { @stages[0] }
 // The game at the present tick, as the plan leaves it.
 pub fn Survey.planned(self) -> read World { @stages[@moves()] }
 
-pub fn Survey.forecast(self) -> read World { @with_plan[@month] }
+// The game in the month that's shown, if the plan is made.
+pub fn Survey.shown(self) -> read World { @with_plan[@month] }
 
-pub fn Survey.forecast_with_no_move(self) -> read World { @with_no_move[@month] }
+pub fn Survey.shown_with_no_move(self) -> read World { @with_no_move[@month] }
 
 // What happens to the worms between now and the month that's shown.
 pub data Turnover { settled: Int, deaths: Deaths }
@@ -78,10 +79,10 @@ pub data Turnover { settled: Int, deaths: Deaths }
 // It counts from before the plan's moves, since a drill can kill.
 pub fn Survey.turnover(self) -> Turnover {
   claim @now().colony.worms.size + result.settled - result.deaths.total()
-    == @forecast().colony.worms.size
+    == @shown().colony.worms.size
 
   now = @now().colony
-  then = @forecast().colony
+  then = @shown().colony
   Turnover { settled: then.settled - now.settled, deaths: then.deaths.since(now.deaths) }
 }
 
@@ -112,7 +113,7 @@ pub fn Survey.plug(edit self, aim: Spot) {
     @stages.size == old @stages.size + 1 and @keeps_stages_of(old self)
   }
 
-  spec shown = (old self).forecast().chimney
+  spec shown = (old self).shown().chimney
   spec was = (old self).planned()
   claim succeeds
     == (shown.vent_near(aim) is not none and was.chimney.vents.open.size > 1 and not was.is_over())
@@ -127,8 +128,8 @@ pub fn Survey.plug(edit self, aim: Spot) {
     closes_only(shown.vents.open[index].id, was.chimney.vents.open, @planned().chimney.vents.open)
   }
 
-  aimed_at = @forecast().chimney.vent_near(aim) else fail Refusal.no_vent
-  id = @forecast().chimney.vents.open[aimed_at].id
+  aimed_at = @shown().chimney.vent_near(aim) else fail Refusal.no_vent
+  id = @shown().chimney.vents.open[aimed_at].id
   vent = @planned().chimney.vents.open.first_where(open => open.id == id)
     else panic("only a move opens a vent, so one in the forecast is open now")
   var world = copy @planned()

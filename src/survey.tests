@@ -36,14 +36,14 @@ test "the opening is forecast before the first tick, and its plug can be taken b
   expect [survey.drill(left), survey.drill(right)] == [left, Spot { x: 37, y: 3 }]
   survey.plug(top)
   expect survey.month == 3 and survey.moves() == 3
-  expect counts(survey.forecast()) == (7, 6, 13)
-  expect counts(survey.forecast_with_no_move()) == (4, 2, 0)
+  expect counts(survey.shown()) == (7, 6, 13)
+  expect counts(survey.shown_with_no_move()) == (4, 2, 0)
   expect survey.turnover() == Turnover { settled: 7, deaths: Deaths {} }
   survey.move_month(-3)
-  expect flows(survey.forecast()) == "B 12, C 12"
+  expect flows(survey.shown()) == "B 12, C 12"
   survey.move_month(3)
   survey.take_back()
-  expect flows(survey.forecast()) == "A 8, B 8, C 8" and counts(survey.forecast()) == (5, 2, 11)
+  expect flows(survey.shown()) == "A 8, B 8, C 8" and counts(survey.shown()) == (5, 2, 11)
 }
 
 test "a worm that the plan drills dies of rock, and a drill that's taken back frees its letter" {
@@ -51,17 +51,17 @@ test "a worm that the plan drills dies of rock, and a drill that's taken back fr
   expect survey.planned().colony.worms.size == 14
   _ = survey.drill(Spot { x: 33, y: 5 })
   survey.move_month(-3)
-  expect survey.forecast().census().alive == 13 and flows(survey.forecast()) == "B 5, C 6, D 9"
+  expect survey.shown().census().alive == 13 and flows(survey.shown()) == "B 5, C 6, D 9"
   expect survey.turnover() == Turnover { settled: 0, deaths: Deaths { rock: 1 } }
   survey.move_month(3)
-  expect counts(survey.forecast()) == (11, 8, 2)
-  expect counts(survey.forecast_with_no_move()) == (15, 13, 5)
+  expect counts(survey.shown()) == (11, 8, 2)
+  expect counts(survey.shown_with_no_move()) == (15, 13, 5)
   expect survey.turnover() == Turnover { settled: 5, deaths: Deaths { heat: 2, crabs: 3, rock: 3 } }
 
   survey.take_back()
   _ = survey.drill(Spot { x: 18, y: 5 })
-  expect survey.forecast().chimney.vents.open.map(vent => vent.name()) == ['B', 'C', 'D']
-  expect counts(survey.forecast()) == (19, 14, 3)
+  expect survey.shown().chimney.vents.open.map(vent => vent.name()) == ['B', 'C', 'D']
+  expect counts(survey.shown()) == (19, 14, 3)
   expect survey.turnover() == Turnover { settled: 8, deaths: Deaths { crabs: 1, rock: 2 } }
 }
 
@@ -70,9 +70,9 @@ test "an empty plan is forecast into the next year, and no further than six mont
   survey.take_back()
   for _ in 0..5 { survey.move_month(1) }
   expect survey.month == 6 and survey.moves() == 0
-  expect survey.forecast().chimney.vents.supply == 20 and flows(survey.forecast()) == "B 10, C 10"
-  expect counts(survey.forecast()) == (16, 13, 5)
-  expect counts(survey.forecast_with_no_move()) == (16, 13, 5)
+  expect survey.shown().chimney.vents.supply == 20 and flows(survey.shown()) == "B 10, C 10"
+  expect counts(survey.shown()) == (16, 13, 5)
+  expect counts(survey.shown_with_no_move()) == (16, 13, 5)
   expect survey.turnover()
     == Turnover { settled: 9, deaths: Deaths { hunger: 2, crabs: 3, rock: 2 } }
 }
@@ -80,14 +80,14 @@ test "an empty plan is forecast into the next year, and no further than six mont
 test "a move is judged as if the earlier ones were made, and now, whichever month is shown" {
   var survey = Survey.new(World.new(5))
   survey.move_month(each(-3, 0, 3))
-  expect survey.plug(survey.forecast().chimney.vents.open[0].mouth) fails Refusal.last_vent
+  expect survey.plug(survey.shown().chimney.vents.open[0].mouth) fails Refusal.last_vent
   for _ in 0..3 { _ = survey.drill(left) }
   expect survey.drill(left) fails Refusal.no_bit
   expect survey.moves() == 3
   survey.take_back()
   expect survey.planned().bits() == 1
   _ = survey.drill(left)
-  survey.plug(survey.forecast().chimney.vents.open[0].mouth)
+  survey.plug(survey.shown().chimney.vents.open[0].mouth)
   expect survey.moves() == 4
 }
 
@@ -95,10 +95,10 @@ test "a month that's past the game's end shows its end" {
   set_time_limit(120s)
   var survey = Survey.new(later(World.new(5), 3570))
   survey.move_month(-2)
-  expect counts(survey.forecast()) == (7, 3, 0)
+  expect counts(survey.shown()) == (7, 3, 0)
   for _ in 2..=6 {
     survey.move_month(1)
-    expect survey.forecast().tick == 3600 and counts(survey.forecast()) == (7, 4, 0)
+    expect survey.shown().tick == 3600 and counts(survey.shown()) == (7, 4, 0)
     expect survey.turnover() == Turnover { settled: 2, deaths: Deaths { rock: 2 } }
   }
 }
@@ -114,7 +114,7 @@ fn plan_at_random(edit survey: Survey, edit rng: random.Rng) -> List<Move> {
       survey.take_back()
       _ = moves.pop()
     } else if rng.chance(0.3) {
-      shown = copy (rng.choice(survey.forecast().chimney.vents.open) else panic("one is open"))
+      shown = copy (rng.choice(survey.shown().chimney.vents.open) else panic("one is open"))
       survey.plug(shown.mouth) catch :last_vent { continue }
       vent = chimney.vents.open.first_where(open => open.id == shown.id) else panic("it's open now")
       moves.push(:plug(vent.mouth))
@@ -144,8 +144,8 @@ test "through a whole game of random plans, each month comes as it was forecast"
 
     survey.move_month(-3)
     for _ in 0..=6 {
-      expect_same_world(survey.forecast(), world)
-      expect_same_world(survey.forecast_with_no_move(), untouched)
+      expect_same_world(survey.shown(), world)
+      expect_same_world(survey.shown_with_no_move(), untouched)
       Turnover { settled, deaths } = survey.turnover()
       tolls = [deaths.heat, deaths.no_oxygen, deaths.hunger, deaths.crabs, deaths.rock]
       expect alive + settled - tolls.sum() == world.colony.worms.size

@@ -119,7 +119,7 @@ pub fn Player.outlook(edit self) -> List<Text> { copy @panel_rows()[12..] }
 
 // The moves so far, with any that are planned.
 pub fn Player.moves(self) -> List<Text> {
-  @app.present().chimney.layers[3..].map(layer => layer.cause.title())
+  @app.planned().chimney.layers[3..].map(layer => layer.cause.title())
 }
 
 pub fn expect_same_app(app: App, was: App) {

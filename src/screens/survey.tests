@@ -35,12 +35,12 @@ fn Player.expect_aims_by_letters(edit self) {
     expect visited == Set.of(letters.keys())
   }
 
-  open = names_of(@app.present())
+  open = names_of(@app.planned())
   for spot, letter in letters {
     expect @press_at(spot.x, spot.y, "").contains("›{letter}")
     var trial = Player.new(@app, (80, 35))
     expect trial.press("p").contains("That's the last vent") == (open.size == 1)
-    expect names_of(trial.app.present()) == open.filter(name => open.size == 1 or name != letter)
+    expect names_of(trial.app.planned()) == open.filter(name => open.size == 1 or name != letter)
   }
 }
 
@@ -204,7 +204,7 @@ test "in the survey, no key but Enter touches the game" {
     _ = player.press(key)
     expect not player.session.has_quit()
     if key == enter {
-      expect player.app.world.chimney == start.present().chimney
+      expect player.app.world.chimney == start.planned().chimney
       continue
     }
 
@@ -242,7 +242,7 @@ test "c and d act on the present chimney as the plan leaves it, whichever month 
     expect player.press(key).contains("Cracking! Press c")
     _ = direct.press(key)
     expect player.app.cursor == direct.app.cursor
-    expect player.app.present().chimney == direct.app.world.chimney
+    expect player.app.planned().chimney == direct.app.world.chimney
   }
 
   expect player.app.survey?.moves() == 2
@@ -257,7 +257,7 @@ test "the vent that's marked in a forecast is the one that p would plug" {
   expect player.app.shown().chimney.vents.open[0].name() != 'A'
   start = player.app
   var marks = Set<Text>()
-  for vent in start.present().chimney.vents.open + start.shown().chimney.vents.open {
+  for vent in start.planned().chimney.vents.open + start.shown().chimney.vents.open {
     player.app = start
     marked = player.press_at(vent.mouth.x, vent.mouth.y, "")
       .cut_text("›").1
@@ -327,7 +327,7 @@ test "in any month of a random plan, Tab, › and p go by the letters that are d
 
     player.expect_aims_by_letters()
 
-    now = player.app.present().chimney.vents
+    now = player.app.planned().chimney.vents
     then = player.app.shown().chimney.vents
     moved += then.open.count(vent => not now.has_mouth(vent.mouth))
     closed += now.open.size - then.open.size
