@@ -2,12 +2,12 @@
 import ./chimney { has_drilled, has_plugged }
 import ./grid { Spot, height, width }
 import ./palette { layer_name }
+import ./planner { Planner }
 import ./survey { Survey }
 import ./terrain { first_summit }
-import ./vents { closes_only }
 import ./world { World }
 
-pub type Screen = help(came_from: Screen) | sea | layers(selected: Size)
+pub type Screen = help(came_from: Screen) | sea | survey(Planner) | layers(selected: Size)
 
 // What's asked before a game that's under way is thrown away. The same key again says yes.
 pub table Question | key: Char | action: Str {
@@ -15,13 +15,12 @@ pub table Question | key: Char | action: Str {
   restart          | 'r'       | "start over"
 }
 
-// While there's a survey, it takes the sea's place on the screen.
+// `notice` is the message for the sea's status line.
 pub data App {
   seed: u32,
   world: World,
   cursor: Spot,
   screen: Screen = :help(:sea),
-  survey: Survey? = none,
   is_paused: Bool = false,
   is_fast: Bool = false,
   question: Question? = none,
@@ -76,21 +75,17 @@ pub fn App.request_restart(edit self) {
 
 // Time passes only while the player is watching the sea.
 pub fn App.is_running(self) -> Bool {
-  @screen is :sea
-    and @survey is none
-    and not @is_paused
-    and @question is none
-    and not @world.is_over()
+  @screen is :sea and not @is_paused and @question is none and not @world.is_over()
 }
 
 // The world that the next move would be made in, which has any moves that are planned.
 pub fn App.planned(self) -> read World {
-  if @survey is some(survey) { survey.planned() } else { @world }
+  if @screen is :survey(planner) { planner.survey.planned() } else { @world }
 }
 
 // The world that the scene and the instruments show.
 pub fn App.shown(self) -> read World {
-  if @survey is some(survey) { survey.shown() } else { @world }
+  if @screen is :survey(planner) { planner.survey.shown() } else { @world }
 }
 
 // Returns whether to quit now. If there's a game to lose, the first request only asks.
@@ -102,6 +97,14 @@ pub fn App.request_quit(edit self) -> Bool {
   if @question == :quit or not @world.is_under_way() { return true }
   @question = :quit
   false
+}
+
+// Opens the help, or goes back to the screen that it was opened from.
+pub fn App.toggle_help(edit self) {
+  @screen = match replace(edit @screen, :sea) {
+    :help(came_from) => came_from
+    other => :help(other)
+  }
 }
 
 pub fn App.show_layers(edit self) { @screen = :layers(@world.chimney.layers.size - 1) }
@@ -161,57 +164,31 @@ pub fn App.plug(edit self) {
 }
 
 pub fn App.open_survey(edit self) {
-  claim identical(self, App { ..old self, survey: @survey })
+  claim identical(self, App { ..old self, screen: @screen })
   claim if @world.is_over() {
     identical(self, old self)
   } else {
-    @survey is some(survey) and identical(survey.planned(), @world) and not @is_running()
+    @screen is :survey(planner)
+      and identical(planner.survey.planned(), @world)
+      and not @is_running()
   }
 
-  if not @world.is_over() { @survey = Survey.new(@world) }
+  if not @world.is_over() { @screen = :survey(Planner { survey: Survey.new(@world) }) }
 }
 
-pub fn App.plan_drill(edit self) {
-  claim identical(self, App { ..old self, survey: @survey, cursor: @cursor })
-
-  edit survey = @survey else panic("only the survey plans")
-  @cursor = survey.drill(@cursor) catch refusal {
-    survey.refusal = refusal
-    return
-  }
-}
-
-pub fn App.plan_plug(edit self) {
-  claim identical(self, App { ..old self, survey: @survey })
-
-  // A plug on a vent that's shown closes that vent and no other, unless it's the last one now.
-  claim every vent in (old self).shown().chimney.vents.open {
-    if vent.mouth == @cursor
-        and (old self).planned().chimney.vents.open.size > 1
-        and not (old self).planned().is_over() {
-      closes_only(vent.id, (old self).planned().chimney.vents.open, @planned().chimney.vents.open)
-    }
-  }
-
-  edit survey = @survey else panic("only the survey plans")
-  survey.plug(@cursor) catch refusal { survey.refusal = refusal }
-}
-
-// No time has passed, so the survey's copy is the game with those moves made.
+// Goes back to the sea. No time has passed, so the survey's copy is the game with those moves made.
 pub fn App.make_plan(edit self) {
-  claim identical(self, App { ..old self, world: @world, notice: @notice, survey: none })
-  claim if old @survey is some(plan) {
-    if plan.moves() == 0 {
-      identical(@world, old @world)
-    } else {
-      identical(@world, plan.planned())
-    }
+  claim identical(self, App { ..old self, world: @world, notice: @notice, screen: :sea })
+  claim if old @screen is :survey(planner) and planner.survey.moves() > 0 {
+    identical(@world, planner.survey.planned())
+  } else {
+    identical(@world, old @world)
   }
 
-  survey = @survey.take() else panic("only the survey plans")
-  if survey.moves() == 0 { return }
-  @world = copy survey.planned()
-  @announce_layer()
+  if replace(edit @screen, :sea) is :survey(planner) and planner.survey.moves() > 0 {
+    @world = copy planner.survey.planned()
+    @announce_layer()
+  }
 }
 
 fn App.announce_layer(edit self) {

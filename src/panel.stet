@@ -2,7 +2,6 @@
 import colors { ColorSupport }
 import extra/term_ui as ui
 import extra/tui { Run, Style }
-import ./app { App }
 import ./grid { Spot }
 import ./habitat { Reading, max_heat, min_oxygen, min_sulfide }
 import ./palette { Paint }
@@ -15,19 +14,29 @@ pub const width = 23
 
 const bore_bar_width = 10
 
-pub fn show(app: App, support: ColorSupport) {
+pub fn beside_sea(world: World, cursor: Spot, support: ColorSupport) {
   ui.column(width: :fixed(width), children: () => {
-    ui.column(() => probe(app.shown(), app.cursor, support))
-
-    // This names a key, so it goes by the chimney that the key acts on.
-    warning = if app.planned().chimney.crack is none { "" } else { "Cracking! Press c" }
-    ui.label(warning, style: Style { ..inked(palette.hot_ink, support), bold: true })
-
-    // In the survey, the vents get the room that the outlook leaves.
-    height: ui.Length = if app.survey is none { :auto } else { :fill }
-    ui.column(height: height, () => vent_list(app.shown(), app.planned(), app.cursor, support))
-    if app.survey is some(survey) { ui.column(() => outlook(survey)) }
+    ui.column(() => probe(world, cursor, support))
+    crack_warning(world, support)
+    ui.column(() => vent_list(world, world, cursor, support))
   })
+}
+
+pub fn beside_survey(survey: Survey, cursor: Spot, support: ColorSupport) {
+  ui.column(width: :fixed(width), children: () => {
+    ui.column(() => probe(survey.shown(), cursor, support))
+    crack_warning(survey.planned(), support)
+
+    // The vents get the room that the outlook leaves.
+    ui.column(height: :fill, () => vent_list(survey.shown(), survey.planned(), cursor, support))
+    ui.column(() => outlook(survey))
+  })
+}
+
+// This names a key, so it goes by the chimney that the key acts on.
+fn crack_warning(planned: World, support: ColorSupport) {
+  warning = if planned.chimney.crack is none { "" } else { "Cracking! Press c" }
+  ui.label(warning, style: Style { ..inked(palette.hot_ink, support), bold: true })
 }
 
 fn heading(title: Str) { ui.label(title, style: Style { bold: true }) }

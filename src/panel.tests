@@ -1,4 +1,5 @@
 import extra/tui { Frame }
+import ./app { App }
 import ./frames { marks_of, text_of }
 import ./grid { every_spot }
 import ./habitat { Verdict }
@@ -12,7 +13,9 @@ fn gauge_lines(reading: Reading) -> List<Text> {
 
 fn panel_of(app: App) -> Frame {
   var session = ui.Session.new((width, 21))
-  session.render((edit provider) => with ui.View = edit provider { show(app, :true_color) })
+  session.render((edit provider) => with ui.View = edit provider {
+    beside_sea(app.world, app.cursor, :true_color)
+  })
 }
 
 fn panel_lines(app: App) -> List<Text> { panel_of(app).text().lines().map(row => "{row}") }

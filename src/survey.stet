@@ -15,7 +15,6 @@ type Month = Int where 0 <= it <= last_month
 // in each month. They're kept, since every frame needs them.
 pub type Survey {
   pub readonly month: Month = 3,
-  pub refusal: Refusal? = none,  // why the latest move wasn't added
   stages: List<World>,
   with_plan: List<World>,
   with_no_move: List<World>,
@@ -146,7 +145,6 @@ spec fn Survey.keeps_stages_of(self, shorter: Survey) -> Bool {
 fn Survey.add_stage(edit self, take world: World) {
   @with_plan = months_from(world)
   @stages.push(world)
-  @refusal = none
 }
 
 // An empty plan has no move to take back.
@@ -156,5 +154,4 @@ pub fn Survey.take_back(edit self) {
   if @moves() == 0 { return }
   @with_plan = months_from(@stages[@moves() - 1])
   _ = @stages.pop()
-  @refusal = none
 }

@@ -5,10 +5,11 @@ import extra/tui { Key, Run, Style }
 import ./app { App, Question, Screen }
 import ./calendar
 import ./ending
-import ./grid
+import ./grid { Spot }
 import ./help
 import ./palette
 import ./panel
+import ./planner { Planner }
 import ./scene
 import ./strata
 import ./world { World }
@@ -33,11 +34,21 @@ const restart_hint = ("r", "try again")
 pub fn show(edit app: App, support: ColorSupport) {
   centered(() => {
     title_bar(app)
-    match copy app.screen {
-      :help(came_from) => help_screen(edit app, came_from, support)
-      :sea if app.survey is not none => survey_screen(edit app, support)
-      :sea => sea_screen(edit app, support)
-      :layers(selected) => layers_screen(edit app, selected, support)
+    match app.screen {
+      :help(came_from) => help_screen(came_from, support)
+      :sea => sea_screen(app, support)
+      :survey(planner) => survey_screen(planner, app.cursor, support)
+      :layers(selected) => layers_screen(app.world, selected, support)
+    }
+
+    match edit app.screen {
+      :help(_) => help_keys(edit app)
+      :sea => sea_keys(edit app)
+      :survey(planner) => {
+        plan_keys(edit planner, edit app.cursor)
+        survey_keys(edit app)
+      }
+      :layers(_) => layers_keys(edit app)
     }
   })
 
@@ -45,15 +56,20 @@ pub fn show(edit app: App, support: ColorSupport) {
     app.step()
   }
 
-  // The timer is named after the notice, so a new notice gets its full time.
-  if not app.notice.is_empty() and app.question is none and ui.after(app.notice, notice_time) {
-    app.notice.clear()
+  if app.question is none {
+    expire_notice("sea", edit app.notice)
+    if edit app.screen is :survey(planner) { expire_notice("survey", edit planner.notice) }
   }
 
-  if app.screen is not :help(_) and ui.is_pressed(:char('?')) { app.screen = :help(app.screen) }
+  if app.screen is not :help(_) and ui.is_pressed(:char('?')) { app.toggle_help() }
   if ui.is_pressed(:char('n')) { app.start_next_game() }
   if ui.is_pressed(:char('q')) and app.request_quit() { ui.quit() }
   if app.question is some(question) { ask(edit app, question) }
+}
+
+// The timer is named after the notice and its screen, so a new notice gets its full time.
+fn expire_notice(screen: Str, edit notice: Text) {
+  if not notice.is_empty() and ui.after("{screen} {notice}", notice_time) { notice.clear() }
 }
 
 // It floats over the screen, so it shows however little room there is.
@@ -80,24 +96,23 @@ fn ask(edit app: App, question: Question) {
   })
 }
 
-fn help_screen(edit app: App, came_from: Screen, support: ColorSupport) {
+fn help_screen(came_from: Screen, support: ColorSupport) {
   help.show(support)
-  is_diving = came_from is :sea and app.survey is none
-  key_hints([("space", if is_diving { "dive" } else { "back" }), ("q", "quit")])
+  key_hints([("space", if came_from is :sea { "dive" } else { "back" }), ("q", "quit")])
+}
+
+fn help_keys(edit app: App) {
   for key in [Key.char(' '), :char('?'), :enter, :escape] {
-    if ui.is_pressed(key) { app.screen = came_from }
+    if ui.is_pressed(key) { app.toggle_help() }
   }
 }
 
-fn scene_and_panel(app: App, support: ColorSupport) {
+fn sea_screen(app: App, support: ColorSupport) {
   ui.row(height: :fill, gap: 1, () => {
-    ui.canvas((edit frame) => scene.draw(edit frame, app.shown(), app.cursor, support))
-    panel.show(app, support)
+    ui.canvas((edit frame) => scene.draw(edit frame, app.world, app.cursor, support))
+    panel.beside_sea(app.world, app.cursor, support)
   })
-}
 
-fn sea_screen(edit app: App, support: ColorSupport) {
-  scene_and_panel(app, support)
   status_line(app.world, app.notice)
   key_hints([
     ("tab", "vent"),
@@ -109,7 +124,9 @@ fn sea_screen(edit app: App, support: ColorSupport) {
     ("?", "help"),
     ("q", "quit"),
   ])
+}
 
+fn sea_keys(edit app: App) {
   cursor_keys(edit app)
   if ui.is_pressed(:char('d')) { app.drill() }
   if ui.is_pressed(:char('p')) { app.plug() }
@@ -120,9 +137,13 @@ fn sea_screen(edit app: App, support: ColorSupport) {
   if ui.is_pressed(:char('r')) { app.request_restart() }
 }
 
-fn survey_screen(edit app: App, support: ColorSupport) {
-  scene_and_panel(app, support)
-  ui.label(app.survey?.refusal?.message else "")
+fn survey_screen(planner: Planner, cursor: Spot, support: ColorSupport) {
+  ui.row(height: :fill, gap: 1, () => {
+    ui.canvas((edit frame) => scene.draw(edit frame, planner.survey.shown(), cursor, support))
+    panel.beside_survey(planner.survey, cursor, support)
+  })
+
+  ui.label(planner.notice)
   key_hints([
     ("d", "drill"),
     ("p", "plug"),
@@ -133,34 +154,31 @@ fn survey_screen(edit app: App, support: ColorSupport) {
     ("?", "help"),
     ("q", "quit"),
   ])
-
-  if edit app.survey is some(survey) {
-    // Some terminals send Ctrl-H for Backspace.
-    if ui.is_pressed(:backspace) or ui.is_pressed(:char('h'), mods: :ctrl) { survey.take_back() }
-    if ui.is_pressed(:char('.')) { survey.move_month(1) }
-    if ui.is_pressed(:char(',')) { survey.move_month(-1) }
-    if survey.refusal is some(refusal)
-        and app.question is none
-        and ui.after("survey {refusal.name}", notice_time) {
-      survey.refusal = none
-    }
-  }
-
-  cursor_keys(edit app)
-  if ui.is_pressed(:char('d')) { app.plan_drill() }
-  if ui.is_pressed(:char('p')) { app.plan_plug() }
-  if ui.is_pressed(:enter) { app.make_plan() }
-  if ui.is_pressed(:escape) or ui.is_pressed(:char('s')) { app.survey = none }
 }
 
-fn layers_screen(edit app: App, selected: Size, support: ColorSupport) {
-  focus = strata.focus(app.world.chimney.tower(), selected)
+fn plan_keys(edit planner: Planner, edit cursor: Spot) {
+  // Some terminals send Ctrl-H for Backspace.
+  if ui.is_pressed(:backspace) or ui.is_pressed(:char('h'), mods: :ctrl) { planner.take_back() }
+  if ui.is_pressed(:char('.')) { planner.survey.move_month(1) }
+  if ui.is_pressed(:char(',')) { planner.survey.move_month(-1) }
+  if ui.is_pressed(:char('d')) { planner.drill(edit cursor) }
+  if ui.is_pressed(:char('p')) { planner.plug(cursor) }
+}
+
+fn survey_keys(edit app: App) {
+  cursor_keys(edit app)
+  if ui.is_pressed(:enter) { app.make_plan() }
+  if ui.is_pressed(:escape) or ui.is_pressed(:char('s')) { app.screen = :sea }
+}
+
+fn layers_screen(world: World, selected: Size, support: ColorSupport) {
+  focus = strata.focus(world.chimney.tower(), selected)
   ui.row(height: :fill, gap: 1, () => {
-    ui.canvas((edit frame) => scene.draw_layers(edit frame, app.world, selected, focus, support))
-    strata.list(app.world.chimney, selected, support)
+    ui.canvas((edit frame) => scene.draw_layers(edit frame, world, selected, focus, support))
+    strata.list(world.chimney, selected, support)
   })
 
-  status_line(app.world, "Layer {selected + 1} is {palette.layer_name(selected)}.")
+  status_line(world, "Layer {selected + 1} is {palette.layer_name(selected)}.")
   var hints: List<(Str, Str)> = [
     ("arrows", "peel and replace layers"),
     ("v", "sea"),
@@ -168,9 +186,11 @@ fn layers_screen(edit app: App, selected: Size, support: ColorSupport) {
     ("q", "quit"),
   ]
 
-  if app.world.is_over() { hints.insert(1, restart_hint) }
+  if world.is_over() { hints.insert(1, restart_hint) }
   key_hints(hints)
+}
 
+fn layers_keys(edit app: App) {
   for move in Move.all {
     if ui.is_pressed(move.arrow) { app.move_selection(move.across + move.rise) }
     if ui.is_pressed(:char(move.letter)) { app.move_selection(move.across + move.rise) }
@@ -222,10 +242,9 @@ fn title_bar(app: App) {
     ui.label("Year {app.world.year()}/{calendar.years}")
     ui.label("Worm-years {app.world.worm_years()}")
     ui.spacer()
-    if app.survey is some(survey) {
-      ui.label("SURVEY +{survey.month.with_noun("month", "months")}", style: Style {
-        reverse: true,
-      })
+    if app.screen is :survey(planner) | :help(:survey(planner)) {
+      ahead = planner.survey.month.with_noun("month", "months")
+      ui.label("SURVEY +{ahead}", style: Style { reverse: true })
     } else if app.is_paused {
       ui.label(" PAUSED ", style: Style { reverse: true })
     } else if app.is_fast {

@@ -170,7 +170,7 @@ test "peeling a tower keeps some of each layer in sight, on a screen of any shap
   }
 
   _ = player.press("\tpv")
-  expect player.app.screen == :layers(6)
+  expect player.app.screen is :layers(6)
   for layer in reverse 3..=6 {
     expect player.scene().shows_layer(layer)
     _ = player.press("j")

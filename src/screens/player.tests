@@ -2,7 +2,7 @@
 import colors { ColorSupport }
 import extra/term_ui as ui
 import extra/tui { Frame }
-import /src/app { App }
+import /src/app { App, Screen }
 import /src/ending
 import /src/frames { marks_of, text_of }
 import /src/grid { Spot }
@@ -43,7 +43,7 @@ pub fn game_in_survey() -> App {
   var player = Player.new(new_game(5))
   player.step_without_clock(300)
   _ = player.press("sd\tp")
-  expect player.app.survey?.moves() == 2
+  expect player.planned_moves() == 2
   player.app
 }
 
@@ -122,12 +122,26 @@ pub fn Player.moves(self) -> List<Text> {
   @app.planned().chimney.layers[3..].map(layer => layer.cause.title())
 }
 
+// It's none outside the survey.
+pub fn Player.planned_moves(self) -> Size? {
+  if @app.screen is :survey(planner) { planner.survey.moves() } else { none }
+}
+
+// Screens have no ==, since the survey holds worlds.
+fn describe(screen: Screen) -> Text {
+  match screen {
+    :help(came_from) => "help from {describe(came_from)}"
+    :sea => "sea"
+    :survey(planner) => "{planner.survey.moves()} moves at {planner.survey.month}: {planner.notice}"
+    :layers(selected) => "layer {selected}"
+  }
+}
+
 pub fn expect_same_app(app: App, was: App) {
-  expect (app.seed, app.cursor, app.screen) == (was.seed, was.cursor, was.screen)
+  expect (app.seed, app.cursor, app.question) == (was.seed, was.cursor, was.question)
   expect (app.is_paused, app.is_fast, app.notice) == (was.is_paused, was.is_fast, was.notice)
-  expect app.question == was.question
-  expect app.survey.map(plan => (plan.moves(), plan.month))
-    == was.survey.map(plan => (plan.moves(), plan.month))
+  expect describe(app.screen) == describe(was.screen)
+  expect_same_world(app.planned(), was.planned())
   expect_same_world(app.world, was.world)
 }
 

@@ -114,9 +114,9 @@ test "a planned move that's refused says why, until the plan changes or a while 
   no_bit = "You have no drill bit left. Another is on its way."
   expect player.press("s\tp").contains(last_vent)
   expect not player.press("ddd").contains(last_vent)
-  expect player.press("...d").contains(no_bit) and player.app.survey?.moves() == 3
+  expect player.press("...d").contains(no_bit) and player.planned_moves() == 3
   expect not player.press(backspace).contains(no_bit)
-  expect not player.press("d").contains(no_bit) and player.app.survey?.moves() == 3
+  expect not player.press("d").contains(no_bit) and player.planned_moves() == 3
   expect player.press("d").contains(no_bit)
   player.session.advance(notice_time)
   expect not player.press("").contains(no_bit)
@@ -183,7 +183,7 @@ test "the help and the question come back to the same plan, and quitting prints 
   tower = ending.portrait(player.app.world, 5, :true_color)
   screen = player.press("sd\tp..")
   surveying = player.app
-  expect screen.contains("SURVEY +5 months") and surveying.survey?.moves() == 2
+  expect screen.contains("SURVEY +5 months") and player.planned_moves() == 2
   for leave in [" ", "?", enter, escape] {
     expect player.press("?").contains("Tube worms need") and player.press(leave) == screen
   }
@@ -226,7 +226,7 @@ test "a forecast of the end doesn't end the game, and the survey doesn't open af
   expect not player.app.world.is_over()
   player.run_clock(1)
   for keys in ["s", "vs"] {
-    expect player.press(keys).contains("at the peak") and player.app.survey is none
+    expect player.press(keys).contains("at the peak") and player.app.screen is not :survey(_)
   }
 }
 
@@ -237,7 +237,7 @@ test "c and d act on the present chimney as the plan leaves it, whichever month 
   expect player.app.shown().chimney.crack is none
   expect player.app.shown().chimney.vents.open[0].mouth
     != player.app.world.chimney.vents.open[0].mouth
-  var direct = Player.new(App { ..player.app, survey: none })
+  var direct = Player.new(App { ..player.app, screen: :sea })
   for key in ["c", "d", "J", "d"] {
     expect player.press(key).contains("Cracking! Press c")
     _ = direct.press(key)
@@ -245,7 +245,7 @@ test "c and d act on the present chimney as the plan leaves it, whichever month 
     expect player.app.planned().chimney == direct.app.world.chimney
   }
 
-  expect player.app.survey?.moves() == 2
+  expect player.planned_moves() == 2
 }
 
 test "the vent that's marked in a forecast is the one that p would plug" {
@@ -278,7 +278,7 @@ test "in the survey, p on B's letter plugs B, though A is nearer to that place n
   _ = player.press("p")
   expect listed_vents(player.frame()) == "A 24"
   _ = player.press(enter)
-  expect player.app.survey is none and player.moves() == ["drilled B", "plugged B"]
+  expect player.app.screen is not :survey(_) and player.moves() == ["drilled B", "plugged B"]
 }
 
 test "at month 0, p goes by where the vents are now" {
