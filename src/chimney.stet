@@ -1,5 +1,5 @@
 // The chimney's rock, its plumbing and its history, which change together.
-part chimney/moves, chimney/pipes, chimney/specs
+part chimney/growth, chimney/layers, chimney/moves, chimney/pipes, chimney/specs
 
 import random { Rng }
 import ./deposits
@@ -14,19 +14,6 @@ import ./vents {
   Bore, Supply, Vent, Vents, full_bore, has_separate_mouths, keeps_all, keeps_all_but,
 }
 import ./water { Water }
-
-// What began a layer. A vent is given by its letter.
-pub type Cause = nature | drilling(Char) | plugging(Char)
-
-pub fn Cause.title(self) -> Text {
-  match self {
-    :nature => "before you came"
-    :drilling(name) => "drilled {name}"
-    :plugging(name) => "plugged {name}"
-  }
-}
-
-pub data Layer { cause: Cause, tick: Size }
 
 // A warning that the spire above these places is about to fall.
 pub data Crack { neck: List<Spot>, breaks_at: Size }
@@ -57,47 +44,6 @@ pub fn Chimney.new(supply: Supply, edit rng: Rng) -> Chimney {
 }
 
 pub fn Chimney.set_supply(edit self, supply: Supply) { @vents.set_supply(supply) }
-
-// Lays down a tick's worth of rock around the vents.
-pub fn Chimney.grow(edit self, water: Water, tick: Size, edit rng: Rng) {
-  claim keeps_rock(old @terrain, @terrain)
-  claim every spot: Spot {
-    (old @terrain).is_rock(spot)
-      or @terrain.at(spot) is none
-      or @terrain.at(spot) == @crust_at(tick)
-  }
-
-  fresh = Rock { form: :crust, layer: @layers.size - 1, laid_at: tick }
-  for index in 0..@vents.open.size {
-    invariant @vents.open.size == old @vents.open.size and is_sound(@terrain, @vents.open)
-
-    vent = @vents.open[index]
-    growth = deposits.growth(vent, @terrain, @vents, water, edit rng) else continue
-    match growth {
-      :crust(spot) => @terrain.grow(spot, fresh)
-      :longer_pipe(mouth) => {
-        @terrain.grow(vent.mouth, fresh)
-        @vents.reroute(index, vent.pipe + [vent.mouth], mouth)
-      }
-    }
-  }
-}
-
-// Narrows every vent by a tick's worth of deposits.
-pub fn Chimney.choke(edit self, edit rng: Rng, edit news: List<News>) {
-  for index in reverse 0..@vents.open.size {
-    vent = @vents.open[index]
-    name = vent.name()
-    if Bore.of(vent.bore - deposits.narrowing(vent, edit rng)) is some(bore) {
-      @vents.set_bore(index, bore)
-    } else if @vents.close(index) is none {
-      @vents.set_bore(index, full_bore)
-      news.push(:blew_open(name))
-    } else {
-      news.push(:choked(name))
-    }
-  }
-}
 
 const ticks_between_cracks = 60
 const ticks_of_warning = 80
@@ -184,25 +130,6 @@ pub fn Chimney.drop_debris(edit self, edit rng: Rng) {
       @terrain.grow(site, Rock { ..piece.rock, form: :rubble })
     }
   }
-}
-
-// The rock that the layers screen and the printed tower show, where a falling piece is rubble in
-// the air. Pieces pass through one another, so each takes the nearest place that's still free.
-pub fn Chimney.tower(self) -> Terrain {
-  claim keeps_rock(@terrain, result)
-  claim if @debris.is_empty() { result == @terrain }
-
-  // Every move's layer has a place of its own.
-  claim every layer in first_layers..@layers.size { is_recorded(layer, result, []) }
-
-  var tower = copy @terrain
-  for index, piece in @debris {
-    invariant records_every_move(@layers.size, tower, @debris[index..])
-
-    tower.put(tower.water_near(piece.spot), Rock { ..piece.rock, form: :rubble })
-  }
-
-  tower
 }
 
 // Half of the pieces crumble to nothing, and so does any that would block a vent. But one whose
