@@ -1,4 +1,5 @@
 import ./soundness { expect_sound }
+import ./spires { column }
 
 fn first_chimney() -> Chimney {
   var rng = random.new(1)
@@ -148,7 +149,15 @@ test "a fall moves only the vents whose pipes it breaks, and closes none that ha
   expect neck.has(chimney.vents.open[0].mouth) and chimney.vents.open[1] == low
 }
 
-test "about half of the pieces that fall land as rubble, in their old layer" {
+test "a piece comes to rest on rock" (spot: Spot, throw: i8) {
+  terrain = column(12)
+  if terrain.is_rock(spot) { return }
+  var piece = Debris { spot, rock: Rock { form: :crust }, throw }
+  while piece.fall(terrain) {}
+  expect not terrain.is_rock(piece.spot) and terrain.has_rock(piece.spot, 0, -1)
+}
+
+test "about half of the pieces that have room to land become rubble, in their old layer" {
   var rng = random.new(1), landed = 0
   first = first_chimney()
   rock = Rock { form: :crust, layer: 1, laid_at: 9 }

@@ -1,11 +1,10 @@
-// Which rock is too old and too slender to stand, and how its pieces fall.
-import random { Rng }
+// Which rock is too old and too slender to stand. chimney/falls.stet brings it down.
 import ./grid { Spot, every_spot, lists_every_spot, width }
 import ./shape {
   can_fall, cutting_keeps_it_whole, is_beside_rock, is_grounded, is_stone, is_stretch, is_stump,
   is_whole, joining_keeps_it_grounded,
 }
-import ./terrain { Rock, Terrain, source }
+import ./terrain { Terrain, source }
 
 // Rock weakens once it's been this many ticks without any fresh mineral near it.
 pub const old_age = 280
@@ -125,45 +124,4 @@ fn stump_below(neck: [Spot], terrain: Terrain) -> Terrain {
   }
 
   standing
-}
-
-// A piece of a spire on its way down. `throw` is how many columns it has yet to fly to the right.
-pub data Debris { spot: Spot, rock: Rock, throw: Int }
-
-// A spire falls to one side, so its top flies furthest.
-pub fn Spire.shatter(self, terrain: Terrain, edit rng: Rng) -> List<Debris> {
-  claim result.size == @body.size
-  claim every i, spot in @body {
-    result[i].spot == spot and terrain.at(spot) == result[i].rock
-  }
-
-  side = if rng.chance(0.5) { 1 } else { -1 }
-  @body.map(spot => {
-    rock = terrain.at(spot) else panic("a spire is made of rock")
-    Debris { spot, rock, throw: side * (spot.y - @neck[0].y + 1 + rng.below(5)) }
-  })
-}
-
-// Moves a piece for a tick, and returns false if it has come to rest.
-pub fn Debris.fall(edit self, terrain: Terrain) -> Bool {
-  if @throw != 0 and @slip(terrain, @throw.sign(), 0) {
-    @throw -= @throw.sign()
-    if @throw % 3 == 0 { _ = @slip(terrain, 0, -1) }
-    return true
-  }
-
-  @throw = 0
-  downhill = if @spot.x < source.x { -1 } else { 1 }
-  @slip(terrain, 0, -1) or @roll(terrain, downhill) or @roll(terrain, -downhill)
-}
-
-fn Debris.roll(edit self, terrain: Terrain, right: Int) -> Bool {
-  not terrain.has_rock(@spot, right, 0) and @slip(terrain, right, -1)
-}
-
-fn Debris.slip(edit self, terrain: Terrain, right: Int, up: Int) -> Bool {
-  next = @spot.moved(right, up) else return false
-  if terrain.is_rock(next) { return false }
-  @spot = next
-  true
 }

@@ -1,5 +1,7 @@
+import ./terrain { Rock }
+
 // A floor of one row, with a column on it that's three wide and this tall.
-fn column(rows: Int) -> Terrain {
+pub fn column(rows: Int) -> Terrain {
   var terrain = Terrain.empty()
   for spot in every_spot {
     if spot.y == 0 {
@@ -29,12 +31,4 @@ test "fresh rock at a neck holds it" {
   expect weakest(terrain, old_age) is not none
   terrain.put(Spot { x: 10, y: 2 }, Rock { form: :borehole, laid_at: 5 })
   expect weakest(terrain, old_age) is none
-}
-
-test "a piece comes to rest on rock" (spot: Spot, throw: i8) {
-  terrain = column(12)
-  if terrain.is_rock(spot) { return }
-  var piece = Debris { spot, rock: Rock { form: :crust }, throw }
-  while piece.fall(terrain) {}
-  expect not terrain.is_rock(piece.spot) and terrain.has_rock(piece.spot, 0, -1)
 }
