@@ -1,10 +1,8 @@
 // The player's result, and the picture that's left in the terminal when they quit.
 import colors { ColorSupport }
-import extra/tui { Frame }
-import ./grid { width }
+import extra/tui
 import ./palette
 import ./scene
-import ./strata
 import ./world { World }
 
 // Leaving the chimney alone earns about 100, drilling at random 280, and looking ahead over 400.
@@ -24,13 +22,7 @@ pub fn summary(world: World) -> Text {
 
 // Returns the lines to print.
 pub fn portrait(world: World, seed: u32, support: ColorSupport) -> List<Text> {
-  newest = world.chimney.layers.size - 1
-  summit = strata.summit(world.chimney.tower())
-
-  // The tallest worm stands two rows above the summit.
-  var frame = Frame.new((width, summit.y + 3))
-  scene.draw_layers(edit frame, world, newest, summit, support)
-  var lines = frame.runs().map(row => tui.format_runs(row, support))
+  var lines = scene.whole_tower(world, support).runs().map(row => tui.format_runs(row, support))
   lines.push(summary(world))
   lines.push("To play this vent field again, add --seed {seed}.")
   lines

@@ -29,15 +29,23 @@ pub fn draw(edit frame: Frame, world: World, cursor: Spot, support: ColorSupport
   paint(world).show(edit frame, cursor, headroom, support, has_cursor: true)
 }
 
-// The bare tower, in which the rock that's newer than this layer is only a ghost.
-pub fn draw_layers(
-  edit frame: Frame,
-  world: World,
-  newest: Size,
-  focus: Spot,
-  support: ColorSupport,
-) {
-  paint_layers(world, newest).show(edit frame, focus, 1, support, has_cursor: false)
+// The bare tower, with the top of this layer in sight. Any rock that's newer is only a ghost.
+pub fn draw_layers(edit frame: Frame, world: World, newest: Size, support: ColorSupport) {
+  tower = world.chimney.tower()
+  top = every_spot.last_where(spot => tower.at(spot)?.layer == newest) else tower.summit()
+  paint_layers(world, tower, newest).show(edit frame, top, 1, support, has_cursor: false)
+}
+
+// The tower with all of its layers, in a frame that's just tall enough.
+pub fn whole_tower(world: World, support: ColorSupport) -> Frame {
+  tower = world.chimney.tower()
+  summit = tower.summit()
+  newest = world.chimney.layers.size - 1
+
+  // The tallest worm stands two rows above the summit.
+  var frame = Frame.new((width, summit.y + 3))
+  paint_layers(world, tower, newest).show(edit frame, summit, 1, support, has_cursor: false)
+  frame
 }
 
 // If the frame is too small for the world, this shows the part around `focus`, and as much of the
@@ -94,7 +102,7 @@ fn paint(world: World) -> Picture {
   picture
 }
 
-fn paint_layers(world: World, newest: Size) -> Picture {
+fn paint_layers(world: World, tower: Terrain, newest: Size) -> Picture {
   var picture = Picture { cells: every_spot.map(spot => open_sea(spot)) }
 
   // The worms go first, so that none hides a piece that's falling past it.
@@ -102,7 +110,6 @@ fn paint_layers(world: World, newest: Size) -> Picture {
     for spot, worm in world.colony.worms { paint_worm(edit picture, world, spot, worm) }
   }
 
-  tower = world.chimney.tower()
   for spot in every_spot {
     rock = tower.at(spot) else continue
     if rock.layer > newest {

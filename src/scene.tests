@@ -14,7 +14,7 @@ fn sea_of(world: World, support: ColorSupport = :true_color) -> Drawing {
 
 fn layers_of(world: World, newest: Size, support: ColorSupport = :true_color) -> Drawing {
   var frame = Frame.new((width, height))
-  draw_layers(edit frame, world, newest, corner, support)
+  draw_layers(edit frame, world, newest, support)
   Drawing { rows: marks_of(frame) }
 }
 

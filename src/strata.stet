@@ -4,19 +4,8 @@ import extra/term_ui as ui
 import extra/tui { Run, Style }
 import ./calendar { year_of }
 import ./chimney { Chimney, Layer }
-import ./grid { Spot, every_spot }
 import ./palette
 import ./panel
-import ./terrain { Terrain }
-
-pub fn summit(tower: Terrain) -> Spot {
-  every_spot.last_where(spot => tower.is_rock(spot)) else panic("there's always a floor")
-}
-
-// The place to keep in sight, which is the top of the layer.
-pub fn focus(tower: Terrain, layer: Size) -> Spot {
-  every_spot.last_where(spot => tower.at(spot)?.layer == layer) else summit(tower)
-}
 
 // The newest layer is at the top, as it is in the rock.
 pub fn list(chimney: Chimney, selected: Size, support: ColorSupport) {

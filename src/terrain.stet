@@ -133,6 +133,10 @@ pub fn Terrain.is_foothold(self, spot: Spot) -> Bool {
   not @is_rock(spot) and (@has_rock(spot, 0, -1) or @has_rock(spot, -1, 0) or @has_rock(spot, 1, 0))
 }
 
+pub fn Terrain.summit(self) -> Spot {
+  every_spot.last_where(spot => @is_rock(spot)) else panic("there's always a floor")
+}
+
 pub fn Terrain.has_layer(self, layer: Size) -> Bool {
   every_spot.any(spot => @at(spot)?.layer == layer)
 }

@@ -172,9 +172,8 @@ fn survey_keys(edit app: App) {
 }
 
 fn layers_screen(world: World, selected: Size, support: ColorSupport) {
-  focus = strata.focus(world.chimney.tower(), selected)
   ui.row(height: :fill, gap: 1, () => {
-    ui.canvas((edit frame) => scene.draw_layers(edit frame, world, selected, focus, support))
+    ui.canvas((edit frame) => scene.draw_layers(edit frame, world, selected, support))
     strata.list(world.chimney, selected, support)
   })
 

@@ -6,7 +6,6 @@ import /src/frames { marks_of }
 import /src/grid { Spot }
 import /src/looks { shade }
 import /src/palette
-import /src/strata
 import ./player { Player, escape, left_alone, new_game }
 
 // Leaves the first vent alone until its tower is too tall for a screen of 24 rows.
@@ -207,7 +206,7 @@ test "at every tick of any fall, every move's layer shows" {
     while player.app.world.year() < 8 {
       // A vent that's plugged at once leaves a layer of one place, which is easily lost.
       if player.app.world.tick % 240 == 0 {
-        top = strata.summit(player.app.world.chimney.terrain)
+        top = player.app.world.chimney.terrain.summit()
         player.app.cursor = Spot { x: top.x + rng.between(-3, 3), y: top.y - rng.below(3) }
         player.app.drill()
         player.app.plug()

@@ -20,7 +20,7 @@ test "the sea and the layers are drawn whole, below the count of worms" {
     scene.draw(edit scene_only, world, player.app.cursor, :true_color)
   } else {
     _ = player.press("v")
-    scene.draw_layers(edit scene_only, world, 3, player.app.cursor, :true_color)
+    scene.draw_layers(edit scene_only, world, 3, :true_color)
   }
 
   expect player.scene().rows == marks_of(scene_only)
