@@ -4,7 +4,7 @@ import extra/term_ui as ui
 import extra/tui { Run, Style }
 import ./calendar { years }
 import ./palette { Paint }
-import ./panel
+import ./widgets
 
 pub fn show(support: ColorSupport) {
   // There's room for a blank row above the page, but not for one below it.
@@ -56,7 +56,7 @@ fn keys() {
 fn key(name: Str, meaning: Str) { entry(name, Style { bold: true }, meaning) }
 
 fn entry(term: Str, style: Style, meaning: Str) {
-  panel.line([
+  widgets.line([
     Run { text: term, style },
     Run { text: " ".repeat(10 - term.char_count()), style: Style { bold: true } },
     Run { text: meaning },

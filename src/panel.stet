@@ -8,6 +8,7 @@ import ./palette { Paint }
 import ./survey { Survey, Turnover }
 import ./terrain { Rock }
 import ./vents { Vent, full_bore }
+import ./widgets { line }
 import ./world { World, max_bits }
 
 pub const width = 23
@@ -40,8 +41,6 @@ fn crack_warning(planned: World, support: ColorSupport) {
 }
 
 fn heading(title: Str) { ui.label(title, style: Style { bold: true }) }
-
-pub fn line(take runs: List<Run>) { ui.styled_text(runs, wraps: false) }
 
 fn inked(ink: Paint, support: ColorSupport) -> Style { Style { color: ink.color(support) } }
 

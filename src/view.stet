@@ -7,11 +7,12 @@ import ./calendar
 import ./ending
 import ./grid { Spot }
 import ./help
+import ./layer_list
 import ./palette
 import ./panel
 import ./planner { Planner }
 import ./scene
-import ./strata
+import ./widgets
 import ./world { World }
 
 // Each way to move has an arrow and a letter, and the capital letter goes further.
@@ -174,7 +175,7 @@ fn survey_keys(edit app: App) {
 fn layers_screen(world: World, selected: Size, support: ColorSupport) {
   ui.row(height: :fill, gap: 1, () => {
     ui.canvas((edit frame) => scene.draw_layers(edit frame, world, selected, support))
-    strata.list(world.chimney, selected, support)
+    layer_list.show(world.chimney, selected, support)
   })
 
   status_line(world, "Layer {selected + 1} is {palette.layer_name(selected)}.")
@@ -215,7 +216,7 @@ fn key_hints(hints: [(Str, Str)]) {
     runs.push(Run { text: " {action}", style: Style { dim: true } })
   }
 
-  panel.line(runs)
+  widgets.line(runs)
 }
 
 // The rows above and below the scene.

@@ -53,7 +53,7 @@ pub type World {
     @worm_ticks == old @worm_ticks and @most_worms == old @most_worms
   }
 
-  // The forecast never changes.
+  // Each year's supply is settled when the game begins.
   claim every method { @supplies == old @supplies }
 
 pub fn World.new(seed: u32) -> World {

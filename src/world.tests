@@ -110,13 +110,13 @@ test "in a running game, the colony's adults release larvae" {
   expect broods > 0
 }
 
-test "a new year brings the supply that was forecast" {
+test "a new year brings the supply that was announced" {
   var world = World.new(1)
-  forecast = world.supply_in(2) else panic("there's a second year")
+  announced = world.supply_in(2) else panic("there's a second year")
   for _ in 1..ticks_per_year { _ = world.step() }
   expect world.chimney.vents.supply == 24
-  expect world.step().has(:supply_changed(24, forecast))
-  expect world.year() == 2 and world.chimney.vents.open[0].flow == forecast
+  expect world.step().has(:supply_changed(24, announced))
+  expect world.year() == 2 and world.chimney.vents.open[0].flow == announced
 }
 
 test "each tick's plumes come from the listed vents, in the rock and the tide of that time" {

@@ -1,4 +1,4 @@
-// The layers screen: the tower without its water, and the list of what made each layer.
+// The list beside the tower on the layers screen, which says what made each layer.
 import colors { ColorSupport }
 import extra/term_ui as ui
 import extra/tui { Run, Style }
@@ -6,9 +6,10 @@ import ./calendar { year_of }
 import ./chimney { Chimney, Layer }
 import ./palette
 import ./panel
+import ./widgets
 
 // The newest layer is at the top, as it is in the rock.
-pub fn list(chimney: Chimney, selected: Size, support: ColorSupport) {
+pub fn show(chimney: Chimney, selected: Size, support: ColorSupport) {
   ui.with_size(width: :fixed(panel.width), children: (_, rows) => {
     ui.label("Layers", style: Style { bold: true })
     shown = min(max(rows - 1, 0), chimney.layers.size)
@@ -21,7 +22,7 @@ pub fn list(chimney: Chimney, selected: Size, support: ColorSupport) {
 
 fn row(index: Size, layer: Layer, is_selected: Bool, support: ColorSupport) {
   year = if layer.cause is :nature { "" } else { "year {year_of(layer.tick)}".pad_end(8) }
-  panel.line([
+  widgets.line([
     Run { text: if is_selected { "›" } else { " " } },
     Run { text: "██ ", style: Style { color: palette.of_layer(index).color(support) } },
     Run { text: "{year}{layer.cause.title()}", style: Style { bold: is_selected } },
