@@ -5,9 +5,7 @@ import random { Rng }
 import ./deposits
 import ./grid { Spot, every_spot }
 import ./news { News }
-import ./shape {
-  can_fall, is_row, is_stone, is_water, is_whole, recoloring_keeps_it_whole, stretch_has_row,
-}
+import ./shape { can_fall, is_row, is_whole, recoloring_keeps_it_whole, stretch_has_row }
 import ./spires { Spire, weak_spire_at, weakest }
 import ./terrain { Form, Rock, Terrain, first_layers, first_summit, source }
 import ./vents {

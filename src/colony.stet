@@ -65,10 +65,10 @@ pub spec fn stays_put(before: Colony, after: Colony) -> Bool {
 // Water with rock below or beside it, and no vent. This shares no lookup with `has_foothold`.
 pub spec fn is_on_rock(spot: Spot, chimney: Chimney) -> Bool {
   terrain = chimney.terrain
-  not terrain.is_solid(spot.x, spot.y)
-    and (terrain.is_solid(spot.x, spot.y - 1)
-      or terrain.is_solid(spot.x - 1, spot.y)
-      or terrain.is_solid(spot.x + 1, spot.y))
+  not terrain.spec_is_rock_at(spot.x, spot.y)
+    and (terrain.spec_is_rock_at(spot.x, spot.y - 1)
+      or terrain.spec_is_rock_at(spot.x - 1, spot.y)
+      or terrain.spec_is_rock_at(spot.x + 1, spot.y))
     and every vent in chimney.vents.open { vent.mouth != spot }
 }
 

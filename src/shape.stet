@@ -9,20 +9,16 @@ import ./terrain { Terrain, source }
 
 pub spec data Dye { spots: List<Spot> }
 
-pub spec fn is_water(terrain: Terrain, spot: Spot) -> Bool { not terrain.is_solid(spot.x, spot.y) }
-
-pub spec fn is_stone(terrain: Terrain, spot: Spot) -> Bool { terrain.is_solid(spot.x, spot.y) }
-
 pub spec fn is_beside_rock(spot: Spot, terrain: Terrain) -> Bool {
-  any near: Spot { spot.touches(near) and is_stone(terrain, near) }
+  any near: Spot { spot.touches(near) and terrain.spec_is_rock(near) }
 }
 
 // The dye has spread as far as it can through the water, and hasn't reached the top row.
 pub spec fn is_shut_in(dye: Dye, terrain: Terrain) -> Bool {
   every spot in dye.spots {
-    if is_water(terrain, spot) {
+    if terrain.spec_is_water(spot) {
       spot.y < height - 1 and every near: Spot {
-        if spot.touches(near) and is_water(terrain, near) { dye.spots.has(near) }
+        if spot.touches(near) and terrain.spec_is_water(near) { dye.spots.has(near) }
       }
     }
   }
@@ -31,9 +27,9 @@ pub spec fn is_shut_in(dye: Dye, terrain: Terrain) -> Bool {
 // The dye has spread as far as it can through the rock, and hasn't reached the source.
 pub spec fn is_adrift(dye: Dye, terrain: Terrain) -> Bool {
   every spot in dye.spots {
-    if is_stone(terrain, spot) {
+    if terrain.spec_is_rock(spot) {
       spot != source and every near: Spot {
-        if spot.touches(near) and is_stone(terrain, near) { dye.spots.has(near) }
+        if spot.touches(near) and terrain.spec_is_rock(near) { dye.spots.has(near) }
       }
     }
   }
@@ -45,7 +41,7 @@ pub spec fn is_open(terrain: Terrain) -> Bool {
 
   every dye: Dye {
     if is_shut_in(dye, terrain) {
-      every spot in dye.spots { is_stone(terrain, spot) }
+      every spot in dye.spots { terrain.spec_is_rock(spot) }
     }
   }
 }
@@ -56,13 +52,13 @@ pub spec fn is_grounded(terrain: Terrain) -> Bool {
 
   every dye: Dye {
     if is_adrift(dye, terrain) {
-      every spot in dye.spots { is_water(terrain, spot) }
+      every spot in dye.spots { terrain.spec_is_water(spot) }
     }
   }
 }
 
 pub spec fn has_floor(terrain: Terrain) -> Bool {
-  every x in 0..width { terrain.is_solid(x, 0) }
+  every x in 0..width { terrain.spec_is_rock_at(x, 0) }
 }
 
 pub spec fn is_whole(terrain: Terrain) -> Bool {
@@ -73,9 +69,9 @@ pub spec fn is_whole(terrain: Terrain) -> Bool {
 pub spec fn is_heap(terrain: Terrain) -> Bool {
   every spot: Spot {
     if spot.y == 0 {
-      is_stone(terrain, spot)
+      terrain.spec_is_rock(spot)
     } else {
-      is_water(terrain, spot) or terrain.is_solid(spot.x, spot.y - 1)
+      terrain.spec_is_water(spot) or terrain.spec_is_rock_at(spot.x, spot.y - 1)
     }
   }
 }
@@ -87,18 +83,20 @@ pub proof fn a_heap_is_whole(terrain: Terrain) {
 
   prove every dye: Dye {
     if is_shut_in(dye, terrain) {
-      every spot in dye.spots { is_stone(terrain, spot) }
+      every spot in dye.spots { terrain.spec_is_rock(spot) }
     }
   } by {
-    prove every spot in dye.spots { is_stone(terrain, spot) } by { rises_out(terrain, dye, spot) }
+    prove every spot in dye.spots { terrain.spec_is_rock(spot) } by {
+      rises_out(terrain, dye, spot)
+    }
   }
 
   prove every dye: Dye {
     if is_adrift(dye, terrain) {
-      every spot in dye.spots { is_water(terrain, spot) }
+      every spot in dye.spots { terrain.spec_is_water(spot) }
     }
   } by {
-    prove every spot in dye.spots { is_water(terrain, spot) } by {
+    prove every spot in dye.spots { terrain.spec_is_water(spot) } by {
       sinks_to_source(terrain, dye, spot)
     }
   }
@@ -109,7 +107,7 @@ proof fn rises_out(terrain: Terrain, dye: Dye, spot: Spot) {
   require is_heap(terrain), is_shut_in(dye, terrain)
   decreases height - spot.y
 
-  claim is_stone(terrain, spot) or not dye.spots.has(spot)
+  claim terrain.spec_is_rock(spot) or not dye.spots.has(spot)
 
   if spot.y < height - 1 { rises_out(terrain, dye, Spot { x: spot.x, y: spot.y + 1 }) }
 }
@@ -119,7 +117,7 @@ proof fn sinks_to_source(terrain: Terrain, dye: Dye, spot: Spot) {
   require is_heap(terrain), is_adrift(dye, terrain)
   decreases spot.y + (spot.x - source.x).abs()
 
-  claim is_water(terrain, spot) or not dye.spots.has(spot)
+  claim terrain.spec_is_water(spot) or not dye.spots.has(spot)
 
   if spot.y > 0 {
     sinks_to_source(terrain, dye, Spot { x: spot.x, y: spot.y - 1 })
@@ -134,7 +132,7 @@ proof fn sinks_to_source(terrain: Terrain, dye: Dye, spot: Spot) {
 // Whether `after` has rock in the same places as `before`, and in this one.
 pub spec fn adds_rock(before: Terrain, after: Terrain, added: Spot) -> Bool {
   every spot: Spot {
-    is_stone(after, spot) == (is_stone(before, spot) or spot == added)
+    after.spec_is_rock(spot) == (before.spec_is_rock(spot) or spot == added)
   }
 }
 
@@ -146,7 +144,8 @@ pub proof fn joining_keeps_it_grounded(before: Terrain, after: Terrain, added: S
 }
 
 pub proof fn recoloring_keeps_it_whole(before: Terrain, after: Terrain) {
-  require is_whole(before), every spot: Spot { is_stone(after, spot) == is_stone(before, spot) }
+  require is_whole(before),
+    every spot: Spot { after.spec_is_rock(spot) == before.spec_is_rock(spot) }
 
   claim is_whole(after)
 }
@@ -159,7 +158,7 @@ pub proof fn growing_keeps_it_whole(before: Terrain, after: Terrain, added: Spot
   joining_keeps_it_grounded(before, after, added)
   prove every dye: Dye {
     if is_shut_in(dye, after) {
-      every spot in dye.spots { is_stone(after, spot) }
+      every spot in dye.spots { after.spec_is_rock(spot) }
     }
   } by {
     shuts_nothing_in(before, after, added, dye)
@@ -172,11 +171,12 @@ proof fn shuts_nothing_in(before: Terrain, after: Terrain, added: Spot, dye: Dye
   require is_open(before), before.can_grow(added), adds_rock(before, after, added)
   require is_shut_in(dye, after)
 
-  claim every spot in dye.spots { is_stone(after, spot) }
+  claim every spot in dye.spots { after.spec_is_rock(spot) }
 
-  if dye.spots.first_where(spot => added.touches(spot) and is_water(after, spot)) is some(dyed) {
+  if dye.spots.first_where(spot => added.touches(spot) and after.spec_is_water(spot))
+      is some(dyed) {
     prove every near: Spot {
-      if added.touches(near) and is_water(after, near) { dye.spots.has(near) }
+      if added.touches(near) and after.spec_is_water(near) { dye.spots.has(near) }
     } by {
       gets_round(before, after, added, dye, dyed, near)
     }
@@ -195,8 +195,8 @@ spec fn is_dyed(dye: Dye, x: Int, y: Int) -> Bool {
 
 proof fn gets_round(before: Terrain, after: Terrain, added: Spot, dye: Dye, from: Spot, to: Spot) {
   require before.can_grow(added), adds_rock(before, after, added), is_shut_in(dye, after)
-  require added.touches(from), is_water(after, from), dye.spots.has(from)
-  require added.touches(to), is_water(after, to)
+  require added.touches(from), after.spec_is_water(from), dye.spots.has(from)
+  require added.touches(to), after.spec_is_water(to)
 
   claim dye.spots.has(to)
 
@@ -230,7 +230,7 @@ proof fn spreads(
   require (x - next_x).abs() + (y - next_y).abs() == 1
   require x != added.x or y != added.y, next_x != added.x or next_y != added.y
 
-  claim if before.is_sea(x, y) and before.is_sea(next_x, next_y) {
+  claim if before.spec_is_water_at(x, y) and before.spec_is_water_at(next_x, next_y) {
     is_dyed(dye, x, y) == is_dyed(dye, next_x, next_y)
   }
 }
@@ -238,15 +238,15 @@ proof fn spreads(
 // Unbroken rock in one row, from left to right.
 pub spec fn is_row(spots: [Spot], terrain: Terrain) -> Bool {
   spots.size > 0 and every i, spot in spots {
-    spot.x == spots[0].x + i and spot.y == spots[0].y and is_stone(terrain, spot)
+    spot.x == spots[0].x + i and spot.y == spots[0].y and terrain.spec_is_rock(spot)
   }
 }
 
 // A row with water at both its ends.
 pub spec fn is_stretch(spots: [Spot], terrain: Terrain) -> Bool {
   is_row(spots, terrain)
-    and terrain.is_sea(spots[0].x - 1, spots[0].y)
-    and terrain.is_sea(spots[0].x + spots.size, spots[0].y)
+    and terrain.spec_is_water_at(spots[0].x - 1, spots[0].y)
+    and terrain.spec_is_water_at(spots[0].x + spots.size, spots[0].y)
 }
 
 pub proof fn stretch_has_row(stretch: [Spot], row: [Spot], terrain: Terrain) {
@@ -255,31 +255,31 @@ pub proof fn stretch_has_row(stretch: [Spot], row: [Spot], terrain: Terrain) {
   claim every spot in row { stretch.has(spot) }
 
   offset = row[0].x - stretch[0].x
-  prove if stretch.size - offset < row.size { is_stone(terrain, row[stretch.size - offset]) }
+  prove if stretch.size - offset < row.size { terrain.spec_is_rock(row[stretch.size - offset]) }
   prove every i in 0..row.size { row[i] == stretch[offset + i] }
 }
 
 // The stump is in one piece, and has all the rock that it touches except for the neck.
 pub spec fn is_stump(stump: Terrain, neck: [Spot], terrain: Terrain) -> Bool {
   is_grounded(stump) and every spot: Spot {
-    if is_stone(terrain, spot) and not neck.has(spot) {
-      if spot == source or is_beside_rock(spot, stump) { is_stone(stump, spot) }
+    if terrain.spec_is_rock(spot) and not neck.has(spot) {
+      if spot == source or is_beside_rock(spot, stump) { stump.spec_is_rock(spot) }
     } else {
-      is_water(stump, spot)
+      stump.spec_is_water(spot)
     }
   }
 }
 
 pub spec fn loses_rock(before: Terrain, after: Terrain, lost: [Spot]) -> Bool {
   every spot: Spot {
-    is_stone(after, spot) == (is_stone(before, spot) and not lost.has(spot))
+    after.spec_is_rock(spot) == (before.spec_is_rock(spot) and not lost.has(spot))
   }
 }
 
 // These places are rock, and the terrain would still be whole without them.
 pub spec fn can_fall(body: [Spot], terrain: Terrain) -> Bool {
   not body.has(source)
-    and (every spot in body { is_stone(terrain, spot) })
+    and (every spot in body { terrain.spec_is_rock(spot) })
     and every after: Terrain {
       if loses_rock(terrain, after, body) { is_whole(after) }
     }
@@ -288,15 +288,18 @@ pub spec fn can_fall(body: [Spot], terrain: Terrain) -> Bool {
 pub proof fn cutting_keeps_it_whole(terrain: Terrain, neck: [Spot], stump: Terrain, body: [Spot]) {
   require is_whole(terrain), is_stretch(neck, terrain), is_stump(stump, neck, terrain)
   require every spot: Spot {
-    body.has(spot) == (is_stone(terrain, spot) and is_water(stump, spot))
+    body.has(spot) == (terrain.spec_is_rock(spot) and stump.spec_is_water(spot))
   }
 
   claim can_fall(body, terrain)
 
-  prove every x in 0..width { stump.is_solid(x, 0) } by { floor_stands(terrain, neck, stump, x) }
+  prove every x in 0..width { stump.spec_is_rock_at(x, 0) } by {
+    floor_stands(terrain, neck, stump, x)
+  }
+
   prove every dye: Dye {
     if is_shut_in(dye, stump) {
-      every spot in dye.spots { is_stone(stump, spot) }
+      every spot in dye.spots { stump.spec_is_rock(spot) }
     }
   } by {
     leaves_no_pocket(terrain, neck, stump, dye)
@@ -313,7 +316,7 @@ proof fn floor_stands(terrain: Terrain, neck: [Spot], stump: Terrain, x: Column)
   require has_floor(terrain), is_stretch(neck, terrain), is_stump(stump, neck, terrain)
   decreases (x - source.x).abs()
 
-  claim stump.is_solid(x, 0)
+  claim stump.spec_is_rock_at(x, 0)
 
   if x != source.x {
     inner = Spot { x: if x < source.x { x + 1 } else { x - 1 }, y: 0 }
@@ -325,24 +328,24 @@ proof fn floor_stands(terrain: Terrain, neck: [Spot], stump: Terrain, x: Column)
 // touches. Anywhere else in the spire, it would have marked rock that was adrift.
 proof fn leaves_no_pocket(terrain: Terrain, neck: [Spot], stump: Terrain, dye: Dye) {
   require is_whole(terrain), is_stretch(neck, terrain), is_stump(stump, neck, terrain)
-  require is_stone(stump, source), is_shut_in(dye, stump)
+  require stump.spec_is_rock(source), is_shut_in(dye, stump)
 
-  claim every spot in dye.spots { is_stone(stump, spot) }
+  claim every spot in dye.spots { stump.spec_is_rock(spot) }
 
   prove is_shut_in(dye, terrain)
-  prove every spot in dye.spots { is_stone(terrain, spot) }
+  prove every spot in dye.spots { terrain.spec_is_rock(spot) }
   prove every i in 0..neck.size { not dye.spots.has(neck[i]) } by {
     drains_left(terrain, neck, stump, dye, i)
   }
 
-  fallen = Dye { spots: dye.spots.filter(spot => is_water(stump, spot)) }
+  fallen = Dye { spots: dye.spots.filter(spot => stump.spec_is_water(spot)) }
   prove is_adrift(fallen, terrain)
-  prove every spot in fallen.spots { is_water(terrain, spot) }
+  prove every spot in fallen.spots { terrain.spec_is_water(spot) }
 }
 
 proof fn drains_left(terrain: Terrain, neck: [Spot], stump: Terrain, dye: Dye, at: Size) {
   require at < neck.size, is_stretch(neck, terrain), is_stump(stump, neck, terrain)
-  require is_shut_in(dye, stump), every spot in dye.spots { is_stone(terrain, spot) }
+  require is_shut_in(dye, stump), every spot in dye.spots { terrain.spec_is_rock(spot) }
 
   claim not dye.spots.has(neck[at])
 

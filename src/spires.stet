@@ -1,8 +1,8 @@
 // Which rock is too old and too slender to stand. chimney/falls.stet brings it down.
 import ./grid { Spot, every_spot, lists_every_spot, width }
 import ./shape {
-  can_fall, cutting_keeps_it_whole, is_beside_rock, is_grounded, is_stone, is_stretch, is_stump,
-  is_whole, joining_keeps_it_grounded,
+  can_fall, cutting_keeps_it_whole, is_beside_rock, is_grounded, is_stretch, is_stump, is_whole,
+  joining_keeps_it_grounded,
 }
 import ./terrain { Terrain, source }
 
@@ -57,7 +57,7 @@ fn stretch_at(spot: Spot, terrain: Terrain) -> List<Spot>? {
   while terrain.has_rock(first, -1, 0) {
     // It's rock all the way back to `spot`.
     invariant first.y == spot.y and first.x <= spot.x
-    invariant every x in first.x..=spot.x { terrain.is_solid(x, spot.y) }
+    invariant every x in first.x..=spot.x { terrain.spec_is_rock_at(x, spot.y) }
 
     first.x -= 1
   }
@@ -65,7 +65,7 @@ fn stretch_at(spot: Spot, terrain: Terrain) -> List<Spot>? {
   while terrain.has_rock(last, 1, 0) {
     // And likewise to the right.
     invariant last.y == spot.y and last.x >= spot.x
-    invariant every x in spot.x..=last.x { terrain.is_solid(x, spot.y) }
+    invariant every x in spot.x..=last.x { terrain.spec_is_rock_at(x, spot.y) }
 
     last.x += 1
   }
@@ -105,13 +105,13 @@ fn stump_below(neck: [Spot], terrain: Terrain) -> Terrain {
     // Each place is added next to one that's already there, so they stay in one piece.
     invariant is_grounded(standing)
     invariant every part: Spot {
-      if is_stone(standing, part) { is_stone(terrain, part) and not neck.has(part) }
+      if standing.spec_is_rock(part) { terrain.spec_is_rock(part) and not neck.has(part) }
     }
 
     invariant every next in waiting { next == source or is_beside_rock(next, standing) }
     invariant every next: Spot {
-      if (next == source or is_beside_rock(next, standing)) and is_stone(terrain, next) {
-        neck.has(next) or is_stone(standing, next) or waiting.has(next)
+      if (next == source or is_beside_rock(next, standing)) and terrain.spec_is_rock(next) {
+        neck.has(next) or standing.spec_is_rock(next) or waiting.has(next)
       }
     }
 

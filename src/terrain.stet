@@ -1,7 +1,7 @@
 // The seafloor and the chimney: which places are rock, and how each was made.
 import random { Rng }
-import ./grid { Spot, area, every_spot, height, is_in_world, lists_every_spot, width }
-import ./shape { a_heap_is_whole, adds_rock, growing_keeps_it_whole, is_heap, is_whole, loses_rock }
+import ./grid { Spot, area, every_spot, height, is_in_world, width }
+import ./shape { a_heap_is_whole, adds_rock, growing_keeps_it_whole, is_whole, loses_rock }
 
 pub type Form =
   | basalt    // the seafloor itself
@@ -37,15 +37,15 @@ pub const first_summit = Spot { x: source.x, y: floor_rows + first_chimney.size 
 
 // Only water, with no floor.
 pub fn Terrain.empty() -> Terrain {
-  claim every spot: Spot { not result.is_solid(spot.x, spot.y) }
+  claim every spot: Spot { not result.spec_is_rock_at(spot.x, spot.y) }
 
   Terrain { cells: List.filled(area, none) }
 }
 
 pub fn Terrain.new(edit rng: Rng) -> Terrain {
   claim is_whole(result)
-  claim every y in 0..=first_summit.y { result.is_solid(source.x, y) }
-  claim not result.is_solid(source.x, first_summit.y + 1)
+  claim every y in 0..=first_summit.y { result.spec_is_rock_at(source.x, y) }
+  claim not result.spec_is_rock_at(source.x, first_summit.y + 1)
 
   proof level_field_is_a_heap()
   var terrain = level_field
@@ -53,7 +53,7 @@ pub fn Terrain.new(edit rng: Rng) -> Terrain {
   for x in 0..width {
     invariant every spot: Spot {
       spot.y == floor_rows
-        or terrain.is_solid(spot.x, spot.y) == level_field.is_solid(spot.x, spot.y)
+        or terrain.spec_is_rock_at(spot.x, spot.y) == level_field.spec_is_rock_at(spot.x, spot.y)
     }
 
     if (x - source.x).abs() > 12 and (F64(x) / 2.5 + hills).sin() > 0.3 {
@@ -102,17 +102,22 @@ proof fn level_field_is_a_heap() {
 
 pub fn Terrain.at(self, spot: Spot) -> Rock? { @cells[spot.index()] }
 
-// Claims read the rock by this, and not by the game's own lookups, which are proved to agree.
-pub spec fn Terrain.is_solid(self, x: Int, y: Int) -> Bool {
+// These four are for claims, and not the game, whose own lookups are proved to agree. The first two
+// take any column and row, and outside the world there's neither rock nor water.
+pub spec fn Terrain.spec_is_rock_at(self, x: Int, y: Int) -> Bool {
   is_in_world(x, y) and @cells[y * width + x] is not none
 }
 
-pub spec fn Terrain.is_sea(self, x: Int, y: Int) -> Bool {
-  is_in_world(x, y) and not @is_solid(x, y)
+pub spec fn Terrain.spec_is_water_at(self, x: Int, y: Int) -> Bool {
+  is_in_world(x, y) and not @spec_is_rock_at(x, y)
 }
 
+pub spec fn Terrain.spec_is_rock(self, spot: Spot) -> Bool { @spec_is_rock_at(spot.x, spot.y) }
+
+pub spec fn Terrain.spec_is_water(self, spot: Spot) -> Bool { not @spec_is_rock_at(spot.x, spot.y) }
+
 pub fn Terrain.is_rock(self, spot: Spot) -> Bool {
-  claim result == @is_solid(spot.x, spot.y)
+  claim result == @spec_is_rock_at(spot.x, spot.y)
 
   @at(spot) is not none
 }
@@ -123,7 +128,7 @@ pub fn Terrain.is_chimney(self, spot: Spot) -> Bool {
 
 // Whether there's rock at this offset from `spot`. There's none outside the world.
 pub fn Terrain.has_rock(self, spot: Spot, right: Int, up: Int) -> Bool {
-  claim result == @is_solid(spot.x + right, spot.y + up)
+  claim result == @spec_is_rock_at(spot.x + right, spot.y + up)
 
   spot.moved(right, up) is some(other) and @is_rock(other)
 }
@@ -247,9 +252,9 @@ fn Terrain.waters_beside(self, spot: Spot) -> Size {
 
 // 1 if there's water on this side that doesn't go on round the corner to the next side, or else 0.
 spec fn Terrain.water_ends_at(self, spot: Spot, right: Int, up: Int) -> Int {
-  goes_on =
-    @is_sea(spot.x + right + up, spot.y + up - right) and @is_sea(spot.x + up, spot.y - right)
-  if @is_sea(spot.x + right, spot.y + up) and not goes_on { 1 } else { 0 }
+  goes_on = @spec_is_water_at(spot.x + right + up, spot.y + up - right)
+    and @spec_is_water_at(spot.x + up, spot.y - right)
+  if @spec_is_water_at(spot.x + right, spot.y + up) and not goes_on { 1 } else { 0 }
 }
 
 test "rock can't close the neck of a cave, but can fill it from the back" {

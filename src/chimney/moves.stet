@@ -42,7 +42,7 @@ fn Chimney.crack_near(self, aim: Spot) -> Spot? {
 
 // The seafloor is too hard to open a vent in, so a site has to touch the chimney's own rock.
 fn Chimney.drill_site(self, aim: Spot) -> Spot? {
-  claim if result is some(spot) { is_water(@terrain, spot) and not @vents.has_mouth(spot) }
+  claim if result is some(spot) { @terrain.spec_is_water(spot) and not @vents.has_mouth(spot) }
   claim if result is some(spot) { @is_nearest_wall(spot, aim) }
   claim if @has_wall_near(aim) { result is not none }
 

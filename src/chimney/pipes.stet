@@ -4,7 +4,7 @@ part of chimney
 // Returns a pipe from the source, which follows an open one and then takes the shortest way through
 // the rock.
 fn Chimney.pipe_to(self, mouth: Spot) -> List<Spot> {
-  proved require is_water(@terrain, mouth)
+  proved require @terrain.spec_is_water(mouth)
 
   claim leads_out(result, mouth, @terrain)
 

@@ -11,20 +11,20 @@ spec fn is_sound(terrain: Terrain, vents: [Vent]) -> Bool {
 
 // The pipe runs unbroken through rock from the source, and ends at water.
 spec fn leads_out(pipe: [Spot], mouth: Spot, terrain: Terrain) -> Bool {
-  is_pipe(pipe, terrain) and pipe[pipe.size - 1].touches(mouth) and is_water(terrain, mouth)
+  is_pipe(pipe, terrain) and pipe[pipe.size - 1].touches(mouth) and terrain.spec_is_water(mouth)
 }
 
 spec fn is_pipe(pipe: [Spot], terrain: Terrain) -> Bool {
   pipe.size > 0
     and pipe[0] == source
-    and (every spot in pipe { is_stone(terrain, spot) })
+    and (every spot in pipe { terrain.spec_is_rock(spot) })
     and every i in 1..pipe.size { pipe[i - 1].touches(pipe[i]) }
 }
 
 // Each of these places is rock, and gives a next step that's another of them or the mouth.
 spec fn points_to(mouth: Spot, steps: Map<Spot, Spot>, terrain: Terrain) -> Bool {
   every spot, next in steps {
-    is_stone(terrain, spot) and spot.touches(next) and (next == mouth or steps.has(next))
+    terrain.spec_is_rock(spot) and spot.touches(next) and (next == mouth or steps.has(next))
   }
 }
 
