@@ -41,6 +41,15 @@ test "a finished game's score, title and peak are on the screen and under the pr
   expect printed[printed.size - 2] == verdict
 }
 
+test "the README's first game ends as it says, however soon rr is pressed" {
+  set_time_limit(120s)
+  var player = Player.new(App.new(5))
+  _ = player.press(" ")
+  player.run_clock(each(0, 20))
+  _ = player.press("rrhhhjjdLLLld\tp ")
+  expect player.final_result() == after_opening
+}
+
 test "r after the end starts the same field again, and it plays as a new game does" {
   set_time_limit(120s)
   var player = Player.new(new_game(5))
