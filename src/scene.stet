@@ -102,8 +102,10 @@ fn paint(world: World) -> Picture {
   picture
 }
 
+const empty_sea: Picture = Picture { cells: every_spot.map(spot => open_sea(spot)) }
+
 fn paint_layers(world: World, tower: Terrain, newest: Size) -> Picture {
-  var picture = Picture { cells: every_spot.map(spot => open_sea(spot)) }
+  var picture = empty_sea
 
   // The worms go first, so that none hides a piece that's falling past it.
   if newest == world.chimney.layers.size - 1 {
